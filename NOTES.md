@@ -1,0 +1,15 @@
+# Notes
+
+## Open questions about the spec
+- **What is a key?** The spec doesn't say. Here it's any string of bytes, in the order of `memcmp`, with a prefix before what it starts. A numeric id goes in big-endian.
+- **Which way round are "missing" and "extra"?** The shore's catalog is taken as the master. A missing key is only ashore, and an extra key is only on the ship.
+- **What happens when a catalog changes partway through?** Each batch names the version that it wants. If the daemon answers from another, all progress is dropped and the comparison starts again. So a catalog that changes more often than a comparison takes needs a daemon that keeps a snapshot.
+- **Can the daemon list every nth entry of a range?** That's assumed, for the ship's own catalog only. It's how the library finds keys to split a range at, without reading the whole catalog.
+
+## Rules that must always hold
+1. **Coverage.** Every possible key is in exactly one range, which is either settled or pending.
+2. **The right answer.** Unless fingerprints collide, a finished comparison names exactly the keys that a full comparison would, each once.
+3. **One version.** Answers from different versions of a catalog are never combined.
+4. **The cheaper way.** A range is listed outright when that's estimated to be cheaper than splitting it.
+5. **An outage loses only the batch in flight.** A saved comparison goes on from where it was, and a late, repeated or malformed reply changes nothing.
+6. **It ends.** While the catalogs hold still and replies get through, the comparison finishes.
