@@ -1,0 +1,53 @@
+// A plain catalog, and the full comparison that the library's results are checked against.
+
+import ./catalog { Entry, Fingerprint }
+import ./differences { Difference }
+
+pub data Catalog { version: u64 = 1, values: Map<List<u8>, u8> = Map() }
+
+// Keys are made from few bytes, so that generated catalogs overlap, and one key often starts
+// another.
+pub type KeyByte = u8 where it <= 2 or it == 255
+pub type ShortKey = List<KeyByte> where it.size <= 3
+pub data Row { key: ShortKey, on_ship: Bool?, ashore: Bool? }
+
+// Returns the ship's catalog and the shore's.
+pub fn catalogs_of(rows: [Row]) -> (Catalog, Catalog) {
+  var ship = Catalog {}, shore = Catalog {}
+  for row in rows {
+    key = row.key.map(byte => u8(byte))
+    if row.on_ship is some(is_set) {
+      ship.values[key] = if is_set { 1 } else { 0 }
+    }
+
+    if row.ashore is some(is_set) {
+      shore.values[key] = if is_set { 1 } else { 0 }
+    }
+  }
+
+  (ship, shore)
+}
+
+pub fn Catalog.entries(self) -> List<Entry> {
+  var entries =
+    @values.map((key, value) => Entry { key, fingerprint: Fingerprint.of(key, [value]) })
+  entries.sort_by(entry => entry.key[..])
+  entries
+}
+
+pub fn full_comparison(ship: Catalog, shore: Catalog) -> List<Difference> {
+  var found = List<Difference>()
+  for key, value in shore.values {
+    match ship.values.get(key) {
+      none => found.push(Difference { key, kind: :missing })
+      some(ours) => if ours != value { found.push(Difference { key, kind: :changed }) }
+    }
+  }
+
+  for key, _ in ship.values {
+    if not shore.values.has(key) { found.push(Difference { key, kind: :extra }) }
+  }
+
+  found.sort_by(difference => difference.key[..])
+  found
+}
