@@ -51,3 +51,12 @@ pub fn full_comparison(ship: Catalog, shore: Catalog) -> List<Difference> {
   found.sort_by(difference => difference.key[..])
   found
 }
+
+// Returns a catalog of the keys "item-000000", "item-000001" and so on.
+pub fn numbered(count: Size) -> Catalog {
+  var catalog = Catalog {}
+  for number in 0..count { catalog.values[key_of(number)] = 0 }
+  catalog
+}
+
+pub fn key_of(number: Int) -> List<u8> { "item-{number.zero_pad(6)}".into_bytes() }

@@ -1,4 +1,86 @@
 // Finds the differences between the ship's catalog and the one ashore, over a slow link.
+//
+// The library does no input or output. The daemon calls `next_batch`, has the batch answered by the
+// side that it names, and passes the reply to `accept`, until there's a `report`.
 
-import ./catalog
-import ./differences
+import ./catalog { KeyRange }
+import ./differences { Difference }
+import ./link { Sizes }
+import ./messages { Batch, Reply, Side }
+import ./pieces { Piece }
+
+// Why a reply wasn't used. It's `stale` if it isn't for the current batch, which is normal for a
+// late or repeated one. The other two mean that the daemon has a bug, or the reply was damaged.
+pub type Rejection = stale | wrong_answer_count | bad_answer(Size)
+
+pub data RangeStatus { range: KeyRange, is_settled: Bool }
+
+// The result of a finished comparison, in key order.
+pub data Report { differences: List<Difference> }
+
+pub type Comparison { sizes: Sizes, pieces: List<Piece> }
+
+export fn Comparison.new(sizes: Sizes) -> Comparison {
+  Comparison { sizes, pieces: [Piece { range: KeyRange.whole(), stage: :to_list }] }
+}
+
+// Returns the requests to answer next, or none if the comparison is finished. It's the same batch
+// until a reply is accepted, so after an outage, just send it again.
+export fn Comparison.next_batch(self) -> Batch? {
+  side = try @next_side()
+  Batch.new(side, @positions_to_ask(side).map(at => @pieces[at].request(@sizes)))
+}
+
+// The ship's answers are free and lead to more requests for the shore, so they come first.
+fn Comparison.next_side(self) -> Side? {
+  if @pieces.any(piece => piece.waits_for() == :ship) { return :ship }
+  if @pieces.any(piece => piece.waits_for() == :shore) { :shore } else { none }
+}
+
+// Returns the positions of the pieces in the side's next batch. The lowest keys go first, so that a
+// long comparison finishes with those before it makes many more pieces elsewhere.
+fn Comparison.positions_to_ask(self, side: Side) -> List<Size> {
+  var positions = List<Size>(), room = Int(@sizes.batch_bytes)
+  for at, piece in @pieces {
+    cost = piece.link_bytes(@sizes)
+    if piece.waits_for() == side and (cost <= room or positions.is_empty()) {
+      positions.push(at)
+      room -= cost
+    }
+  }
+
+  positions
+}
+
+// Takes in the reply to the current batch. If it fails, nothing has changed.
+export fn Comparison.accept(edit self, reply: Reply) fails Rejection {
+  batch = @next_batch() else fail :stale
+  if reply.batch_id != batch.id { fail :stale }
+
+  positions = @positions_to_ask(batch.side)
+  if reply.answers.size != positions.size { fail :wrong_answer_count }
+
+  var replacements = Map<Size, List<Piece>>()
+  for index, at in positions {
+    replacements[at] = @pieces[at].after(reply.answers[index], @sizes) else fail :bad_answer(index)
+  }
+
+  var next = List<Piece>()
+  for at, piece in take replace(edit @pieces, []) {
+    for part in take (replacements.swap_remove(at) else [piece]) { pieces.add(edit next, part) }
+  }
+
+  @pieces = next
+}
+
+// Returns the settled and pending ranges, in key order.
+export fn Comparison.ranges(self) -> List<RangeStatus> {
+  @pieces.map(piece => RangeStatus { range: piece.range, is_settled: piece.stage is :settled(_) })
+}
+
+// Returns the differences, or none if the comparison isn't finished.
+export fn Comparison.report(self) -> Report? {
+  [only] = @pieces else return none
+  :settled(differences) = only.stage else return none
+  Report { differences }
+}

@@ -1,0 +1,27 @@
+// A plain daemon, which answers batches from a model catalog.
+
+import ./catalog { Entry }
+import ./messages { Answer, Batch, Reply, Request }
+import ./model { Catalog }
+
+pub data Store { entries: List<Entry> }
+
+pub fn Store.new(catalog: Catalog) -> Store { Store { entries: catalog.entries() } }
+
+pub fn Store.reply_to(self, batch: Batch) -> Reply {
+  Reply { batch_id: batch.id, answers: batch.requests.map(request => @answer(request)) }
+}
+
+fn Store.answer(self, request: Request) -> Answer {
+  from = @entries.partition_point(entry => entry.key < request.range.start)
+  to = if request.range.end is some(end) {
+    @entries.partition_point(entry => entry.key < end)
+  } else {
+    @entries.size
+  }
+
+  within = @entries[from..to]
+  match request.question {
+    :entries(selection) => :entries(within.first_items(selection.limit else within.size))
+  }
+}

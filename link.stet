@@ -1,0 +1,12 @@
+// What the daemon tells the library about the cost of using its link.
+
+pub type ByteCount = u32 where it >= 1
+
+// The sizes of the daemon's messages. They only guide the library's choices, so averages will do.
+pub data Sizes {
+  // One entry in a listing.
+  entry_bytes: ByteCount,
+
+  // The most that a batch and its reply should add up to, which is all that an outage can lose.
+  batch_bytes: ByteCount,
+}

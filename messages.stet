@@ -1,0 +1,34 @@
+// What the library asks of the daemon, and what the daemon answers.
+
+import bytes { Bytes }
+import xxh
+import ./catalog { Entry, KeyRange }
+
+// Which catalog a batch is for. Only a batch for the shore crosses the link.
+pub type Side = ship | shore
+
+// Asks for the range's entries in key order, but for no more than `limit` of them.
+pub data Selection { limit: Size? }
+
+pub type Question = entries(Selection)
+
+pub data Request is Bytes { range: KeyRange, question: Question }
+
+pub data Batch {
+  // The reply has to quote this.
+  id: u64,
+  side: Side,
+  requests: List<Request>,
+}
+
+// An answer has the same case as its question.
+pub type Answer = entries(List<Entry>)
+
+// The answers to all of a batch's requests, in the same order.
+pub data Reply { batch_id: u64, answers: List<Answer> }
+
+// The id is a hash of what's asked, and not a counter. A counter would start again in the next
+// comparison, and a late reply could then be taken for the answer to other requests.
+pub fn Batch.new(side: Side, take requests: List<Request>) -> Batch {
+  Batch { id: xxh.xxh64(bytes.encode(requests), u64(Int(side))), side, requests }
+}
