@@ -2,8 +2,14 @@
 
 pub type ByteCount = u32 where it >= 1
 
+// The link's delay and speed, as the daemon last measured them.
+pub data Link { round_trip_ms: u32, bytes_per_second: ByteCount }
+
 // The sizes of the daemon's messages. They only guide the library's choices, so averages will do.
 pub data Sizes {
+  // One request for a range's fingerprint, together with its answer.
+  fingerprint_bytes: ByteCount,
+
   // One entry in a listing.
   entry_bytes: ByteCount,
 

@@ -2,7 +2,7 @@ import ./daemon { Store }
 import ./messages { Answer }
 import ./model { Catalog, Row }
 
-const usual = Sizes { entry_bytes: 30, batch_bytes: 3000 }
+const usual = Sizes { fingerprint_bytes: 40, entry_bytes: 30, batch_bytes: 3000 }
 
 data Ends { ship: Store, shore: Store }
 
@@ -47,7 +47,7 @@ test "the result is that of a full comparison" (
   batch_bytes: FewBytes,
 ) {
   (ship, shore) = model.catalogs_of(rows)
-  var comparison = Comparison(Sizes { entry_bytes, batch_bytes })
+  var comparison = Comparison(Sizes { fingerprint_bytes: 1, entry_bytes, batch_bytes })
   expect comparison.finish(Ends(ship, shore)).differences == model.full_comparison(ship, shore)
 }
 

@@ -1,0 +1,116 @@
+// Decides whether to list a mismatched range or split it, and how widely.
+//
+// Every cost is in bytes. A round trip costs the bytes that the link could have carried meanwhile,
+// so the cheapest plan is the one that's expected to end soonest.
+
+import ./link { Link, Sizes }
+
+// How many entries each side has in a range.
+pub data Counts { ship: Size, shore: Size }
+
+// How many ranges had their fingerprints compared in the latest round, and how many differed.
+pub data Tally { compared: Size, mismatched: Size } where mismatched <= compared
+
+// What's known of the link and of the differences, which is the same for each range in a round.
+pub data Outlook { link: Link, sizes: Sizes, tally: Tally }
+
+pub type Width = Size where it >= 2
+pub type Plan = list | split(Width)
+
+pub fn choose(counts: Counts, outlook: Outlook) -> Plan {
+  estimate = Estimate(counts, outlook)
+  var plan = Plan.list, lowest = estimate.listing_cost()
+  for width in widths_up_to(counts.ship) {
+    cost = estimate.splitting_cost(width)
+    if cost < lowest { (plan, lowest) = (:split(width), cost) }
+  }
+
+  plan
+}
+
+// Returns the widths that are worth weighing. Cost changes slowly with width, so each is about an
+// eighth more than the last. A range is cut at the ship's keys, which limits how many parts it has.
+fn widths_up_to(most: Size) -> List<Width> {
+  var widths = List<Width>(), width = 2
+  while width <= most {
+    widths.push(width)
+    width += width / 8 + 1
+  }
+
+  widths
+}
+
+type Estimate {
+  // The shore's entries that may have a match on the ship, and those that can't.
+  common: F64,
+  surplus: F64,
+
+  // In how many separate places the range is expected to differ.
+  spots: F64,
+
+  // This range's share of a round trip.
+  trip_bytes: F64,
+  fingerprint_bytes: F64,
+  entry_bytes: F64,
+}
+
+fn Estimate.new(counts: Counts, outlook: Outlook) -> Estimate {
+  common = min(counts.ship, counts.shore)
+
+  // All the mismatched ranges travel together, so they share the wait.
+  sharers = max(outlook.tally.mismatched, 1)
+  Estimate {
+    common: F64(common),
+    surplus: F64(counts.shore - common),
+    spots: expected_spots(counts, outlook.tally),
+    trip_bytes: round_trip_bytes(outlook.link, outlook.sizes) / F64(sharers),
+    fingerprint_bytes: F64(outlook.sizes.fingerprint_bytes),
+    entry_bytes: F64(outlook.sizes.entry_bytes),
+  }
+}
+
+// Sending more than a batch takes another round trip anyway, so no trip is worth more than that.
+fn round_trip_bytes(link: Link, sizes: Sizes) -> F64 {
+  min(F64(link.bytes_per_second) * F64(link.round_trip_ms) / 1000.0, F64(sizes.batch_bytes))
+}
+
+fn expected_spots(counts: Counts, tally: Tally) -> F64 {
+  // Until there's evidence, the catalogs are taken to be nearly the same.
+  if tally.mismatched == 0 { return 1.0 }
+
+  // If no range matched, there could be anything from one spot to one for each entry, so this takes
+  // their geometric mean. A gap between the counts is then likely to be spread out too.
+  if tally.mismatched == tally.compared {
+    return max(F64(max(counts.ship, 1)).sqrt(), F64((counts.ship - counts.shore).abs()))
+  }
+
+  // If spots fall at random, m to a range on average, then e^-m of the ranges have none. The rest
+  // share them all. A gap between the counts is left out, since it's usually one run of new keys.
+  share = F64(tally.mismatched) / F64(tally.compared)
+  -(-share).log1p() / share
+}
+
+fn Estimate.listing_cost(self) -> F64 { @cost_to_list(1.0) }
+
+// Returns the cost of splitting this widely for the best number of rounds, and then listing.
+fn Estimate.splitting_cost(self, width: Width) -> F64 {
+  var parts = 1.0, spent = 0.0, lowest = F64.infinity()
+  while parts < @common {
+    spent += @trip_bytes + @mismatched_among(parts) * F64(width) * @fingerprint_bytes
+    parts *= F64(width)
+    lowest = min(lowest, spent + @cost_to_list(parts))
+  }
+
+  lowest
+}
+
+// Returns the cost of listing the parts that mismatch, once the range is in this many. Asking for a
+// listing counts as one more entry.
+fn Estimate.cost_to_list(self, parts: F64) -> F64 {
+  @trip_bytes + (@surplus + @mismatched_among(parts) * (@common / parts + 1.0)) * @entry_bytes
+}
+
+// Returns how many of this many equal parts are expected to have a spot.
+fn Estimate.mismatched_among(self, parts: F64) -> F64 {
+  parts * (1.0 - (1.0 - 1.0 / parts).pow(@spots))
+}
