@@ -1,7 +1,7 @@
 // A plain daemon, which answers batches from a model catalog.
 
-import ./catalog { Entry }
-import ./messages { Answer, Batch, Reply, Request }
+import ./catalog { Entry, Fingerprint }
+import ./messages { Answer, Batch, Reply, Request, Summary }
 import ./model { Catalog }
 
 pub data Store { entries: List<Entry> }
@@ -22,6 +22,15 @@ fn Store.answer(self, request: Request) -> Answer {
 
   within = @entries[from..to]
   match request.question {
-    :entries(selection) => :entries(within.first_items(selection.limit else within.size))
+    :count => :count(within.size)
+    :fingerprint => {
+      var fingerprint = Fingerprint { high: 0, low: 0 }
+      for entry in within { fingerprint = fingerprint.plus(entry.fingerprint) }
+      :fingerprint(Summary { count: within.size, fingerprint })
+    }
+    :entries(selection) => {
+      selected = within.chunks(selection.step).map(chunk => chunk[0])
+      :entries(selected.first_items(selection.limit else selected.size))
+    }
   }
 }

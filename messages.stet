@@ -2,15 +2,16 @@
 
 import bytes { Bytes }
 import xxh
-import ./catalog { Entry, KeyRange }
+import ./catalog { Entry, Fingerprint, KeyRange }
 
 // Which catalog a batch is for. Only a batch for the shore crosses the link.
 pub type Side = ship | shore
 
-// Asks for the range's entries in key order, but for no more than `limit` of them.
-pub data Selection { limit: Size? }
+// Asks for the range's first entry and every `step`th after it, in key order, but for no more than
+// `limit` of them. For the shore, the step is always 1 and there's always a limit.
+pub data Selection { step: Size, limit: Size? }
 
-pub type Question = entries(Selection)
+pub type Question = count | fingerprint | entries(Selection)
 
 pub data Request is Bytes { range: KeyRange, question: Question }
 
@@ -21,8 +22,12 @@ pub data Batch {
   requests: List<Request>,
 }
 
-// An answer has the same case as its question.
-pub type Answer = entries(List<Entry>)
+// A range's fingerprint, along with how many entries it has.
+pub data Summary { count: Int, fingerprint: Fingerprint }
+
+// An answer has the same case as its question. Its counts may be any number, so that a damaged one
+// is refused like any other bad answer, and doesn't stop the daemon.
+pub type Answer = count(Int) | fingerprint(Summary) | entries(List<Entry>)
 
 // The answers to all of a batch's requests, in the same order.
 pub data Reply { batch_id: u64, answers: List<Answer> }

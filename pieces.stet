@@ -3,20 +3,28 @@
 import ./catalog { Entry, KeyRange }
 import ./differences { Difference }
 import ./link { Sizes }
-import ./messages { Answer, Question, Request, Selection, Side }
+import ./messages { Answer, Question, Request, Selection, Side, Summary }
+import ./plan { Counts, Outlook }
 
 pub type Stage =
-  | to_list              // Waits for a page of the shore's entries.
+  | to_count             // The first piece, which waits for the size of the ship's catalog.
+  | to_split(Split)      // Waits for the ship's keys to cut at.
+  | to_summarize         // Waits for the shore's fingerprint.
+  | summarized(Summary)  // Has the shore's fingerprint, and waits for the ship's.
+  | to_list(Size?)       // Waits for a page of the shore's entries, and may know how many are left.
   | listed(List<Entry>)  // Has all the shore's entries, and waits for the ship's.
   | settled(List<Difference>)
+
+// The ship has `count` entries in the range, and each part gets `step` of them.
+pub data Split { count: Size, step: Size } where 1 <= step < count
 
 pub data Piece { range: KeyRange, stage: Stage }
 
 // Returns the side that has to answer next, or none if the piece is settled.
 pub fn Piece.waits_for(self) -> Side? {
   match @stage {
-    :to_list => :shore
-    :listed(_) => :ship
+    :to_summarize | :to_list(_) => :shore
+    :to_count | :to_split(_) | :summarized(_) | :listed(_) => :ship
     :settled(_) => none
   }
 }
@@ -24,8 +32,11 @@ pub fn Piece.waits_for(self) -> Side? {
 // Returns what a pending piece needs to know.
 pub fn Piece.request(self, sizes: Sizes) -> Request {
   question: Question = match @stage {
-    :to_list => :entries(Selection { limit: page_limit(sizes) })
-    :listed(_) => :entries(Selection { limit: none })
+    :to_count => :count
+    :to_split(split) => :entries(Selection { step: split.step, limit: none })
+    :to_summarize | :summarized(_) => :fingerprint
+    :to_list(left) => :entries(Selection { step: 1, limit: page_limit(left, sizes) })
+    :listed(_) => :entries(Selection { step: 1, limit: none })
     :settled(_) => panic("a settled piece is never in a batch")
   }
 
@@ -35,36 +46,84 @@ pub fn Piece.request(self, sizes: Sizes) -> Request {
 // Returns how much of a batch's budget the piece's request and its answer take.
 pub fn Piece.link_bytes(self, sizes: Sizes) -> Int {
   match @stage {
-    :to_list => page_limit(sizes) * sizes.entry_bytes
-    :listed(_) | :settled(_) => 0
+    :to_summarize => sizes.fingerprint_bytes
+    :to_list(left) => page_limit(left, sizes) * sizes.entry_bytes
+    :to_count | :to_split(_) | :summarized(_) | :listed(_) | :settled(_) => 0
   }
 }
 
-// The last entry of a full page starts the next, so a page of one would get nowhere.
-fn page_limit(sizes: Sizes) -> Size { max(Int(sizes.batch_bytes / sizes.entry_bytes), 2) }
+// A page that isn't full is the last, so this leaves room for one more entry than is expected. The
+// last entry of a full page starts the next, so a page of one would get nowhere.
+fn page_limit(left: Size?, sizes: Sizes) -> Size {
+  most = Int(sizes.batch_bytes / sizes.entry_bytes)
+  max(if left is some(count) { min(count + 1, most) } else { most }, 2)
+}
 
 // Returns the pieces that take this one's place, or none if that can't be its request's answer.
-pub fn Piece.after(self, answer: Answer, sizes: Sizes) -> List<Piece>? {
-  :entries(entries) = answer
-  if not @range.holds_in_order(entries) { return none }
+pub fn Piece.after(self, answer: Answer, outlook: Outlook) -> List<Piece>? {
+  if answer is :entries(entries) and not @range.holds_in_order(entries) { return none }
 
-  match @stage {
-    :to_list => after_page(@range, entries, page_limit(sizes))
-    :listed(shore) =>
-      some([Piece { range: @range, stage: :settled(differences.between(entries, shore)) }])
-    :settled(_) => none
+  stage: Stage = match (@stage, answer) {
+    (:to_count, :count(count)) => first_stage(try Size.of(count), outlook)
+    (:to_split(split), :entries(cuts)) => return after_cuts(@range, split, cuts)
+    (:to_summarize, :fingerprint(shore)) if Size.of(shore.count) is not none => :summarized(shore)
+    (:summarized(shore), :fingerprint(ship)) => try after_summaries(ship, shore, outlook)
+    (:to_list(left), :entries(page)) => return after_page(@range, left, page, outlook.sizes)
+    (:listed(shore), :entries(ship)) => :settled(differences.between(ship, shore))
+    else => return none
+  }
+
+  some([Piece { range: @range, stage }])
+}
+
+// One fingerprint of the whole catalog would spend a round trip to learn very little. So the first
+// trip is planned as if the shore had a catalog of the same size, which differs somewhere.
+fn first_stage(count: Size, outlook: Outlook) -> Stage {
+  match plan.choose(Counts { ship: count, shore: count }, outlook) {
+    :list => :to_list(none)
+    :split(width) => :to_split(Split { count, step: count.ceil_div(width) })
   }
 }
 
-fn after_page(range: KeyRange, page: [Entry], limit: Size) -> List<Piece>? {
+fn after_summaries(ship: Summary, shore: Summary, outlook: Outlook) -> Stage? {
+  if ship == shore { return :settled([]) }
+
+  counts = Counts { ship: try Size.of(ship.count), shore: try Size.of(shore.count) }
+  match plan.choose(counts, outlook) {
+    :list => :to_list(counts.shore)
+    :split(width) => :to_split(Split { count: counts.ship, step: counts.ship.ceil_div(width) })
+  }
+}
+
+// Each cut starts a part, except that the first part starts where the range does.
+fn after_cuts(range: KeyRange, split: Split, cuts: [Entry]) -> List<Piece>? {
+  if cuts.size != split.count.ceil_div(split.step) { return none }
+
+  List.filled_by(cuts.size, at => Piece {
+    range: KeyRange {
+      start: if at == 0 { range.start } else { cuts[at].key },
+      end: if at + 1 == cuts.size { range.end } else { some(cuts[at + 1].key) },
+    },
+    stage: :to_summarize,
+  })
+}
+
+fn after_page(range: KeyRange, left: Size?, page: [Entry], sizes: Sizes) -> List<Piece>? {
+  limit = page_limit(left, sizes)
   if page.size > limit { return none }
+
+  // If a listing that was cut short got through, the ship would be told to drop good entries.
+  if left is some(count) and page.size != min(count, limit) { return none }
   if page.size < limit { return some([Piece { range, stage: :listed(page) }]) }
 
   // There may be more, so the listing is only known to be whole up to the page's last key.
   last = page.size - 1
   some([
     Piece { range: KeyRange { ..range, end: page[last].key }, stage: :listed(page[..last]) },
-    Piece { range: KeyRange { ..range, start: page[last].key }, stage: :to_list },
+    Piece {
+      range: KeyRange { ..range, start: page[last].key },
+      stage: :to_list(if left is some(count) { some(count - last) } else { none }),
+    },
   ])
 }
 

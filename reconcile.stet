@@ -5,9 +5,10 @@
 
 import ./catalog { KeyRange }
 import ./differences { Difference }
-import ./link { Sizes }
-import ./messages { Batch, Reply, Side }
+import ./link { Link, Sizes }
+import ./messages { Answer, Batch, Reply, Side }
 import ./pieces { Piece }
+import ./plan { Outlook, Tally }
 
 // Why a reply wasn't used. It's `stale` if it isn't for the current batch, which is normal for a
 // late or repeated one. The other two mean that the daemon has a bug, or the reply was damaged.
@@ -18,11 +19,14 @@ pub data RangeStatus { range: KeyRange, is_settled: Bool }
 // The result of a finished comparison, in key order.
 pub data Report { differences: List<Difference> }
 
-pub type Comparison { sizes: Sizes, pieces: List<Piece> }
+pub type Comparison { link: Link, sizes: Sizes, pieces: List<Piece> }
 
-export fn Comparison.new(sizes: Sizes) -> Comparison {
-  Comparison { sizes, pieces: [Piece { range: KeyRange.whole(), stage: :to_list }] }
+export fn Comparison.new(link: Link, sizes: Sizes) -> Comparison {
+  Comparison { link, sizes, pieces: [Piece { range: KeyRange.whole(), stage: :to_count }] }
 }
+
+// Gives a new measurement of the link. It guides later choices, and the current batch stays valid.
+export fn Comparison.set_link(edit self, link: Link) { @link = link }
 
 // Returns the requests to answer next, or none if the comparison is finished. It's the same batch
 // until a reply is accepted, so after an outage, just send it again.
@@ -60,9 +64,10 @@ export fn Comparison.accept(edit self, reply: Reply) fails Rejection {
   positions = @positions_to_ask(batch.side)
   if reply.answers.size != positions.size { fail :wrong_answer_count }
 
+  outlook = Outlook { link: @link, sizes: @sizes, tally: @tally_of(positions, reply.answers) }
   var replacements = Map<Size, List<Piece>>()
   for index, at in positions {
-    replacements[at] = @pieces[at].after(reply.answers[index], @sizes) else fail :bad_answer(index)
+    replacements[at] = @pieces[at].after(reply.answers[index], outlook) else fail :bad_answer(index)
   }
 
   var next = List<Piece>()
@@ -71,6 +76,18 @@ export fn Comparison.accept(edit self, reply: Reply) fails Rejection {
   }
 
   @pieces = next
+}
+
+fn Comparison.tally_of(self, positions: [Size], answers: [Answer]) -> Tally {
+  var compared = 0, mismatched = 0
+  for index, at in positions {
+    if @pieces[at].stage is :summarized(shore) and answers[index] is :fingerprint(ship) {
+      compared += 1
+      if ship != shore { mismatched += 1 }
+    }
+  }
+
+  Tally { compared, mismatched }
 }
 
 // Returns the settled and pending ranges, in key order.

@@ -1,7 +1,9 @@
+import ./catalog { Entry, Fingerprint }
 import ./daemon { Store }
-import ./messages { Answer }
+import ./messages { Request, Summary }
 import ./model { Catalog, Row }
 
+const satellite = Link { round_trip_ms: 600, bytes_per_second: 2000 }
 const usual = Sizes { fingerprint_bytes: 40, entry_bytes: 30, batch_bytes: 3000 }
 
 data Ends { ship: Store, shore: Store }
@@ -38,52 +40,182 @@ fn expect_exact_cover(statuses: [RangeStatus]) {
   expect next is none
 }
 
-// These are small enough that a few entries take several pages and batches.
+// These are small enough that a few entries take several splits, pages and batches.
 type FewBytes = u32 where 1 <= it <= 12
 
-test "the result is that of a full comparison" (
-  rows: List<Row>,
+data Setup {
+  link_bytes: FewBytes,
+  fingerprint_bytes: FewBytes,
   entry_bytes: FewBytes,
-  batch_bytes: FewBytes,
-) {
+  batch_bytes: u8,
+}
+
+fn Setup.comparison(self) -> Comparison {
+  Comparison(
+    Link { round_trip_ms: 1000, bytes_per_second: @link_bytes },
+    Sizes {
+      fingerprint_bytes: @fingerprint_bytes,
+      entry_bytes: @entry_bytes,
+      batch_bytes: u32(@batch_bytes) + 1,
+    },
+  )
+}
+
+test "the result is that of a full comparison" (rows: List<Row>, setup: Setup) {
   (ship, shore) = model.catalogs_of(rows)
-  var comparison = Comparison(Sizes { fingerprint_bytes: 1, entry_bytes, batch_bytes })
+  var comparison = setup.comparison()
+  expect comparison.finish(Ends(ship, shore)).differences == model.full_comparison(ship, shore)
+}
+
+// Removes a run of keys from one side, or changes their values.
+data Run { first: u8, size: u8, effect: differences.Kind }
+
+fn catalogs_with(runs: [Run]) -> (Catalog, Catalog) {
+  var ship = model.numbered(256), shore = model.numbered(256)
+  for run in runs {
+    for number in Int(run.first)..=Int(run.first) + Int(run.size) / 4 {
+      key = model.key_of(number)
+      match run.effect {
+        :missing => _ = ship.values.swap_remove(key)
+        :extra => _ = shore.values.swap_remove(key)
+        :changed => shore.values[key] = 1
+      }
+    }
+  }
+
+  (ship, shore)
+}
+
+test "so is the result for larger catalogs that are mostly the same" (
+  runs: List<Run>,
+  setup: Setup,
+) {
+  (ship, shore) = catalogs_with(runs)
+  var comparison = setup.comparison()
   expect comparison.finish(Ends(ship, shore)).differences == model.full_comparison(ship, shore)
 }
 
 test "a listing may end just before a page does, with it, or just after" {
   shore = model.numbered(each(0, 99, 100, 101, 198, 199, 200))
-  var comparison = Comparison(usual)
+  var comparison = Comparison(satellite, usual)
+
+  // The shore's count may or may not be known beforehand.
+  if each(false, true) { comparison.pieces[0].stage = :to_list(shore.values.size) }
   expect comparison.finish(Ends(Catalog {}, shore)).differences
     == model.full_comparison(Catalog {}, shore)
 }
 
+// Runs the comparison to its end, and returns the batches that crossed the link.
+fn Comparison.shore_batches(edit self, ends: Ends) -> List<Batch> {
+  var batches = List<Batch>()
+  while @next_batch() is some(batch) {
+    @accept(ends.reply_to(batch))
+    if batch.side == :shore { batches.push(batch) }
+  }
+
+  batches
+}
+
+test "catalogs that are the same take one round trip, and a small one is listed at once" {
+  count = each(10, 2000)
+  var comparison = Comparison(satellite, usual)
+  batches = comparison.shore_batches(Ends(model.numbered(count), model.numbered(count)))
+  expect batches.size == 1
+  expect batches[0].requests.all(request => (request.question is :entries(_)) == (count == 10))
+}
+
+test "a batch stays within its size, however much differs" {
+  var shore = model.numbered(3000), comparison = Comparison(satellite, usual)
+  for number in 0..2500 by each(1, 40) { shore.values[model.key_of(number)] = 1 }
+  for batch in comparison.shore_batches(Ends(model.numbered(2000), shore)) {
+    bytes = batch.requests.sum(request => match request.question {
+      :entries(selection) => 30 * (selection.limit else panic("the shore always gets a limit"))
+      :count | :fingerprint => 40
+    })
+
+    expect bytes <= 3000
+  }
+}
+
+test "a new measurement of the link leaves the batch valid, and changes later splits" {
+  ends = Ends(model.numbered(2000), model.numbered(2000))
+  var slow = Comparison(satellite, usual), quick = Comparison(satellite, usual)
+  batch = quick.batch()
+  quick.set_link(Link { ..satellite, round_trip_ms: 0 })
+  quick.accept(ends.reply_to(batch))
+  expect quick.shore_batches(ends)[0].requests.size < slow.shore_batches(ends)[0].requests.size
+}
+
+// These take every kind of request.
+fn typical_ends() -> Ends { Ends(model.numbered(1000), model.numbered(1250)) }
+
 test "a repeated reply is stale, even after the end" {
-  ends = Ends(model.numbered(150), model.numbered(250))
-  var comparison = Comparison(usual)
+  ends = typical_ends()
+  var comparison = Comparison(satellite, usual)
   while comparison.next_batch() is some(batch) {
     comparison.accept(ends.reply_to(batch))
     expect comparison.accept(ends.reply_to(batch)) fails :stale
   }
 }
 
-test "a reply with too few or too many answers is refused" {
-  var comparison = Comparison(usual)
-  answers = List.filled(each(0, 2), Answer.entries([]))
-  expect comparison.accept(Reply {
-    batch_id: comparison.batch().id,
-    answers,
-  }) fails :wrong_answer_count
+// Returns answers that can be seen to be wrong, given the right one.
+fn spoiled(side: Side, request: Request, answer: Answer) -> List<Answer> {
+  match answer {
+    :count(_) => [:count(-1), :entries([])]
+    :fingerprint(summary) => [:fingerprint(Summary { ..summary, count: -1 }), :count(0)]
+    :entries(entries) => {
+      var wrong: List<Answer> = [:count(entries.size)]
+      if entries.size >= 2 { wrong.push(:entries(entries.reversed())) }
+      if request.range.end is some(key) {
+        wrong.push(:entries(entries + [Entry { key, fingerprint: Fingerprint.of(key, "") }]))
+      }
+
+      // The library knows how many of these there should be.
+      if request.question is :entries(selection) and (side == :shore or selection.step > 1) {
+        wrong.push(:entries(entries[1..]))
+      }
+
+      wrong
+    }
+  }
 }
 
-test "a listing that's out of order or over its limit is refused, and changes nothing" {
-  var comparison = Comparison(usual)
-  batch = comparison.batch()
-  entries = each(model.numbered(2).entries().reversed(), model.numbered(101).entries())
-  expect comparison.accept(Reply {
-    batch_id: batch.id,
-    answers: [:entries(entries)],
-  }) fails :bad_answer(0)
+fn Comparison.rejection_of(edit self, reply: Reply) -> Rejection? {
+  @accept(reply) catch rejection { return rejection }
+  none
+}
 
-  expect comparison == Comparison(usual)
+test "a malformed reply is refused at every stage, and changes nothing" {
+  ends = typical_ends()
+  var comparison = Comparison(satellite, usual)
+  while comparison.next_batch() is some(batch) {
+    before = comparison
+    reply = ends.reply_to(batch)
+    for answers in [copy reply.answers[1..], reply.answers + [:count(0)]] {
+      expect comparison.accept(Reply { ..reply, answers }) fails :wrong_answer_count
+    }
+
+    for at, request in batch.requests {
+      for answer in spoiled(batch.side, request, reply.answers[at]) {
+        var bad = copy reply
+        bad.answers[at] = answer
+        expect comparison.rejection_of(bad) == :bad_answer(at)
+      }
+    }
+
+    expect comparison == before
+    comparison.accept(reply)
+  }
+}
+
+test "a listing that's over its limit is refused" {
+  ends = Ends(Catalog {}, Catalog {})
+  var comparison = Comparison(satellite, usual)
+  comparison.accept(ends.reply_to(comparison.batch()))
+  reply = Reply {
+    ..ends.reply_to(comparison.batch()),
+    answers: [:entries(model.numbered(101).entries())],
+  }
+
+  expect comparison.accept(reply) fails :bad_answer(0)
 }
