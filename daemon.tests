@@ -4,12 +4,18 @@ import ./catalog { Entry, Fingerprint }
 import ./messages { Answer, Batch, Reply, Request, Summary }
 import ./model { Catalog }
 
-pub data Store { entries: List<Entry> }
+pub data Store { version: u64, entries: List<Entry> }
 
-pub fn Store.new(catalog: Catalog) -> Store { Store { entries: catalog.entries() } }
+pub fn Store.new(catalog: Catalog) -> Store {
+  Store { version: catalog.version, entries: catalog.entries() }
+}
 
 pub fn Store.reply_to(self, batch: Batch) -> Reply {
-  Reply { batch_id: batch.id, answers: batch.requests.map(request => @answer(request)) }
+  Reply {
+    batch_id: batch.id,
+    version: @version,
+    answers: batch.requests.map(request => @answer(request)),
+  }
 }
 
 fn Store.answer(self, request: Request) -> Answer {

@@ -19,6 +19,10 @@ pub data Batch {
   // The reply has to quote this.
   id: u64,
   side: Side,
+
+  // The version of that side's catalog that earlier answers came from. Answer from a snapshot of it
+  // if there is one, and otherwise from the latest.
+  version: u64?,
   requests: List<Request>,
 }
 
@@ -29,11 +33,15 @@ pub data Summary { count: Int, fingerprint: Fingerprint }
 // is refused like any other bad answer, and doesn't stop the daemon.
 pub type Answer = count(Int) | fingerprint(Summary) | entries(List<Entry>)
 
-// The answers to all of a batch's requests, in the same order.
-pub data Reply { batch_id: u64, answers: List<Answer> }
+// The answers to all of a batch's requests, in the same order, and all from one version of the
+// catalog. A version is any number that's never used for two different contents.
+pub data Reply { batch_id: u64, version: u64, answers: List<Answer> }
 
 // The id is a hash of what's asked, and not a counter. A counter would start again in the next
 // comparison, and a late reply could then be taken for the answer to other requests.
-pub fn Batch.new(side: Side, take requests: List<Request>) -> Batch {
-  Batch { id: xxh.xxh64(bytes.encode(requests), u64(Int(side))), side, requests }
+pub fn Batch.new(side: Side, version: u64?, take requests: List<Request>) -> Batch {
+  var hash = xxh.Xxh64.new(u64(Int(side)))
+  if version is some(number) { hash.add(number.be_bytes()) }
+  hash.add(bytes.encode(requests))
+  Batch { id: hash.digest(), side, version, requests }
 }

@@ -10,19 +10,35 @@ import ./messages { Answer, Batch, Reply, Side }
 import ./pieces { Piece }
 import ./plan { Outlook, Tally }
 
+// A comparison is `restarted` if the reply was from another version than that side's earlier ones.
+// The reply and all earlier answers are then dropped.
+pub type Progress = advanced | restarted
+
 // Why a reply wasn't used. It's `stale` if it isn't for the current batch, which is normal for a
 // late or repeated one. The other two mean that the daemon has a bug, or the reply was damaged.
 pub type Rejection = stale | wrong_answer_count | bad_answer(Size)
 
 pub data RangeStatus { range: KeyRange, is_settled: Bool }
 
-// The result of a finished comparison, in key order.
-pub data Report { differences: List<Difference> }
+// The differences between these two versions, in key order.
+pub data Report { ship_version: u64, shore_version: u64, differences: List<Difference> }
 
-pub type Comparison { link: Link, sizes: Sizes, pieces: List<Piece> }
+// The version that each side's answers have come from, once it has given any.
+data Versions { ship: u64? = none, shore: u64? = none }
+
+fn Versions.of(self, side: Side) -> u64? {
+  if side == :ship { @ship } else { @shore }
+}
+
+fn Versions.set(edit self, side: Side, version: u64) {
+  if side == :ship { @ship = version } else { @shore = version }
+}
+
+pub type Comparison { link: Link, sizes: Sizes, versions: Versions, pieces: List<Piece> }
 
 export fn Comparison.new(link: Link, sizes: Sizes) -> Comparison {
-  Comparison { link, sizes, pieces: [Piece { range: KeyRange.whole(), stage: :to_count }] }
+  first = Piece { range: KeyRange.whole(), stage: :to_count }
+  Comparison { link, sizes, versions: Versions {}, pieces: [first] }
 }
 
 // Gives a new measurement of the link. It guides later choices, and the current batch stays valid.
@@ -32,7 +48,8 @@ export fn Comparison.set_link(edit self, link: Link) { @link = link }
 // until a reply is accepted, so after an outage, just send it again.
 export fn Comparison.next_batch(self) -> Batch? {
   side = try @next_side()
-  Batch.new(side, @positions_to_ask(side).map(at => @pieces[at].request(@sizes)))
+  requests = @positions_to_ask(side).map(at => @pieces[at].request(@sizes))
+  Batch.new(side, @versions.of(side), requests)
 }
 
 // The ship's answers are free and lead to more requests for the shore, so they come first.
@@ -57,9 +74,14 @@ fn Comparison.positions_to_ask(self, side: Side) -> List<Size> {
 }
 
 // Takes in the reply to the current batch. If it fails, nothing has changed.
-export fn Comparison.accept(edit self, reply: Reply) fails Rejection {
+export fn Comparison.accept(edit self, reply: Reply) -> Progress fails Rejection {
   batch = @next_batch() else fail :stale
   if reply.batch_id != batch.id { fail :stale }
+
+  if batch.version is some(earlier) and reply.version != earlier {
+    self = Comparison(@link, @sizes)
+    return :restarted
+  }
 
   positions = @positions_to_ask(batch.side)
   if reply.answers.size != positions.size { fail :wrong_answer_count }
@@ -76,6 +98,8 @@ export fn Comparison.accept(edit self, reply: Reply) fails Rejection {
   }
 
   @pieces = next
+  @versions.set(batch.side, reply.version)
+  :advanced
 }
 
 fn Comparison.tally_of(self, positions: [Size], answers: [Answer]) -> Tally {
@@ -99,5 +123,9 @@ export fn Comparison.ranges(self) -> List<RangeStatus> {
 export fn Comparison.report(self) -> Report? {
   [only] = @pieces else return none
   :settled(differences) = only.stage else return none
-  Report { differences }
+  Report {
+    ship_version: @versions.ship else panic("it takes both sides to settle a range"),
+    shore_version: @versions.shore else panic("it takes both sides to settle a range"),
+    differences,
+  }
 }

@@ -22,7 +22,7 @@ fn Comparison.batch(self) -> Batch { @next_batch() else panic("it's finished") }
 fn Comparison.finish(edit self, ends: Ends) -> Report {
   while @next_batch() is some(batch) {
     expect @report() is none
-    @accept(ends.reply_to(batch))
+    expect @accept(ends.reply_to(batch)) == :advanced
     expect_exact_cover(@ranges())
   }
 
@@ -109,7 +109,7 @@ test "a listing may end just before a page does, with it, or just after" {
 fn Comparison.shore_batches(edit self, ends: Ends) -> List<Batch> {
   var batches = List<Batch>()
   while @next_batch() is some(batch) {
-    @accept(ends.reply_to(batch))
+    expect @accept(ends.reply_to(batch)) == :advanced
     if batch.side == :shore { batches.push(batch) }
   }
 
@@ -142,7 +142,7 @@ test "a new measurement of the link leaves the batch valid, and changes later sp
   var slow = Comparison(satellite, usual), quick = Comparison(satellite, usual)
   batch = quick.batch()
   quick.set_link(Link { ..satellite, round_trip_ms: 0 })
-  quick.accept(ends.reply_to(batch))
+  expect quick.accept(ends.reply_to(batch)) == :advanced
   expect quick.shore_batches(ends)[0].requests.size < slow.shore_batches(ends)[0].requests.size
 }
 
@@ -153,7 +153,7 @@ test "a repeated reply is stale, even after the end" {
   ends = typical_ends()
   var comparison = Comparison(satellite, usual)
   while comparison.next_batch() is some(batch) {
-    comparison.accept(ends.reply_to(batch))
+    expect comparison.accept(ends.reply_to(batch)) == :advanced
     expect comparison.accept(ends.reply_to(batch)) fails :stale
   }
 }
@@ -181,7 +181,7 @@ fn spoiled(side: Side, request: Request, answer: Answer) -> List<Answer> {
 }
 
 fn Comparison.rejection_of(edit self, reply: Reply) -> Rejection? {
-  @accept(reply) catch rejection { return rejection }
+  _ = @accept(reply) catch rejection { return rejection }
   none
 }
 
@@ -204,18 +204,81 @@ test "a malformed reply is refused at every stage, and changes nothing" {
     }
 
     expect comparison == before
-    comparison.accept(reply)
+    expect comparison.accept(reply) == :advanced
   }
 }
 
 test "a listing that's over its limit is refused" {
   ends = Ends(Catalog {}, Catalog {})
   var comparison = Comparison(satellite, usual)
-  comparison.accept(ends.reply_to(comparison.batch()))
+  expect comparison.accept(ends.reply_to(comparison.batch())) == :advanced
   reply = Reply {
     ..ends.reply_to(comparison.batch()),
     answers: [:entries(model.numbered(101).entries())],
   }
 
   expect comparison.accept(reply) fails :bad_answer(0)
+}
+
+// Gives the comparison up to this many replies, and returns whether it still wants more.
+fn Comparison.advance(edit self, ends: Ends, replies: Size) -> Bool {
+  for _ in 0..replies {
+    batch = @next_batch() else break
+    _ = @accept(ends.reply_to(batch))
+  }
+
+  @next_batch() is not none
+}
+
+test "a reply from another version drops all progress, whatever it holds" {
+  var comparison = Comparison(satellite, usual)
+  if not comparison.advance(typical_ends(), each(1..12)) { return }
+  batch = comparison.batch()
+  if batch.version is none { return }
+
+  expect batch.version == 1
+  expect comparison.accept(Reply { batch_id: batch.id, version: each(0, 2), answers: [] })
+    == :restarted
+  expect comparison == Comparison(satellite, usual)
+}
+
+// After some replies, one key changes in one catalog.
+data Update { replies_before: u8, side: Side, number: u8 }
+
+test "catalogs may change at any time, and the report is exact for the versions that it names" (
+  runs: List<Run>,
+  updates: List<Update>,
+  setup: Setup,
+) {
+  (first_ship, first_shore) = catalogs_with(runs)
+  var ships: List<Catalog> = [first_ship], shores: List<Catalog> = [first_shore]
+  var ends = Ends(first_ship, first_shore), comparison = setup.comparison()
+  for update in updates {
+    if not comparison.advance(ends, update.replies_before % 16) { break }
+
+    edit history = if update.side == :ship { ships } else { shores }
+    var latest = copy history[history.size - 1]
+    latest.version += 1
+    latest.values[model.key_of(update.number)] = u8.wrap(latest.version)
+    history.push(latest)
+    ends = Ends(ships[ships.size - 1], shores[shores.size - 1])
+  }
+
+  while comparison.advance(ends, 1) {}
+  report = comparison.finish(ends)
+  expect report.differences
+    == model.full_comparison(ships[report.ship_version - 1], shores[report.shore_version - 1])
+}
+
+test "a late reply about an earlier version doesn't restart the new comparison" {
+  before = typical_ends()
+  after = Ends { ..before, shore: Store { ..before.shore, version: 2 } }
+  var earlier = Comparison(satellite, usual), later = Comparison(satellite, usual)
+  while earlier.batch().side == :ship or earlier.batch().version is none {
+    _ = earlier.advance(before, 1)
+    _ = later.advance(after, 1)
+  }
+
+  expect earlier.batch().requests == later.batch().requests
+  expect later.accept(before.reply_to(earlier.batch())) fails :stale
 }
