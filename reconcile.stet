@@ -3,6 +3,8 @@
 // The library does no input or output. The daemon calls `next_batch`, has the batch answered by the
 // side that it names, and passes the reply to `accept`, until there's a `report`.
 
+import bytes { Bytes }
+import crc
 import ./catalog { KeyRange }
 import ./differences { Difference }
 import ./link { Link, Sizes }
@@ -35,6 +37,8 @@ fn Versions.set(edit self, side: Side, version: u64) {
 }
 
 pub type Comparison { link: Link, sizes: Sizes, versions: Versions, pieces: List<Piece> }
+
+Comparison is Bytes
 
 export fn Comparison.new(link: Link, sizes: Sizes) -> Comparison {
   first = Piece { range: KeyRange.whole(), stage: :to_count }
@@ -128,4 +132,24 @@ export fn Comparison.report(self) -> Report? {
     shore_version: @versions.shore else panic("it takes both sides to settle a range"),
     differences,
   }
+}
+
+// Returns a checkpoint that `resume` can go on from, even in another process.
+export fn Comparison.save(self) -> List<u8> {
+  var checkpoint = bytes.encode(self)
+  checkpoint.put_be32(crc.crc32(0, checkpoint))
+  checkpoint
+}
+
+// A checkpoint is `damaged` if it was cut short or altered. It's `unreadable` if it's intact, but
+// isn't one that this release knows. Either way, start a new comparison.
+pub type BadCheckpoint = damaged | unreadable
+
+// Returns the comparison as it was saved. A reply to the batch that was then in flight is still
+// good.
+export fn Comparison.resume(checkpoint: [u8]) -> Comparison fails BadCheckpoint {
+  size = checkpoint.size - 4
+  checksum = checkpoint.be32(size) else fail :damaged
+  if checksum != crc.crc32(0, checkpoint[..size]) { fail :damaged }
+  bytes.try_decode<Comparison>(checkpoint[..size]) else fail :unreadable
 }

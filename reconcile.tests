@@ -282,3 +282,62 @@ test "a late reply about an earlier version doesn't restart the new comparison" 
   expect earlier.batch().requests == later.batch().requests
   expect later.accept(before.reply_to(earlier.batch())) fails :stale
 }
+
+type Event = deliver | lose_reply | deliver_old(u8) | save | crash
+
+test "lost, late and repeated replies and crashes don't change the result" (
+  runs: List<Run>,
+  events: List<Event>,
+  setup: Setup,
+) {
+  (ship, shore) = catalogs_with(runs)
+  ends = Ends(ship, shore)
+  var comparison = setup.comparison(), checkpoint = comparison.save(), sent = List<Reply>()
+  for at, event in events {
+    // A link that keeps changing makes the work that's redone after a crash take another course.
+    comparison.set_link(Link { round_trip_ms: u32(at % 5) * 900, bytes_per_second: 10 })
+    batch = comparison.next_batch() else break
+    sent.push(ends.reply_to(batch))
+    match event {
+      :deliver => expect comparison.accept(sent[sent.size - 1]) == :advanced
+      :lose_reply => expect comparison.next_batch() == batch
+      :deliver_old(pick) => {
+        reply = sent[Int(pick) % sent.size]
+        is_current = reply == sent[sent.size - 1]
+        expect comparison.rejection_of(reply) == if is_current { none } else { some(:stale) }
+      }
+      :save => checkpoint = comparison.save()
+      :crash => comparison = Comparison.resume(checkpoint)
+    }
+  }
+
+  expect comparison.finish(ends).differences == model.full_comparison(ship, shore)
+}
+
+test "a checkpoint holds everything, at every stage" {
+  ends = typical_ends()
+  var comparison = Comparison(satellite, usual)
+  loop {
+    expect Comparison.resume(comparison.save()) == comparison
+    batch = comparison.next_batch() else break
+    expect comparison.accept(ends.reply_to(batch)) == :advanced
+  }
+}
+
+test "a checkpoint that's cut short or altered is refused" {
+  var comparison = Comparison(satellite, usual)
+  expect comparison.advance(Ends(model.numbered(200), model.numbered(201)), 4)
+  checkpoint = comparison.save()
+  for at in 0..checkpoint.size {
+    var altered = copy checkpoint
+    altered[at] ^= 1
+    expect Comparison.resume(altered) fails :damaged
+    expect Comparison.resume(checkpoint[..at]) fails :damaged
+  }
+}
+
+test "intact bytes that aren't a checkpoint are refused" {
+  var other = copy "something else".bytes
+  other.put_be32(crc.crc32(0, other))
+  expect Comparison.resume(other) fails :unreadable
+}
