@@ -1,0 +1,123 @@
+#include "store.h"
+
+#include <stdio.h>
+#include <stdlib.h>
+#include <string.h>
+
+void *resize(void *block, size_t count, size_t item_size) {
+  block = reallocarray(block, count ? count : 1, item_size);
+  if (block) return block;
+  perror("can't allocate");
+  exit(2);
+}
+
+static int compare_keys(const reconcile_U8List *a, const reconcile_U8List *b) {
+  size_t shared = a->size < b->size ? a->size : b->size;
+  int order = shared ? memcmp(a->data, b->data, shared) : 0;
+  return order ? order : (a->size > b->size) - (a->size < b->size);
+}
+
+static int compare_entries(const void *a, const void *b) {
+  return compare_keys(&((const reconcile_Entry *)a)->key, &((const reconcile_Entry *)b)->key);
+}
+
+void store_add(Store *store, const char *key, const char *value) {
+  if (store->size == store->capacity) {
+    store->capacity = store->capacity * 2 + 16;
+    store->entries = resize(store->entries, store->capacity, sizeof *store->entries);
+  }
+
+  size_t size = strlen(key);
+  uint8_t *bytes = memcpy(resize(NULL, size, 1), key, size);
+  reconcile_Bytes contents = {(const uint8_t *)value, strlen(value)};
+
+  // A capacity of 0 tells the library that a list isn't its own.
+  store->entries[store->size++] = (reconcile_Entry){
+    .key = {.data = bytes, .size = size, .capacity = 0},
+    .fingerprint = reconcile_Fingerprint_of((reconcile_Bytes){bytes, size}, contents),
+  };
+}
+
+bool store_seal(Store *store) {
+  if (store->size) qsort(store->entries, store->size, sizeof *store->entries, compare_entries);
+  store->totals = resize(store->totals, store->size + 1, sizeof *store->totals);
+  store->totals[0] = (reconcile_Fingerprint){0, 0};
+  for (size_t i = 0; i < store->size; i++) {
+    if (i > 0 && compare_entries(&store->entries[i - 1], &store->entries[i]) == 0) return false;
+    store->totals[i + 1] = reconcile_Fingerprint_plus(&store->totals[i], &store->entries[i].fingerprint);
+  }
+
+  // A database would use its commit number. Here, a hash of the contents does as well.
+  store->version = store->totals[store->size].low;
+  return true;
+}
+
+void store_free(Store *store) {
+  for (size_t i = 0; i < store->size; i++) free(store->entries[i].key.data);
+  free(store->entries);
+  free(store->totals);
+}
+
+// Returns how many of the store's keys come before this one.
+static size_t rank(const Store *store, const reconcile_U8List *key) {
+  size_t low = 0, high = store->size;
+  while (low < high) {
+    size_t middle = low + (high - low) / 2;
+    if (compare_keys(&store->entries[middle].key, key) < 0) low = middle + 1;
+    else high = middle;
+  }
+  return low;
+}
+
+static reconcile_EntryList select_entries(const Store *store, size_t from, size_t to, reconcile_Selection wanted) {
+  size_t step = (size_t)wanted.step, size = (to - from + step - 1) / step;
+  if (wanted.limit.is_some && size > (size_t)wanted.limit.value) size = (size_t)wanted.limit.value;
+
+  reconcile_Entry *entries = resize(NULL, size, sizeof *entries);
+  for (size_t i = 0; i < size; i++) entries[i] = store->entries[from + i * step];
+  return (reconcile_EntryList){.data = entries, .size = size, .capacity = 0};
+}
+
+static reconcile_Answer answer(const Store *store, const reconcile_Request *request) {
+  size_t from = rank(store, &request->range.start);
+  size_t to = request->range.end.is_some ? rank(store, &request->range.end.value) : store->size;
+  int64_t count = (int64_t)(to - from);
+
+  switch (request->question.kind) {
+  case reconcile_Question_count:
+    return (reconcile_Answer){.kind = reconcile_Answer_count, .count = count};
+  case reconcile_Question_fingerprint:
+    return (reconcile_Answer){
+      .kind = reconcile_Answer_fingerprint,
+      .fingerprint = {
+        .count = count,
+        .fingerprint = reconcile_Fingerprint_minus(&store->totals[to], &store->totals[from]),
+      },
+    };
+  case reconcile_Question_entries:
+    return (reconcile_Answer){
+      .kind = reconcile_Answer_entries,
+      .entries = select_entries(store, from, to, request->question.entries),
+    };
+  }
+  abort();
+}
+
+// This store keeps no snapshots, so it ignores the batch's version and answers from its own.
+reconcile_Reply store_reply(const Store *store, const reconcile_Batch *batch) {
+  size_t size = batch->requests.size;
+  reconcile_Answer *answers = resize(NULL, size, sizeof *answers);
+  for (size_t i = 0; i < size; i++) answers[i] = answer(store, &batch->requests.data[i]);
+  return (reconcile_Reply){
+    .batch_id = batch->id,
+    .version = store->version,
+    .answers = {.data = answers, .size = size, .capacity = 0},
+  };
+}
+
+void reply_free(reconcile_Reply *reply) {
+  for (size_t i = 0; i < reply->answers.size; i++) {
+    if (reply->answers.data[i].kind == reconcile_Answer_entries) free(reply->answers.data[i].entries.data);
+  }
+  free(reply->answers.data);
+}

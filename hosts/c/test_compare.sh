@@ -1,0 +1,51 @@
+# Tests the sample caller, whose path is the argument.
+set -eu
+
+compare=$1
+work=$(mktemp -d)
+trap 'rm -r "$work"' EXIT
+cd "$work"
+
+# Runs the caller, and expects an exit code and some words on its standard error.
+expect() {
+  code=$1 words=$2
+  shift 2
+  status=0
+  "$compare" "$@" >found 2>log || status=$?
+  if [ "$status" != "$code" ] || ! grep -q "$words" log; then
+    echo "compare $*: expected $code and '$words', but got $status and: $(cat log)"
+    exit 1
+  fi
+}
+
+seq -f 'item-%07.0f	in stock' 200000 >shore
+sed -e '/item-0000007/d' -e '/item-0150000/s/in stock/sold out/' -e '$a towel	in stock' shore >ship
+printf 'missing\titem-0000007\nchanged\titem-0150000\nextra\ttowel\n' >expected
+
+expect 0 'Finished. Round trips: 3\.' ship shore
+cmp found expected
+
+# After an outage, another process has only the rest to do.
+expect 1 'progress is saved' ship shore checkpoint 1
+cmp found /dev/null
+expect 0 'Round trips: 2\.' ship shore checkpoint
+cmp found expected
+test ! -e checkpoint
+
+# A key changes during the outage, in a range that was already settled.
+expect 1 'progress is saved' ship shore checkpoint 1
+sed -i '/item-0080000/s/in stock/sold out/' shore
+expect 0 'started again' ship shore checkpoint
+sed '1a changed	item-0080000' expected | cmp found -
+
+expect 1 'progress is saved' ship shore checkpoint 1
+truncate -s -1 checkpoint
+expect 2 "isn't a usable checkpoint" ship shore checkpoint
+
+expect 0 'Finished' /dev/null /dev/null
+cmp found /dev/null
+
+printf 'a\t1\na\t2\n' >repeated
+expect 2 'a key is repeated' repeated shore
+expect 2 'No such file' ship nowhere
+expect 2 'usage' ship
