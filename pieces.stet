@@ -127,9 +127,28 @@ fn after_page(range: KeyRange, left: Size?, page: [Entry], sizes: Sizes) -> List
   ])
 }
 
+// The parts that take the place of the piece at a position.
+pub data Replacement { at: Size, parts: List<Piece> }
+
+// The replacements have to be in order of position.
+pub fn with_replacements(take pieces: List<Piece>, replacements: [Replacement]) -> List<Piece> {
+  var next = List<Piece>(), used = 0
+  next.reserve(pieces.size)
+  for at, piece in take pieces {
+    if used < replacements.size and replacements[used].at == at {
+      for part in replacements[used].parts { add(edit next, part) }
+      used += 1
+    } else {
+      add(edit next, piece)
+    }
+  }
+
+  next
+}
+
 // Adds the next piece in key order. Settled neighbors are joined, so that the list stays as short
 // as the work that's pending, and a finished comparison is a single piece.
-pub fn add(edit pieces: List<Piece>, take piece: Piece) {
+fn add(edit pieces: List<Piece>, take piece: Piece) {
   if edit pieces.last() is some(last)
       and edit last.stage is :settled(earlier)
       and piece.stage is :settled(later) {

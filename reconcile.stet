@@ -9,7 +9,7 @@ import ./catalog { KeyRange }
 import ./differences { Difference }
 import ./link { Link, Sizes }
 import ./messages { Answer, Batch, Reply, Side }
-import ./pieces { Piece }
+import ./pieces { Piece, Replacement }
 import ./plan { Outlook, Tally }
 
 // A comparison is `restarted` if the reply was from another version than that side's earlier ones.
@@ -91,17 +91,13 @@ export fn Comparison.accept(edit self, reply: Reply) -> Progress fails Rejection
   if reply.answers.size != positions.size { fail :wrong_answer_count }
 
   outlook = Outlook { link: @link, sizes: @sizes, tally: @tally_of(positions, reply.answers) }
-  var replacements = Map<Size, List<Piece>>()
+  var replacements = List<Replacement>()
   for index, at in positions {
-    replacements[at] = @pieces[at].after(reply.answers[index], outlook) else fail :bad_answer(index)
+    parts = @pieces[at].after(reply.answers[index], outlook) else fail :bad_answer(index)
+    replacements.push(Replacement { at, parts })
   }
 
-  var next = List<Piece>()
-  for at, piece in take replace(edit @pieces, []) {
-    for part in take (replacements.swap_remove(at) else [piece]) { pieces.add(edit next, part) }
-  }
-
-  @pieces = next
+  @pieces = pieces.with_replacements(replace(edit @pieces, []), replacements)
   @versions.set(batch.side, reply.version)
   :advanced
 }
