@@ -14,3 +14,6 @@ build() {
 
 build compare
 sh hosts/c/test_compare.sh "$work/compare"
+
+build test_large
+"$work/test_large" 1000000
