@@ -44,9 +44,19 @@ pub fn KeyRange.has(self, key: [u8]) -> Bool {
   @start <= key and if @end is some(end) { key < end } else { true }
 }
 
+pub spec fn is_in_order(entries: [Entry]) -> Bool {
+  every j in 0..entries.size {
+    every i in 0..j { entries[i].key < entries[j].key }
+  }
+}
+
 // Returns whether the entries are all in this range, in key order, with no key repeated.
 pub fn KeyRange.holds_in_order(self, entries: [Entry]) -> Bool {
+  claim result == (is_in_order(entries) and every entry in entries { @has(entry.key) })
+
   for at, entry in entries {
+    invariant is_in_order(entries[..at]) and every i in 0..at { @has(entries[i].key) }
+
     if not @has(entry.key) or (at > 0 and entries[at - 1].key >= entry.key) { return false }
   }
 

@@ -20,6 +20,26 @@ pub data Split { count: Size, step: Size } where 1 <= step < count
 
 pub data Piece { range: KeyRange, stage: Stage }
 
+// Whether the pieces run from one end of the range to the other, with no gap or overlap.
+pub spec fn tiles(pieces: [Piece], range: KeyRange) -> Bool {
+  pieces.size > 0
+    and pieces[0].range.start == range.start
+    and pieces[pieces.size - 1].range.end == range.end
+    and every piece in pieces { piece.range.has(piece.range.start) }
+    and every at in 1..pieces.size { pieces[at - 1].range.end == pieces[at].range.start }
+}
+
+pub proof fn tiles_cover_once(pieces: [Piece], range: KeyRange, key: [u8]) {
+  require tiles(pieces, range)
+  claim pieces.count(piece => piece.range.has(key)) == if range.has(key) { 1 } else { 0 }
+  claim range.has(range.start)
+
+  last = pieces.size - 1
+  if last > 0 {
+    tiles_cover_once(pieces[..last], KeyRange { ..range, end: pieces[last].range.start }, key)
+  }
+}
+
 // Returns the side that has to answer next, or none if the piece is settled.
 pub fn Piece.waits_for(self) -> Side? {
   match @stage {
@@ -61,6 +81,9 @@ fn page_limit(left: Size?, sizes: Sizes) -> Size {
 
 // Returns the pieces that take this one's place, or none if that can't be its request's answer.
 pub fn Piece.after(self, answer: Answer, outlook: Outlook) -> List<Piece>? {
+  proved require @range.has(@range.start)
+  claim if result is some(parts) { tiles(parts, @range) }
+
   if answer is :entries(entries) and not @range.holds_in_order(entries) { return none }
 
   stage: Stage = match (@stage, answer) {
@@ -97,6 +120,9 @@ fn after_summaries(ship: Summary, shore: Summary, outlook: Outlook) -> Stage? {
 
 // Each cut starts a part, except that the first part starts where the range does.
 fn after_cuts(range: KeyRange, split: Split, cuts: [Entry]) -> List<Piece>? {
+  proved require range.holds_in_order(cuts)
+  claim if result is some(parts) { tiles(parts, range) }
+
   if cuts.size != split.count.ceil_div(split.step) { return none }
 
   List.filled_by(cuts.size, at => Piece {
@@ -109,6 +135,9 @@ fn after_cuts(range: KeyRange, split: Split, cuts: [Entry]) -> List<Piece>? {
 }
 
 fn after_page(range: KeyRange, left: Size?, page: [Entry], sizes: Sizes) -> List<Piece>? {
+  proved require range.has(range.start) and range.holds_in_order(page)
+  claim if result is some(parts) { tiles(parts, range) }
+
   limit = page_limit(left, sizes)
   if page.size > limit { return none }
 
@@ -132,11 +161,20 @@ pub data Replacement { at: Size, parts: List<Piece> }
 
 // The replacements have to be in order of position.
 pub fn with_replacements(take pieces: List<Piece>, replacements: [Replacement]) -> List<Piece> {
+  proved require tiles(pieces, KeyRange.whole())
+  proved require every each in replacements {
+    each.at < pieces.size and tiles(each.parts, pieces[each.at].range)
+  }
+
+  claim tiles(result, KeyRange.whole())
+
   var next = List<Piece>(), used = 0
   next.reserve(pieces.size)
   for at, piece in take pieces {
+    invariant reaches(next, if at == 0 { some([]) } else { (old pieces)[at - 1].range.end })
+
     if used < replacements.size and replacements[used].at == at {
-      for part in replacements[used].parts { add(edit next, part) }
+      add_all(edit next, replacements[used].parts)
       used += 1
     } else {
       add(edit next, piece)
@@ -146,9 +184,34 @@ pub fn with_replacements(take pieces: List<Piece>, replacements: [Replacement]) 
   next
 }
 
+// Whether the pieces cover the key space as far as `end`.
+spec fn reaches(pieces: [Piece], end: List<u8>?) -> Bool {
+  if pieces.is_empty() {
+    end is some(key) and key.is_empty()
+  } else {
+    tiles(pieces, KeyRange { start: [], end })
+  }
+}
+
+fn add_all(edit pieces: List<Piece>, parts: [Piece]) {
+  spec range = KeyRange { start: parts[0].range.start, end: parts[parts.size - 1].range.end }
+  proved require parts.size > 0 and tiles(parts, range) and reaches(pieces, range.start)
+  claim tiles(pieces, KeyRange { start: [], end: range.end })
+
+  for at, part in parts {
+    invariant at == 0 or pieces.size > 0
+    invariant reaches(pieces, if at == 0 { some(range.start) } else { parts[at - 1].range.end })
+
+    add(edit pieces, part)
+  }
+}
+
 // Adds the next piece in key order. Settled neighbors are joined, so that the list stays as short
 // as the work that's pending, and a finished comparison is a single piece.
 fn add(edit pieces: List<Piece>, take piece: Piece) {
+  proved require reaches(pieces, piece.range.start) and piece.range.has(piece.range.start)
+  claim tiles(pieces, KeyRange { start: [], end: piece.range.end })
+
   if edit pieces.last() is some(last)
       and edit last.stage is :settled(earlier)
       and piece.stage is :settled(later) {

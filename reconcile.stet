@@ -9,7 +9,7 @@ import ./catalog { KeyRange }
 import ./differences { Difference }
 import ./link { Link, Sizes }
 import ./messages { Answer, Batch, Reply, Side }
-import ./pieces { Piece, Replacement }
+import ./pieces { Piece, Replacement, tiles }
 import ./plan { Outlook, Tally }
 
 // A comparison is `restarted` if the reply was from another version than that side's earlier ones.
@@ -37,6 +37,7 @@ fn Versions.set(edit self, side: Side, version: u64) {
 }
 
 pub type Comparison { link: Link, sizes: Sizes, versions: Versions, pieces: List<Piece> }
+  claim tiles(@pieces, KeyRange.whole())
 
 Comparison is Bytes
 
@@ -116,6 +117,11 @@ fn Comparison.tally_of(self, positions: [Size], answers: [Answer]) -> Tally {
 
 // Returns the settled and pending ranges, in key order.
 export fn Comparison.ranges(self) -> List<RangeStatus> {
+  // **Coverage.** Every key is in exactly one of them.
+  claim every key: List<u8> { result.count(status => status.range.has(key)) == 1 } by {
+    pieces.tiles_cover_once(@pieces, KeyRange.whole(), key)
+  }
+
   @pieces.map(piece => RangeStatus { range: piece.range, is_settled: piece.stage is :settled(_) })
 }
 

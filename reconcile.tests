@@ -341,3 +341,34 @@ test "intact bytes that aren't a checkpoint are refused" {
   other.put_be32(crc.crc32(0, other))
   expect Comparison.resume(other) fails :unreadable
 }
+
+// This is written just as a Comparison is, but its pieces can be anything.
+data Forgery is Bytes { link: Link, sizes: Sizes, versions: Versions, pieces: List<Piece> }
+
+fn Forgery.save(self) -> List<u8> {
+  var checkpoint = bytes.encode(self)
+  checkpoint.put_be32(crc.crc32(0, checkpoint))
+  checkpoint
+}
+
+test "a checkpoint whose ranges leave a gap or overlap is refused" {
+  var comparison = Comparison(satellite, usual)
+  expect comparison.advance(typical_ends(), 2)
+  var forgery = Forgery {
+    link: satellite,
+    sizes: usual,
+    versions: comparison.versions,
+    pieces: comparison.pieces,
+  }
+
+  expect Comparison.resume(forgery.save()) == comparison
+
+  at = each(0..forgery.pieces.size)
+  if each(false, true) {
+    _ = forgery.pieces.remove(at)
+  } else {
+    forgery.pieces.insert(at, forgery.pieces[at])
+  }
+
+  expect Comparison.resume(forgery.save()) fails :unreadable
+}
