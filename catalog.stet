@@ -50,6 +50,10 @@ pub spec fn is_in_order(entries: [Entry]) -> Bool {
   }
 }
 
+pub spec fn has_key(entries: [Entry], key: [u8]) -> Bool {
+  any entry in entries { entry.key == key }
+}
+
 // Returns whether the entries are all in this range, in key order, with no key repeated.
 pub fn KeyRange.holds_in_order(self, entries: [Entry]) -> Bool {
   claim result == (is_in_order(entries) and every entry in entries { @has(entry.key) })

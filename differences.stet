@@ -1,6 +1,6 @@
 // Compares the two sides' listings of a range.
 
-import ./catalog { Entry }
+import ./catalog { Entry, has_key }
 
 // A `missing` key is only ashore, an `extra` one is only on the ship, and a `changed` one is in
 // both catalogs with different values.
@@ -8,10 +8,66 @@ pub type Kind = missing | extra | changed
 
 pub data Difference { key: List<u8>, kind: Kind }
 
+pub spec fn is_in_order(found: [Difference]) -> Bool {
+  every j in 0..found.size {
+    every i in 0..j { found[i].key < found[j].key }
+  }
+}
+
+pub spec fn names(found: [Difference], key: [u8]) -> Bool {
+  any each in found { each.key == key }
+}
+
+// Whether the two listings really differ in this way.
+spec fn is_real(difference: Difference, ship: [Entry], shore: [Entry]) -> Bool {
+  key = difference.key
+  match difference.kind {
+    :missing => has_key(shore, key) and not has_key(ship, key)
+    :extra => has_key(ship, key) and not has_key(shore, key)
+    :changed => any ours in ship {
+      any theirs in shore {
+        ours.key == key and theirs.key == key and ours.fingerprint != theirs.fingerprint
+      }
+    }
+  }
+}
+
+// Whether these are real differences, and name every entry that the other side doesn't also have.
+pub spec fn are_between(found: [Difference], ship: [Entry], shore: [Entry]) -> Bool {
+  is_in_order(found)
+    and every each in found { is_real(each, ship, shore) }
+    and every entry in ship { shore.has(entry) or names(found, entry.key) }
+    and every entry in shore { ship.has(entry) or names(found, entry.key) }
+}
+
 // Returns the differences in key order. Each listing has to be in key order, with no key repeated.
 pub fn between(ship: [Entry], shore: [Entry]) -> List<Difference> {
+  claim if catalog.is_in_order(ship) and catalog.is_in_order(shore) {
+    are_between(result, ship, shore)
+  }
+
+  spec is_sorted = catalog.is_in_order(ship) and catalog.is_in_order(shore)
   var found = List<Difference>(), ship_at = 0, shore_at = 0
   while ship_at < ship.size or shore_at < shore.size {
+    invariant 0 <= ship_at <= ship.size and 0 <= shore_at <= shore.size
+    invariant if is_sorted {
+      is_in_order(found) and every each in found { is_real(each, ship, shore) }
+    }
+
+    invariant every i in 0..ship_at { shore.has(ship[i]) or names(found, ship[i].key) }
+    invariant every i in 0..shore_at { ship.has(shore[i]) or names(found, shore[i].key) }
+
+    // Whatever has been passed comes before whatever is next, on either side.
+    invariant if is_sorted and ship_at < ship.size {
+      every each in found { each.key < ship[ship_at].key }
+        and every i in 0..shore_at { shore[i].key < ship[ship_at].key }
+    }
+
+    invariant if is_sorted and shore_at < shore.size {
+      every each in found { each.key < shore[shore_at].key }
+        and every i in 0..ship_at { ship[i].key < shore[shore_at].key }
+    }
+
     if shore_at == shore.size or (ship_at < ship.size and ship[ship_at].key < shore[shore_at].key) {
       found.push(Difference { key: ship[ship_at].key, kind: :extra })
       ship_at += 1
