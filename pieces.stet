@@ -5,6 +5,7 @@ import ./differences { Difference }
 import ./link { Sizes }
 import ./messages { Answer, Question, Request, Selection, Side, Summary }
 import ./plan { Counts, Outlook }
+import ./truth { World, has_no_collision, is_exact, is_honest, lists, snapshot_of }
 
 pub type Stage =
   | to_count             // The first piece, which waits for the size of the ship's catalog.
@@ -38,6 +39,20 @@ pub proof fn tiles_cover_once(pieces: [Piece], range: KeyRange, key: [u8]) {
   if last > 0 {
     tiles_cover_once(pieces[..last], KeyRange { ..range, end: pieces[last].range.start }, key)
   }
+}
+
+// Whether what the piece has learned is so in this world.
+pub spec fn is_true(piece: Piece, world: World) -> Bool {
+  match piece.stage {
+    :to_count | :to_split(_) | :to_summarize | :to_list(_) => true
+    :summarized(summary) => world.shore.summaries.get(piece.range) == summary
+    :listed(entries) => lists(entries, world.shore, piece.range)
+    :settled(found) => is_exact(found, world, piece.range)
+  }
+}
+
+pub spec fn are_true(pieces: [Piece], world: World) -> Bool {
+  every piece in pieces { is_true(piece, world) }
 }
 
 // Returns the side that has to answer next, or none if the piece is settled.
@@ -79,10 +94,22 @@ fn page_limit(left: Size?, sizes: Sizes) -> Size {
   max(if left is some(count) { min(count + 1, most) } else { most }, 2)
 }
 
+// Whether the parts cover the piece's range, and hold nothing false unless it or its answer did.
+pub spec fn follows_from(parts: [Piece], piece: Piece, answer: Answer, sizes: Sizes) -> Bool {
+  side = piece.waits_for() else return false
+  tiles(parts, piece.range) and every world: World {
+    if is_true(piece, world)
+        and has_no_collision(world)
+        and is_honest(answer, piece.request(sizes), snapshot_of(world, side)) {
+      are_true(parts, world)
+    }
+  }
+}
+
 // Returns the pieces that take this one's place, or none if that can't be its request's answer.
 pub fn Piece.after(self, answer: Answer, outlook: Outlook) -> List<Piece>? {
   proved require @range.has(@range.start)
-  claim if result is some(parts) { tiles(parts, @range) }
+  claim if result is some(parts) { follows_from(parts, self, answer, outlook.sizes) }
 
   if answer is :entries(entries) and not @range.holds_in_order(entries) { return none }
 
@@ -122,6 +149,9 @@ fn after_summaries(ship: Summary, shore: Summary, outlook: Outlook) -> Stage? {
 fn after_cuts(range: KeyRange, split: Split, cuts: [Entry]) -> List<Piece>? {
   proved require range.holds_in_order(cuts)
   claim if result is some(parts) { tiles(parts, range) }
+  claim if result is some(parts) {
+    every part in parts { part.stage is :to_summarize }
+  }
 
   if cuts.size != split.count.ceil_div(split.step) { return none }
 
@@ -137,6 +167,11 @@ fn after_cuts(range: KeyRange, split: Split, cuts: [Entry]) -> List<Piece>? {
 fn after_page(range: KeyRange, left: Size?, page: [Entry], sizes: Sizes) -> List<Piece>? {
   proved require range.has(range.start) and range.holds_in_order(page)
   claim if result is some(parts) { tiles(parts, range) }
+  claim if result is some(parts) {
+    every world: World {
+      if truth.is_page(page, page_limit(left, sizes), world.shore, range) { are_true(parts, world) }
+    }
+  }
 
   limit = page_limit(left, sizes)
   if page.size > limit { return none }
@@ -167,11 +202,22 @@ pub fn with_replacements(take pieces: List<Piece>, replacements: [Replacement]) 
   }
 
   claim tiles(result, KeyRange.whole())
+  claim every world: World {
+    if are_true(pieces, world) and every each in replacements { are_true(each.parts, world) } {
+      are_true(result, world)
+    }
+  }
 
   var next = List<Piece>(), used = 0
   next.reserve(pieces.size)
   for at, piece in take pieces {
     invariant reaches(next, if at == 0 { some([]) } else { (old pieces)[at - 1].range.end })
+    invariant every world: World {
+      if are_true(old pieces, world)
+          and every each in replacements { are_true(each.parts, world) } {
+        are_true(next, world)
+      }
+    }
 
     if used < replacements.size and replacements[used].at == at {
       add_all(edit next, replacements[used].parts)
@@ -197,10 +243,16 @@ fn add_all(edit pieces: List<Piece>, parts: [Piece]) {
   spec range = KeyRange { start: parts[0].range.start, end: parts[parts.size - 1].range.end }
   proved require parts.size > 0 and tiles(parts, range) and reaches(pieces, range.start)
   claim tiles(pieces, KeyRange { start: [], end: range.end })
+  claim every world: World {
+    if are_true(old pieces, world) and are_true(parts, world) { are_true(pieces, world) }
+  }
 
   for at, part in parts {
     invariant at == 0 or pieces.size > 0
     invariant reaches(pieces, if at == 0 { some(range.start) } else { parts[at - 1].range.end })
+    invariant every world: World {
+      if are_true(old pieces, world) and are_true(parts, world) { are_true(pieces, world) }
+    }
 
     add(edit pieces, part)
   }
@@ -211,6 +263,9 @@ fn add_all(edit pieces: List<Piece>, parts: [Piece]) {
 fn add(edit pieces: List<Piece>, take piece: Piece) {
   proved require reaches(pieces, piece.range.start) and piece.range.has(piece.range.start)
   claim tiles(pieces, KeyRange { start: [], end: piece.range.end })
+  claim every world: World {
+    if are_true(old pieces, world) and is_true(piece, world) { are_true(pieces, world) }
+  }
 
   if edit pieces.last() is some(last)
       and edit last.stage is :settled(earlier)

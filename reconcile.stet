@@ -11,6 +11,7 @@ import ./link { Link, Sizes }
 import ./messages { Answer, Batch, Reply, Side }
 import ./pieces { Piece, Replacement, tiles }
 import ./plan { Outlook, Tally }
+import ./truth { World }
 
 // A comparison is `restarted` if the reply was from another version than that side's earlier ones.
 // The reply and all earlier answers are then dropped.
@@ -41,13 +42,28 @@ pub type Comparison { link: Link, sizes: Sizes, versions: Versions, pieces: List
 
 Comparison is Bytes
 
+// **The right answer.** Whether all that the comparison has learned is so in this world, unless
+// it's about other versions. `new` makes this hold, each change keeps it, and `report` relies on
+// it.
+spec fn is_sound(comparison: Comparison, world: World) -> Bool {
+  (comparison.versions.ship is some(ship) and ship != world.ship.version)
+    or (comparison.versions.shore is some(shore) and shore != world.shore.version)
+    or pieces.are_true(comparison.pieces, world)
+}
+
 export fn Comparison.new(link: Link, sizes: Sizes) -> Comparison {
+  claim every world: World { is_sound(result, world) }
+
   first = Piece { range: KeyRange.whole(), stage: :to_count }
   Comparison { link, sizes, versions: Versions {}, pieces: [first] }
 }
 
 // Gives a new measurement of the link. It guides later choices, and the current batch stays valid.
-export fn Comparison.set_link(edit self, link: Link) { @link = link }
+export fn Comparison.set_link(edit self, link: Link) {
+  claim identical(self, Comparison { ..old self, link })
+
+  @link = link
+}
 
 // Returns the requests to answer next, or none if the comparison is finished. It's the same batch
 // until a reply is accepted, so after an outage, just send it again.
@@ -66,6 +82,8 @@ fn Comparison.next_side(self) -> Side? {
 // Returns the positions of the pieces in the side's next batch. The lowest keys go first, so that a
 // long comparison finishes with those before it makes many more pieces elsewhere.
 fn Comparison.positions_to_ask(self, side: Side) -> List<Size> {
+  claim every at in result { at < @pieces.size and @pieces[at].waits_for() == side }
+
   var positions = List<Size>(), room = Int(@sizes.batch_bytes)
   for at, piece in @pieces {
     cost = piece.link_bytes(@sizes)
@@ -80,6 +98,18 @@ fn Comparison.positions_to_ask(self, side: Side) -> List<Size> {
 
 // Takes in the reply to the current batch. If it fails, nothing has changed.
 export fn Comparison.accept(edit self, reply: Reply) -> Progress fails Rejection {
+  claim if fails { identical(self, old self) }
+
+  claim if succeeds and (old self).next_batch() is some(asked) {
+    every world: World {
+      if is_sound(old self, world)
+          and truth.has_no_collision(world)
+          and truth.is_honest_reply(reply, asked, world) {
+        is_sound(self, world)
+      }
+    }
+  }
+
   batch = @next_batch() else fail :stale
   if reply.batch_id != batch.id { fail :stale }
 
@@ -88,19 +118,42 @@ export fn Comparison.accept(edit self, reply: Reply) -> Progress fails Rejection
     return :restarted
   }
 
-  positions = @positions_to_ask(batch.side)
-  if reply.answers.size != positions.size { fail :wrong_answer_count }
-
-  outlook = Outlook { link: @link, sizes: @sizes, tally: @tally_of(positions, reply.answers) }
-  var replacements = List<Replacement>()
-  for index, at in positions {
-    parts = @pieces[at].after(reply.answers[index], outlook) else fail :bad_answer(index)
-    replacements.push(Replacement { at, parts })
-  }
-
+  replacements = @replacements_for(batch.side, reply.answers)
   @pieces = pieces.with_replacements(replace(edit @pieces, []), replacements)
   @versions.set(batch.side, reply.version)
   :advanced
+}
+
+// Checks the answers to the side's batch, and returns what becomes of each piece that was in it.
+fn Comparison.replacements_for(self, side: Side, answers: [Answer]) -> List<Replacement>
+    fails Rejection {
+  spec asked = @positions_to_ask(side)
+  claim if succeeds {
+    answers.size == asked.size and result.size == asked.size and every index, each in result {
+      each.at == asked[index]
+        and each.at < @pieces.size
+        and pieces.follows_from(each.parts, @pieces[each.at], answers[index], @sizes)
+    }
+  }
+
+  positions = @positions_to_ask(side)
+  if answers.size != positions.size { fail :wrong_answer_count }
+
+  outlook = Outlook { link: @link, sizes: @sizes, tally: @tally_of(positions, answers) }
+  var replacements = List<Replacement>()
+  for index, at in positions {
+    invariant replacements.size == index
+    invariant every done, each in replacements {
+      each.at == positions[done]
+        and each.at < @pieces.size
+        and pieces.follows_from(each.parts, @pieces[each.at], answers[done], @sizes)
+    }
+
+    parts = @pieces[at].after(answers[index], outlook) else fail :bad_answer(index)
+    replacements.push(Replacement { at, parts })
+  }
+
+  replacements
 }
 
 fn Comparison.tally_of(self, positions: [Size], answers: [Answer]) -> Tally {
@@ -127,12 +180,24 @@ export fn Comparison.ranges(self) -> List<RangeStatus> {
 
 // Returns the differences, or none if the comparison isn't finished.
 export fn Comparison.report(self) -> Report? {
+  claim if result is some(report) {
+    every world: World {
+      if is_sound(self, world)
+          and world.ship.version == report.ship_version
+          and world.shore.version == report.shore_version {
+        differences.is_in_order(report.differences) and every each: Difference {
+          report.differences.has(each) == (truth.difference_at(world, each.key) == each.kind)
+        }
+      }
+    }
+  }
+
   [only] = @pieces else return none
-  :settled(differences) = only.stage else return none
+  :settled(found) = only.stage else return none
   Report {
     ship_version: @versions.ship else panic("it takes both sides to settle a range"),
     shore_version: @versions.shore else panic("it takes both sides to settle a range"),
-    differences,
+    differences: found,
   }
 }
 

@@ -1,0 +1,108 @@
+// The terms in which the claims say that a result is right. None of this is ever run.
+
+import ./catalog { Entry, Fingerprint, KeyRange }
+import ./differences { Difference, Kind }
+import ./messages { Answer, Batch, Reply, Request, Side, Summary }
+
+// One version of a catalog, with the summary that the daemon gives for each range that it's asked
+// about. Nothing is assumed of how it works those out.
+pub spec data Snapshot {
+  version: u64,
+  entries: SpecMap<List<u8>, Fingerprint>,
+  summaries: SpecMap<KeyRange, Summary>,
+}
+
+pub spec data World { ship: Snapshot, shore: Snapshot }
+
+pub spec fn snapshot_of(world: World, side: Side) -> Snapshot {
+  if side == :ship { world.ship } else { world.shore }
+}
+
+// What a full comparison says of one key.
+pub spec fn difference_at(world: World, key: [u8]) -> Kind? {
+  match (world.ship.entries.get(key), world.shore.entries.get(key)) {
+    (none, none) => none
+    (none, some(_)) => some(:missing)
+    (some(_), none) => some(:extra)
+    (some(ours), some(theirs)) => if ours == theirs { none } else { some(:changed) }
+  }
+}
+
+// Whether these are just the range's differences, each once, in key order.
+pub spec fn is_exact(found: [Difference], world: World, range: KeyRange) -> Bool {
+  differences.is_in_order(found)
+    and every each in found {
+      range.has(each.key) and difference_at(world, each.key) == each.kind
+    }
+    and every key: List<u8> {
+      if range.has(key) and difference_at(world, key) is not none { differences.names(found, key) }
+    }
+}
+
+// Whether these are just the snapshot's entries in the range, in key order.
+pub spec fn lists(entries: [Entry], snapshot: Snapshot, range: KeyRange) -> Bool {
+  catalog.is_in_order(entries)
+    and every entry in entries {
+      range.has(entry.key) and snapshot.entries.get(entry.key) == entry.fingerprint
+    }
+    and every key: List<u8> {
+      if range.has(key) and snapshot.entries.has(key) { catalog.has_key(entries, key) }
+    }
+}
+
+// Whether this is the snapshot's answer to the request. Counts and the keys to cut at can't affect
+// the result, so they may be anything.
+pub spec fn is_honest(answer: Answer, request: Request, snapshot: Snapshot) -> Bool {
+  match (request.question, answer) {
+    (:fingerprint, :fingerprint(summary)) => snapshot.summaries.get(request.range) == summary
+    (:entries(selection), :entries(entries)) if selection.step == 1 =>
+      is_page(entries, selection.limit, snapshot, request.range)
+    else => true
+  }
+}
+
+// Whether these are entries of the snapshot, and leave none out, except past the end of a full
+// page.
+pub spec fn is_page(entries: [Entry], limit: Size?, snapshot: Snapshot, range: KeyRange) -> Bool {
+  every entry in entries { snapshot.entries.get(entry.key) == entry.fingerprint }
+    and every key: List<u8> {
+      if range.has(key) and snapshot.entries.has(key) {
+        catalog.has_key(entries, key)
+          or (limit == entries.size and every entry in entries { entry.key < key })
+      }
+    }
+}
+
+// Whether the reply is honest, if it's for this batch and from this world's version of the catalog.
+// Any other reply may say anything at all.
+pub spec fn is_honest_reply(reply: Reply, batch: Batch, world: World) -> Bool {
+  snapshot = snapshot_of(world, batch.side)
+  if reply.batch_id != batch.id or reply.version != snapshot.version { return true }
+  every at in 0..min(reply.answers.size, batch.requests.size) {
+    is_honest(reply.answers[at], batch.requests[at], snapshot)
+  }
+}
+
+// Whether the two sides only give the same summary for a range if they have the same entries in it.
+pub spec fn has_no_collision(world: World) -> Bool {
+  every range: KeyRange {
+    if world.ship.summaries.has(range)
+        and world.ship.summaries.get(range) == world.shore.summaries.get(range) {
+      every key: List<u8> {
+        if range.has(key) { difference_at(world, key) is none }
+      }
+    }
+  }
+}
+
+pub proof fn listings_give_exact_differences(
+  ship: [Entry],
+  shore: [Entry],
+  found: [Difference],
+  world: World,
+  range: KeyRange,
+) {
+  require lists(ship, world.ship, range), lists(shore, world.shore, range)
+  require differences.are_between(found, ship, shore)
+  claim is_exact(found, world, range)
+}
