@@ -18,11 +18,36 @@ pub type Width = Size where it >= 2
 pub type Plan = list | split(Width)
 
 pub fn choose(counts: Counts, outlook: Outlook) -> Plan {
+  claim if result is :split(width) { width <= counts.ship }
+
   estimate = Estimate(counts, outlook)
-  var plan = Plan.list, lowest = estimate.listing_cost()
-  for width in widths_up_to(counts.ship) {
-    cost = estimate.splitting_cost(width)
-    if cost < lowest { (plan, lowest) = (:split(width), cost) }
+  splits = widths_up_to(counts.ship)
+    .map(width => PricedSplit { width, cost: estimate.splitting_cost(width) })
+  cheapest(estimate.listing_cost(), splits)
+}
+
+data PricedSplit { width: Width, cost: F64 }
+
+fn cheapest(listing_cost: F64, splits: [PricedSplit]) -> Plan {
+  // **The cheaper way.** It lists unless a split costs less, and then takes the cheapest split.
+  claim (result is :split(_)) == splits.any(split => split.cost < listing_cost)
+  claim if result is :split(width) {
+    any chosen in splits {
+      chosen.width == width and not splits.any(other => other.cost < chosen.cost)
+    }
+  }
+
+  var plan = Plan.list, lowest = listing_cost
+  for at, split in splits {
+    invariant every i in 0..at { not splits[i].cost < lowest }
+    invariant match plan {
+      :list => identical(lowest, listing_cost)
+      :split(width) => lowest < listing_cost and any i in 0..at {
+        splits[i].width == width and identical(splits[i].cost, lowest)
+      }
+    }
+
+    if split.cost < lowest { (plan, lowest) = (:split(split.width), split.cost) }
   }
 
   plan
@@ -31,6 +56,8 @@ pub fn choose(counts: Counts, outlook: Outlook) -> Plan {
 // Returns the widths that are worth weighing. Cost changes slowly with width, so each is about an
 // eighth more than the last. A range is cut at the ship's keys, which limits how many parts it has.
 fn widths_up_to(most: Size) -> List<Width> {
+  claim every width in result { width <= most }
+
   var widths = List<Width>(), width = 2
   while width <= most {
     widths.push(width)
