@@ -3,6 +3,9 @@
 // The library does no input or output. The daemon calls `next_batch`, has the batch answered by the
 // side that it names, and passes the reply to `accept`, until there's a `report`.
 
+// A panic would end the daemon, so each index and sum has to be proved safe.
+must only panic explicitly
+
 import bytes { Bytes }
 import crc
 import ./catalog { KeyRange }
@@ -68,6 +71,12 @@ export fn Comparison.set_link(edit self, link: Link) {
 // Returns the requests to answer next, or none if the comparison is finished. It's the same batch
 // until a reply is accepted, so after an outage, just send it again.
 export fn Comparison.next_batch(self) -> Batch? {
+  claim if result is some(batch) {
+    batch.version == @versions.of(batch.side) and not batch.requests.is_empty()
+  }
+
+  claim (result is none) == @ranges().all(status => status.is_settled)
+
   side = try @next_side()
   requests = @positions_to_ask(side).map(at => @pieces[at].request(@sizes))
   Batch.new(side, @versions.of(side), requests)
@@ -83,6 +92,7 @@ fn Comparison.next_side(self) -> Side? {
 // long comparison finishes with those before it makes many more pieces elsewhere.
 fn Comparison.positions_to_ask(self, side: Side) -> List<Size> {
   claim every at in result { at < @pieces.size and @pieces[at].waits_for() == side }
+  claim result.is_empty() == @pieces.all(piece => piece.waits_for() != side)
 
   var positions = List<Size>(), room = Int(@sizes.batch_bytes)
   for at, piece in @pieces {
@@ -98,8 +108,25 @@ fn Comparison.positions_to_ask(self, side: Side) -> List<Size> {
 
 // Takes in the reply to the current batch. If it fails, nothing has changed.
 export fn Comparison.accept(edit self, reply: Reply) -> Progress fails Rejection {
+  // **An outage loses only the batch in flight.**
   claim if fails { identical(self, old self) }
+  claim (fails Rejection.stale)
+    == not ((old self).next_batch() is some(asked) and asked.id == reply.batch_id)
 
+  // **One version.** A change of version leaves nothing behind, and nothing else loses progress.
+  claim if succeeds and (old self).next_batch() is some(asked) {
+    if asked.version is some(earlier) and earlier != reply.version {
+      result == :restarted and identical(self, Comparison(old @link, old @sizes))
+    } else {
+      result == :advanced
+        and @versions.ship
+          == (if asked.side == :ship { some(reply.version) } else { old @versions.ship })
+        and @versions.shore
+          == (if asked.side == :shore { some(reply.version) } else { old @versions.shore })
+    }
+  }
+
+  // **The right answer.**
   claim if succeeds and (old self).next_batch() is some(asked) {
     every world: World {
       if is_sound(old self, world)
@@ -157,6 +184,8 @@ fn Comparison.replacements_for(self, side: Side, answers: [Answer]) -> List<Repl
 }
 
 fn Comparison.tally_of(self, positions: [Size], answers: [Answer]) -> Tally {
+  proved require positions.size == answers.size and every at in positions { at < @pieces.size }
+
   var compared = 0, mismatched = 0
   for index, at in positions {
     if @pieces[at].stage is :summarized(shore) and answers[index] is :fingerprint(ship) {
@@ -180,6 +209,7 @@ export fn Comparison.ranges(self) -> List<RangeStatus> {
 
 // Returns the differences, or none if the comparison isn't finished.
 export fn Comparison.report(self) -> Report? {
+  // **The right answer.**
   claim if result is some(report) {
     every world: World {
       if is_sound(self, world)
@@ -203,6 +233,9 @@ export fn Comparison.report(self) -> Report? {
 
 // Returns a checkpoint that `resume` can go on from, even in another process.
 export fn Comparison.save(self) -> List<u8> {
+  // **An outage loses only the batch in flight.**
+  claim identical(Comparison.resume(result), self)
+
   var checkpoint = bytes.encode(self)
   checkpoint.put_be32(crc.crc32(0, checkpoint))
   checkpoint
