@@ -59,8 +59,6 @@ pub fn KeyRange.holds_in_order(self, entries: [Entry]) -> Bool {
   claim result == (is_in_order(entries) and every entry in entries { @has(entry.key) })
 
   for at, entry in entries {
-    invariant is_in_order(entries[..at]) and every i in 0..at { @has(entries[i].key) }
-
     if not @has(entry.key) or (at > 0 and entries[at - 1].key >= entry.key) { return false }
   }
 

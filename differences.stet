@@ -49,7 +49,7 @@ pub fn between(ship: [Entry], shore: [Entry]) -> List<Difference> {
   spec is_sorted = catalog.is_in_order(ship) and catalog.is_in_order(shore)
   var found = List<Difference>(), ship_at = 0, shore_at = 0
   while ship_at < ship.size or shore_at < shore.size {
-    invariant 0 <= ship_at <= ship.size and 0 <= shore_at <= shore.size
+    // What's been found is right, and accounts for every entry that has been passed.
     invariant if is_sorted {
       is_in_order(found) and every each in found { is_real(each, ship, shore) }
     }

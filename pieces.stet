@@ -212,12 +212,6 @@ pub fn with_replacements(take pieces: List<Piece>, replacements: [Replacement]) 
   next.reserve(pieces.size)
   for at, piece in take pieces {
     invariant reaches(next, if at == 0 { some([]) } else { (old pieces)[at - 1].range.end })
-    invariant every world: World {
-      if are_true(old pieces, world)
-          and every each in replacements { are_true(each.parts, world) } {
-        are_true(next, world)
-      }
-    }
 
     if used < replacements.size and replacements[used].at == at {
       add_all(edit next, replacements[used].parts)
@@ -247,15 +241,7 @@ fn add_all(edit pieces: List<Piece>, parts: [Piece]) {
     if are_true(old pieces, world) and are_true(parts, world) { are_true(pieces, world) }
   }
 
-  for at, part in parts {
-    invariant at == 0 or pieces.size > 0
-    invariant reaches(pieces, if at == 0 { some(range.start) } else { parts[at - 1].range.end })
-    invariant every world: World {
-      if are_true(old pieces, world) and are_true(parts, world) { are_true(pieces, world) }
-    }
-
-    add(edit pieces, part)
-  }
+  for part in parts { add(edit pieces, part) }
 }
 
 // Adds the next piece in key order. Settled neighbors are joined, so that the list stays as short

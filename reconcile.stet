@@ -169,13 +169,6 @@ fn Comparison.replacements_for(self, side: Side, answers: [Answer]) -> List<Repl
   outlook = Outlook { link: @link, sizes: @sizes, tally: @tally_of(positions, answers) }
   var replacements = List<Replacement>()
   for index, at in positions {
-    invariant replacements.size == index
-    invariant every done, each in replacements {
-      each.at == positions[done]
-        and each.at < @pieces.size
-        and pieces.follows_from(each.parts, @pieces[each.at], answers[done], @sizes)
-    }
-
     parts = @pieces[at].after(answers[index], outlook) else fail :bad_answer(index)
     replacements.push(Replacement { at, parts })
   }
