@@ -114,10 +114,10 @@ export fn Comparison.accept(edit self, reply: Reply) -> Progress fails Rejection
     == not ((old self).next_batch() is some(asked) and asked.id == reply.batch_id)
 
   // **One version.** A change of version leaves nothing behind, and nothing else loses progress.
-  claim if succeeds and (old self).next_batch() is some(asked) {
+  claim if (old self).next_batch() is some(asked) and asked.id == reply.batch_id {
     if asked.version is some(earlier) and earlier != reply.version {
-      result == :restarted and identical(self, Comparison(old @link, old @sizes))
-    } else {
+      succeeds and result == :restarted and identical(self, Comparison(old @link, old @sizes))
+    } else if succeeds {
       result == :advanced
         and @versions.ship
           == (if asked.side == :ship { some(reply.version) } else { old @versions.ship })
