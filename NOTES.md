@@ -13,3 +13,11 @@
 4. **The cheaper way.** A range is listed outright when that's estimated to be cheaper than splitting it.
 5. **An outage loses only the batch in flight.** A saved comparison goes on from where it was, and a late, repeated or malformed reply changes nothing.
 6. **It ends.** While the catalogs hold still and replies get through, the comparison finishes.
+
+## Other rules
+- Differences are only given out at the end, since a change of version could still void them.
+- A reply that causes a restart is dropped along with everything else, so it needn't hold any answers.
+- `batch_bytes` is kept by the daemon's own average sizes, and only for the shore. A batch always has at least one request, and a page at least two entries, even if that's over the size.
+- A shore listing is refused if it disagrees with the count that the shore gave for that range. If it was the count that was wrong, every retry is refused too, and the daemon has to start a new comparison.
+- Only an answer's form can be checked. The daemon has to protect its messages from damage on the link.
+- A checkpoint holds the link's last measurement and the message sizes. The sizes can't change during a comparison.

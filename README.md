@@ -1,3 +1,79 @@
 # reconcile
 
-A library for C programs that finds the differences between a local and a distant sorted catalog, over a slow link.
+A library for C programs that finds the keys that differ between a ship's catalog and the copy ashore, over a slow link. It compares fingerprints of key ranges, and splits the ranges that don't match. The longer the link's delay and the more differences it has seen, the more widely it splits. It does no input or output: your daemon keeps the storage and the link, and answers batches of requests.
+
+## Try it
+This builds the library and a small caller, which compares two files over a simulated satellite link.
+
+```sh
+stet release reconcile.stet --lib c -o out
+cc -O2 -iquote out hosts/c/compare.c hosts/c/daemon.c hosts/c/store.c out/libreconcile.a -pthread -lm -o out/compare
+
+cd out
+seq 100000 299999 | awk '{ print "item-" $1 "\tin stock" }' >shore.tsv
+sed -e '/item-100007/d' -e '/item-250000/s/in stock/sold out/' shore.tsv >ship.tsv
+./compare ship.tsv shore.tsv checkpoint 1   # The link fails after one round trip.
+./compare ship.tsv shore.tsv checkpoint     # This goes on from there.
+```
+```text
+The link failed, and progress is saved. Round trips: 1. Bytes: 2272. Seconds: 0.8.
+missing	item-100007
+changed	item-250000
+Finished. Round trips: 2. Bytes: 9358. Seconds: 1.7.
+```
+
+## Calling it
+```c
+reconcile_Link link = {.round_trip_ms = 700, .bytes_per_second = 32000};
+reconcile_Sizes sizes = {.fingerprint_bytes = 48, .entry_bytes = 29, .batch_bytes = 256 * 1024};
+reconcile_Comparison comparison;
+reconcile_Comparison_new(&link, &sizes, &comparison);
+
+for (reconcile_BatchOrNone batch; (batch = reconcile_Comparison_next_batch(&comparison)).is_some;) {
+  // This is your part. Only a batch for the shore crosses the link.
+  reconcile_Reply reply = store_reply(batch.value.side == reconcile_Side_ship ? &ship : &shore, &batch.value);
+
+  reconcile_ProgressOrRejection outcome = reconcile_Comparison_accept(&comparison, &reply);
+  reply_free(&reply);
+  reconcile_drop_BatchOrNone(&batch);
+  if (outcome.kind == reconcile_ProgressOrRejection_failed && outcome.failed.kind != reconcile_Rejection_stale) break;
+}
+
+reconcile_ReportOrNone report = reconcile_Comparison_report(&comparison);
+if (report.is_some) printf("%zu keys differ\n", report.value.differences.size);
+reconcile_drop_ReportOrNone(&report);
+reconcile_drop_Comparison(&comparison);
+```
+out/reconcile.h documents each function, and hosts/c/store.c shows how to answer.
+
+- **Requests** ask for a range's count, its fingerprint, or its entries. `reconcile_Fingerprint_of`, `_plus` and `_minus` let a store keep running totals, so that it needn't read a range to fingerprint it.
+- **Versions.** Each reply says which version of the catalog it's from. If that changes, the comparison starts again. The report names the two versions that it compares.
+- **Outages.** `next_batch` gives the same batch until it's answered, so send it again. To outlive the process, keep what `reconcile_Comparison_save` returns, and pass it to `_resume`. `_set_link` takes a new measurement of the link, and `_ranges` shows what's settled and pending.
+- **The process aborts** if it runs out of memory, or if you pass a value that C's types allow but the header doesn't, such as a size of 0 or an unknown `kind`. Call through `reconcile_TRY` to survive that.
+
+With a million keys, on a link of 700 ms and 32 KB/s, where listing everything takes 984 s:
+
+| What differs | Round trips | Bytes | Time on the link |
+|-|-:|-:|-:|
+| Nothing | 1 | 4 KB | 0.8 s |
+| One key | 3 | 12 KB | 2.5 s |
+| About 100 keys | 6 | 156 KB | 9 s |
+| 1% of the keys | 26 | 5.6 MB | 192 s |
+| Every key | 158 | 41 MB | 1,384 s |
+
+## What's proved
+- Every possible key is in exactly one range, settled or pending.
+- A report names just the keys that a full comparison of its two versions would, each once and in order. That's provided that no fingerprints collide, and that a reply from one of those versions truly answers the batch whose id it quotes. Replies from other versions can't affect it, whatever they hold.
+- When the current batch is answered from another version than it names, the comparison becomes just like a new one.
+- A reply is refused as stale exactly when it doesn't quote the current batch's id. A refused reply changes nothing, and a checkpoint resumes as exactly what was saved.
+- Given the estimated costs, a range is listed unless a split costs less, and otherwise the cheapest split is chosen.
+- No index, sum or conversion in the library's own code can fail.
+
+## What's only tested
+- That honest replies are accepted, and that a comparison finishes.
+- The estimates, which widths they're made for, and that the chosen plan is carried out. Larger runs from C check the time on the link.
+- That batches keep to their size, that different batches get different ids, and that malformed answers and damaged checkpoints are noticed.
+- Which keys a range has, which the proofs take as given.
+- The fingerprint functions and the C caller. A sum of hashes finds accidental differences, but someone who can choose many entries could make two ranges collide.
+
+Three assumptions are checked at run time, by a panic: a digest has 32 bytes, a settled range is never asked about, and a finished comparison has heard from both sides.
