@@ -15,7 +15,7 @@ pub type Question = count | fingerprint | entries(Selection)
 
 pub data Request is Bytes { range: KeyRange, question: Question }
 
-pub data Batch {
+pub data Batch is Bytes {
   // The reply has to quote this.
   id: u64,
   side: Side,
@@ -40,8 +40,23 @@ pub data Reply { batch_id: u64, version: u64, answers: List<Answer> }
 // The id is a hash of what's asked, and not a counter. A counter would start again in the next
 // comparison, and a late reply could then be taken for the answer to other requests.
 pub fn Batch.new(side: Side, version: u64?, take requests: List<Request>) -> Batch {
-  var hash = xxh.Xxh64.new(u64(Int(side)))
-  if version is some(number) { hash.add(number.be_bytes()) }
-  hash.add(bytes.encode(requests))
-  Batch { id: hash.digest(), side, version, requests }
+  claim result.side == side and result.version == version and result.requests == requests
+  claim result.id == xxh.xxh64(result.description())
+
+  var batch = Batch { id: 0, side, version, requests }
+  batch.id = xxh.xxh64(bytes.encode(batch))
+  batch
+}
+
+// Returns what the id is a hash of.
+pub fn Batch.description(self) -> List<u8> { bytes.encode(Batch { ..self, id: 0 }) }
+
+// **Late replies.** Two batches that ask different things only share an id if the hash collides.
+pub proof fn description_leaves_nothing_out(a: Batch, b: Batch) {
+  claim if a.description() == b.description() {
+    bytes.try_decode<Batch>(a.description()) == Batch { ..a, id: 0 }
+      and a.side == b.side
+      and a.version == b.version
+      and a.requests == b.requests
+  }
 }

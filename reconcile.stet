@@ -8,6 +8,7 @@ must only panic explicitly
 
 import bytes { Bytes }
 import crc
+import xxh
 import ./catalog { KeyRange }
 import ./differences { Difference }
 import ./link { Link, Sizes }
@@ -74,6 +75,9 @@ export fn Comparison.next_batch(self) -> Batch? {
   claim if result is some(batch) {
     batch.version == @versions.of(batch.side) and not batch.requests.is_empty()
   }
+
+  // **Late replies.** The id stands for all that's asked.
+  claim if result is some(batch) { batch.id == xxh.xxh64(batch.description()) }
 
   claim (result is none) == @ranges().all(status => status.is_settled)
 

@@ -283,6 +283,20 @@ test "a late reply about an earlier version doesn't restart the new comparison" 
   expect later.accept(before.reply_to(earlier.batch())) fails :stale
 }
 
+test "a late reply is stale even if its batch began with the same requests" {
+  // The last key to cut at is the only one that these two ships don't share.
+  ends = typical_ends()
+  var earlier = Comparison(satellite, usual), later = Comparison(satellite, usual)
+  expect earlier.advance(ends, 2) and later.advance(ends, 1)
+  var cuts = ends.reply_to(later.batch())
+  :entries(entries) = edit cuts.answers[0] else panic("it isn't split")
+  entries[entries.size - 1].key.push('x')
+  expect later.accept(cuts) == :advanced
+
+  expect earlier.batch().requests[0] == later.batch().requests[0]
+  expect later.accept(ends.reply_to(earlier.batch())) fails :stale
+}
+
 type Event = deliver | lose_reply | deliver_old(u8) | save | crash
 
 test "lost, late and repeated replies and crashes don't change the result" (
