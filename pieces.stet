@@ -41,6 +41,26 @@ pub proof fn tiles_cover_once(pieces: [Piece], range: KeyRange, key: [u8]) {
   }
 }
 
+// Whether no two settled pieces are neighbors.
+pub spec fn are_joined(pieces: [Piece]) -> Bool {
+  every at in 1..pieces.size {
+    not (pieces[at - 1].stage is :settled(_) and pieces[at].stage is :settled(_))
+  }
+}
+
+// Whether a piece can only have got to its stage by an answer from this side.
+pub spec fn has_heard(piece: Piece, side: Side) -> Bool {
+  match piece.stage {
+    :to_count | :to_split(_) | :to_summarize | :to_list(_) => false
+    :summarized(_) | :listed(_) => side == :shore
+    :settled(_) => true
+  }
+}
+
+pub spec fn have_heard(pieces: [Piece], side: Side) -> Bool {
+  any piece in pieces { has_heard(piece, side) }
+}
+
 // Whether what the piece has learned is so in this world.
 pub spec fn is_true(piece: Piece, world: World) -> Bool {
   match piece.stage {
@@ -110,6 +130,11 @@ pub spec fn follows_from(parts: [Piece], piece: Piece, answer: Answer, sizes: Si
 pub fn Piece.after(self, answer: Answer, outlook: Outlook) -> List<Piece>? {
   proved require @range.has(@range.start)
   claim if result is some(parts) { follows_from(parts, self, answer, outlook.sizes) }
+  claim if result is some(parts) {
+    every side: Side {
+      if have_heard(parts, side) { has_heard(self, side) or @waits_for() == side }
+    }
+  }
 
   if answer is :entries(entries) and not @range.holds_in_order(entries) { return none }
 
@@ -201,7 +226,13 @@ pub fn with_replacements(take pieces: List<Piece>, replacements: [Replacement]) 
     each.at < pieces.size and tiles(each.parts, pieces[each.at].range)
   }
 
-  claim tiles(result, KeyRange.whole())
+  claim tiles(result, KeyRange.whole()) and are_joined(result)
+  claim every side: Side {
+    if have_heard(result, side) {
+      have_heard(pieces, side) or any each in replacements { have_heard(each.parts, side) }
+    }
+  }
+
   claim every world: World {
     if are_true(pieces, world) and every each in replacements { are_true(each.parts, world) } {
       are_true(result, world)
@@ -237,6 +268,11 @@ fn add_all(edit pieces: List<Piece>, parts: [Piece]) {
   spec range = KeyRange { start: parts[0].range.start, end: parts[parts.size - 1].range.end }
   proved require parts.size > 0 and tiles(parts, range) and reaches(pieces, range.start)
   claim tiles(pieces, KeyRange { start: [], end: range.end })
+  claim if are_joined(old pieces) { are_joined(pieces) }
+  claim every side: Side {
+    if have_heard(pieces, side) { have_heard(old pieces, side) or have_heard(parts, side) }
+  }
+
   claim every world: World {
     if are_true(old pieces, world) and are_true(parts, world) { are_true(pieces, world) }
   }
@@ -249,6 +285,11 @@ fn add_all(edit pieces: List<Piece>, parts: [Piece]) {
 fn add(edit pieces: List<Piece>, take piece: Piece) {
   proved require reaches(pieces, piece.range.start) and piece.range.has(piece.range.start)
   claim tiles(pieces, KeyRange { start: [], end: piece.range.end })
+  claim if are_joined(old pieces) { are_joined(pieces) }
+  claim every side: Side {
+    if have_heard(pieces, side) { have_heard(old pieces, side) or has_heard(piece, side) }
+  }
+
   claim every world: World {
     if are_true(old pieces, world) and is_true(piece, world) { are_true(pieces, world) }
   }

@@ -44,6 +44,11 @@ fn Versions.set(edit self, side: Side, version: u64) {
 pub type Comparison { link: Link, sizes: Sizes, versions: Versions, pieces: List<Piece> }
   claim tiles(@pieces, KeyRange.whole())
 
+  // These two are why a comparison with nothing left to ask has a report.
+  claim pieces.are_joined(@pieces)
+  claim (@versions.ship is not none or not pieces.have_heard(@pieces, :ship))
+    and (@versions.shore is not none or not pieces.have_heard(@pieces, :shore))
+
 Comparison is Bytes
 
 // **The right answer.** Whether all that the comparison has learned is so in this world, unless
@@ -167,6 +172,14 @@ fn Comparison.replacements_for(self, side: Side, answers: [Answer]) -> List<Repl
     }
   }
 
+  claim if succeeds {
+    every other: Side {
+      if other != side and not pieces.have_heard(@pieces, other) {
+        every each in result { not pieces.have_heard(each.parts, other) }
+      }
+    }
+  }
+
   positions = @positions_to_ask(side)
   if answers.size != positions.size { fail :wrong_answer_count }
 
@@ -206,6 +219,10 @@ export fn Comparison.ranges(self) -> List<RangeStatus> {
 
 // Returns the differences, or none if the comparison isn't finished.
 export fn Comparison.report(self) -> Report? {
+  // **It ends** with a report: there's one just when there's no batch.
+  claim (result is none) == (@next_batch() is not none)
+  claim never panics
+
   // **The right answer.**
   claim if result is some(report) {
     every world: World {

@@ -386,3 +386,20 @@ test "a checkpoint whose ranges leave a gap or overlap is refused" {
 
   expect Comparison.resume(forgery.save()) fails :unreadable
 }
+
+test "a checkpoint that would end with no report is refused" {
+  both = Versions { ship: 1, shore: 1 }
+  whole = Piece { range: KeyRange.whole(), stage: :settled([]) }
+  finished = Forgery { link: satellite, sizes: usual, versions: both, pieces: [whole] }
+  expect Comparison.resume(finished.save()).report() is not none
+
+  versions = each(Versions { ship: 1 }, Versions { shore: 1 })
+  expect Comparison.resume(Forgery { ..finished, versions }.save()) fails :unreadable
+
+  halves: List<Piece> = [
+    Piece { ..whole, range: KeyRange { start: [], end: some(['m']) } },
+    Piece { ..whole, range: KeyRange { start: ['m'], end: none } },
+  ]
+
+  expect Comparison.resume(Forgery { ..finished, pieces: halves }.save()) fails :unreadable
+}
