@@ -41,6 +41,38 @@ pub proof fn tiles_cover_once(pieces: [Piece], range: KeyRange, key: [u8]) {
   }
 }
 
+pub proof fn tiles_are_apart(pieces: [Piece], range: KeyRange, key: [u8]) {
+  require tiles(pieces, range)
+  claim every j in 0..pieces.size {
+    every i in 0..j { not (pieces[i].range.has(key) and pieces[j].range.has(key)) }
+  }
+
+  tiles_cover_once(pieces, range, key)
+}
+
+pub spec fn is_settled(pieces: [Piece], key: [u8]) -> Bool {
+  require key.size <= Size.max_items()
+
+  any piece in pieces { piece.stage is :settled(_) and piece.range.has(key) }
+}
+
+// Whether this answer is the last that the piece needs. Either the two sides' summaries match, or
+// both sides have now listed the range.
+pub spec fn settles(answer: Answer, piece: Piece) -> Bool {
+  match (piece.stage, answer) {
+    (:summarized(shore), :fingerprint(ship)) => ship == shore
+    (:listed(_), :entries(_)) => true
+    else => false
+  }
+}
+
+// Whether the parts are settled if that answer settles the piece, and are otherwise all pending.
+pub spec fn are_settled_by(parts: [Piece], piece: Piece, answer: Answer) -> Bool {
+  every key: List<u8> {
+    is_settled(parts, key) == (piece.range.has(key) and settles(answer, piece))
+  }
+}
+
 // Whether no two settled pieces are neighbors.
 pub spec fn are_joined(pieces: [Piece]) -> Bool {
   every at in 1..pieces.size {
@@ -130,6 +162,7 @@ pub spec fn follows_from(parts: [Piece], piece: Piece, answer: Answer, sizes: Si
 pub fn Piece.after(self, answer: Answer, outlook: Outlook) -> List<Piece>? {
   proved require @range.has(@range.start)
   claim if result is some(parts) { follows_from(parts, self, answer, outlook.sizes) }
+  claim if result is some(parts) { are_settled_by(parts, self, answer) }
   claim if result is some(parts) {
     every side: Side {
       if have_heard(parts, side) { has_heard(self, side) or @waits_for() == side }
@@ -219,11 +252,18 @@ fn after_page(range: KeyRange, left: Size?, page: [Entry], sizes: Sizes) -> List
 // The parts that take the place of the piece at a position.
 pub data Replacement { at: Size, parts: List<Piece> }
 
-// The replacements have to be in order of position.
+pub spec fn are_in_order(replacements: [Replacement]) -> Bool {
+  every j in 0..replacements.size {
+    every i in 0..j { replacements[i].at < replacements[j].at }
+  }
+}
+
 pub fn with_replacements(take pieces: List<Piece>, replacements: [Replacement]) -> List<Piece> {
-  proved require tiles(pieces, KeyRange.whole())
+  proved require tiles(pieces, KeyRange.whole()) and are_in_order(replacements)
   proved require every each in replacements {
-    each.at < pieces.size and tiles(each.parts, pieces[each.at].range)
+    each.at < pieces.size
+      and pieces[each.at].stage is not :settled(_)
+      and tiles(each.parts, pieces[each.at].range)
   }
 
   claim tiles(result, KeyRange.whole()) and are_joined(result)
@@ -239,10 +279,21 @@ pub fn with_replacements(take pieces: List<Piece>, replacements: [Replacement]) 
     }
   }
 
+  claim every key: List<u8> {
+    is_settled(result, key)
+      == (is_settled(pieces, key) or any each in replacements { is_settled(each.parts, key) })
+  }
+
   var next = List<Piece>(), used = 0
   next.reserve(pieces.size)
   for at, piece in take pieces {
     invariant reaches(next, if at == 0 { some([]) } else { (old pieces)[at - 1].range.end })
+    invariant every i in 0..replacements.size { (i < used) == (replacements[i].at < at) }
+    invariant every key: List<u8> {
+      is_settled(next, key)
+        == (is_settled((old pieces)[..at], key)
+          or any i in 0..used { is_settled(replacements[i].parts, key) })
+    }
 
     if used < replacements.size and replacements[used].at == at {
       add_all(edit next, replacements[used].parts)
@@ -277,6 +328,10 @@ fn add_all(edit pieces: List<Piece>, parts: [Piece]) {
     if are_true(old pieces, world) and are_true(parts, world) { are_true(pieces, world) }
   }
 
+  claim every key: List<u8> {
+    is_settled(pieces, key) == (is_settled(old pieces, key) or is_settled(parts, key))
+  }
+
   for part in parts { add(edit pieces, part) }
 }
 
@@ -292,6 +347,11 @@ fn add(edit pieces: List<Piece>, take piece: Piece) {
 
   claim every world: World {
     if are_true(old pieces, world) and is_true(piece, world) { are_true(pieces, world) }
+  }
+
+  claim every key: List<u8> {
+    is_settled(pieces, key)
+      == (is_settled(old pieces, key) or (piece.stage is :settled(_) and piece.range.has(key)))
   }
 
   if edit pieces.last() is some(last)

@@ -62,6 +62,7 @@ spec fn is_sound(comparison: Comparison, world: World) -> Bool {
 
 export fn Comparison.new(link: Link, sizes: Sizes) -> Comparison {
   claim every world: World { is_sound(result, world) }
+  claim every key: List<u8> { not pieces.is_settled(result.pieces, key) }
 
   first = Piece { range: KeyRange.whole(), stage: :to_count }
   Comparison { link, sizes, versions: Versions {}, pieces: [first] }
@@ -84,6 +85,17 @@ export fn Comparison.next_batch(self) -> Batch? {
   // **Late replies.** The id stands for all that's asked.
   claim if result is some(batch) { batch.id == xxh.xxh64(batch.description()) }
 
+  // Nothing more is asked about a key that's settled.
+  claim if result is some(batch) {
+    every key: List<u8> {
+      if pieces.is_settled(@pieces, key) {
+        every request in batch.requests { not request.range.has(key) }
+      }
+    }
+  } by {
+    pieces.tiles_are_apart(@pieces, KeyRange.whole(), key)
+  }
+
   claim (result is none) == @ranges().all(status => status.is_settled)
 
   side = try @next_side()
@@ -101,6 +113,10 @@ fn Comparison.next_side(self) -> Side? {
 // long comparison finishes with those before it makes many more pieces elsewhere.
 fn Comparison.positions_to_ask(self, side: Side) -> List<Size> {
   claim every at in result { at < @pieces.size and @pieces[at].waits_for() == side }
+  claim every j in 0..result.size {
+    every i in 0..j { result[i] < result[j] }
+  }
+
   claim result.is_empty() == @pieces.all(piece => piece.waits_for() != side)
 
   var positions = List<Size>(), room = Int(@sizes.batch_bytes)
@@ -146,6 +162,18 @@ export fn Comparison.accept(edit self, reply: Reply) -> Progress fails Rejection
     }
   }
 
+  // **Settled and pending.** A key is settled by the answer that decides it, and then stays so.
+  claim if succeeds and result == :advanced and (old self).next_side() is some(side) {
+    spec asked = (old self).positions_to_ask(side)
+    every key: List<u8> {
+      pieces.is_settled(@pieces, key)
+        == (pieces.is_settled(old @pieces, key) or any index, at in asked {
+          (old @pieces)[at].range.has(key)
+            and pieces.settles(reply.answers[index], (old @pieces)[at])
+        })
+    }
+  }
+
   batch = @next_batch() else fail :stale
   if reply.batch_id != batch.id { fail :stale }
 
@@ -169,6 +197,7 @@ fn Comparison.replacements_for(self, side: Side, answers: [Answer]) -> List<Repl
       each.at == asked[index]
         and each.at < @pieces.size
         and pieces.follows_from(each.parts, @pieces[each.at], answers[index], @sizes)
+        and pieces.are_settled_by(each.parts, @pieces[each.at], answers[index])
     }
   }
 
@@ -212,6 +241,12 @@ export fn Comparison.ranges(self) -> List<RangeStatus> {
   // **Coverage.** Every key is in exactly one of them.
   claim every key: List<u8> { result.count(status => status.range.has(key)) == 1 } by {
     pieces.tiles_cover_once(@pieces, KeyRange.whole(), key)
+  }
+
+  // **Settled and pending.** `accept` says when a key is settled, and this shows it just then.
+  claim every key: List<u8> {
+    pieces.is_settled(@pieces, key)
+      == any status in result { status.is_settled and status.range.has(key) }
   }
 
   @pieces.map(piece => RangeStatus { range: piece.range, is_settled: piece.stage is :settled(_) })

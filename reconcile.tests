@@ -95,6 +95,41 @@ test "so is the result for larger catalogs that are mostly the same" (
   expect comparison.finish(Ends(ship, shore)).differences == model.full_comparison(ship, shore)
 }
 
+test "a key is shown as settled just when the sides' answers have decided it" (
+  runs: List<Run>,
+  setup: Setup,
+) {
+  (ship, shore) = catalogs_with(runs)
+  ends = Ends(ship, shore)
+  keys = List.filled_by(34, at => model.key_of(at * 8)) + [[], [255]]
+  var comparison = setup.comparison(), decided = Set<List<u8>>(), listed = Set<List<u8>>()
+  while comparison.next_batch() is some(batch) {
+    reply = ends.reply_to(batch)
+    from_shore = ends.shore.reply_to(batch)
+    for at, request in batch.requests {
+      for key in keys.filter(key => request.range.has(key)) {
+        expect not decided.has(key)
+        match (batch.side, request.question) {
+          (:shore, :entries(_)) => listed.add(key)
+          (:ship, :entries(_)) => if listed.has(key) { decided.add(key) }
+          (:ship, :fingerprint) => if reply.answers[at] == from_shore.answers[at] {
+            decided.add(key)
+          }
+          else => {}
+        }
+      }
+    }
+
+    expect comparison.accept(reply) == :advanced
+    settled = comparison.ranges().filter(status => status.is_settled)
+    for key in keys {
+      expect settled.any(status => status.range.has(key)) == decided.has(key)
+    }
+  }
+
+  expect decided.size == keys.size
+}
+
 test "a listing may end just before a page does, with it, or just after" {
   shore = model.numbered(each(0, 99, 100, 101, 198, 199, 200))
   var comparison = Comparison(satellite, usual)
