@@ -4,7 +4,7 @@ import ./catalog { Entry, KeyRange }
 import ./differences { Difference }
 import ./link { Sizes }
 import ./messages { Answer, Question, Request, Selection, Side, Summary }
-import ./plan { Counts, Outlook }
+import ./plan { Counts, Outlook, Width }
 import ./truth { World, has_no_collision, is_exact, is_honest, lists, snapshot_of }
 
 pub type Stage =
@@ -118,6 +118,9 @@ pub fn Piece.waits_for(self) -> Side? {
 
 // Returns what a pending piece needs to know.
 pub fn Piece.request(self, sizes: Sizes) -> Request {
+  proved require @stage is not :settled(_)
+  claim never panics
+
   question: Question = match @stage {
     :to_count => :count
     :to_split(split) => :entries(Selection { step: split.step, limit: none })
@@ -158,11 +161,56 @@ pub spec fn follows_from(parts: [Piece], piece: Piece, answer: Answer, sizes: Si
   }
 }
 
+// The counts to plan by, if the answer leaves a choice between listing the piece and splitting it.
+pub spec fn counts_to_plan_by(piece: Piece, answer: Answer) -> Counts? {
+  match (piece.stage, answer) {
+    (:to_count, :count(count)) => Counts { ship: try Size.of(count), shore: try Size.of(count) }
+    (:summarized(shore), :fingerprint(ship)) if ship != shore => Counts {
+      ship: try Size.of(ship.count),
+      shore: try Size.of(shore.count),
+    }
+    else => none
+  }
+}
+
+// **The cheaper way.** Whether the piece's request carries out the cheapest plan. A listing asks
+// the shore for every entry, and a split asks the ship for evenly spaced keys to cut at.
+pub spec fn asks_cheaper_way(piece: Piece, counts: Counts, outlook: Outlook) -> Bool {
+  opaque
+
+  side = piece.waits_for() else return false
+  request = piece.request(outlook.sizes)
+  :entries(selection) = request.question else return false
+  request.range == piece.range and match side {
+    :shore => selection.step == 1 and plan.is_cheapest(:list, counts, outlook)
+    :ship => piece.stage is :to_split(_) and any width: Width {
+      selection.step == counts.ship.ceil_div(width)
+        and plan.is_cheapest(:split(width), counts, outlook)
+    }
+  }
+}
+
+// Whether one of the pieces goes on with that one's range in the cheaper way, if there's a choice.
+pub spec fn take_cheaper_way(
+  pieces: [Piece],
+  piece: Piece,
+  answer: Answer,
+  outlook: Outlook,
+) -> Bool {
+  counts = counts_to_plan_by(piece, answer) else return true
+  any next in pieces {
+    next.range == piece.range
+      and next.stage is not :settled(_)
+      and asks_cheaper_way(next, counts, outlook)
+  }
+}
+
 // Returns the pieces that take this one's place, or none if that can't be its request's answer.
 pub fn Piece.after(self, answer: Answer, outlook: Outlook) -> List<Piece>? {
   proved require @range.has(@range.start)
   claim if result is some(parts) { follows_from(parts, self, answer, outlook.sizes) }
   claim if result is some(parts) { are_settled_by(parts, self, answer) }
+  claim if result is some(parts) { take_cheaper_way(parts, self, answer, outlook) }
   claim if result is some(parts) {
     every side: Side {
       if have_heard(parts, side) { has_heard(self, side) or @waits_for() == side }
@@ -252,6 +300,11 @@ fn after_page(range: KeyRange, left: Size?, page: [Entry], sizes: Sizes) -> List
 // The parts that take the place of the piece at a position.
 pub data Replacement { at: Size, parts: List<Piece> }
 
+// Whether the pieces include each of the others that's pending, just as it is.
+pub spec fn keep_pending(pieces: [Piece], others: [Piece]) -> Bool {
+  every other in others { other.stage is :settled(_) or pieces.has(other) }
+}
+
 pub spec fn are_in_order(replacements: [Replacement]) -> Bool {
   every j in 0..replacements.size {
     every i in 0..j { replacements[i].at < replacements[j].at }
@@ -284,11 +337,21 @@ pub fn with_replacements(take pieces: List<Piece>, replacements: [Replacement]) 
       == (is_settled(pieces, key) or any each in replacements { is_settled(each.parts, key) })
   }
 
+  claim every each in replacements { keep_pending(result, each.parts) }
+  claim every at, piece in pieces {
+    piece.stage is :settled(_) or result.has(piece) or any each in replacements { each.at == at }
+  }
+
   var next = List<Piece>(), used = 0
   next.reserve(pieces.size)
   for at, piece in take pieces {
     invariant reaches(next, if at == 0 { some([]) } else { (old pieces)[at - 1].range.end })
     invariant every i in 0..replacements.size { (i < used) == (replacements[i].at < at) }
+    invariant every i in 0..used { keep_pending(next, replacements[i].parts) }
+    invariant every i, done in (old pieces)[..at] {
+      done.stage is :settled(_) or next.has(done) or any each in replacements { each.at == i }
+    }
+
     invariant every key: List<u8> {
       is_settled(next, key)
         == (is_settled((old pieces)[..at], key)
@@ -320,6 +383,7 @@ fn add_all(edit pieces: List<Piece>, parts: [Piece]) {
   proved require parts.size > 0 and tiles(parts, range) and reaches(pieces, range.start)
   claim tiles(pieces, KeyRange { start: [], end: range.end })
   claim if are_joined(old pieces) { are_joined(pieces) }
+  claim keep_pending(pieces, old pieces) and keep_pending(pieces, parts)
   claim every side: Side {
     if have_heard(pieces, side) { have_heard(old pieces, side) or have_heard(parts, side) }
   }
@@ -341,6 +405,7 @@ fn add(edit pieces: List<Piece>, take piece: Piece) {
   proved require reaches(pieces, piece.range.start) and piece.range.has(piece.range.start)
   claim tiles(pieces, KeyRange { start: [], end: piece.range.end })
   claim if are_joined(old pieces) { are_joined(pieces) }
+  claim keep_pending(pieces, old pieces) and (piece.stage is :settled(_) or pieces.has(piece))
   claim every side: Side {
     if have_heard(pieces, side) { have_heard(old pieces, side) or has_heard(piece, side) }
   }

@@ -17,19 +17,35 @@ pub data Outlook { link: Link, sizes: Sizes, tally: Tally }
 pub type Width = Size where it >= 2
 pub type Plan = list | split(Width)
 
+// **The cheaper way.** Whether the plan is to list unless a split is estimated to cost less, and
+// then to take the cheapest split.
+pub spec fn is_cheapest(plan: Plan, counts: Counts, outlook: Outlook) -> Bool {
+  estimate = Estimate(counts, outlook)
+  widths = widths_up_to(counts.ship)
+  match plan {
+    :list => every width in widths { not estimate.splitting_cost(width) < estimate.listing_cost() }
+    :split(chosen) => widths.has(chosen)
+      and estimate.splitting_cost(chosen) < estimate.listing_cost()
+      and every width in widths {
+        not estimate.splitting_cost(width) < estimate.splitting_cost(chosen)
+      }
+  }
+}
+
 pub fn choose(counts: Counts, outlook: Outlook) -> Plan {
+  claim is_cheapest(result, counts, outlook)
   claim if result is :split(width) { width <= counts.ship }
 
   estimate = Estimate(counts, outlook)
   splits = widths_up_to(counts.ship)
     .map(width => PricedSplit { width, cost: estimate.splitting_cost(width) })
+  prove every split in splits { identical(split.cost, estimate.splitting_cost(split.width)) }
   cheapest(estimate.listing_cost(), splits)
 }
 
 data PricedSplit { width: Width, cost: F64 }
 
 fn cheapest(listing_cost: F64, splits: [PricedSplit]) -> Plan {
-  // **The cheaper way.** It lists unless a split costs less, and then takes the cheapest split.
   claim (result is :split(_)) == splits.any(split => split.cost < listing_cost)
   claim if result is :split(width) {
     any chosen in splits {
@@ -56,10 +72,19 @@ fn cheapest(listing_cost: F64, splits: [PricedSplit]) -> Plan {
 // Returns the widths that are worth weighing. Cost changes slowly with width, so each is about an
 // eighth more than the last. A range is cut at the ship's keys, which limits how many parts it has.
 fn widths_up_to(most: Size) -> List<Width> {
+  claim terminates
   claim every width in result { width <= most }
+  claim every wanted in 2..=most {
+    any width in result { width <= wanted <= width + width / 8 }
+  }
 
   var widths = List<Width>(), width = 2
   while width <= most {
+    invariant widths.size < width
+    invariant every wanted in 2..width {
+      any earlier in widths { earlier <= wanted <= earlier + earlier / 8 }
+    }
+
     widths.push(width)
     width += width / 8 + 1
   }
@@ -80,6 +105,7 @@ type Estimate {
   fingerprint_bytes: F64,
   entry_bytes: F64,
 }
+  claim @common <= 1e17  // It's a Size, so `splitting_cost` gets past it.
 
 fn Estimate.new(counts: Counts, outlook: Outlook) -> Estimate {
   common = min(counts.ship, counts.shore)
@@ -121,8 +147,16 @@ fn Estimate.listing_cost(self) -> F64 { @cost_to_list(1.0) }
 
 // Returns the cost of splitting this widely for the best number of rounds, and then listing.
 fn Estimate.splitting_cost(self, width: Width) -> F64 {
+  claim terminates
+  claim never panics
+
   var parts = 1.0, spent = 0.0, lowest = F64.infinity()
+  spec var rounds = 0
   while parts < @common {
+    invariant 0 <= rounds <= 1 << 60 and parts >= 1.0 and parts >= F64(rounds) / 2.0
+    decreases (1 << 60) - rounds
+
+    spec rounds += 1
     spent += @trip_bytes + @mismatched_among(parts) * F64(width) * @fingerprint_bytes
     parts *= F64(width)
     lowest = min(lowest, spent + @cost_to_list(parts))

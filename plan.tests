@@ -48,6 +48,43 @@ test "a run of new keys isn't mistaken for differences all through the range" {
   expect choose(counts, at_delay(600, Tally { compared: 100, mismatched: 100 })) == :list
 }
 
+fn is_about(cost: F64, expected: F64) -> Bool { (cost - expected).abs() < 0.01 }
+
+test "the estimates are those that were worked out by hand" {
+  // There's one spot, and a trip is worth 19,200 bytes. 500 of the shore's entries have no match.
+  no_evidence = Tally { compared: 0, mismatched: 0 }
+  estimate = Estimate(Counts { ship: 10_000, shore: 10_500 }, at_delay(600, no_evidence))
+  expect is_about(estimate.listing_cost(), 19_200.0 + (10_500.0 + 1.0) * 30.0)
+
+  // It's best to split once into 100 parts, and then list one of them.
+  expect is_about(
+    estimate.splitting_cost(100),
+    2.0 * 19_200.0 + 100.0 * 40.0 + (500.0 + 100.0 + 1.0) * 30.0,
+  )
+
+  // With 10 parts at a time, it's best to split twice.
+  expect is_about(
+    estimate.splitting_cost(10),
+    3.0 * 19_200.0 + 20.0 * 40.0 + (500.0 + 100.0 + 1.0) * 30.0,
+  )
+
+  // Two spots fall in the same half one time in two.
+  expect is_about(Estimate { ..estimate, spots: 2.0 }.mismatched_among(2.0), 1.5)
+}
+
+test "the spots that are expected go by how many ranges differed" {
+  // If half of the ranges have no spot, there are ln 2 to a range, and twice that in the others.
+  expect is_about(expected_spots(both(400), Tally { compared: 10, mismatched: 5 }), 1.386)
+
+  all = Tally { compared: 10, mismatched: 10 }
+  expect is_about(expected_spots(both(400), all), 20.0)
+  expect is_about(expected_spots(Counts { ship: 400, shore: each(350, 450) }, all), 50.0)
+}
+
+test "a round trip is worth no more than a batch" {
+  expect round_trip_bytes(at_delay(60_000).link, sizes) == 1_000_000.0
+}
+
 test "any input gives costs that can be compared, and a width that the ship's keys allow" (
   counts: Counts,
   outlook: Outlook,

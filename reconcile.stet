@@ -85,6 +85,14 @@ export fn Comparison.next_batch(self) -> Batch? {
   // **Late replies.** The id stands for all that's asked.
   claim if result is some(batch) { batch.id == xxh.xxh64(batch.description()) }
 
+  // It has just the requests of the pieces whose answers `accept` will take.
+  claim if result is some(batch) {
+    spec asked = @positions_to_ask(batch.side)
+    @next_side() == batch.side
+      and batch.requests.size == asked.size
+      and every index, at in asked { batch.requests[index] == @pieces[at].request(@sizes) }
+  }
+
   // Nothing more is asked about a key that's settled.
   claim if result is some(batch) {
     every key: List<u8> {
@@ -174,6 +182,22 @@ export fn Comparison.accept(edit self, reply: Reply) -> Progress fails Rejection
     }
   }
 
+  // **The cheaper way.** A range that's found to differ is next asked about by the cheapest plan.
+  claim if succeeds and result == :advanced and (old self).next_side() is some(side) {
+    spec asked = (old self).positions_to_ask(side)
+    spec outlook = outlook_after(old self, asked, reply.answers)
+    every index, at in asked {
+      pieces.take_cheaper_way(@pieces, (old @pieces)[at], reply.answers[index], outlook)
+    }
+  }
+
+  // A pending range that wasn't in the batch goes on waiting for the same answer.
+  claim if succeeds and result == :advanced and (old self).next_side() is some(side) {
+    every at, piece in old @pieces {
+      (old self).positions_to_ask(side).has(at) or piece.stage is :settled(_) or @pieces.has(piece)
+    }
+  }
+
   batch = @next_batch() else fail :stale
   if reply.batch_id != batch.id { fail :stale }
 
@@ -185,6 +209,14 @@ export fn Comparison.accept(edit self, reply: Reply) -> Progress fails Rejection
   replacements = @replacements_for(batch.side, reply.answers)
   @pieces = pieces.with_replacements(replace(edit @pieces, []), replacements)
   @versions.set(batch.side, reply.version)
+
+  // This step keeps the proof of the cheaper way quick.
+  spec asked = (old self).positions_to_ask(batch.side)
+  spec outlook = outlook_after(old self, asked, reply.answers)
+  prove every index, each in replacements {
+    pieces.take_cheaper_way(@pieces, (old @pieces)[each.at], reply.answers[index], outlook)
+  }
+
   :advanced
 }
 
@@ -198,6 +230,17 @@ fn Comparison.replacements_for(self, side: Side, answers: [Answer]) -> List<Repl
         and each.at < @pieces.size
         and pieces.follows_from(each.parts, @pieces[each.at], answers[index], @sizes)
         and pieces.are_settled_by(each.parts, @pieces[each.at], answers[index])
+    }
+  }
+
+  claim if succeeds {
+    every index, each in result {
+      pieces.take_cheaper_way(
+        each.parts,
+        @pieces[each.at],
+        answers[index],
+        outlook_after(self, asked, answers),
+      )
     }
   }
 
@@ -222,8 +265,30 @@ fn Comparison.replacements_for(self, side: Side, answers: [Answer]) -> List<Repl
   replacements
 }
 
+// What's known of the link and of the differences, once these positions have had these answers.
+spec fn outlook_after(comparison: Comparison, positions: [Size], answers: [Answer]) -> Outlook {
+  require positions.size == answers.size,
+    answers.size <= Size.max_items(),
+    every at in positions { at < comparison.pieces.size }
+
+  Outlook {
+    link: comparison.link,
+    sizes: comparison.sizes,
+    tally: comparison.tally_of(positions, answers),
+  }
+}
+
 fn Comparison.tally_of(self, positions: [Size], answers: [Answer]) -> Tally {
   proved require positions.size == answers.size and every at in positions { at < @pieces.size }
+  claim result.compared == range_list(0, answers.size).count(i => {
+    @pieces[positions[i]].stage is :summarized(_) and answers[i] is :fingerprint(_)
+  })
+
+  claim result.mismatched == range_list(0, answers.size).count(i => {
+    @pieces[positions[i]].stage is :summarized(shore)
+      and answers[i] is :fingerprint(ship)
+      and ship != shore
+  })
 
   var compared = 0, mismatched = 0
   for index, at in positions {

@@ -159,6 +159,57 @@ test "catalogs that are the same take one round trip, and a small one is listed 
   expect batches[0].requests.all(request => (request.question is :entries(_)) == (count == 10))
 }
 
+test "a range that differs is next asked about as its plan says" (runs: List<Run>, setup: Setup) {
+  (ship, shore) = catalogs_with(runs)
+  ends = Ends(ship, shore)
+  var comparison = setup.comparison()
+
+  // The side and the step of the listing that each range should ask for next.
+  var planned = Map<KeyRange, (Side, Size)>()
+  while comparison.next_batch() is some(batch) {
+    var differing = Map<KeyRange, plan.Counts>(), compared = 0
+    reply = ends.reply_to(batch)
+    from_shore = ends.shore.reply_to(batch)
+    for at, request in batch.requests {
+      if planned.swap_remove(request.range) is some(expected) {
+        expect request.question is :entries(selection) and (batch.side, selection.step) == expected
+      }
+
+      if batch.side == :ship
+          and reply.answers[at] is :fingerprint(ours)
+          and from_shore.answers[at] is :fingerprint(theirs) {
+        compared += 1
+        if ours != theirs {
+          differing[request.range] = plan.Counts { ship: ours.count, shore: theirs.count }
+        }
+      }
+    }
+
+    tally = Tally { compared, mismatched: differing.size }
+    for range, counts in differing {
+      planned[range] = match plan.choose(counts, Outlook {
+        link: comparison.link,
+        sizes: comparison.sizes,
+        tally,
+      }) {
+        :list => (:shore, 1)
+        :split(width) => (:ship, counts.ship.ceil_div(width))
+      }
+    }
+
+    expect comparison.accept(reply) == :advanced
+  }
+
+  expect planned.is_empty()
+}
+
+test "if the shore has almost nothing, it's listed at once, however much the ship has" {
+  var comparison = Comparison(satellite, usual)
+  batches = comparison.shore_batches(Ends(model.numbered(20_000), model.numbered(3)))
+  expect batches.size == 2
+  expect batches[1].requests.all(request => request.question is :entries(_))
+}
+
 test "a batch stays within its size, however much differs" {
   var shore = model.numbered(3000), comparison = Comparison(satellite, usual)
   for number in 0..2500 by each(1, 40) { shore.values[model.key_of(number)] = 1 }
