@@ -2,6 +2,7 @@
 
 import ./catalog { Entry, KeyRange }
 import ./differences { Difference }
+import ./ending { Contents, has_true_count, have_true_counts }
 import ./link { Sizes }
 import ./messages { Answer, Question, Request, Selection, Side, Summary }
 import ./plan { Counts, Outlook, Width }
@@ -205,11 +206,39 @@ pub spec fn take_cheaper_way(
   }
 }
 
+// Whether this answers the piece's request from these contents, which it agreed with until now.
+pub spec fn is_fair(answer: Answer, piece: Piece, sizes: Sizes, contents: Contents) -> Bool {
+  side = piece.waits_for() else return false
+  has_true_count(piece, side, contents) and ending.is_answer(answer, piece.request(sizes), contents)
+}
+
+// Whether the parts have true counts, unless the piece or its answer didn't.
+pub spec fn keep_true_counts(parts: [Piece], piece: Piece, answer: Answer, sizes: Sizes) -> Bool {
+  every side: Side {
+    every contents: Contents {
+      if has_true_count(piece, side, contents)
+          and (piece.waits_for() != side or is_fair(answer, piece, sizes, contents)) {
+        have_true_counts(parts, side, contents)
+      }
+    }
+  }
+}
+
 // Returns the pieces that take this one's place, or none if that can't be its request's answer.
 pub fn Piece.after(self, answer: Answer, outlook: Outlook) -> List<Piece>? {
   proved require @range.has(@range.start)
   claim if result is some(parts) { follows_from(parts, self, answer, outlook.sizes) }
   claim if result is some(parts) { are_settled_by(parts, self, answer) }
+  claim if result is some(parts) { keep_true_counts(parts, self, answer, outlook.sizes) }
+  claim every contents: Contents {
+    if is_fair(answer, self, outlook.sizes, contents) { result is not none }
+  } by {
+    ending.count_is_never_negative(contents, @range)
+    if answer is :entries(entries) {
+      ending.listing_is_in_order(entries, @request(outlook.sizes), contents)
+    }
+  }
+
   claim if result is some(parts) { take_cheaper_way(parts, self, answer, outlook) }
   claim if result is some(parts) {
     every side: Side {
@@ -337,6 +366,12 @@ pub fn with_replacements(take pieces: List<Piece>, replacements: [Replacement]) 
       == (is_settled(pieces, key) or any each in replacements { is_settled(each.parts, key) })
   }
 
+  claim every piece in result {
+    piece.stage is :settled(_)
+      or pieces.has(piece)
+      or any each in replacements { each.parts.has(piece) }
+  }
+
   claim every each in replacements { keep_pending(result, each.parts) }
   claim every at, piece in pieces {
     piece.stage is :settled(_) or result.has(piece) or any each in replacements { each.at == at }
@@ -347,6 +382,12 @@ pub fn with_replacements(take pieces: List<Piece>, replacements: [Replacement]) 
   for at, piece in take pieces {
     invariant reaches(next, if at == 0 { some([]) } else { (old pieces)[at - 1].range.end })
     invariant every i in 0..replacements.size { (i < used) == (replacements[i].at < at) }
+    invariant every done in next {
+      done.stage is :settled(_)
+        or (old pieces).has(done)
+        or any each in replacements { each.parts.has(done) }
+    }
+
     invariant every i in 0..used { keep_pending(next, replacements[i].parts) }
     invariant every i, done in (old pieces)[..at] {
       done.stage is :settled(_) or next.has(done) or any each in replacements { each.at == i }
@@ -384,6 +425,7 @@ fn add_all(edit pieces: List<Piece>, parts: [Piece]) {
   claim tiles(pieces, KeyRange { start: [], end: range.end })
   claim if are_joined(old pieces) { are_joined(pieces) }
   claim keep_pending(pieces, old pieces) and keep_pending(pieces, parts)
+  claim keep_pending(old pieces + parts, pieces)
   claim every side: Side {
     if have_heard(pieces, side) { have_heard(old pieces, side) or have_heard(parts, side) }
   }
@@ -406,6 +448,7 @@ fn add(edit pieces: List<Piece>, take piece: Piece) {
   claim tiles(pieces, KeyRange { start: [], end: piece.range.end })
   claim if are_joined(old pieces) { are_joined(pieces) }
   claim keep_pending(pieces, old pieces) and (piece.stage is :settled(_) or pieces.has(piece))
+  claim keep_pending(old pieces + [piece], pieces)
   claim every side: Side {
     if have_heard(pieces, side) { have_heard(old pieces, side) or has_heard(piece, side) }
   }

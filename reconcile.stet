@@ -11,6 +11,7 @@ import crc
 import xxh
 import ./catalog { KeyRange }
 import ./differences { Difference }
+import ./ending { Contents }
 import ./link { Link, Sizes }
 import ./messages { Answer, Batch, Reply, Side }
 import ./pieces { Piece, Replacement, tiles }
@@ -60,8 +61,23 @@ spec fn is_sound(comparison: Comparison, world: World) -> Bool {
     or pieces.are_true(comparison.pieces, world)
 }
 
+// **It ends.** Whether the counts that the comparison has from this side are those of these
+// contents, unless they're about another version. `new` makes this hold, and each change keeps it.
+spec fn agrees_with(comparison: Comparison, side: Side, contents: Contents) -> Bool {
+  is_outdated(comparison, side, contents)
+    or ending.have_true_counts(comparison.pieces, side, contents)
+}
+
+spec fn is_outdated(comparison: Comparison, side: Side, contents: Contents) -> Bool {
+  comparison.versions.of(side) is some(version) and version != contents.version
+}
+
 export fn Comparison.new(link: Link, sizes: Sizes) -> Comparison {
   claim every world: World { is_sound(result, world) }
+  claim every side: Side {
+    every contents: Contents { agrees_with(result, side, contents) }
+  }
+
   claim every key: List<u8> { not pieces.is_settled(result.pieces, key) }
 
   first = Piece { range: KeyRange.whole(), stage: :to_count }
@@ -198,6 +214,27 @@ export fn Comparison.accept(edit self, reply: Reply) -> Progress fails Rejection
     }
   }
 
+  // **It ends.** A true reply is never refused, whatever came earlier from other versions.
+  claim if (old self).next_batch() is some(asked) {
+    every contents: Contents {
+      if agrees_with(old self, asked.side, contents) and ending.is_reply(reply, asked, contents) {
+        succeeds
+      }
+    }
+  }
+
+  claim if succeeds and (old self).next_batch() is some(asked) {
+    every side: Side {
+      every contents: Contents {
+        spec is_from_them = side == asked.side and reply.version == contents.version
+        if agrees_with(old self, side, contents)
+            and (not is_from_them or ending.is_reply(reply, asked, contents)) {
+          agrees_with(self, side, contents)
+        }
+      }
+    }
+  }
+
   batch = @next_batch() else fail :stale
   if reply.batch_id != batch.id { fail :stale }
 
@@ -224,12 +261,22 @@ export fn Comparison.accept(edit self, reply: Reply) -> Progress fails Rejection
 fn Comparison.replacements_for(self, side: Side, answers: [Answer]) -> List<Replacement>
     fails Rejection {
   spec asked = @positions_to_ask(side)
+  claim never (fails Rejection.stale)
   claim if succeeds {
     answers.size == asked.size and result.size == asked.size and every index, each in result {
       each.at == asked[index]
         and each.at < @pieces.size
         and pieces.follows_from(each.parts, @pieces[each.at], answers[index], @sizes)
         and pieces.are_settled_by(each.parts, @pieces[each.at], answers[index])
+        and pieces.keep_true_counts(each.parts, @pieces[each.at], answers[index], @sizes)
+    }
+  }
+
+  claim every contents: Contents {
+    if answers.size == asked.size and every index, at in asked {
+      pieces.is_fair(answers[index], @pieces[at], @sizes, contents)
+    } {
+      succeeds
     }
   }
 

@@ -1,0 +1,99 @@
+// The terms in which the claims say that a comparison ends. None of this is ever run.
+//
+// Only keys and counts matter here. Whatever the fingerprints are, a comparison has to end.
+
+import ./catalog { Entry, KeyRange }
+import ./messages { Answer, Batch, Reply, Request, Side }
+import ./pieces { Piece }
+
+// One version of one side's catalog.
+pub spec data Contents { version: u64, entries: List<Entry> }
+  where entries.size <= Size.max_items() and catalog.is_in_order(entries)
+
+// How many entries come before the key.
+pub spec fn rank(contents: Contents, key: [u8]) -> Int {
+  opaque
+
+  claim 0 <= result <= contents.entries.size
+  claim every at, entry in contents.entries { (at < result) == (entry.key < key) }
+
+  contents.entries.find_where(entry => entry.key >= key) else contents.entries.size
+}
+
+// The same, where none is the end of the key space.
+pub spec fn rank_of_end(contents: Contents, end: List<u8>?) -> Int {
+  if end is some(key) { rank(contents, key) } else { contents.entries.size }
+}
+
+pub spec fn count_in(contents: Contents, range: KeyRange) -> Int {
+  rank_of_end(contents, range.end) - rank(contents, range.start)
+}
+
+// Whether the answer has the count or the keys that the request asks for.
+pub spec fn is_answer(answer: Answer, request: Request, contents: Contents) -> Bool {
+  count = count_in(contents, request.range)
+  match (request.question, answer) {
+    (:count, :count(given)) => given == count
+    (:fingerprint, :fingerprint(summary)) => summary.count == count
+    (:entries(selection), :entries(entries)) if selection.step >= 1 => {
+      first = rank(contents, request.range.start)
+      all = count.ceil_div(selection.step)
+      entries.size == (if selection.limit is some(limit) { min(all, limit) } else { all })
+        and every at, entry in entries {
+          contents.entries.get(first + at * selection.step) is some(held) and held.key == entry.key
+        }
+    }
+    else => false
+  }
+}
+
+// Whether the reply is for this batch, and answers all of it from these contents.
+pub spec fn is_reply(reply: Reply, batch: Batch, contents: Contents) -> Bool {
+  reply.batch_id == batch.id
+    and reply.version == contents.version
+    and reply.answers.size == batch.requests.size
+    and every at, request in batch.requests { is_answer(reply.answers[at], request, contents) }
+}
+
+// Whether any count that the piece has kept from this side is the true one.
+pub spec fn has_true_count(piece: Piece, side: Side, contents: Contents) -> Bool {
+  match (side, piece.stage) {
+    (:ship, :to_split(split)) => split.count == count_in(contents, piece.range)
+    (:shore, :summarized(summary)) => summary.count == count_in(contents, piece.range)
+    (:shore, :to_list(some(left))) => left == count_in(contents, piece.range)
+
+    // The ship's answer is weighed against this count, so it has to be one, whatever its version.
+    (:ship, :summarized(shore)) => Size.of(shore.count) is not none
+    else => true
+  }
+}
+
+pub spec fn have_true_counts(pieces: [Piece], side: Side, contents: Contents) -> Bool {
+  every piece in pieces { has_true_count(piece, side, contents) }
+}
+
+pub proof fn count_is_never_negative(contents: Contents, range: KeyRange) {
+  require range.has(range.start)
+  claim count_in(contents, range) >= 0
+
+  if range.end is some(end) and rank(contents, end) < contents.entries.size {
+    prove contents.entries[rank(contents, end)].key >= range.start
+  }
+}
+
+pub proof fn listing_is_in_order(entries: [Entry], request: Request, contents: Contents) {
+  require is_answer(:entries(entries), request, contents)
+  claim catalog.is_in_order(entries) and every entry in entries { request.range.has(entry.key) }
+
+  if request.question is :entries(selection) {
+    first = rank(contents, request.range.start)
+    prove every at, entry in entries {
+      first <= first + at * selection.step < rank_of_end(contents, request.range.end)
+        and entry.key == contents.entries[first + at * selection.step].key
+    }
+
+    prove every j in 0..entries.size {
+      every i in 0..j { i * selection.step < j * selection.step }
+    }
+  }
+}
