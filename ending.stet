@@ -4,11 +4,18 @@
 
 import ./catalog { Entry, KeyRange }
 import ./messages { Answer, Batch, Reply, Request, Side }
-import ./pieces { Piece }
+import ./pieces { Piece, tiles }
 
 // One version of one side's catalog.
 pub spec data Contents { version: u64, entries: List<Entry> }
   where entries.size <= Size.max_items() and catalog.is_in_order(entries)
+
+// Both catalogs, while they hold still.
+pub spec data Catalogs { ship: Contents, shore: Contents }
+
+pub spec fn Catalogs.of(self, side: Side) -> Contents {
+  if side == :ship { @ship } else { @shore }
+}
 
 // How many entries come before the key.
 pub spec fn rank(contents: Contents, key: [u8]) -> Int {
@@ -72,6 +79,27 @@ pub spec fn have_true_counts(pieces: [Piece], side: Side, contents: Contents) ->
   every piece in pieces { has_true_count(piece, side, contents) }
 }
 
+// The most answers that it can take to settle the piece, whatever plans are chosen. Each cut is at
+// one of the ship's keys other than the first, and each full page gets past one of the shore's.
+pub spec fn work_on(piece: Piece, catalogs: Catalogs) -> Int {
+  claim result >= (if piece.stage is :settled(_) { 0 } else { 1 })
+
+  cutting = 7 * max(count_in(catalogs.ship, piece.range) - 1, 0)
+  paging = 2 * max(count_in(catalogs.shore, piece.range), 0)
+  match piece.stage {
+    :to_summarize => cutting + paging + 4
+    :to_count | :summarized(_) => cutting + paging + 3
+    :to_split(_) => cutting + paging + 2
+    :to_list(_) => paging + 2
+    :listed(_) => 1
+    :settled(_) => 0
+  }
+}
+
+pub spec fn work_on_all(pieces: [Piece], catalogs: Catalogs) -> Int {
+  pieces.sum(piece => work_on(piece, catalogs))
+}
+
 pub proof fn count_is_never_negative(contents: Contents, range: KeyRange) {
   require range.has(range.start)
   claim count_in(contents, range) >= 0
@@ -95,5 +123,21 @@ pub proof fn listing_is_in_order(entries: [Entry], request: Request, contents: C
     prove every j in 0..entries.size {
       every i in 0..j { i * selection.step < j * selection.step }
     }
+  }
+}
+
+pub proof fn work_after_cutting(parts: [Piece], range: KeyRange, catalogs: Catalogs) {
+  require tiles(parts, range)
+  require every part in parts {
+    part.stage is :to_summarize and count_in(catalogs.ship, part.range) >= 1
+  }
+
+  claim work_on_all(parts, catalogs)
+    == 7 * count_in(catalogs.ship, range) + 2 * count_in(catalogs.shore, range) - 3 * parts.size
+
+  last = parts.size - 1
+  count_is_never_negative(catalogs.shore, parts[last].range)
+  if last > 0 {
+    work_after_cutting(parts[..last], KeyRange { ..range, end: parts[last].range.start }, catalogs)
   }
 }

@@ -2,7 +2,7 @@
 
 import ./catalog { Entry, KeyRange }
 import ./differences { Difference }
-import ./ending { Contents, has_true_count, have_true_counts }
+import ./ending { Catalogs, Contents, has_true_count, have_true_counts, work_on, work_on_all }
 import ./link { Sizes }
 import ./messages { Answer, Question, Request, Selection, Side, Summary }
 import ./plan { Counts, Outlook, Width }
@@ -224,11 +224,22 @@ pub spec fn keep_true_counts(parts: [Piece], piece: Piece, answer: Answer, sizes
   }
 }
 
+// Whether the parts have less work left than the piece had, if its answer was fair.
+pub spec fn get_somewhere(parts: [Piece], piece: Piece, answer: Answer, sizes: Sizes) -> Bool {
+  side = piece.waits_for() else return false
+  every catalogs: Catalogs {
+    if is_fair(answer, piece, sizes, catalogs.of(side)) {
+      work_on_all(parts, catalogs) < work_on(piece, catalogs)
+    }
+  }
+}
+
 // Returns the pieces that take this one's place, or none if that can't be its request's answer.
 pub fn Piece.after(self, answer: Answer, outlook: Outlook) -> List<Piece>? {
   proved require @range.has(@range.start)
   claim if result is some(parts) { follows_from(parts, self, answer, outlook.sizes) }
   claim if result is some(parts) { are_settled_by(parts, self, answer) }
+  claim if result is some(parts) { get_somewhere(parts, self, answer, outlook.sizes) }
   claim if result is some(parts) { keep_true_counts(parts, self, answer, outlook.sizes) }
   claim every contents: Contents {
     if is_fair(answer, self, outlook.sizes, contents) { result is not none }
@@ -288,6 +299,20 @@ fn after_cuts(range: KeyRange, split: Split, cuts: [Entry]) -> List<Piece>? {
     every part in parts { part.stage is :to_summarize }
   }
 
+  claim if result is some(parts) {
+    every catalogs: Catalogs {
+      if every cut in cuts { catalog.has_key(catalogs.ship.entries, cut.key) } {
+        work_on_all(parts, catalogs) < work_on(Piece { range, stage: :to_split(split) }, catalogs)
+      }
+    }
+  } by {
+    if result is some(made) {
+      prove every at, part in made { part.range.has(cuts[at].key) }
+      prove every part in made { ending.count_in(catalogs.ship, part.range) >= 1 }
+      ending.work_after_cutting(made, range, catalogs)
+    }
+  }
+
   if cuts.size != split.count.ceil_div(split.step) { return none }
 
   List.filled_by(cuts.size, at => Piece {
@@ -305,6 +330,14 @@ fn after_page(range: KeyRange, left: Size?, page: [Entry], sizes: Sizes) -> List
   claim if result is some(parts) {
     every world: World {
       if truth.is_page(page, page_limit(left, sizes), world.shore, range) { are_true(parts, world) }
+    }
+  }
+
+  claim if result is some(parts) {
+    every catalogs: Catalogs {
+      if every entry in page { catalog.has_key(catalogs.shore.entries, entry.key) } {
+        work_on_all(parts, catalogs) < work_on(Piece { range, stage: :to_list(left) }, catalogs)
+      }
     }
   }
 
@@ -377,6 +410,14 @@ pub fn with_replacements(take pieces: List<Piece>, replacements: [Replacement]) 
     piece.stage is :settled(_) or result.has(piece) or any each in replacements { each.at == at }
   }
 
+  claim every catalogs: Catalogs {
+    if every each in replacements {
+      work_on_all(each.parts, catalogs) < work_on(pieces[each.at], catalogs)
+    } {
+      work_on_all(result, catalogs) <= work_on_all(pieces, catalogs) - replacements.size
+    }
+  }
+
   var next = List<Piece>(), used = 0
   next.reserve(pieces.size)
   for at, piece in take pieces {
@@ -399,6 +440,14 @@ pub fn with_replacements(take pieces: List<Piece>, replacements: [Replacement]) 
           or any i in 0..used { is_settled(replacements[i].parts, key) })
     }
 
+    invariant every catalogs: Catalogs {
+      if every each in replacements {
+        work_on_all(each.parts, catalogs) < work_on((old pieces)[each.at], catalogs)
+      } {
+        work_on_all(next, catalogs) <= work_on_all((old pieces)[..at], catalogs) - used
+      }
+    }
+
     if used < replacements.size and replacements[used].at == at {
       add_all(edit next, replacements[used].parts)
       used += 1
@@ -407,6 +456,8 @@ pub fn with_replacements(take pieces: List<Piece>, replacements: [Replacement]) 
     }
   }
 
+  prove used == replacements.size
+  prove (old pieces)[..(old pieces).size] == old pieces
   next
 }
 
@@ -438,6 +489,11 @@ fn add_all(edit pieces: List<Piece>, parts: [Piece]) {
     is_settled(pieces, key) == (is_settled(old pieces, key) or is_settled(parts, key))
   }
 
+  claim every catalogs: Catalogs {
+    work_on_all(pieces, catalogs)
+      == work_on_all(old pieces, catalogs) + work_on_all(parts, catalogs)
+  }
+
   for part in parts { add(edit pieces, part) }
 }
 
@@ -460,6 +516,10 @@ fn add(edit pieces: List<Piece>, take piece: Piece) {
   claim every key: List<u8> {
     is_settled(pieces, key)
       == (is_settled(old pieces, key) or (piece.stage is :settled(_) and piece.range.has(key)))
+  }
+
+  claim every catalogs: Catalogs {
+    work_on_all(pieces, catalogs) == work_on_all(old pieces, catalogs) + work_on(piece, catalogs)
   }
 
   if edit pieces.last() is some(last)

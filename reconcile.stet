@@ -11,7 +11,7 @@ import crc
 import xxh
 import ./catalog { KeyRange }
 import ./differences { Difference }
-import ./ending { Contents }
+import ./ending { Catalogs, Contents }
 import ./link { Link, Sizes }
 import ./messages { Answer, Batch, Reply, Side }
 import ./pieces { Piece, Replacement, tiles }
@@ -72,12 +72,26 @@ spec fn is_outdated(comparison: Comparison, side: Side, contents: Contents) -> B
   comparison.versions.of(side) is some(version) and version != contents.version
 }
 
+// The most replies that the comparison can still take, while the catalogs hold still. That includes
+// starting again, if it has answers from another version.
+spec fn replies_left(comparison: Comparison, catalogs: Catalogs) -> Int {
+  will_restart =
+    is_outdated(comparison, :ship, catalogs.ship) or is_outdated(comparison, :shore, catalogs.shore)
+  ending.work_on_all(comparison.pieces, catalogs)
+    + if will_restart { most_replies(catalogs) } else { 0 }
+}
+
+spec fn most_replies(catalogs: Catalogs) -> Int {
+  7 * catalogs.ship.entries.size + 2 * catalogs.shore.entries.size + 3
+}
+
 export fn Comparison.new(link: Link, sizes: Sizes) -> Comparison {
   claim every world: World { is_sound(result, world) }
   claim every side: Side {
     every contents: Contents { agrees_with(result, side, contents) }
   }
 
+  claim every catalogs: Catalogs { replies_left(result, catalogs) <= most_replies(catalogs) }
   claim every key: List<u8> { not pieces.is_settled(result.pieces, key) }
 
   first = Piece { range: KeyRange.whole(), stage: :to_count }
@@ -94,6 +108,7 @@ export fn Comparison.set_link(edit self, link: Link) {
 // Returns the requests to answer next, or none if the comparison is finished. It's the same batch
 // until a reply is accepted, so after an outage, just send it again.
 export fn Comparison.next_batch(self) -> Batch? {
+  claim terminates
   claim if result is some(batch) {
     batch.version == @versions.of(batch.side) and not batch.requests.is_empty()
   }
@@ -214,7 +229,18 @@ export fn Comparison.accept(edit self, reply: Reply) -> Progress fails Rejection
     }
   }
 
-  // **It ends.** A true reply is never refused, whatever came earlier from other versions.
+  // **It ends.** Each true reply brings the end nearer.
+  claim terminates
+  claim if succeeds and (old self).next_batch() is some(asked) {
+    every catalogs: Catalogs {
+      spec contents = catalogs.of(asked.side)
+      if agrees_with(old self, asked.side, contents) and ending.is_reply(reply, asked, contents) {
+        0 <= replies_left(self, catalogs) < replies_left(old self, catalogs)
+      }
+    }
+  }
+
+  // A true reply is never refused, whatever came earlier from other versions.
   claim if (old self).next_batch() is some(asked) {
     every contents: Contents {
       if agrees_with(old self, asked.side, contents) and ending.is_reply(reply, asked, contents) {
@@ -269,6 +295,7 @@ fn Comparison.replacements_for(self, side: Side, answers: [Answer]) -> List<Repl
         and pieces.follows_from(each.parts, @pieces[each.at], answers[index], @sizes)
         and pieces.are_settled_by(each.parts, @pieces[each.at], answers[index])
         and pieces.keep_true_counts(each.parts, @pieces[each.at], answers[index], @sizes)
+        and pieces.get_somewhere(each.parts, @pieces[each.at], answers[index], @sizes)
     }
   }
 
