@@ -3,6 +3,7 @@
 import bytes { Bytes }
 import xxh
 import ./catalog { Entry, Fingerprint, KeyRange }
+import ./link { Sizes }
 
 // Which catalog a batch is for. Only a batch for the shore crosses the link.
 pub type Side = ship | shore
@@ -14,6 +15,28 @@ pub data Selection { step: Size, limit: Size? }
 pub type Question = count | fingerprint | entries(Selection)
 
 pub data Request is Bytes { range: KeyRange, question: Question }
+
+// Whether the request is one that the daemon has been told to expect for this side.
+pub spec fn is_well_formed(request: Request, side: Side) -> Bool {
+  request.range.has(request.range.start) and match request.question {
+    :count => side == :ship
+    :fingerprint => true
+    :entries(selection) => selection.step >= 1
+      and (side == :ship or (selection.step == 1 and selection.limit is not none))
+  }
+}
+
+// The most that a well-formed request for the shore and its answer add up to.
+pub spec fn bytes_on_link(request: Request, sizes: Sizes) -> Int {
+  :entries(selection) = request.question else return sizes.fingerprint_bytes
+  (selection.limit else 0) * sizes.entry_bytes
+}
+
+// Whether it's as little as can be asked, which is one fingerprint or a page of two.
+pub spec fn is_smallest(requests: [Request]) -> Bool {
+  requests.size == 1
+    and if requests[0].question is :entries(selection) { selection.limit == 2 } else { true }
+}
 
 pub data Batch is Bytes {
   // The reply has to quote this.

@@ -136,6 +136,11 @@ pub fn Piece.request(self, sizes: Sizes) -> Request {
 
 // Returns how much of a batch's budget the piece's request and its answer take.
 pub fn Piece.link_bytes(self, sizes: Sizes) -> Int {
+  claim if @waits_for() == :shore { result == messages.bytes_on_link(@request(sizes), sizes) }
+  claim if @waits_for() == :shore {
+    result <= sizes.batch_bytes or messages.is_smallest([@request(sizes)])
+  }
+
   match @stage {
     :to_summarize => sizes.fingerprint_bytes
     :to_list(left) => page_limit(left, sizes) * sizes.entry_bytes

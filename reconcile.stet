@@ -101,6 +101,7 @@ export fn Comparison.new(link: Link, sizes: Sizes) -> Comparison {
 // Gives a new measurement of the link. It guides later choices, and the current batch stays valid.
 export fn Comparison.set_link(edit self, link: Link) {
   claim identical(self, Comparison { ..old self, link })
+  claim @next_batch() == (old self).next_batch()
 
   @link = link
 }
@@ -111,6 +112,16 @@ export fn Comparison.next_batch(self) -> Batch? {
   claim terminates
   claim if result is some(batch) {
     batch.version == @versions.of(batch.side) and not batch.requests.is_empty()
+  }
+
+  claim if result is some(batch) {
+    every request in batch.requests { messages.is_well_formed(request, batch.side) }
+  }
+
+  // **An outage loses only the batch in flight,** which is no larger than the daemon asked for.
+  claim if result is some(batch) and batch.side == :shore {
+    batch.requests.sum(request => messages.bytes_on_link(request, @sizes)) <= @sizes.batch_bytes
+      or messages.is_smallest(batch.requests)
   }
 
   // **Late replies.** The id stands for all that's asked.
@@ -156,10 +167,15 @@ fn Comparison.positions_to_ask(self, side: Side) -> List<Size> {
     every i in 0..j { result[i] < result[j] }
   }
 
+  claim result.size == 1 or result.sum(at => @pieces[at].link_bytes(@sizes)) <= @sizes.batch_bytes
   claim result.is_empty() == @pieces.all(piece => piece.waits_for() != side)
 
   var positions = List<Size>(), room = Int(@sizes.batch_bytes)
   for at, piece in @pieces {
+    invariant every each in positions { each < at }
+    invariant room == @sizes.batch_bytes - positions.sum(each => @pieces[each].link_bytes(@sizes))
+    invariant room >= 0 or positions.size == 1
+
     cost = piece.link_bytes(@sizes)
     if piece.waits_for() == side and (cost <= room or positions.is_empty()) {
       positions.push(at)
@@ -273,11 +289,20 @@ export fn Comparison.accept(edit self, reply: Reply) -> Progress fails Rejection
   @pieces = pieces.with_replacements(replace(edit @pieces, []), replacements)
   @versions.set(batch.side, reply.version)
 
-  // This step keeps the proof of the cheaper way quick.
+  // These steps keep the proofs of the cheaper way and the right answer quick.
   spec asked = (old self).positions_to_ask(batch.side)
   spec outlook = outlook_after(old self, asked, reply.answers)
   prove every index, each in replacements {
     pieces.take_cheaper_way(@pieces, (old @pieces)[each.at], reply.answers[index], outlook)
+  }
+
+  prove every world: World {
+    if pieces.are_true(old @pieces, world)
+        and truth.has_no_collision(world)
+        and truth.is_honest_reply(reply, batch, world)
+        and truth.snapshot_of(world, batch.side).version == reply.version {
+      every each in replacements { pieces.are_true(each.parts, world) }
+    }
   }
 
   :advanced
