@@ -6,17 +6,19 @@
 // A panic would end the daemon, so each index and sum has to be proved safe.
 must only panic explicitly
 
+part proofs/whole_run
+
 import bytes { Bytes }
 import crc
 import xxh
-import ./catalog { KeyRange }
+import ./catalog { Entry, Fingerprint, KeyRange }
 import ./differences { Difference }
 import ./ending { Catalogs, Contents }
 import ./link { Link, Sizes }
-import ./messages { Answer, Batch, Reply, Side }
+import ./messages { Answer, Batch, Reply, Request, Side, Summary }
 import ./pieces { Piece, Replacement, tiles }
 import ./plan { Outlook, Tally }
-import ./truth { World }
+import ./truth { Snapshot, World }
 
 // A comparison is `restarted` if the reply was from another version than that side's earlier ones.
 // The reply and all earlier answers are then dropped.

@@ -1,6 +1,4 @@
-import ./catalog { Entry, Fingerprint }
 import ./daemon { Store }
-import ./messages { Request, Summary }
 import ./model { Catalog, Row }
 
 const satellite = Link { round_trip_ms: 600, bytes_per_second: 2000 }
@@ -93,6 +91,20 @@ test "so is the result for larger catalogs that are mostly the same" (
   (ship, shore) = catalogs_with(runs)
   var comparison = setup.comparison()
   expect comparison.finish(Ends(ship, shore)).differences == model.full_comparison(ship, shore)
+}
+
+test "the daemon that the proofs use gets the same result" (rows: List<Row>, setup: Setup) {
+  (ship, shore) = model.catalogs_of(rows)
+  start = setup.comparison()
+  report = compare_plainly(
+    PlainStore { version: 7, entries: ship.entries() },
+    PlainStore { version: 9, entries: shore.entries() },
+    start.link,
+    start.sizes,
+  )
+
+  expect report
+    == Report { ship_version: 7, shore_version: 9, differences: model.full_comparison(ship, shore) }
 }
 
 test "a key is shown as settled just when the sides' answers have decided it" (
