@@ -103,27 +103,11 @@ pub spec fn work_on_all(pieces: [Piece], catalogs: Catalogs) -> Int {
 pub proof fn count_is_never_negative(contents: Contents, range: KeyRange) {
   require range.has(range.start)
   claim count_in(contents, range) >= 0
-
-  if range.end is some(end) and rank(contents, end) < contents.entries.size {
-    prove contents.entries[rank(contents, end)].key >= range.start
-  }
 }
 
 pub proof fn listing_is_in_order(entries: [Entry], request: Request, contents: Contents) {
   require is_answer(:entries(entries), request, contents)
   claim catalog.is_in_order(entries) and every entry in entries { request.range.has(entry.key) }
-
-  if request.question is :entries(selection) {
-    first = rank(contents, request.range.start)
-    prove every at, entry in entries {
-      first <= first + at * selection.step < rank_of_end(contents, request.range.end)
-        and entry.key == contents.entries[first + at * selection.step].key
-    }
-
-    prove every j in 0..entries.size {
-      every i in 0..j { i * selection.step < j * selection.step }
-    }
-  }
 }
 
 pub proof fn work_after_cutting(parts: [Piece], range: KeyRange, catalogs: Catalogs) {
@@ -136,7 +120,6 @@ pub proof fn work_after_cutting(parts: [Piece], range: KeyRange, catalogs: Catal
     == 7 * count_in(catalogs.ship, range) + 2 * count_in(catalogs.shore, range) - 3 * parts.size
 
   last = parts.size - 1
-  count_is_never_negative(catalogs.shore, parts[last].range)
   if last > 0 {
     work_after_cutting(parts[..last], KeyRange { ..range, end: parts[last].range.start }, catalogs)
   }

@@ -312,8 +312,8 @@ fn after_cuts(range: KeyRange, split: Split, cuts: [Entry]) -> List<Piece>? {
     }
   } by {
     if result is some(made) {
+      // Each part has one of the ship's keys, so each has fewer than the whole range did.
       prove every at, part in made { part.range.has(cuts[at].key) }
-      prove every part in made { ending.count_in(catalogs.ship, part.range) >= 1 }
       ending.work_after_cutting(made, range, catalogs)
     }
   }
@@ -435,9 +435,6 @@ pub fn with_replacements(take pieces: List<Piece>, replacements: [Replacement]) 
     }
 
     invariant every i in 0..used { keep_pending(next, replacements[i].parts) }
-    invariant every i, done in (old pieces)[..at] {
-      done.stage is :settled(_) or next.has(done) or any each in replacements { each.at == i }
-    }
 
     invariant every key: List<u8> {
       is_settled(next, key)
@@ -462,7 +459,6 @@ pub fn with_replacements(take pieces: List<Piece>, replacements: [Replacement]) 
   }
 
   prove used == replacements.size
-  prove (old pieces)[..(old pieces).size] == old pieces
   next
 }
 

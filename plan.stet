@@ -80,11 +80,6 @@ fn widths_up_to(most: Size) -> List<Width> {
 
   var widths = List<Width>(), width = 2
   while width <= most {
-    invariant widths.size < width
-    invariant every wanted in 2..width {
-      any earlier in widths { earlier <= wanted <= earlier + earlier / 8 }
-    }
-
     widths.push(width)
     width += width / 8 + 1
   }

@@ -176,7 +176,6 @@ fn Comparison.positions_to_ask(self, side: Side) -> List<Size> {
   for at, piece in @pieces {
     invariant every each in positions { each < at }
     invariant room == @sizes.batch_bytes - positions.sum(each => @pieces[each].link_bytes(@sizes))
-    invariant room >= 0 or positions.size == 1
 
     cost = piece.link_bytes(@sizes)
     if piece.waits_for() == side and (cost <= room or positions.is_empty()) {

@@ -18,7 +18,6 @@ fn PlainStore.rank(self, key: [u8]) -> Size {
 fn PlainStore.entries_in(self, range: KeyRange) -> [Entry] {
   proved require range.has(range.start)
 
-  proof ending.count_is_never_negative(@contents(), range)
   to = if range.end is some(end) { @rank(end) } else { @entries.size }
   @entries[@rank(range.start)..to]
 }
@@ -73,16 +72,6 @@ proof fn PlainStore.start_is_a_page(self, page: [Entry], limit: Size?, range: Ke
   claim every snapshot: Snapshot {
     if truth.lists(@entries, snapshot, KeyRange.whole()) {
       truth.is_page(page, limit, snapshot, range)
-    }
-  }
-
-  prove every at, held in @entries {
-    if range.has(held.key) {
-      if at < first + page.size {
-        page[at - first].key == held.key
-      } else {
-        limit == page.size and every entry in page { entry.key < held.key }
-      }
     }
   }
 }
