@@ -157,6 +157,8 @@ export fn Comparison.next_batch(self) -> Batch? {
 
 // The ship's answers are free and lead to more requests for the shore, so they come first.
 fn Comparison.next_side(self) -> Side? {
+  claim (result == :ship) == any piece in @pieces { piece.waits_for() == :ship }
+
   if @pieces.any(piece => piece.waits_for() == :ship) { return :ship }
   if @pieces.any(piece => piece.waits_for() == :shore) { :shore } else { none }
 }
@@ -169,13 +171,25 @@ fn Comparison.positions_to_ask(self, side: Side) -> List<Size> {
     every i in 0..j { result[i] < result[j] }
   }
 
-  claim result.size == 1 or result.sum(at => @pieces[at].link_bytes(@sizes)) <= @sizes.batch_bytes
+  // The batch keeps to its size, and leaves out nothing that would have fitted.
+  spec used = result.sum(at => @pieces[at].link_bytes(@sizes))
+  claim result.size == 1 or used <= @sizes.batch_bytes
+  claim every at, piece in @pieces {
+    piece.waits_for() != side
+      or result.has(at)
+      or used + piece.link_bytes(@sizes) > @sizes.batch_bytes
+  }
+
   claim result.is_empty() == @pieces.all(piece => piece.waits_for() != side)
 
   var positions = List<Size>(), room = Int(@sizes.batch_bytes)
   for at, piece in @pieces {
     invariant every each in positions { each < at }
     invariant room == @sizes.batch_bytes - positions.sum(each => @pieces[each].link_bytes(@sizes))
+
+    invariant every i in 0..at {
+      @pieces[i].waits_for() != side or positions.has(i) or @pieces[i].link_bytes(@sizes) > room
+    }
 
     cost = piece.link_bytes(@sizes)
     if piece.waits_for() == side and (cost <= room or positions.is_empty()) {

@@ -235,6 +235,12 @@ test "a batch stays within its size, however much differs" {
   }
 }
 
+test "a long listing fills each batch" {
+  // A batch holds 100 entries, and each page after the first repeats one.
+  var comparison = Comparison(satellite, usual)
+  expect comparison.shore_batches(Ends(Catalog {}, model.numbered(990))).size == 10
+}
+
 test "a new measurement of the link leaves the batch valid, and changes later splits" {
   ends = Ends(model.numbered(2000), model.numbered(2000))
   var slow = Comparison(satellite, usual), quick = Comparison(satellite, usual)
@@ -271,6 +277,8 @@ fn spoiled(side: Side, request: Request, answer: Answer) -> List<Answer> {
       // The library knows how many of these there should be.
       if request.question is :entries(selection) and (side == :shore or selection.step > 1) {
         wrong.push(:entries(entries[1..]))
+        last = entries[entries.size - 1]
+        wrong.push(:entries(entries + [Entry { ..last, key: last.key + [0] }]))
       }
 
       wrong
@@ -379,6 +387,19 @@ test "a late reply about an earlier version doesn't restart the new comparison" 
 
   expect earlier.batch().requests == later.batch().requests
   expect later.accept(before.reply_to(earlier.batch())) fails :stale
+}
+
+test "a late reply can set a side's version, and then the next true reply starts it again" {
+  before = Ends(model.numbered(1000), model.numbered(1250))
+  shore = Catalog { ..model.numbered(1100), version: 2 }
+  after = Ends(model.numbered(1000), shore)
+  var comparison = Comparison(satellite, usual)
+  while comparison.batch().side == :ship { _ = comparison.advance(after, 1) }
+  expect comparison.accept(before.reply_to(comparison.batch())) == :advanced
+
+  while comparison.batch().side == :ship { _ = comparison.advance(after, 1) }
+  expect comparison.accept(after.reply_to(comparison.batch())) == :restarted
+  expect comparison.finish(after).differences == model.full_comparison(model.numbered(1000), shore)
 }
 
 test "a late reply is stale even if its batch began with the same requests" {
