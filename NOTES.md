@@ -7,7 +7,7 @@
 - **Can the daemon list every nth entry of a range?** That's assumed, for the ship's own catalog only. It's how the library finds keys to split a range at, without reading the whole catalog.
 
 ## Rules that must always hold
-1. **Coverage.** Every possible key is in exactly one range, which is either settled or pending.
+1. **Coverage.** Every possible key is in exactly one range, which is either settled or pending. A key is settled as soon as the answers decide it, and stays so until a restart.
 2. **The right answer.** Unless fingerprints collide, a finished comparison names exactly the keys that a full comparison would, each once.
 3. **One version.** Answers from different versions of a catalog are never combined.
 4. **The cheaper way.** A range is listed outright when that's estimated to be cheaper than splitting it.
@@ -17,6 +17,7 @@
 ## Other rules
 - Differences are only given out at the end, since a change of version could still void them.
 - A reply that causes a restart is dropped along with everything else, so it needn't hold any answers.
+- A reply is late if it's for other requests than the current batch's. So an old reply to the very same requests is used, and if it's the first from its side, it sets that side's version. The report then names that version, or a later reply restarts the comparison.
 - `batch_bytes` is kept by the daemon's own average sizes, and only for the shore. A batch always has at least one request, and a page at least two entries, even if that's over the size.
 - A shore listing is refused if it disagrees with the count that the shore gave for that range. If it was the count that was wrong, every retry is refused too, and the daemon has to start a new comparison.
 - Only an answer's form can be checked. The daemon has to protect its messages from damage on the link.

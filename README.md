@@ -62,18 +62,22 @@ With a million keys, on a link of 700 ms and 32 KB/s, where listing everything t
 | Every key | 158 | 41 MB | 1,384 s |
 
 ## What's proved
-- Every possible key is in exactly one range, settled or pending.
-- A report names just the keys that a full comparison of its two versions would, each once and in order. That's provided that no fingerprints collide, and that a reply from one of those versions truly answers the batch whose id it quotes. Replies from other versions can't affect it, whatever they hold.
-- When the current batch is answered from another version than it names, the comparison becomes just like a new one.
-- A reply is refused as stale exactly when it doesn't quote the current batch's id. A refused reply changes nothing, and a checkpoint resumes as exactly what was saved.
-- Given the estimated costs, a range is listed unless a split costs less, and otherwise the cheapest split is chosen.
+- **Coverage.** Every possible key is in exactly one range, settled or pending.
+- **Settled and pending.** A key is shown as settled just when the two sides' fingerprints of its range have matched, or both have listed it. It stays so until a restart, and nothing more is asked about it.
+- **The right answer.** A report names just the keys that a full comparison of its two versions would, each once and in order. That's provided that no fingerprints collide, and that a reply from one of those versions truly answers the batch whose id it quotes. Replies from other versions can't affect it, whatever they hold.
+- **One version.** When the current batch is answered from another version than it names, the comparison becomes just like a new one.
+- **The cheaper way.** When a range's fingerprints differ, its next request lists it, unless a split is estimated to cost less, and then it's for the cheapest split. The estimate is given both sides' counts, the link, the sizes, and how many of that batch's ranges differed. The first choice is made before the shore is heard, so it takes the ship's count for both. Not every width is weighed, but each that the ship's keys allow is within an eighth of one that is.
+- **Late replies.** A reply is refused as stale exactly when it doesn't quote the current batch's id. Batches with different sides, versions or requests only share an id if a 64-bit hash collides.
+- **Outages.** A refused reply changes nothing, a new measurement of the link leaves the batch as it was, and a checkpoint resumes as exactly what was saved. By the sizes that you gave, a batch for the shore is within `batch_bytes`, unless it's just one fingerprint or a page of two entries.
+- **It ends.** While the catalogs hold still, no true reply is refused, and each brings the end nearer. There's a report just when there's no batch left. That holds after changes of version too, but not once a version's own replies have given a wrong count. A new comparison takes at most 7 replies for each key on the ship, 2 for each ashore, and 3 more. That only shows that it ends, and the table above has the real numbers.
 - No index, sum or conversion in the library's own code can fail.
 
-## What's only tested
-- That honest replies are accepted, and that a comparison finishes.
-- The estimates, which widths they're made for, and that the chosen plan is carried out. Larger runs from C check the time on the link.
-- That batches keep to their size, that different batches get different ids, and that malformed answers and damaged checkpoints are noticed.
-- Which keys a range has, which the proofs take as given.
-- The fingerprint functions and the C caller. A sum of hashes finds accidental differences, but someone who can choose many entries could make two ranges collide.
+Most of these are claims about one call. proofs/whole_run.stet puts them together for a plain daemon and catalogs that hold still, and proves that its whole comparison ends with the right answer.
 
-Three assumptions are checked at run time, by a panic: a digest has 32 bytes, a settled range is never asked about, and a finished comparison has heard from both sides.
+## What's only tested
+- The estimates themselves, which the proofs take as given. Larger runs from C check the time on the link.
+- That malformed answers and damaged checkpoints are noticed, and that pages are as large as a batch allows.
+- Which keys a range has, which the proofs take as given.
+- The fingerprint functions and the C caller. A sum of hashes finds accidental differences, but someone who can choose many entries could make two ranges collide. Nor is a batch's id safe against someone who chooses keys.
+
+One assumption is checked at run time, by a panic: that a SHA-256 digest has 32 bytes. The proofs also take it that memory doesn't run out.
