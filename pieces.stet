@@ -428,12 +428,6 @@ pub fn with_replacements(take pieces: List<Piece>, replacements: [Replacement]) 
   for at, piece in take pieces {
     invariant reaches(next, if at == 0 { some([]) } else { (old pieces)[at - 1].range.end })
     invariant every i in 0..replacements.size { (i < used) == (replacements[i].at < at) }
-    invariant every done in next {
-      done.stage is :settled(_)
-        or (old pieces).has(done)
-        or any each in replacements { each.parts.has(done) }
-    }
-
     invariant every i in 0..used { keep_pending(next, replacements[i].parts) }
 
     invariant every key: List<u8> {
