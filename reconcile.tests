@@ -416,6 +416,22 @@ test "a late reply is stale even if its batch began with the same requests" {
   expect later.accept(ends.reply_to(earlier.batch())) fails :stale
 }
 
+test "a reply to an earlier comparison doesn't hide a change that was made since" {
+  ship = model.numbered(2000)
+  before = Ends(ship, ship)
+  var earlier = Comparison(satellite, usual)
+  late = before.reply_to(earlier.shore_batches(before)[0])
+
+  var shore = Catalog { ..ship, version: 2 }
+  shore.values[model.key_of(7)] = 1
+  after = Ends(ship, shore)
+  var later = Comparison(satellite, usual)
+  while later.batch().side == :ship { _ = later.advance(after, 1) }
+  rejection = later.rejection_of(late)
+  expect later.finish(after).differences == [Difference { key: model.key_of(7), kind: :changed }]
+  expect rejection == :stale
+}
+
 type Event = deliver | lose_reply | deliver_old(u8) | save | crash
 
 test "lost, late and repeated replies and crashes don't change the result" (
