@@ -432,6 +432,36 @@ test "a reply to an earlier comparison doesn't hide a change that was made since
   expect rejection == :stale
 }
 
+type Upset = begin_again | change(Side)
+data Episode { replies: u8, upset: Upset }
+type Voyage = List<Episode> where it.size <= 8
+
+test "a reply is stale ever after it's used, or its comparison is replaced or restarts" (
+  runs: List<Run>,
+  voyage: Voyage,
+  setup: Setup,
+) {
+  (ship, shore) = catalogs_with(runs)
+  var ends = Ends(ship, shore), comparison = setup.comparison(), earlier = List<Reply>()
+  for episode in voyage {
+    for _ in 0..episode.replies % 12 {
+      batch = comparison.next_batch() else break
+      for reply in earlier { expect comparison.accept(reply) fails :stale }
+      earlier.push(ends.reply_to(batch))
+      _ = comparison.accept(earlier[earlier.size - 1])
+    }
+
+    match episode.upset {
+      :begin_again => {
+        if comparison.next_batch() is some(batch) { earlier.push(ends.reply_to(batch)) }
+        comparison = setup.comparison()
+      }
+      :change(:ship) => ends.ship.version += 1
+      :change(:shore) => ends.shore.version += 1
+    }
+  }
+}
+
 type Event = deliver | lose_reply | deliver_old(u8) | save | crash
 
 test "lost, late and repeated replies and crashes don't change the result" (
