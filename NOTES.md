@@ -17,7 +17,7 @@
 ## Other rules
 - Differences are only given out at the end, since a change of version could still void them.
 - A reply that causes a restart is dropped along with everything else, so it needn't hold any answers.
-- A reply is late if it's for other requests than the current batch's. So an old reply to the very same requests is used, and if it's the first from its side, it sets that side's version. The report then names that version, or a later reply restarts the comparison.
+- A reply is late if it's for other requests than the current batch's, for another comparison, or from before a restart. A checkpoint keeps the comparison's nonce, so a reply that was in flight is still used after `resume`, however old it is.
 - `batch_bytes` is kept by the daemon's own average sizes, and only for the shore. A batch always has at least one request, and a page at least two entries, even if that's over the size.
 - A shore listing is refused if it disagrees with the count that the shore gave for that range. If it was the count that was wrong, every retry is refused too, and the daemon has to start a new comparison.
 - Only an answer's form can be checked. The daemon has to protect its messages from damage on the link.

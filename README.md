@@ -27,7 +27,7 @@ Finished. Round trips: 2. Bytes: 9358. Seconds: 1.7.
 reconcile_Link link = {.round_trip_ms = 700, .bytes_per_second = 32000};
 reconcile_Sizes sizes = {.fingerprint_bytes = 48, .entry_bytes = 29, .batch_bytes = 256 * 1024};
 reconcile_Comparison comparison;
-reconcile_Comparison_new(&link, &sizes, &comparison);
+reconcile_Comparison_new(&link, &sizes, new_nonce(), &comparison);
 
 for (reconcile_BatchOrNone batch; (batch = reconcile_Comparison_next_batch(&comparison)).is_some;) {
   // This is your part. Only a batch for the shore crosses the link.
@@ -47,6 +47,7 @@ reconcile_drop_Comparison(&comparison);
 out/reconcile.h documents each function, and hosts/c/store.c shows how to answer.
 
 - **Requests** ask for a range's count, its fingerprint, or its entries. `reconcile_Fingerprint_of`, `_plus` and `_minus` let a store keep running totals, so that it needn't read a range to fingerprint it.
+- **The nonce** is a number that no earlier comparison has had, such as a random one. If you use one again, a late reply to the earlier comparison can be taken for a new one, and hide a change.
 - **Versions.** Each reply says which version of the catalog it's from. If that changes, the comparison starts again. The report names the two versions that it compares.
 - **Outages.** `next_batch` gives the same batch until it's answered, so send it again. To outlive the process, keep what `reconcile_Comparison_save` returns, and pass it to `_resume`. `_set_link` takes a new measurement of the link, and `_ranges` shows what's settled and pending.
 - **The process aborts** if it runs out of memory, or if you pass a value that C's types allow but the header doesn't, such as a size of 0 or an unknown `kind`. Call through `reconcile_TRY` to survive that.
@@ -67,7 +68,7 @@ With a million keys, on a link of 700 ms and 32 KB/s, where listing everything t
 - **The right answer.** A report names just the keys that a full comparison of its two versions would, each once and in order. That's provided that no fingerprints collide, and that a reply from one of those versions truly answers the batch whose id it quotes. Replies from other versions can't affect it, whatever they hold.
 - **One version.** When the current batch is answered from another version than it names, the comparison becomes just like a new one.
 - **The cheaper way.** When a range's fingerprints differ, its next request lists it, unless a split is estimated to cost less, and then it's for the cheapest split. The estimate is given both sides' counts, the link, the sizes, and how many of that batch's ranges differed. The first choice is made before the shore is heard, so it takes the ship's count for both. Not every width is weighed, but each that the ship's keys allow is within an eighth of one that is.
-- **Late replies.** A reply is refused as stale exactly when it doesn't quote the current batch's id. Batches with different sides, versions or requests only share an id if a 64-bit hash collides.
+- **Late replies.** A reply is refused as stale exactly when it doesn't quote the current batch's id. Batches with different nonces, sides, versions or requests only share an id if a 64-bit hash collides. A restart takes such a hash as its new nonce, and that this keeps earlier replies stale is only tested.
 - **Outages.** A refused reply changes nothing, a new measurement of the link leaves the batch as it was, and a checkpoint resumes as exactly what was saved. By the sizes that you gave, a batch for the shore is within `batch_bytes`, unless it's just one fingerprint or a page of two entries.
 - **It ends.** While the catalogs hold still, no true reply is refused, and each brings the end nearer. There's a report just when there's no batch left. That holds after changes of version too, but not once a version's own replies have given a wrong count. A new comparison takes at most 7 replies for each key on the ship, 2 for each ashore, and 3 more. That only shows that it ends, and the table above has the real numbers.
 - No index, sum or conversion in the library's own code can fail.

@@ -60,24 +60,27 @@ pub type Answer = count(Int) | fingerprint(Summary) | entries(List<Entry>)
 // catalog. A version is any number that's never used for two different contents.
 pub data Reply { batch_id: u64, version: u64, answers: List<Answer> }
 
-// The id is a hash of what's asked, and not a counter. A counter would start again in the next
-// comparison, and a late reply could then be taken for the answer to other requests.
-pub fn Batch.new(side: Side, version: u64?, take requests: List<Request>) -> Batch {
+// The id is a hash of what's asked, and not a counter. A counter would go back with a checkpoint,
+// and a late reply could then be taken for the answer to other requests. The comparison's nonce is
+// hashed too, since the next comparison may ask the very same of a catalog that has changed.
+pub fn Batch.new(nonce: u64, side: Side, version: u64?, take requests: List<Request>) -> Batch {
   claim result.side == side and result.version == version and result.requests == requests
-  claim result.id == xxh.xxh64(result.description())
+  claim result.id == xxh.xxh64(result.description(nonce))
 
-  var batch = Batch { id: 0, side, version, requests }
+  var batch = Batch { id: nonce, side, version, requests }
   batch.id = xxh.xxh64(bytes.encode(batch))
   batch
 }
 
 // Returns what the id is a hash of.
-pub fn Batch.description(self) -> List<u8> { bytes.encode(Batch { ..self, id: 0 }) }
+pub fn Batch.description(self, nonce: u64) -> List<u8> { bytes.encode(Batch { ..self, id: nonce }) }
 
-// **Late replies.** Two batches that ask different things only share an id if the hash collides.
-pub proof fn description_leaves_nothing_out(a: Batch, b: Batch) {
-  claim if a.description() == b.description() {
-    bytes.try_decode<Batch>(a.description()) == Batch { ..a, id: 0 }
+// **Late replies.** Two batches that have different nonces, or ask different things, only share an
+// id if the hash collides.
+pub proof fn description_leaves_nothing_out(a: Batch, a_nonce: u64, b: Batch, b_nonce: u64) {
+  claim if a.description(a_nonce) == b.description(b_nonce) {
+    bytes.try_decode<Batch>(a.description(a_nonce)) == Batch { ..a, id: a_nonce }
+      and a_nonce == b_nonce
       and a.side == b.side
       and a.version == b.version
       and a.requests == b.requests

@@ -30,20 +30,22 @@ test "batches that differ in any way have different ids" {
   versions: List<u64?> = [none, 0, 1]
   for side in Side.all {
     for version in versions {
-      for list in lists { ids.add(Batch.new(side, version, list).id) }
+      for list in lists {
+        for nonce in [u64(0), 1] { ids.add(Batch.new(nonce, side, version, list).id) }
+      }
     }
   }
 
-  expect ids.size == 2 * versions.size * lists.size
+  expect ids.size == 2 * 2 * versions.size * lists.size
 }
 
 test "every request of a long batch counts toward its id" {
   requests = List.filled(300, Request { range: KeyRange.whole(), question: :fingerprint })
-  var ids = Set.of([Batch.new(:shore, 1, requests).id])
+  var ids = Set.of([Batch.new(0, :shore, 1, requests).id])
   for at in 0..requests.size {
     var changed = copy requests
     changed[at].question = :count
-    ids.add(Batch.new(:shore, 1, changed).id)
+    ids.add(Batch.new(0, :shore, 1, changed).id)
   }
 
   expect ids.size == requests.size + 1

@@ -44,7 +44,15 @@ fn Versions.set(edit self, side: Side, version: u64) {
   if side == :ship { @ship = version } else { @shore = version }
 }
 
-pub type Comparison { link: Link, sizes: Sizes, versions: Versions, pieces: List<Piece> }
+pub type Comparison {
+  link: Link,
+  sizes: Sizes,
+  versions: Versions,
+  pieces: List<Piece>,
+
+  // Goes into each batch's id. The default is for checkpoints that were saved without one.
+  nonce: u64 = 0,
+}
   claim tiles(@pieces, KeyRange.whole())
 
   // These two are why a comparison with nothing left to ask has a report.
@@ -87,7 +95,10 @@ spec fn most_replies(catalogs: Catalogs) -> Int {
   7 * catalogs.ship.entries.size + 2 * catalogs.shore.entries.size + 3
 }
 
-export fn Comparison.new(link: Link, sizes: Sizes) -> Comparison {
+// Begins a comparison. The nonce is a number that no earlier one has had, such as a random one.
+// It's how a late reply to an earlier comparison is told from a reply to this one.
+export fn Comparison.new(link: Link, sizes: Sizes, nonce: u64) -> Comparison {
+  claim result.nonce == nonce
   claim every world: World { is_sound(result, world) }
   claim every side: Side {
     every contents: Contents { agrees_with(result, side, contents) }
@@ -97,7 +108,7 @@ export fn Comparison.new(link: Link, sizes: Sizes) -> Comparison {
   claim every key: List<u8> { not pieces.is_settled(result.pieces, key) }
 
   first = Piece { range: KeyRange.whole(), stage: :to_count }
-  Comparison { link, sizes, versions: Versions {}, pieces: [first] }
+  Comparison { link, sizes, versions: Versions {}, pieces: [first], nonce }
 }
 
 // Gives a new measurement of the link. It guides later choices, and the current batch stays valid.
@@ -126,8 +137,8 @@ export fn Comparison.next_batch(self) -> Batch? {
       or messages.is_smallest(batch.requests)
   }
 
-  // **Late replies.** The id stands for all that's asked.
-  claim if result is some(batch) { batch.id == xxh.xxh64(batch.description()) }
+  // **Late replies.** The id stands for all that's asked, and for the comparison that asks it.
+  claim if result is some(batch) { batch.id == xxh.xxh64(batch.description(@nonce)) }
 
   // It has just the requests of the pieces whose answers `accept` will take.
   claim if result is some(batch) {
@@ -152,7 +163,7 @@ export fn Comparison.next_batch(self) -> Batch? {
 
   side = try @next_side()
   requests = @positions_to_ask(side).map(at => @pieces[at].request(@sizes))
-  Batch.new(side, @versions.of(side), requests)
+  Batch.new(@nonce, side, @versions.of(side), requests)
 }
 
 // The ship's answers are free and lead to more requests for the shore, so they come first.
@@ -211,9 +222,12 @@ export fn Comparison.accept(edit self, reply: Reply) -> Progress fails Rejection
   // **One version.** A change of version leaves nothing behind, and nothing else loses progress.
   claim if (old self).next_batch() is some(asked) and asked.id == reply.batch_id {
     if asked.version is some(earlier) and earlier != reply.version {
-      succeeds and result == :restarted and identical(self, Comparison(old @link, old @sizes))
+      succeeds
+        and result == :restarted
+        and identical(self, Comparison(old @link, old @sizes, asked.id))
     } else if succeeds {
       result == :advanced
+        and @nonce == old @nonce
         and @versions.ship
           == (if asked.side == :ship { some(reply.version) } else { old @versions.ship })
         and @versions.shore
@@ -296,7 +310,8 @@ export fn Comparison.accept(edit self, reply: Reply) -> Progress fails Rejection
   if reply.batch_id != batch.id { fail :stale }
 
   if batch.version is some(earlier) and reply.version != earlier {
-    self = Comparison(@link, @sizes)
+    // The id is a hash of the old nonce, so it does for a new one, and earlier replies stay stale.
+    self = Comparison(@link, @sizes, batch.id)
     return :restarted
   }
 

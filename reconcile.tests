@@ -1,3 +1,4 @@
+import codec
 import ./daemon { Store }
 import ./model { Catalog, Row }
 
@@ -48,7 +49,7 @@ data Setup {
   batch_bytes: u8,
 }
 
-fn Setup.comparison(self) -> Comparison {
+fn Setup.comparison(self, nonce: u64 = 0) -> Comparison {
   Comparison(
     Link { round_trip_ms: 1000, bytes_per_second: @link_bytes },
     Sizes {
@@ -56,6 +57,7 @@ fn Setup.comparison(self) -> Comparison {
       entry_bytes: @entry_bytes,
       batch_bytes: u32(@batch_bytes) + 1,
     },
+    nonce,
   )
 }
 
@@ -101,6 +103,7 @@ test "the daemon that the proofs use gets the same result" (rows: List<Row>, set
     PlainStore { version: 9, entries: shore.entries() },
     start.link,
     start.sizes,
+    start.nonce,
   )
 
   expect report
@@ -144,7 +147,7 @@ test "a key is shown as settled just when the sides' answers have decided it" (
 
 test "a listing may end just before a page does, with it, or just after" {
   shore = model.numbered(each(0, 99, 100, 101, 198, 199, 200))
-  var comparison = Comparison(satellite, usual)
+  var comparison = Comparison(satellite, usual, 1)
 
   // The shore's count may or may not be known beforehand.
   if each(false, true) { comparison.pieces[0].stage = :to_list(shore.values.size) }
@@ -165,7 +168,7 @@ fn Comparison.shore_batches(edit self, ends: Ends) -> List<Batch> {
 
 test "catalogs that are the same take one round trip, and a small one is listed at once" {
   count = each(10, 2000)
-  var comparison = Comparison(satellite, usual)
+  var comparison = Comparison(satellite, usual, 1)
   batches = comparison.shore_batches(Ends(model.numbered(count), model.numbered(count)))
   expect batches.size == 1
   expect batches[0].requests.all(request => (request.question is :entries(_)) == (count == 10))
@@ -216,14 +219,14 @@ test "a range that differs is next asked about as its plan says" (runs: List<Run
 }
 
 test "if the shore has almost nothing, it's listed at once, however much the ship has" {
-  var comparison = Comparison(satellite, usual)
+  var comparison = Comparison(satellite, usual, 1)
   batches = comparison.shore_batches(Ends(model.numbered(20_000), model.numbered(3)))
   expect batches.size == 2
   expect batches[1].requests.all(request => request.question is :entries(_))
 }
 
 test "a batch stays within its size, however much differs" {
-  var shore = model.numbered(3000), comparison = Comparison(satellite, usual)
+  var shore = model.numbered(3000), comparison = Comparison(satellite, usual, 1)
   for number in 0..2500 by each(1, 40) { shore.values[model.key_of(number)] = 1 }
   for batch in comparison.shore_batches(Ends(model.numbered(2000), shore)) {
     bytes = batch.requests.sum(request => match request.question {
@@ -237,13 +240,13 @@ test "a batch stays within its size, however much differs" {
 
 test "a long listing fills each batch" {
   // A batch holds 100 entries, and each page after the first repeats one.
-  var comparison = Comparison(satellite, usual)
+  var comparison = Comparison(satellite, usual, 1)
   expect comparison.shore_batches(Ends(Catalog {}, model.numbered(990))).size == 10
 }
 
 test "a new measurement of the link leaves the batch valid, and changes later splits" {
   ends = Ends(model.numbered(2000), model.numbered(2000))
-  var slow = Comparison(satellite, usual), quick = Comparison(satellite, usual)
+  var slow = Comparison(satellite, usual, 1), quick = Comparison(satellite, usual, 1)
   batch = quick.batch()
   quick.set_link(Link { ..satellite, round_trip_ms: 0 })
   expect quick.accept(ends.reply_to(batch)) == :advanced
@@ -255,7 +258,7 @@ fn typical_ends() -> Ends { Ends(model.numbered(1000), model.numbered(1250)) }
 
 test "a repeated reply is stale, even after the end" {
   ends = typical_ends()
-  var comparison = Comparison(satellite, usual)
+  var comparison = Comparison(satellite, usual, 1)
   while comparison.next_batch() is some(batch) {
     expect comparison.accept(ends.reply_to(batch)) == :advanced
     expect comparison.accept(ends.reply_to(batch)) fails :stale
@@ -293,7 +296,7 @@ fn Comparison.rejection_of(edit self, reply: Reply) -> Rejection? {
 
 test "a malformed reply is refused at every stage, and changes nothing" {
   ends = typical_ends()
-  var comparison = Comparison(satellite, usual)
+  var comparison = Comparison(satellite, usual, 1)
   while comparison.next_batch() is some(batch) {
     before = comparison
     reply = ends.reply_to(batch)
@@ -316,7 +319,7 @@ test "a malformed reply is refused at every stage, and changes nothing" {
 
 test "a listing that's over its limit is refused" {
   ends = Ends(Catalog {}, Catalog {})
-  var comparison = Comparison(satellite, usual)
+  var comparison = Comparison(satellite, usual, 1)
   expect comparison.accept(ends.reply_to(comparison.batch())) == :advanced
   reply = Reply {
     ..ends.reply_to(comparison.batch()),
@@ -337,7 +340,7 @@ fn Comparison.advance(edit self, ends: Ends, replies: Size) -> Bool {
 }
 
 test "a reply from another version drops all progress, whatever it holds" {
-  var comparison = Comparison(satellite, usual)
+  var comparison = Comparison(satellite, usual, 1)
   if not comparison.advance(typical_ends(), each(1..12)) { return }
   batch = comparison.batch()
   if batch.version is none { return }
@@ -345,7 +348,7 @@ test "a reply from another version drops all progress, whatever it holds" {
   expect batch.version == 1
   expect comparison.accept(Reply { batch_id: batch.id, version: each(0, 2), answers: [] })
     == :restarted
-  expect comparison == Comparison(satellite, usual)
+  expect comparison == Comparison(satellite, usual, batch.id)
 }
 
 // After some replies, one key changes in one catalog.
@@ -379,7 +382,7 @@ test "catalogs may change at any time, and the report is exact for the versions 
 test "a late reply about an earlier version doesn't restart the new comparison" {
   before = typical_ends()
   after = Ends { ..before, shore: Store { ..before.shore, version: 2 } }
-  var earlier = Comparison(satellite, usual), later = Comparison(satellite, usual)
+  var earlier = Comparison(satellite, usual, 1), later = Comparison(satellite, usual, 1)
   while earlier.batch().side == :ship or earlier.batch().version is none {
     _ = earlier.advance(before, 1)
     _ = later.advance(after, 1)
@@ -393,7 +396,7 @@ test "a late reply can set a side's version, and then the next true reply starts
   before = Ends(model.numbered(1000), model.numbered(1250))
   shore = Catalog { ..model.numbered(1100), version: 2 }
   after = Ends(model.numbered(1000), shore)
-  var comparison = Comparison(satellite, usual)
+  var comparison = Comparison(satellite, usual, 1)
   while comparison.batch().side == :ship { _ = comparison.advance(after, 1) }
   expect comparison.accept(before.reply_to(comparison.batch())) == :advanced
 
@@ -405,7 +408,7 @@ test "a late reply can set a side's version, and then the next true reply starts
 test "a late reply is stale even if its batch began with the same requests" {
   // The last key to cut at is the only one that these two ships don't share.
   ends = typical_ends()
-  var earlier = Comparison(satellite, usual), later = Comparison(satellite, usual)
+  var earlier = Comparison(satellite, usual, 1), later = Comparison(satellite, usual, 1)
   expect earlier.advance(ends, 2) and later.advance(ends, 1)
   var cuts = ends.reply_to(later.batch())
   :entries(entries) = edit cuts.answers[0] else panic("it isn't split")
@@ -419,13 +422,13 @@ test "a late reply is stale even if its batch began with the same requests" {
 test "a reply to an earlier comparison doesn't hide a change that was made since" {
   ship = model.numbered(2000)
   before = Ends(ship, ship)
-  var earlier = Comparison(satellite, usual)
+  var earlier = Comparison(satellite, usual, 1)
   late = before.reply_to(earlier.shore_batches(before)[0])
 
   var shore = Catalog { ..ship, version: 2 }
   shore.values[model.key_of(7)] = 1
   after = Ends(ship, shore)
-  var later = Comparison(satellite, usual)
+  var later = Comparison(satellite, usual, 2)
   while later.batch().side == :ship { _ = later.advance(after, 1) }
   rejection = later.rejection_of(late)
   expect later.finish(after).differences == [Difference { key: model.key_of(7), kind: :changed }]
@@ -443,7 +446,7 @@ test "a reply is stale ever after it's used, or its comparison is replaced or re
 ) {
   (ship, shore) = catalogs_with(runs)
   var ends = Ends(ship, shore), comparison = setup.comparison(), earlier = List<Reply>()
-  for episode in voyage {
+  for at, episode in voyage {
     for _ in 0..episode.replies % 12 {
       batch = comparison.next_batch() else break
       for reply in earlier { expect comparison.accept(reply) fails :stale }
@@ -454,7 +457,7 @@ test "a reply is stale ever after it's used, or its comparison is replaced or re
     match episode.upset {
       :begin_again => {
         if comparison.next_batch() is some(batch) { earlier.push(ends.reply_to(batch)) }
-        comparison = setup.comparison()
+        comparison = setup.comparison(u64(at + 1))
       }
       :change(:ship) => ends.ship.version += 1
       :change(:shore) => ends.shore.version += 1
@@ -495,7 +498,7 @@ test "lost, late and repeated replies and crashes don't change the result" (
 
 test "a checkpoint holds everything, at every stage" {
   ends = typical_ends()
-  var comparison = Comparison(satellite, usual)
+  var comparison = Comparison(satellite, usual, 1)
   loop {
     expect Comparison.resume(comparison.save()) == comparison
     batch = comparison.next_batch() else break
@@ -503,8 +506,18 @@ test "a checkpoint holds everything, at every stage" {
   }
 }
 
+test "a checkpoint from before there were nonces goes on, with the same batch in flight" {
+  hex = "84b20bdf301a98c8a182930fda2a19580219d007a20277120ef6c1c6676082241ff4614b6974656d2d3030"
+    + "3030313540c148a60682241ff461e04b6974656d2d30303030313582295d30f80101830421175da1c91828"
+    + "181e1864231dd2fe"
+  var comparison = Comparison.resume(codec.from_hex(hex) else panic("it's hex"))
+  expect comparison.batch().id == 1581785878805566339
+  expect comparison.finish(Ends(model.numbered(20), model.numbered(21))).differences
+    == [Difference { key: model.key_of(20), kind: :missing }]
+}
+
 test "a checkpoint that's cut short or altered is refused" {
-  var comparison = Comparison(satellite, usual)
+  var comparison = Comparison(satellite, usual, 1)
   expect comparison.advance(Ends(model.numbered(200), model.numbered(201)), 4)
   checkpoint = comparison.save()
   for at in 0..checkpoint.size {
@@ -522,7 +535,13 @@ test "intact bytes that aren't a checkpoint are refused" {
 }
 
 // This is written just as a Comparison is, but its pieces can be anything.
-data Forgery is Bytes { link: Link, sizes: Sizes, versions: Versions, pieces: List<Piece> }
+data Forgery is Bytes {
+  link: Link,
+  sizes: Sizes,
+  versions: Versions,
+  pieces: List<Piece>,
+  nonce: u64 = 0,
+}
 
 fn Forgery.save(self) -> List<u8> {
   var checkpoint = bytes.encode(self)
@@ -531,13 +550,14 @@ fn Forgery.save(self) -> List<u8> {
 }
 
 test "a checkpoint whose ranges leave a gap or overlap is refused" {
-  var comparison = Comparison(satellite, usual)
+  var comparison = Comparison(satellite, usual, 1)
   expect comparison.advance(typical_ends(), 2)
   var forgery = Forgery {
     link: satellite,
     sizes: usual,
     versions: comparison.versions,
     pieces: comparison.pieces,
+    nonce: comparison.nonce,
   }
 
   expect Comparison.resume(forgery.save()) == comparison

@@ -93,8 +93,13 @@ fn PlainStore.reply_to(self, batch: Batch) -> Reply {
 }
 
 // Runs a comparison of two catalogs that hold still.
-fn compare_plainly(ship: PlainStore, shore: PlainStore, link: Link, sizes: Sizes) -> Report?
-    fails Rejection {
+fn compare_plainly(
+  ship: PlainStore,
+  shore: PlainStore,
+  link: Link,
+  sizes: Sizes,
+  nonce: u64,
+) -> Report? fails Rejection {
   // **It ends,** with no reply refused, and with **the right answer.**
   claim terminates
   claim succeeds and result is some(report) and every world: World {
@@ -108,7 +113,7 @@ fn compare_plainly(ship: PlainStore, shore: PlainStore, link: Link, sizes: Sizes
   }
 
   spec catalogs = Catalogs { ship: ship.contents(), shore: shore.contents() }
-  var comparison = Comparison(link, sizes)
+  var comparison = Comparison(link, sizes, nonce)
   while comparison.next_batch() is some(batch) {
     invariant not is_outdated(comparison, :ship, catalogs.ship)
       and not is_outdated(comparison, :shore, catalogs.shore)

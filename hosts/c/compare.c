@@ -95,7 +95,7 @@ int main(int argc, char **argv) {
   Store ship = read_catalog(argv[1]), shore = read_catalog(argv[2]);
   reconcile_Comparison comparison;
   if (!checkpoint || !resume(checkpoint, &comparison)) {
-    reconcile_Comparison_new(&satellite.link, &message_sizes, &comparison);
+    reconcile_Comparison_new(&satellite.link, &message_sizes, new_nonce(), &comparison);
   }
 
   bool is_finished = run(&comparison, &ship, &shore, &satellite);

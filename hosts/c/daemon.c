@@ -2,11 +2,19 @@
 
 #include <stdio.h>
 #include <stdlib.h>
+#include <unistd.h>
 
 // What a compact encoding would take. A key has a byte for its size.
 enum { HEADER_BYTES = 40, REQUEST_BYTES = 4, COUNT_BYTES = 4, FINGERPRINT_BYTES = 16 };
 
 const reconcile_Sizes message_sizes = {.fingerprint_bytes = 48, .entry_bytes = 29, .batch_bytes = 256 * 1024};
+
+uint64_t new_nonce(void) {
+  uint64_t nonce;
+  if (getentropy(&nonce, sizeof nonce) == 0) return nonce;
+  perror("can't get a random number");
+  exit(2);
+}
 
 static long bytes_for(const reconcile_Batch *batch, const reconcile_Reply *reply) {
   size_t bytes = HEADER_BYTES;

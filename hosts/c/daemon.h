@@ -13,6 +13,9 @@ typedef struct {
 // The sizes of the simulated messages, for keys of about 12 bytes.
 extern const reconcile_Sizes message_sizes;
 
+// Returns a random number for a new comparison.
+uint64_t new_nonce(void);
+
 // Runs the comparison until it's finished, and returns true, or until the link fails.
 bool run(reconcile_Comparison *comparison, const Store *ship, const Store *shore, Satellite *satellite);
 

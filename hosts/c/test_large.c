@@ -80,7 +80,7 @@ static void expect_planted(const reconcile_DifferenceList *found, Pattern *patte
 // fourth and so on.
 static reconcile_Report compare(const Store *ship, const Store *shore, Satellite *satellite) {
   reconcile_Comparison comparison;
-  reconcile_Comparison_new(&satellite->link, &message_sizes, &comparison);
+  reconcile_Comparison_new(&satellite->link, &message_sizes, new_nonce(), &comparison);
   for (satellite->outage_after = 1; !run(&comparison, ship, shore, satellite); satellite->outage_after *= 2) {
     reconcile_U8List saved = reconcile_Comparison_save(&comparison);
     reconcile_drop_Comparison(&comparison);
