@@ -253,6 +253,13 @@ test "a new measurement of the link leaves the batch valid, and changes later sp
   expect quick.shore_batches(ends)[0].requests.size < slow.shore_batches(ends)[0].requests.size
 }
 
+test "a link that's measured as carrying nothing, as in an outage, doesn't stop the daemon" {
+  var comparison = Comparison(satellite, usual, 1)
+  bytes_in_a_minute = each(u32(0), 59, 60)
+  comparison.set_link(Link { ..satellite, bytes_per_second: bytes_in_a_minute / 60 })
+  expect comparison.finish(typical_ends()).differences.size == 250
+}
+
 // These take every kind of request.
 fn typical_ends() -> Ends { Ends(model.numbered(1000), model.numbered(1250)) }
 
