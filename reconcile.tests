@@ -260,6 +260,23 @@ test "a link that's measured as carrying nothing, as in an outage, doesn't stop 
   expect comparison.finish(typical_ends()).differences.size == 250
 }
 
+test "any measurement that C can pass may come at any time, and the result is the same" (
+  runs: List<Run>,
+  measurements: List<(u32, u32)>,
+  setup: Setup,
+) {
+  (ship, shore) = catalogs_with(runs)
+  ends = Ends(ship, shore)
+  var comparison = setup.comparison()
+  for (round_trip_ms, bytes_per_second) in measurements {
+    comparison.set_link(Link { round_trip_ms, bytes_per_second })
+    comparison = Comparison.resume(comparison.save())
+    _ = comparison.advance(ends, 1)
+  }
+
+  expect comparison.finish(ends).differences == model.full_comparison(ship, shore)
+}
+
 // These take every kind of request.
 fn typical_ends() -> Ends { Ends(model.numbered(1000), model.numbered(1250)) }
 
