@@ -21,4 +21,5 @@
 - `batch_bytes` is kept by the daemon's own average sizes, and only for the shore. A batch always has at least one request, and a page at least two entries, even if that's over the size.
 - A shore listing is refused if it disagrees with the count that the shore gave for that range. If it was the count that was wrong, every retry is refused too, and the daemon has to start a new comparison.
 - Only an answer's form can be checked. The daemon has to protect its messages from damage on the link.
+- A link that's measured at 0 bytes a second is planned for like any very slow one, with the fewest bytes and however many round trips.
 - A checkpoint holds the link's last measurement and the message sizes. The sizes can't change during a comparison.

@@ -2,8 +2,8 @@
 
 pub type ByteCount = u32 where it >= 1
 
-// The link's delay and speed, as the daemon last measured them.
-pub data Link { round_trip_ms: u32, bytes_per_second: ByteCount }
+// The link's delay and speed, as the daemon last measured them. In an outage, the speed may be 0.
+pub data Link { round_trip_ms: u32, bytes_per_second: u32 }
 
 // The sizes of the daemon's messages. They only guide the library's choices, so averages will do.
 pub data Sizes {
