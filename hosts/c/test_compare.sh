@@ -49,3 +49,10 @@ printf 'a\t1\na\t2\n' >repeated
 expect 2 'a key is repeated' repeated shore
 expect 2 'No such file' ship nowhere
 expect 2 'usage' ship
+
+# There's no room to save a later checkpoint, so the earlier one has to be left to go on from.
+sed '/000	/s/in stock/sold out/' ship >repriced
+rm checkpoint
+expect 1 'progress is saved' repriced shore checkpoint 1
+(trap '' XFSZ && ulimit -f 1 && expect 2 'File too large' repriced shore checkpoint 1)
+expect 0 'Finished' repriced shore checkpoint
