@@ -56,3 +56,18 @@ rm checkpoint
 expect 1 'progress is saved' repriced shore checkpoint 1
 (trap '' XFSZ && ulimit -f 1 && expect 2 'File too large' repriced shore checkpoint 1)
 expect 0 'Finished' repriced shore checkpoint
+
+# Wherever a save stops, by an error or by a kill, the checkpoint is the old one or the new one.
+expect 1 'progress is saved' repriced shore older 1
+cp older newer
+expect 1 'progress is saved' repriced shore newer 1
+for blocks in $(seq 0 $(($(wc -c <newer) / 512 + 1))); do
+  for on_limit in '' -; do
+    cp older checkpoint
+    status=0
+    sh -c 'trap "$1" XFSZ; ulimit -c 0; ulimit -f "$2"; "$3" repriced shore checkpoint 1' \
+      sh "$on_limit" "$blocks" "$compare" >/dev/null 2>&1 || status=$?
+    if [ "$status" = 1 ]; then cmp checkpoint newer; else cmp checkpoint older; fi
+  done
+done
+cmp checkpoint newer
