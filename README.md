@@ -49,7 +49,7 @@ out/reconcile.h documents each function, and hosts/c/store.c shows how to answer
 - **Requests** ask for a range's count, its fingerprint, or its entries. `reconcile_Fingerprint_of`, `_plus` and `_minus` let a store keep running totals, so that it needn't read a range to fingerprint it.
 - **The nonce** is a number that no earlier comparison has had, such as a random one. If you use one again, a late reply to the earlier comparison can be taken for a new one, and hide a change.
 - **Versions.** Each reply says which version of the catalog it's from. If that changes, the comparison starts again. The report names the two versions that it compares.
-- **Outages.** `next_batch` gives the same batch until it's answered, so send it again. To outlive the process, keep what `reconcile_Comparison_save` returns, and pass it to `_resume`. `_set_link` takes a new measurement of the link, and `_ranges` shows what's settled and pending.
+- **Outages.** `next_batch` gives the same batch until it's answered, so send it again. To outlive the process, keep what `reconcile_Comparison_save` returns, and pass it to `_resume`. Write it to a new file and rename that, so that a failed save leaves the last one. `_set_link` takes a new measurement of the link, and `_ranges` shows what's settled and pending.
 - **The process aborts** if it runs out of memory, or if you pass a value that C's types allow but the header doesn't, such as a size of 0 or an unknown `kind`. Call through `reconcile_TRY` to survive that.
 
 With a million keys, on a link of 700 ms and 32 KB/s, where listing everything takes 984 s:

@@ -4,6 +4,7 @@
 #include <stdio.h>
 #include <stdlib.h>
 #include <string.h>
+#include <unistd.h>
 
 #include "daemon.h"
 
@@ -59,13 +60,22 @@ static bool resume(const char *path, reconcile_Comparison *comparison) {
   return true;
 }
 
+// The last checkpoint is only replaced once the new one is whole and on the disk.
 static void save(const char *path, const reconcile_Comparison *comparison) {
+  char *partial = resize(NULL, strlen(path) + sizeof ".partial", 1);
+  sprintf(partial, "%s.partial", path);
+  FILE *file = fopen(partial, "wb");
+  if (!file) give_up(partial, strerror(errno));
+
   reconcile_U8List checkpoint = reconcile_Comparison_save(comparison);
-  FILE *file = fopen(path, "wb");
-  if (!file || fwrite(checkpoint.data, 1, checkpoint.size, file) != checkpoint.size || fclose(file)) {
-    give_up(path, strerror(errno));
+  if (fwrite(checkpoint.data, 1, checkpoint.size, file) != checkpoint.size || fflush(file) || fsync(fileno(file))
+      || fclose(file) || rename(partial, path)) {
+    int error = errno;
+    remove(partial);
+    give_up(path, strerror(error));
   }
   reconcile_drop_U8List(&checkpoint);
+  free(partial);
 }
 
 static void print_differences(const reconcile_Comparison *comparison) {
