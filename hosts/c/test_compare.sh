@@ -71,3 +71,14 @@ for blocks in $(seq 0 $(($(wc -c <newer) / 512 + 1))); do
   done
 done
 cmp checkpoint newer
+
+# Output that can't be written is noticed, whichever line is the one that fills the buffer.
+for count in $(seq 400); do
+  head -n "$count" shore >first
+  status=0
+  "$compare" /dev/null first >/dev/full 2>log || status=$?
+  if [ "$status" != 2 ] || ! grep -q 'standard output: No space' log; then
+    echo "$count differences were lost on a full disk, and it gave $status and: $(cat log)"
+    exit 1
+  fi
+done
