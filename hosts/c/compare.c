@@ -88,7 +88,7 @@ static void print_differences(const reconcile_Comparison *comparison) {
     const reconcile_Difference *difference = &report.value.differences.data[i];
     printf("%s\t%.*s\n", names[difference->kind], (int)difference->key.size, (const char *)difference->key.data);
   }
-  if (fflush(stdout)) give_up("standard output", strerror(errno));
+  if (fflush(stdout) || ferror(stdout)) give_up("standard output", strerror(errno));
   reconcile_drop_ReportOrNone(&report);
 }
 
