@@ -8,12 +8,15 @@ trap 'rm -r "$work"' EXIT
 stet build --lib c reconcile.stet -o "$work"
 
 build() {
-  cc -O2 -Wall -Wextra -Werror -iquote "$work" -o "$work/$1" \
-    "hosts/c/$1.c" hosts/c/daemon.c hosts/c/store.c "$work/libreconcile.a" -pthread -lm
+  name=$1
+  shift
+  cc -O2 -Wall -Wextra -Werror -iquote "$work" -o "$work/$name" \
+    "$@" hosts/c/daemon.c hosts/c/store.c "$work/libreconcile.a" -pthread -lm
 }
 
-build compare
-sh hosts/c/test_compare.sh "$work/compare"
+build compare hosts/c/compare.c
+build short_of_memory hosts/c/compare.c hosts/c/test_getline.c
+sh hosts/c/test_compare.sh "$work/compare" "$work/short_of_memory"
 
-build test_large
+build test_large hosts/c/test_large.c
 "$work/test_large" 1000000

@@ -1,4 +1,4 @@
-# Tests the sample caller, whose path is the argument.
+# Tests the sample caller, whose path is the first argument. The second is a build with test_getline.c.
 set -eu
 
 compare=$1
@@ -82,3 +82,7 @@ for count in $(seq 400); do
     exit 1
   fi
 done
+
+# A catalog that can't be read to its end isn't taken for a shorter one.
+printf 'a\t1\nhuge\t1\nz\t1\n' >long
+(compare=$2 && expect 2 'long: Cannot allocate memory' first long)
