@@ -31,7 +31,7 @@ static Store read_catalog(const char *path) {
     store_add(&store, line, tab + 1);
   }
 
-  if (ferror(file)) give_up(path, strerror(errno));
+  if (ferror(file) || !feof(file)) give_up(path, strerror(errno));
   if (!store_seal(&store)) give_up(path, "a key is repeated");
   free(line);
   fclose(file);
