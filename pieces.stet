@@ -301,7 +301,9 @@ fn after_cuts(range: KeyRange, split: Split, cuts: [Entry]) -> List<Piece>? {
   proved require range.holds_in_order(cuts)
   claim if result is some(parts) { tiles(parts, range) }
   claim if result is some(parts) {
-    every part in parts { part.stage is :to_summarize }
+    parts.size == cuts.size and every at, part in parts {
+      part.stage is :to_summarize and (at == 0 or part.range.start == cuts[at].key)
+    }
   }
 
   claim if result is some(parts) {

@@ -98,7 +98,7 @@ spec fn most_replies(catalogs: Catalogs) -> Int {
 // Begins a comparison. The nonce is a number that no earlier one has had, such as a random one.
 // It's how a late reply to an earlier comparison is told from a reply to this one.
 export fn Comparison.new(link: Link, sizes: Sizes, nonce: u64) -> Comparison {
-  claim result.nonce == nonce
+  claim result.link == link and result.sizes == sizes and result.nonce == nonce
   claim every world: World { is_sound(result, world) }
   claim every side: Side {
     every contents: Contents { agrees_with(result, side, contents) }
@@ -227,7 +227,7 @@ export fn Comparison.accept(edit self, reply: Reply) -> Progress fails Rejection
         and identical(self, Comparison(old @link, old @sizes, asked.id))
     } else if succeeds {
       result == :advanced
-        and @nonce == old @nonce
+        and (@link, @sizes, @nonce) == (old @link, old @sizes, old @nonce)
         and @versions.ship
           == (if asked.side == :ship { some(reply.version) } else { old @versions.ship })
         and @versions.shore
