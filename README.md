@@ -31,12 +31,18 @@ reconcile_Comparison_new(&link, &sizes, new_nonce(), &comparison);
 
 for (reconcile_BatchOrNone batch; (batch = reconcile_Comparison_next_batch(&comparison)).is_some;) {
   // This is your part. Only a batch for the shore crosses the link.
-  reconcile_Reply reply = store_reply(batch.value.side == reconcile_Side_ship ? &ship : &shore, &batch.value);
+  send_batch(&batch.value);
 
-  reconcile_ProgressOrRejection outcome = reconcile_Comparison_accept(&comparison, &reply);
-  reply_free(&reply);
+  // After a stale reply, wait for the next. Sending the batch again would only make another.
+  reconcile_ProgressOrRejection outcome;
+  do {
+    reconcile_Reply reply = receive_reply(batch.value.side);
+    outcome = reconcile_Comparison_accept(&comparison, &reply);
+    reply_free(&reply);
+  } while (outcome.kind == reconcile_ProgressOrRejection_failed && outcome.failed.kind == reconcile_Rejection_stale);
+
   reconcile_drop_BatchOrNone(&batch);
-  if (outcome.kind == reconcile_ProgressOrRejection_failed && outcome.failed.kind != reconcile_Rejection_stale) break;
+  if (outcome.kind == reconcile_ProgressOrRejection_failed) break;
 }
 
 reconcile_ReportOrNone report = reconcile_Comparison_report(&comparison);
