@@ -52,10 +52,11 @@ reconcile_drop_Comparison(&comparison);
 ```
 out/reconcile.h documents each function, and hosts/c/store.c shows how to answer.
 
-- **Requests** ask for a range's count, its fingerprint, or its entries. `reconcile_Fingerprint_of`, `_plus` and `_minus` let a store keep running totals, so that it needn't read a range to fingerprint it.
+- **Requests** ask for a range's count, its fingerprint, or its entries. `reconcile_Fingerprint_of`, `_plus` and `_minus` let a store keep running totals, so that it needn't read a range to fingerprint it. Never cut a listing short, even to fit a message: the library can't always tell, and would report the keys that were left out as differences.
 - **The nonce** is a number that no earlier comparison has had, such as a random one. If you use one again, a late reply to the earlier comparison can be taken for a new one, and hide a change.
 - **Versions.** Each reply says which version of the catalog it's from. If that changes, the comparison starts again. The report names the two versions that it compares.
 - **Outages.** `next_batch` gives the same batch until it's answered, so send it again. To outlive the process, keep what `reconcile_Comparison_save` returns, and pass it to `_resume`. Write it to a new file and rename that, so that a failed save leaves the last one. `_set_link` takes a new measurement of the link, and `_ranges` shows what's settled and pending.
+- **A refused reply** that isn't stale means a bug in the daemon, or damage on the link. The fault may have been in an earlier count, so if the batch is refused again, start a new comparison.
 - **The process aborts** if it runs out of memory, or if you pass a value that C's types allow but the header doesn't, such as a size of 0 or an unknown `kind`. Call through `reconcile_TRY` to survive that.
 
 With a million keys, on a link of 700 ms and 32 KB/s, where listing everything takes 984 s:
@@ -67,6 +68,8 @@ With a million keys, on a link of 700 ms and 32 KB/s, where listing everything t
 | About 100 keys | 6 | 156 KB | 9 s |
 | 1% of the keys | 26 | 5.6 MB | 192 s |
 | Every key | 158 | 41 MB | 1,384 s |
+
+Each call takes time in proportion to the pending ranges, which shows when batches are small and much differs. With a tenth of those keys missing, the whole comparison takes about 2 s of CPU time in batches of 256 KB, and 45 s in batches of 1,400 bytes.
 
 ## What's proved
 - **Coverage.** Every possible key is in exactly one range, settled or pending.
@@ -83,8 +86,8 @@ Most of these are claims about one call. proofs/whole_run.stet puts them togethe
 
 ## What's only tested
 - The estimates themselves, which the proofs take as given. Larger runs from C check the time on the link.
-- That malformed answers and damaged checkpoints are noticed, and that pages are as large as a batch allows.
+- That answers of the wrong form and damaged checkpoints are noticed, and that pages are as large as a batch allows. A listing that's cut short is only noticed if it's the shore's and its count is known, or if it's of the ship's keys to cut at.
 - Which keys a range has, which the proofs take as given.
-- The fingerprint functions and the C caller. A sum of hashes finds accidental differences, but someone who can choose many entries could make two ranges collide. Nor is a batch's id safe against someone who chooses keys.
+- The fingerprint functions and the C caller. A sum of hashes finds accidental differences, but someone who can choose a few hundred values can make two ranges collide in about a minute. Nor is a batch's id safe against someone who chooses keys.
 
 One assumption is checked at run time, by a panic: that a SHA-256 digest has 32 bytes. The proofs also take it that memory doesn't run out.

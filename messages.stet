@@ -9,7 +9,8 @@ import ./link { Sizes }
 pub type Side = ship | shore
 
 // Asks for the range's first entry and every `step`th after it, in key order, but for no more than
-// `limit` of them. For the shore, the step is always 1 and there's always a limit.
+// `limit` of them. For the shore, the step is always 1 and there's always a limit. Give fewer than
+// the limit only if the range has no more, since a short answer is taken to be all that there is.
 pub data Selection { step: Size, limit: Size? }
 
 pub type Question = count | fingerprint | entries(Selection)
