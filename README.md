@@ -69,7 +69,7 @@ With a million keys, on a link of 700 ms and 32 KB/s, where listing everything t
 | 1% of the keys | 26 | 5.6 MB | 192 s |
 | Every key | 158 | 41 MB | 1,384 s |
 
-Each call takes time in proportion to the pending ranges, which shows when batches are small and much differs. With a tenth of those keys missing, the whole comparison takes about 2 s of CPU time in batches of 256 KB, and 45 s in batches of 1,400 bytes.
+Each call takes time in proportion to the pending ranges, which shows when batches are small and much differs. With a tenth of those keys missing, the whole comparison takes about 1 s of CPU time in batches of 256 KB, and 35 s in batches of 1,400 bytes.
 
 ## What's proved
 - **Coverage.** Every possible key is in exactly one range, settled or pending.
