@@ -18,5 +18,8 @@ build compare hosts/c/compare.c
 build short_of_memory hosts/c/compare.c hosts/c/test_getline.c
 sh hosts/c/test_compare.sh "$work/compare" "$work/short_of_memory"
 
+build test_damage hosts/c/test_damage.c
+"$work/test_damage"
+
 build test_large hosts/c/test_large.c
 "$work/test_large" 1000000
