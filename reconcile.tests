@@ -341,6 +341,50 @@ test "a malformed reply is refused at every stage, and changes nothing" {
   }
 }
 
+// A run of entries that a listing loses, from any position and as far as its end.
+data Gap { first: u8, more: u8 }
+
+fn with_gaps(entries: [Entry], gaps: [Gap]) -> List<Entry> {
+  var left = copy entries
+  for gap in gaps {
+    if left.is_empty() { break }
+    first = Int(gap.first) % left.size
+    left.remove_range(first, first + 1 + Int(gap.more) % (left.size - first))
+  }
+
+  left
+}
+
+test "whichever entries any listing loses, it's refused, and the true reply is then accepted" (
+  rows: List<Row>,
+  runs: List<Run>,
+  gap: Gap,
+  more_gaps: List<Gap>,
+  setup: Setup,
+) {
+  for (ship, shore) in [model.catalogs_of(rows), catalogs_with(runs)] {
+    ends = Ends(ship, shore)
+    var comparison = setup.comparison()
+    while comparison.next_batch() is some(batch) {
+      before = comparison
+      reply = ends.reply_to(batch)
+      for at, answer in reply.answers {
+        :entries(entries) = answer else continue
+        if entries.is_empty() { continue }
+
+        var short = copy reply
+        short.answers[at] = :entries(with_gaps(entries, [gap] + more_gaps))
+        expect comparison.rejection_of(short) == :bad_answer(at)
+      }
+
+      expect comparison == before
+      expect comparison.accept(reply) == :advanced
+    }
+
+    expect comparison.finish(ends).differences == model.full_comparison(ship, shore)
+  }
+}
+
 test "a listing that's over its limit is refused" {
   ends = Ends(Catalog {}, Catalog {})
   var comparison = Comparison(satellite, usual, 1)
