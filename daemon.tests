@@ -1,7 +1,7 @@
 // A plain daemon, which answers batches from a model catalog.
 
 import ./catalog { Entry, Fingerprint }
-import ./messages { Answer, Batch, Reply, Request, Summary }
+import ./messages { Answer, Batch, Listing, Reply, Request, Summary }
 import ./model { Catalog }
 
 pub data Store { version: u64, entries: List<Entry> }
@@ -35,8 +35,9 @@ fn Store.answer(self, request: Request) -> Answer {
       :fingerprint(Summary { count: within.size, fingerprint })
     }
     :entries(selection) => {
-      selected = within.chunks(selection.step).map(chunk => chunk[0])
-      :entries(selected.first_items(selection.limit else selected.size))
+      covered = within.first_items(selection.limit else within.size)
+      entries = covered.chunks(selection.step).map(chunk => chunk[0])
+      :entries(Listing { count: covered.size, entries })
     }
   }
 }

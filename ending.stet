@@ -3,7 +3,7 @@
 // Only keys and counts matter here. Whatever the fingerprints are, a comparison has to end.
 
 import ./catalog { Entry, KeyRange }
-import ./messages { Answer, Batch, Reply, Request, Side }
+import ./messages { Answer, Batch, Listing, Reply, Request, Side }
 import ./pieces { Piece, tiles }
 
 // One version of one side's catalog.
@@ -42,11 +42,11 @@ pub spec fn is_answer(answer: Answer, request: Request, contents: Contents) -> B
   match (request.question, answer) {
     (:count, :count(given)) => given == count
     (:fingerprint, :fingerprint(summary)) => summary.count == count
-    (:entries(selection), :entries(entries)) if selection.step >= 1 => {
+    (:entries(selection), :entries(listing)) if selection.step >= 1 => {
       first = rank(contents, request.range.start)
-      all = count.ceil_div(selection.step)
-      entries.size == (if selection.limit is some(limit) { min(all, limit) } else { all })
-        and every at, entry in entries {
+      listing.count == (if selection.limit is some(limit) { min(count, limit) } else { count })
+        and listing.entries.size == listing.count.ceil_div(selection.step)
+        and every at, entry in listing.entries {
           contents.entries.get(first + at * selection.step) is some(held) and held.key == entry.key
         }
     }
@@ -105,9 +105,10 @@ pub proof fn count_is_never_negative(contents: Contents, range: KeyRange) {
   claim count_in(contents, range) >= 0
 }
 
-pub proof fn listing_is_in_order(entries: [Entry], request: Request, contents: Contents) {
-  require is_answer(:entries(entries), request, contents)
-  claim catalog.is_in_order(entries) and every entry in entries { request.range.has(entry.key) }
+pub proof fn listing_is_in_order(listing: Listing, request: Request, contents: Contents) {
+  require is_answer(:entries(listing), request, contents)
+  claim catalog.is_in_order(listing.entries)
+  claim every entry in listing.entries { request.range.has(entry.key) }
 }
 
 pub proof fn work_after_cutting(parts: [Piece], range: KeyRange, catalogs: Catalogs) {

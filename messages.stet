@@ -9,8 +9,8 @@ import ./link { Sizes }
 pub type Side = ship | shore
 
 // Asks for the range's first entry and every `step`th after it, in key order, but for no more than
-// `limit` of them. For the shore, the step is always 1 and there's always a limit. Give fewer than
-// the limit only if the range has no more, since a short answer is taken to be all that there is.
+// `limit` of them. For the shore, the step is always 1 and there's always a limit. For the ship,
+// there's never a limit. Give fewer than the limit only if the range has no more.
 pub data Selection { step: Size, limit: Size? }
 
 pub type Question = count | fingerprint | entries(Selection)
@@ -22,8 +22,10 @@ pub spec fn is_well_formed(request: Request, side: Side) -> Bool {
   request.range.has(request.range.start) and match request.question {
     :count => side == :ship
     :fingerprint => true
-    :entries(selection) => selection.step >= 1
-      and (side == :ship or (selection.step == 1 and selection.limit is not none))
+    :entries(selection) => match side {
+      :ship => selection.step >= 1 and selection.limit is none
+      :shore => selection.step == 1 and selection.limit is not none
+    }
   }
 }
 
@@ -53,9 +55,16 @@ pub data Batch is Bytes {
 // A range's fingerprint, along with how many entries it has.
 pub data Summary { count: Int, fingerprint: Fingerprint }
 
+// The entries that were selected, and a count that shows whether any have been lost. It's how many
+// entries the range has, whatever the step. But for a page that has reached its limit, it's how
+// many the range has up to and including the page's last key.
+//
+// Get the count from the store. One that's taken from the list's size can't show what it left out.
+pub data Listing { count: Int, entries: List<Entry> }
+
 // An answer has the same case as its question. Its counts may be any number, so that a damaged one
 // is refused like any other bad answer, and doesn't stop the daemon.
-pub type Answer = count(Int) | fingerprint(Summary) | entries(List<Entry>)
+pub type Answer = count(Int) | fingerprint(Summary) | entries(Listing)
 
 // The answers to all of a batch's requests, in the same order, and all from one version of the
 // catalog. A version is any number that's never used for two different contents.

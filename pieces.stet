@@ -4,7 +4,7 @@ import ./catalog { Entry, KeyRange }
 import ./differences { Difference }
 import ./ending { Catalogs, Contents, has_true_count, have_true_counts, work_on, work_on_all }
 import ./link { Sizes }
-import ./messages { Answer, Question, Request, Selection, Side, Summary }
+import ./messages { Answer, Listing, Question, Request, Selection, Side, Summary }
 import ./plan { Counts, Outlook, Width }
 import ./truth { World, has_no_collision, is_exact, is_honest, lists, snapshot_of }
 
@@ -250,8 +250,8 @@ pub fn Piece.after(self, answer: Answer, outlook: Outlook) -> List<Piece>? {
     if is_fair(answer, self, outlook.sizes, contents) { result is not none }
   } by {
     ending.count_is_never_negative(contents, @range)
-    if answer is :entries(entries) {
-      ending.listing_is_in_order(entries, @request(outlook.sizes), contents)
+    if answer is :entries(listing) {
+      ending.listing_is_in_order(listing, @request(outlook.sizes), contents)
     }
   }
 
@@ -262,19 +262,27 @@ pub fn Piece.after(self, answer: Answer, outlook: Outlook) -> List<Piece>? {
     }
   }
 
-  if answer is :entries(entries) and not @range.holds_in_order(entries) { return none }
+  if answer is :entries(listing) and not @is_intact(listing) { return none }
 
   stage: Stage = match (@stage, answer) {
     (:to_count, :count(count)) => first_stage(try Size.of(count), outlook)
-    (:to_split(split), :entries(cuts)) => return after_cuts(@range, split, cuts)
+    (:to_split(split), :entries(cuts)) => return after_cuts(@range, split, cuts.entries)
     (:to_summarize, :fingerprint(shore)) if Size.of(shore.count) is not none => :summarized(shore)
     (:summarized(shore), :fingerprint(ship)) => try after_summaries(ship, shore, outlook)
-    (:to_list(left), :entries(page)) => return after_page(@range, left, page, outlook.sizes)
-    (:listed(shore), :entries(ship)) => :settled(differences.between(ship, shore))
+    (:to_list(left), :entries(page)) => return after_page(@range, left, page.entries, outlook.sizes)
+    (:listed(shore), :entries(ship)) => :settled(differences.between(ship.entries, shore))
     else => return none
   }
 
   some([Piece { range: @range, stage }])
+}
+
+// Returns whether the listing is in order, and has just as many entries as its own count calls for.
+// If one that had lost entries got through, the ship would drop good entries and keep bad ones.
+fn Piece.is_intact(self, listing: Listing) -> Bool {
+  count = Size.of(listing.count) else return false
+  step = if @stage is :to_split(split) { split.step } else { 1 }
+  listing.entries.size == count.ceil_div(step) and @range.holds_in_order(listing.entries)
 }
 
 // One fingerprint of the whole catalog would spend a round trip to learn very little. So the first
@@ -350,8 +358,6 @@ fn after_page(range: KeyRange, left: Size?, page: [Entry], sizes: Sizes) -> List
 
   limit = page_limit(left, sizes)
   if page.size > limit { return none }
-
-  // If a listing that was cut short got through, the ship would be told to drop good entries.
   if left is some(count) and page.size != min(count, limit) { return none }
   if page.size < limit { return some([Piece { range, stage: :listed(page) }]) }
 

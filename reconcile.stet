@@ -15,7 +15,7 @@ import ./catalog { Entry, Fingerprint, KeyRange }
 import ./differences { Difference }
 import ./ending { Catalogs, Contents }
 import ./link { Link, Sizes }
-import ./messages { Answer, Batch, Reply, Request, Side, Summary }
+import ./messages { Answer, Batch, Listing, Reply, Request, Side, Summary }
 import ./pieces { Piece, Replacement, tiles }
 import ./plan { Outlook, Tally }
 import ./truth { Snapshot, World }

@@ -290,22 +290,26 @@ test "a repeated reply is stale, even after the end" {
 }
 
 // Returns answers that can be seen to be wrong, given the right one.
-fn spoiled(side: Side, request: Request, answer: Answer) -> List<Answer> {
+fn spoiled(request: Request, answer: Answer) -> List<Answer> {
   match answer {
-    :count(_) => [:count(-1), :entries([])]
+    :count(_) => [:count(-1), :entries(Listing { count: 0, entries: [] })]
     :fingerprint(summary) => [:fingerprint(Summary { ..summary, count: -1 }), :count(0)]
-    :entries(entries) => {
-      var wrong: List<Answer> = [:count(entries.size)]
-      if entries.size >= 2 { wrong.push(:entries(entries.reversed())) }
-      if request.range.end is some(key) {
-        wrong.push(:entries(entries + [Entry { key, fingerprint: Fingerprint.of(key, "") }]))
+    :entries(listing) => {
+      entries = listing.entries
+      var wrong: List<Answer> = [:count(entries.size), :entries(Listing { count: -1, entries })]
+      if entries.size >= 2 {
+        wrong.push(:entries(Listing { ..listing, entries: entries.reversed() }))
       }
 
-      // The library knows how many of these there should be.
-      if request.question is :entries(selection) and (side == :shore or selection.step > 1) {
-        wrong.push(:entries(entries[1..]))
-        last = entries[entries.size - 1]
-        wrong.push(:entries(entries + [Entry { ..last, key: last.key + [0] }]))
+      if request.range.end is some(key) {
+        outside = Entry { key, fingerprint: Fingerprint.of(key, "") }
+        wrong.push(:entries(Listing { count: listing.count + 1, entries: entries + [outside] }))
+      }
+
+      if entries.last() is some(last) {
+        added = Entry { ..last, key: last.key + [0] }
+        wrong.push(:entries(Listing { ..listing, entries: entries[1..] }))
+        wrong.push(:entries(Listing { ..listing, entries: entries + [added] }))
       }
 
       wrong
@@ -329,7 +333,7 @@ test "a malformed reply is refused at every stage, and changes nothing" {
     }
 
     for at, request in batch.requests {
-      for answer in spoiled(batch.side, request, reply.answers[at]) {
+      for answer in spoiled(request, reply.answers[at]) {
         var bad = copy reply
         bad.answers[at] = answer
         expect comparison.rejection_of(bad) == :bad_answer(at)
@@ -369,11 +373,12 @@ test "whichever entries any listing loses, it's refused, and the true reply is t
       before = comparison
       reply = ends.reply_to(batch)
       for at, answer in reply.answers {
-        :entries(entries) = answer else continue
-        if entries.is_empty() { continue }
+        :entries(listing) = answer else continue
+        if listing.entries.is_empty() { continue }
 
         var short = copy reply
-        short.answers[at] = :entries(with_gaps(entries, [gap] + more_gaps))
+        entries = with_gaps(listing.entries, [gap] + more_gaps)
+        short.answers[at] = :entries(Listing { ..listing, entries })
         expect comparison.rejection_of(short) == :bad_answer(at)
       }
 
@@ -385,13 +390,23 @@ test "whichever entries any listing loses, it's refused, and the true reply is t
   }
 }
 
+test "a page that skips an entry is refused, even though it goes on to its limit" {
+  var comparison = Comparison(satellite, usual, 1)
+  _ = comparison.advance(Ends(Catalog {}, Catalog {}), 1)
+  var entries = model.numbered(101).entries()
+  _ = entries.remove(each(0, 50, 99))
+  answers: List<Answer> = [:entries(Listing { count: 101, entries })]
+  reply = Reply { batch_id: comparison.batch().id, version: 1, answers }
+  expect comparison.accept(reply) fails :bad_answer(0)
+}
+
 test "a listing that's over its limit is refused" {
   ends = Ends(Catalog {}, Catalog {})
   var comparison = Comparison(satellite, usual, 1)
   expect comparison.accept(ends.reply_to(comparison.batch())) == :advanced
   reply = Reply {
     ..ends.reply_to(comparison.batch()),
-    answers: [:entries(model.numbered(101).entries())],
+    answers: [:entries(Listing { count: 101, entries: model.numbered(101).entries() })],
   }
 
   expect comparison.accept(reply) fails :bad_answer(0)
@@ -479,8 +494,8 @@ test "a late reply is stale even if its batch began with the same requests" {
   var earlier = Comparison(satellite, usual, 1), later = Comparison(satellite, usual, 1)
   expect earlier.advance(ends, 2) and later.advance(ends, 1)
   var cuts = ends.reply_to(later.batch())
-  :entries(entries) = edit cuts.answers[0] else panic("it isn't split")
-  entries[entries.size - 1].key.push('x')
+  :entries(listing) = edit cuts.answers[0] else panic("it isn't split")
+  listing.entries[listing.entries.size - 1].key.push('x')
   expect later.accept(cuts) == :advanced
 
   expect earlier.batch().requests[0] == later.batch().requests[0]

@@ -55,8 +55,8 @@ pub spec fn lists(entries: [Entry], snapshot: Snapshot, range: KeyRange) -> Bool
 pub spec fn is_honest(answer: Answer, request: Request, snapshot: Snapshot) -> Bool {
   match (request.question, answer) {
     (:fingerprint, :fingerprint(summary)) => snapshot.summaries.get(request.range) == summary
-    (:entries(selection), :entries(entries)) if selection.step == 1 =>
-      is_page(entries, selection.limit, snapshot, request.range)
+    (:entries(selection), :entries(listing)) if selection.step == 1 =>
+      is_page(listing.entries, selection.limit, snapshot, request.range)
     else => true
   }
 }

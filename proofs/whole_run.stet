@@ -42,7 +42,7 @@ spec fn PlainStore.is_seen_in(self, snapshot: Snapshot) -> Bool {
 }
 
 fn PlainStore.answer(self, request: Request) -> Answer {
-  proved require messages.is_well_formed(request, :ship)
+  proved require messages.is_well_formed(request, :ship) or messages.is_well_formed(request, :shore)
   claim ending.is_answer(result, request, @contents())
   claim every snapshot: Snapshot {
     if @is_seen_in(snapshot) { truth.is_honest(result, request, snapshot) }
@@ -53,11 +53,10 @@ fn PlainStore.answer(self, request: Request) -> Answer {
     :count => :count(within.size)
     :fingerprint => :fingerprint(@summary_of(request.range))
     :entries(selection) => {
-      all = within.size.ceil_div(selection.step)
-      selected =
-        List.filled_by(min(all, selection.limit else all), at => within[at * selection.step])
+      count = min(within.size, selection.limit else within.size)
+      selected = List.filled_by(count.ceil_div(selection.step), at => within[at * selection.step])
       proof if selection.step == 1 { @start_is_a_page(selected, selection.limit, request.range) }
-      :entries(selected)
+      :entries(Listing { count, entries: selected })
     }
   }
 }

@@ -25,7 +25,11 @@ static long bytes_for(const reconcile_Batch *batch, const reconcile_Reply *reply
     const reconcile_Answer *answer = &reply->answers.data[i];
     if (answer->kind == reconcile_Answer_fingerprint) bytes += FINGERPRINT_BYTES;
     if (answer->kind != reconcile_Answer_entries) continue;
-    for (size_t j = 0; j < answer->entries.size; j++) bytes += 1 + answer->entries.data[j].key.size + FINGERPRINT_BYTES;
+
+    // A listing has the store's count as well as its own size.
+    const reconcile_EntryList *entries = &answer->entries.entries;
+    bytes += COUNT_BYTES;
+    for (size_t j = 0; j < entries->size; j++) bytes += 1 + entries->data[j].key.size + FINGERPRINT_BYTES;
   }
   return (long)bytes;
 }

@@ -69,13 +69,17 @@ static size_t rank(const Store *store, const reconcile_U8List *key) {
   return low;
 }
 
-static reconcile_EntryList select_entries(const Store *store, size_t from, size_t to, reconcile_Selection wanted) {
+static reconcile_Listing select_entries(const Store *store, size_t from, size_t to, reconcile_Selection wanted) {
   size_t step = (size_t)wanted.step, size = (to - from + step - 1) / step;
   if (wanted.limit.is_some && size > (size_t)wanted.limit.value) size = (size_t)wanted.limit.value;
 
   reconcile_Entry *entries = resize(NULL, size, sizeof *entries);
   for (size_t i = 0; i < size; i++) entries[i] = store->entries[from + i * step];
-  return (reconcile_EntryList){.data = entries, .size = size, .capacity = 0};
+
+  // The count comes from the store, so that it shows if the list has left anything out. A full page's
+  // count stops at its last key.
+  if (wanted.limit.is_some && size == (size_t)wanted.limit.value) to = rank(store, &entries[size - 1].key) + 1;
+  return (reconcile_Listing){.count = (int64_t)(to - from), .entries = {.data = entries, .size = size, .capacity = 0}};
 }
 
 static reconcile_Answer answer(const Store *store, const reconcile_Request *request) {
@@ -117,7 +121,7 @@ reconcile_Reply store_reply(const Store *store, const reconcile_Batch *batch) {
 
 void reply_free(reconcile_Reply *reply) {
   for (size_t i = 0; i < reply->answers.size; i++) {
-    if (reply->answers.data[i].kind == reconcile_Answer_entries) free(reply->answers.data[i].entries.data);
+    if (reply->answers.data[i].kind == reconcile_Answer_entries) free(reply->answers.data[i].entries.entries.data);
   }
   free(reply->answers.data);
 }

@@ -76,7 +76,7 @@ static reconcile_Reply true_reply(const Pair *pair, const reconcile_Batch *batch
 }
 
 static void damage(const Case *test, reconcile_Answer *answer) {
-  reconcile_EntryList *entries = &answer->entries;
+  reconcile_EntryList *entries = &answer->entries.entries;
   size_t from = test->from < 0 ? entries->size - 1 : (size_t)test->from, to = from + (size_t)test->lost;
   if (to > entries->size) to = entries->size;
   memmove(entries->data + from, entries->data + to, (entries->size - to) * sizeof *entries->data);
