@@ -49,6 +49,16 @@ static const reconcile_Link links[] = {
   {.round_trip_ms = 700, .bytes_per_second = 1000000},
 };
 
+// What README.md's rows took on its link, with a million keys, when listings had no counts. They may
+// take no more round trips than this, and 5% more bytes.
+static const struct { Pattern *pattern; long round_trips, bytes; } budgets[] = {
+  {no_keys, 1, 4000},
+  {one_key, 3, 12330},
+  {about_100_keys, 6, 155544},
+  {one_percent, 26, 5564148},
+  {every_key, 158, 40735072},
+};
+
 static void expect(bool is_true, const char *what) {
   if (is_true) return;
   printf("FAILED: %s\n", what);
@@ -101,6 +111,15 @@ static double seconds_to_list(long count, reconcile_Link link) {
   return seconds_used(&(Satellite){.link = link, .round_trips = bytes / message_sizes.batch_bytes + 1, .bytes = bytes});
 }
 
+static void expect_within_budget(Pattern *pattern, long count, const Satellite *satellite) {
+  if (count != 1000000 || satellite->link.round_trip_ms != 700 || satellite->link.bytes_per_second != 32000) return;
+  for (size_t i = 0; i < sizeof budgets / sizeof *budgets; i++) {
+    if (budgets[i].pattern != pattern) continue;
+    expect(satellite->round_trips <= budgets[i].round_trips, "it keeps to its round trips");
+    expect(satellite->bytes * 100 <= budgets[i].bytes * 105, "it keeps to its bytes");
+  }
+}
+
 int main(int argc, char **argv) {
   long count = argc == 2 ? atol(argv[1]) : 0;
   expect(count >= 1000000, "the argument is at least a million");
@@ -126,6 +145,7 @@ int main(int argc, char **argv) {
       expect_planted(&report.differences, cases[i].pattern, count);
       expect(report.ship_version == ship.version && report.shore_version == shore.version, "the versions are right");
       expect(seconds <= cases[i].most * listing, "it's quick enough");
+      expect_within_budget(cases[i].pattern, count, &satellite);
       reconcile_drop_Report(&report);
     }
     store_free(&ship);
