@@ -5,6 +5,9 @@
 
 #include "daemon.h"
 
+// This is far more than any case needs, so one that goes round in circles fails and doesn't hang.
+enum { MOST_REPLIES = 1000 };
+
 typedef struct { Store ship, shore; } Pair;
 
 // Picks the first or the last answer of this kind from this side, among those whose range has the key.
@@ -22,6 +25,12 @@ typedef struct {
 
   // The listing loses `lost` entries, or as many as there are, from this position on. -1 is its last.
   long from, lost;
+
+  // A count or a fingerprint has this added to its count.
+  int64_t miscount;
+
+  // Whether the comparison is saved and resumed after each reply.
+  bool resumes;
 
   // The report is to be these keys and no others, all of one kind.
   const Store *differing;
@@ -76,6 +85,10 @@ static reconcile_Reply true_reply(const Pair *pair, const reconcile_Batch *batch
 }
 
 static void damage(const Case *test, reconcile_Answer *answer) {
+  if (answer->kind == reconcile_Answer_count) answer->count += test->miscount;
+  if (answer->kind == reconcile_Answer_fingerprint) answer->fingerprint.count += test->miscount;
+  if (answer->kind != reconcile_Answer_entries) return;
+
   reconcile_EntryList *entries = &answer->entries.entries;
   size_t from = test->from < 0 ? entries->size - 1 : (size_t)test->from, to = from + (size_t)test->lost;
   if (to > entries->size) to = entries->size;
@@ -93,14 +106,47 @@ static bool give_damaged(const Case *test, reconcile_Comparison *comparison, con
   reconcile_U8List after = reconcile_Comparison_save(comparison);
 
   bool is_refused = outcome.kind == reconcile_ProgressOrRejection_failed;
-  expect(test, is_refused && outcome.failed.kind == reconcile_Rejection_bad_answer && outcome.failed.bad_answer == (int64_t)at,
-         "it's refused as a bad answer");
+  if (test->lost) {
+    expect(test, is_refused && outcome.failed.kind == reconcile_Rejection_bad_answer && outcome.failed.bad_answer == (int64_t)at,
+           "it's refused as a bad answer");
+  }
   if (is_refused) expect(test, are_equal(&before, &after), "a refusal changes nothing");
+  else expect(test, outcome.ok == reconcile_Progress_advanced, "there's no restart");
 
   reconcile_drop_U8List(&before);
   reconcile_drop_U8List(&after);
   reply_free(&reply);
   return is_refused;
+}
+
+static bool is_before_or_at(const reconcile_U8List *a, const reconcile_U8List *b) {
+  size_t shared = a->size < b->size ? a->size : b->size;
+  int order = shared ? memcmp(a->data, b->data, shared) : 0;
+  return order ? order < 0 : a->size <= b->size;
+}
+
+static bool ends_by(const reconcile_KeyRange *range, const reconcile_U8List *key) {
+  return range->end.is_some && is_before_or_at(&range->end.value, key);
+}
+
+static void expect_still_settled(const Case *test, const reconcile_RangeStatusList *before, const reconcile_Comparison *comparison) {
+  reconcile_RangeStatusList after = reconcile_Comparison_ranges(comparison);
+  for (const reconcile_RangeStatus *old = before->data; old < before->data + before->size; old++) {
+    for (const reconcile_RangeStatus *new = after.data; new < after.data + after.size; new++) {
+      bool are_apart = ends_by(&old->range, &new->range.start) || ends_by(&new->range, &old->range.start);
+      expect(test, are_apart || !old->is_settled || new->is_settled, "no settled key becomes pending");
+    }
+  }
+  reconcile_drop_RangeStatusList(&after);
+}
+
+static void save_and_resume(reconcile_Comparison *comparison) {
+  reconcile_U8List saved = reconcile_Comparison_save(comparison);
+  reconcile_drop_Comparison(comparison);
+  reconcile_ComparisonOrBadCheckpoint resumed = reconcile_Comparison_resume((reconcile_Bytes){saved.data, saved.size});
+  if (resumed.kind != reconcile_ComparisonOrBadCheckpoint_ok) abort();
+  *comparison = resumed.ok;
+  reconcile_drop_U8List(&saved);
 }
 
 static void expect_report(const Case *test, const reconcile_Comparison *comparison) {
@@ -121,10 +167,12 @@ static long compare(const Case *test, long damaged) {
   reconcile_Comparison_new(&link, &message_sizes, new_nonce(), &comparison);
 
   long targets = 0;
-  for (bool is_stuck = false; !is_stuck;) {
+  bool is_stuck = false;
+  for (int replies = 0; replies < MOST_REPLIES && !is_stuck; replies++) {
     reconcile_BatchOrNone batch = reconcile_Comparison_next_batch(&comparison);
     if (!batch.is_some) break;
 
+    reconcile_RangeStatusList ranges = reconcile_Comparison_ranges(&comparison);
     bool is_answered = false;
     for (size_t at = 0; at < batch.value.requests.size; at++) {
       if (is_target(&test->target, &batch.value, at) && ++targets == damaged) {
@@ -139,6 +187,10 @@ static long compare(const Case *test, long damaged) {
       expect(test, !is_stuck, "a true reply is accepted, with no restart");
       reply_free(&reply);
     }
+
+    if (test->resumes) save_and_resume(&comparison);
+    expect_still_settled(test, &ranges, &comparison);
+    reconcile_drop_RangeStatusList(&ranges);
     reconcile_drop_BatchOrNone(&batch);
   }
 
@@ -156,6 +208,8 @@ int main(void) {
   const Target first_page = {reconcile_Side_shore, reconcile_Question_entries, NULL, false};
   const Target last_page = {reconcile_Side_shore, reconcile_Question_entries, NULL, true};
   const Target ship_listing = {reconcile_Side_ship, reconcile_Question_entries, "item-250000", true};
+  const Target last_fingerprint = {reconcile_Side_shore, reconcile_Question_fingerprint, "item-250000", true};
+  const Target first_count = {reconcile_Side_ship, reconcile_Question_count, NULL, false};
 
   const Case cases[] = {
     {"the first page keeps 100 entries", &new_ship, first_page, .from = 100, .lost = 20000,
@@ -167,6 +221,21 @@ int main(void) {
     {"the shore loses all three", &same, first_page, .from = 0, .lost = 3, .differing = &nothing},
     {"the ship loses d", &extra_d, ship_listing, .from = 3, .lost = 1, .differing = &only_d, .kind = reconcile_Kind_extra},
     {"the ship loses an entry near the change", &large, ship_listing, .from = -1, .lost = 1,
+     .differing = &sold_out, .kind = reconcile_Kind_changed},
+
+    {"the shore counts one too many", &large, last_fingerprint, .miscount = 1,
+     .differing = &sold_out, .kind = reconcile_Kind_changed},
+    {"the shore counts one too few", &large, last_fingerprint, .miscount = -1,
+     .differing = &sold_out, .kind = reconcile_Kind_changed},
+    {"one too many, with resumes", &large, last_fingerprint, .miscount = 1, .resumes = true,
+     .differing = &sold_out, .kind = reconcile_Kind_changed},
+    {"one too few, with resumes", &large, last_fingerprint, .miscount = -1, .resumes = true,
+     .differing = &sold_out, .kind = reconcile_Kind_changed},
+    {"the ship's first count is 100,000", &large, first_count, .miscount = -100000,
+     .differing = &sold_out, .kind = reconcile_Kind_changed},
+    {"the ship's first count is 0", &large, first_count, .miscount = -200000,
+     .differing = &sold_out, .kind = reconcile_Kind_changed},
+    {"the ship's first count is 1,000,000,000", &large, first_count, .miscount = 1000000000 - 200000,
      .differing = &sold_out, .kind = reconcile_Kind_changed},
   };
 
