@@ -422,6 +422,71 @@ fn Comparison.advance(edit self, ends: Ends, replies: Size) -> Bool {
   @next_batch() is not none
 }
 
+type Miscount = off_by(i8) | one_more | one_fewer | just(Int)
+
+fn Miscount.of(self, count: Int) -> Int {
+  match self {
+    :off_by(error) => count + error
+    :one_more => count + 1
+    :one_fewer => count - 1
+    :just(wrong) => wrong
+  }
+}
+
+fn Miscount.in_answer(self, answer: Answer) -> Answer {
+  match answer {
+    :count(count) => :count(@of(count))
+    :fingerprint(summary) => :fingerprint(Summary { ..summary, count: @of(summary.count) })
+    :entries(listing) => :entries(Listing { ..listing, count: @of(listing.count) })
+  }
+}
+
+// Makes one of a reply's counts wrong, or all of them.
+data Slip { miscount: Miscount, only_at: u8? }
+
+fn Slip.in_reply(self, take reply: Reply) -> Reply {
+  for at in 0..reply.answers.size {
+    if @only_at is some(only) and Int(only) % reply.answers.size != at { continue }
+    reply.answers[at] = @miscount.in_answer(reply.answers[at])
+  }
+
+  reply
+}
+
+fn Comparison.settled_among(self, keys: [List<u8>]) -> Set<List<u8>> {
+  settled = @ranges().filter(status => status.is_settled)
+  Set.of(keys.filter(key => settled.any(status => status.range.has(key))))
+}
+
+test "after any wrong counts, true replies finish with the right report, and nothing is undone" (
+  runs: List<Run>,
+  slips: List<Slip?>,
+  setup: Setup,
+) {
+  (ship, shore) = catalogs_with(runs)
+  ends = Ends(ship, shore)
+  keys = List.filled_by(34, at => model.key_of(at * 8))
+  var comparison = setup.comparison(), used = List<Reply>()
+  for turn in 0..slips.size + 20 {
+    batch = comparison.next_batch() else break
+    before = comparison
+    var reply = ends.reply_to(batch)
+    if slips.get(turn) is some(some(slip)) { reply = slip.in_reply(reply) }
+
+    if comparison.rejection_of(reply) is some(rejection) {
+      expect reply != ends.reply_to(batch) and rejection is :bad_answer(_) and comparison == before
+    } else {
+      used.push(reply)
+    }
+
+    expect comparison.settled_among(keys).has_all(before.settled_among(keys))
+    for repeated in used.last_items(8) { expect comparison.accept(repeated) fails :stale }
+    comparison = Comparison.resume(comparison.save())
+  }
+
+  expect comparison.finish(ends).differences == model.full_comparison(ship, shore)
+}
+
 test "a reply from another version drops all progress, whatever it holds" {
   var comparison = Comparison(satellite, usual, 1)
   if not comparison.advance(typical_ends(), each(1..12)) { return }
