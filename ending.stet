@@ -62,38 +62,43 @@ pub spec fn is_reply(reply: Reply, batch: Batch, contents: Contents) -> Bool {
     and every at, request in batch.requests { is_answer(reply.answers[at], request, contents) }
 }
 
-// Whether any count that the piece has kept from this side is the true one.
-pub spec fn has_true_count(piece: Piece, side: Side, contents: Contents) -> Bool {
-  match (side, piece.stage) {
-    (:ship, :to_split(split)) => split.count == count_in(contents, piece.range)
-    (:shore, :summarized(summary)) => summary.count == count_in(contents, piece.range)
-    (:shore, :to_list(some(left))) => left == count_in(contents, piece.range)
-
-    // The ship's answer is weighed against this count, so it has to be one, whatever its version.
-    (:ship, :summarized(shore)) => Size.of(shore.count) is not none
+// Whether each count that the piece has kept is the true one.
+spec fn has_true_counts(piece: Piece, catalogs: Catalogs) -> Bool {
+  match piece.stage {
+    :to_split(split) => split.count == count_in(catalogs.ship, piece.range)
+    :summarized(summary) =>
+      summary.count == count_in(catalogs.shore, piece.range) and Size.of(summary.count) is not none
+    :to_list(some(left)) => left == count_in(catalogs.shore, piece.range)
     else => true
   }
 }
 
-pub spec fn have_true_counts(pieces: [Piece], side: Side, contents: Contents) -> Bool {
-  every piece in pieces { has_true_count(piece, side, contents) }
+// The most true answers that it can take to settle a range of which nothing is known, whatever
+// plans are chosen. Each cut is at one of the ship's keys other than the first, and each full page
+// gets past one of the shore's.
+pub spec fn work_from_start(range: KeyRange, catalogs: Catalogs) -> Int {
+  7 * max(count_in(catalogs.ship, range) - 1, 0) + paging(range, catalogs) + 4
 }
 
-// The most answers that it can take to settle the piece, whatever plans are chosen. Each cut is at
-// one of the ship's keys other than the first, and each full page gets past one of the shore's.
+spec fn paging(range: KeyRange, catalogs: Catalogs) -> Int {
+  2 * max(count_in(catalogs.shore, range), 0)
+}
+
+// The same for a piece. If it has kept a wrong count, it may have to go back to the start once.
 pub spec fn work_on(piece: Piece, catalogs: Catalogs) -> Int {
   claim result >= (if piece.stage is :settled(_) { 0 } else { 1 })
 
-  cutting = 7 * max(count_in(catalogs.ship, piece.range) - 1, 0)
-  paging = 2 * max(count_in(catalogs.shore, piece.range), 0)
-  match piece.stage {
-    :to_summarize => cutting + paging + 4
-    :to_count | :summarized(_) => cutting + paging + 3
-    :to_split(_) => cutting + paging + 2
-    :to_list(_) => paging + 2
+  from_start = work_from_start(piece.range, catalogs)
+  ahead = match piece.stage {
+    :to_summarize => from_start
+    :to_count | :summarized(_) => from_start - 1
+    :to_split(_) => from_start - 2
+    :to_list(_) => paging(piece.range, catalogs) + 2
     :listed(_) => 1
     :settled(_) => 0
   }
+
+  if has_true_counts(piece, catalogs) { ahead } else { ahead + from_start }
 }
 
 pub spec fn work_on_all(pieces: [Piece], catalogs: Catalogs) -> Int {

@@ -62,6 +62,18 @@ pub data Summary { count: Int, fingerprint: Fingerprint }
 // Get the count from the store. One that's taken from the list's size can't show what it left out.
 pub data Listing { count: Int, entries: List<Entry> }
 
+// Returns whether the listing keeps to the request, and has just the entries that its count calls
+// for. If one that had lost some got through, the ship would drop good entries and keep bad ones.
+pub fn Listing.is_intact(self, request: Request) -> Bool {
+  proved require if request.question is :entries(asked) { asked.step >= 1 }
+
+  :entries(selection) = request.question else return false
+  count = Size.of(@count) else return false
+  @entries.size == count.ceil_div(selection.step)
+    and @entries.size <= (selection.limit else @entries.size)
+    and request.range.holds_in_order(@entries)
+}
+
 // An answer has the same case as its question. Its counts may be any number, so that a damaged one
 // is refused like any other bad answer, and doesn't stop the daemon.
 pub type Answer = count(Int) | fingerprint(Summary) | entries(Listing)

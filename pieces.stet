@@ -2,7 +2,7 @@
 
 import ./catalog { Entry, KeyRange }
 import ./differences { Difference }
-import ./ending { Catalogs, Contents, has_true_count, have_true_counts, work_on, work_on_all }
+import ./ending { Catalogs, Contents, work_on, work_on_all }
 import ./link { Sizes }
 import ./messages { Answer, Listing, Question, Request, Selection, Side, Summary }
 import ./plan { Counts, Outlook, Width }
@@ -211,22 +211,9 @@ pub spec fn take_cheaper_way(
   }
 }
 
-// Whether this answers the piece's request from these contents, which it agreed with until now.
+// Whether this answers the piece's request from these contents.
 pub spec fn is_fair(answer: Answer, piece: Piece, sizes: Sizes, contents: Contents) -> Bool {
-  side = piece.waits_for() else return false
-  has_true_count(piece, side, contents) and ending.is_answer(answer, piece.request(sizes), contents)
-}
-
-// Whether the parts have true counts, unless the piece or its answer didn't.
-pub spec fn keep_true_counts(parts: [Piece], piece: Piece, answer: Answer, sizes: Sizes) -> Bool {
-  every side: Side {
-    every contents: Contents {
-      if has_true_count(piece, side, contents)
-          and (piece.waits_for() != side or is_fair(answer, piece, sizes, contents)) {
-        have_true_counts(parts, side, contents)
-      }
-    }
-  }
+  piece.stage is not :settled(_) and ending.is_answer(answer, piece.request(sizes), contents)
 }
 
 // Whether the parts have less work left than the piece had, if its answer was fair.
@@ -241,11 +228,10 @@ pub spec fn get_somewhere(parts: [Piece], piece: Piece, answer: Answer, sizes: S
 
 // Returns the pieces that take this one's place, or none if that can't be its request's answer.
 pub fn Piece.after(self, answer: Answer, outlook: Outlook) -> List<Piece>? {
-  proved require @range.has(@range.start)
+  proved require @range.has(@range.start) and @stage is not :settled(_)
   claim if result is some(parts) { follows_from(parts, self, answer, outlook.sizes) }
   claim if result is some(parts) { are_settled_by(parts, self, answer) }
   claim if result is some(parts) { get_somewhere(parts, self, answer, outlook.sizes) }
-  claim if result is some(parts) { keep_true_counts(parts, self, answer, outlook.sizes) }
   claim every contents: Contents {
     if is_fair(answer, self, outlook.sizes, contents) { result is not none }
   } by {
@@ -262,11 +248,19 @@ pub fn Piece.after(self, answer: Answer, outlook: Outlook) -> List<Piece>? {
     }
   }
 
-  if answer is :entries(listing) and not @is_intact(listing) { return none }
+  if answer is :entries(listing) {
+    if not listing.is_intact(@request(outlook.sizes)) { return none }
+
+    // There's no telling which answer was wrong. To refuse the listing could be to refuse the truth
+    // for ever, and to take it could let a short one through. So the range is asked about afresh.
+    if @is_contradicted_by(listing, outlook.sizes) {
+      return some([Piece { range: @range, stage: :to_summarize }])
+    }
+  }
 
   stage: Stage = match (@stage, answer) {
     (:to_count, :count(count)) => first_stage(try Size.of(count), outlook)
-    (:to_split(split), :entries(cuts)) => return after_cuts(@range, split, cuts.entries)
+    (:to_split(_), :entries(cuts)) => return after_cuts(@range, cuts.entries)
     (:to_summarize, :fingerprint(shore)) if Size.of(shore.count) is not none => :summarized(shore)
     (:summarized(shore), :fingerprint(ship)) => try after_summaries(ship, shore, outlook)
     (:to_list(left), :entries(page)) => return after_page(@range, left, page.entries, outlook.sizes)
@@ -277,12 +271,13 @@ pub fn Piece.after(self, answer: Answer, outlook: Outlook) -> List<Piece>? {
   some([Piece { range: @range, stage }])
 }
 
-// Returns whether the listing is in order, and has just as many entries as its own count calls for.
-// If one that had lost entries got through, the ship would drop good entries and keep bad ones.
-fn Piece.is_intact(self, listing: Listing) -> Bool {
-  count = Size.of(listing.count) else return false
-  step = if @stage is :to_split(split) { split.step } else { 1 }
-  listing.entries.size == count.ceil_div(step) and @range.holds_in_order(listing.entries)
+// Returns whether an intact listing has another size than an earlier count of the range called for.
+fn Piece.is_contradicted_by(self, listing: Listing, sizes: Sizes) -> Bool {
+  match @stage {
+    :to_split(split) => listing.entries.size != split.count.ceil_div(split.step)
+    :to_list(some(left)) => listing.entries.size != min(left, page_limit(left, sizes))
+    else => false
+  }
 }
 
 // One fingerprint of the whole catalog would spend a round trip to learn very little. So the first
@@ -297,7 +292,9 @@ fn first_stage(count: Size, outlook: Outlook) -> Stage {
 fn after_summaries(ship: Summary, shore: Summary, outlook: Outlook) -> Stage? {
   if ship == shore { return :settled([]) }
 
-  counts = Counts { ship: try Size.of(ship.count), shore: try Size.of(shore.count) }
+  // The shore's count was checked when it came, but a checkpoint could hold any number.
+  shore_count = Size.of(shore.count) else return :to_summarize
+  counts = Counts { ship: try Size.of(ship.count), shore: shore_count }
   match plan.choose(counts, outlook) {
     :list => :to_list(counts.shore)
     :split(width) => :to_split(Split { count: counts.ship, step: counts.ship.ceil_div(width) })
@@ -305,30 +302,22 @@ fn after_summaries(ship: Summary, shore: Summary, outlook: Outlook) -> Stage? {
 }
 
 // Each cut starts a part, except that the first part starts where the range does.
-fn after_cuts(range: KeyRange, split: Split, cuts: [Entry]) -> List<Piece>? {
-  proved require range.holds_in_order(cuts)
-  claim if result is some(parts) { tiles(parts, range) }
-  claim if result is some(parts) {
-    parts.size == cuts.size and every at, part in parts {
-      part.stage is :to_summarize and (at == 0 or part.range.start == cuts[at].key)
-    }
+fn after_cuts(range: KeyRange, cuts: [Entry]) -> List<Piece> {
+  proved require range.holds_in_order(cuts) and cuts.size >= 2
+  claim tiles(result, range)
+  claim result.size == cuts.size and every at, part in result {
+    part.stage is :to_summarize and (at == 0 or part.range.start == cuts[at].key)
   }
 
-  claim if result is some(parts) {
-    every catalogs: Catalogs {
-      if every cut in cuts { catalog.has_key(catalogs.ship.entries, cut.key) } {
-        work_on_all(parts, catalogs) < work_on(Piece { range, stage: :to_split(split) }, catalogs)
-      }
+  claim every catalogs: Catalogs {
+    if every cut in cuts { catalog.has_key(catalogs.ship.entries, cut.key) } {
+      work_on_all(result, catalogs) < ending.work_from_start(range, catalogs) - 2
     }
   } by {
-    if result is some(made) {
-      // Each part has one of the ship's keys, so each has fewer than the whole range did.
-      prove every at, part in made { part.range.has(cuts[at].key) }
-      ending.work_after_cutting(made, range, catalogs)
-    }
+    // Each part has one of the ship's keys, so each has fewer than the whole range did.
+    prove every at, part in result { part.range.has(cuts[at].key) }
+    ending.work_after_cutting(result, range, catalogs)
   }
-
-  if cuts.size != split.count.ceil_div(split.step) { return none }
 
   List.filled_by(cuts.size, at => Piece {
     range: KeyRange {
@@ -339,37 +328,25 @@ fn after_cuts(range: KeyRange, split: Split, cuts: [Entry]) -> List<Piece>? {
   })
 }
 
-fn after_page(range: KeyRange, left: Size?, page: [Entry], sizes: Sizes) -> List<Piece>? {
+fn after_page(range: KeyRange, left: Size?, page: [Entry], sizes: Sizes) -> List<Piece> {
   proved require range.has(range.start) and range.holds_in_order(page)
-  claim if result is some(parts) { tiles(parts, range) }
-  claim if result is some(parts) {
-    every world: World {
-      if truth.is_page(page, page_limit(left, sizes), world.shore, range) { are_true(parts, world) }
-    }
+  proved require page.size <= page_limit(left, sizes) and page.size <= (left else page.size)
+  claim tiles(result, range)
+  claim every world: World {
+    if truth.is_page(page, page_limit(left, sizes), world.shore, range) { are_true(result, world) }
   }
 
-  claim if result is some(parts) {
-    every catalogs: Catalogs {
-      if every entry in page { catalog.has_key(catalogs.shore.entries, entry.key) } {
-        work_on_all(parts, catalogs) < work_on(Piece { range, stage: :to_list(left) }, catalogs)
-      }
-    }
-  }
-
-  limit = page_limit(left, sizes)
-  if page.size > limit { return none }
-  if left is some(count) and page.size != min(count, limit) { return none }
-  if page.size < limit { return some([Piece { range, stage: :listed(page) }]) }
+  if page.size < page_limit(left, sizes) { return [Piece { range, stage: :listed(page) }] }
 
   // There may be more, so the listing is only known to be whole up to the page's last key.
   last = page.size - 1
-  some([
+  [
     Piece { range: KeyRange { ..range, end: page[last].key }, stage: :listed(page[..last]) },
     Piece {
       range: KeyRange { ..range, start: page[last].key },
       stage: :to_list(if left is some(count) { some(count - last) } else { none }),
     },
-  ])
+  ]
 }
 
 // The parts that take the place of the piece at a position.

@@ -50,7 +50,8 @@ pub type Comparison {
   versions: Versions,
   pieces: List<Piece>,
 
-  // Goes into each batch's id. The default is for checkpoints that were saved without one.
+  // Goes into the batch's id, and changes with each reply that's taken. The default is for
+  // checkpoints that were saved without one.
   nonce: u64 = 0,
 }
   claim tiles(@pieces, KeyRange.whole())
@@ -71,19 +72,12 @@ spec fn is_sound(comparison: Comparison, world: World) -> Bool {
     or pieces.are_true(comparison.pieces, world)
 }
 
-// **It ends.** Whether the counts that the comparison has from this side are those of these
-// contents, unless they're about another version. `new` makes this hold, and each change keeps it.
-spec fn agrees_with(comparison: Comparison, side: Side, contents: Contents) -> Bool {
-  is_outdated(comparison, side, contents)
-    or ending.have_true_counts(comparison.pieces, side, contents)
-}
-
 spec fn is_outdated(comparison: Comparison, side: Side, contents: Contents) -> Bool {
   comparison.versions.of(side) is some(version) and version != contents.version
 }
 
-// The most replies that the comparison can still take, while the catalogs hold still. That includes
-// starting again, if it has answers from another version.
+// **It ends.** The most true replies that the comparison can still take, while the catalogs hold
+// still. That includes starting again, if it has answers from another version.
 spec fn replies_left(comparison: Comparison, catalogs: Catalogs) -> Int {
   will_restart =
     is_outdated(comparison, :ship, catalogs.ship) or is_outdated(comparison, :shore, catalogs.shore)
@@ -100,10 +94,6 @@ spec fn most_replies(catalogs: Catalogs) -> Int {
 export fn Comparison.new(link: Link, sizes: Sizes, nonce: u64) -> Comparison {
   claim result.link == link and result.sizes == sizes and result.nonce == nonce
   claim every world: World { is_sound(result, world) }
-  claim every side: Side {
-    every contents: Contents { agrees_with(result, side, contents) }
-  }
-
   claim every catalogs: Catalogs { replies_left(result, catalogs) <= most_replies(catalogs) }
   claim every key: List<u8> { not pieces.is_settled(result.pieces, key) }
 
@@ -227,7 +217,7 @@ export fn Comparison.accept(edit self, reply: Reply) -> Progress fails Rejection
         and identical(self, Comparison(old @link, old @sizes, asked.id))
     } else if succeeds {
       result == :advanced
-        and (@link, @sizes, @nonce) == (old @link, old @sizes, old @nonce)
+        and (@link, @sizes, @nonce) == (old @link, old @sizes, asked.id)
         and @versions.ship
           == (if asked.side == :ship { some(reply.version) } else { old @versions.ship })
         and @versions.shore
@@ -274,35 +264,20 @@ export fn Comparison.accept(edit self, reply: Reply) -> Progress fails Rejection
     }
   }
 
-  // **It ends.** Each true reply brings the end nearer.
+  // **It ends.** Each true reply brings the end nearer, whatever wrong counts came before.
   claim terminates
   claim if succeeds and (old self).next_batch() is some(asked) {
     every catalogs: Catalogs {
-      spec contents = catalogs.of(asked.side)
-      if agrees_with(old self, asked.side, contents) and ending.is_reply(reply, asked, contents) {
+      if ending.is_reply(reply, asked, catalogs.of(asked.side)) {
         0 <= replies_left(self, catalogs) < replies_left(old self, catalogs)
       }
     }
   }
 
-  // A true reply is never refused, whatever came earlier from other versions.
+  // A true reply is never refused, whatever came before it.
   claim if (old self).next_batch() is some(asked) {
     every contents: Contents {
-      if agrees_with(old self, asked.side, contents) and ending.is_reply(reply, asked, contents) {
-        succeeds
-      }
-    }
-  }
-
-  claim if succeeds and (old self).next_batch() is some(asked) {
-    every side: Side {
-      every contents: Contents {
-        spec is_from_them = side == asked.side and reply.version == contents.version
-        if agrees_with(old self, side, contents)
-            and (not is_from_them or ending.is_reply(reply, asked, contents)) {
-          agrees_with(self, side, contents)
-        }
-      }
+      if ending.is_reply(reply, asked, contents) { succeeds }
     }
   }
 
@@ -318,6 +293,9 @@ export fn Comparison.accept(edit self, reply: Reply) -> Progress fails Rejection
   replacements = @replacements_for(batch.side, reply.answers)
   @pieces = pieces.with_replacements(replace(edit @pieces, []), replacements)
   @versions.set(batch.side, reply.version)
+
+  // After a wrong count the same batch may be asked again, and this reply has to be stale by then.
+  @nonce = batch.id
 
   // These steps keep the proofs of the cheaper way and the right answer quick.
   spec asked = (old self).positions_to_ask(batch.side)
@@ -349,7 +327,6 @@ fn Comparison.replacements_for(self, side: Side, answers: [Answer]) -> List<Repl
         and each.at < @pieces.size
         and pieces.follows_from(each.parts, @pieces[each.at], answers[index], @sizes)
         and pieces.are_settled_by(each.parts, @pieces[each.at], answers[index])
-        and pieces.keep_true_counts(each.parts, @pieces[each.at], answers[index], @sizes)
         and pieces.get_somewhere(each.parts, @pieces[each.at], answers[index], @sizes)
     }
   }

@@ -487,6 +487,20 @@ test "after any wrong counts, true replies finish with the right report, and not
   expect comparison.finish(ends).differences == model.full_comparison(ship, shore)
 }
 
+test "a repeat of a wrong count is stale, though the same is being asked again" {
+  ends = Ends(Catalog {}, model.numbered(5))
+  var comparison = Comparison(satellite, usual, 1)
+  comparison.pieces[0].stage = :to_summarize
+  comparison.versions.shore = 1
+  first = comparison.batch()
+  wrong = Slip { miscount: :one_more, only_at: none }.in_reply(ends.reply_to(first))
+
+  expect comparison.accept(wrong) == :advanced
+  expect comparison.advance(ends, 2)
+  expect comparison.batch() == Batch { ..first, id: comparison.batch().id }
+  expect comparison.accept(wrong) fails :stale
+}
+
 test "a reply from another version drops all progress, whatever it holds" {
   var comparison = Comparison(satellite, usual, 1)
   if not comparison.advance(typical_ends(), each(1..12)) { return }

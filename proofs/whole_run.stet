@@ -116,8 +116,6 @@ fn compare_plainly(
   while comparison.next_batch() is some(batch) {
     invariant not is_outdated(comparison, :ship, catalogs.ship)
       and not is_outdated(comparison, :shore, catalogs.shore)
-    invariant agrees_with(comparison, :ship, catalogs.ship)
-      and agrees_with(comparison, :shore, catalogs.shore)
     invariant every world: World {
       if ship.is_seen_in(world.ship)
           and shore.is_seen_in(world.shore)
