@@ -390,6 +390,50 @@ test "whichever entries any listing loses, it's refused, and the true reply is t
   }
 }
 
+test "a short listing whose count was lowered to match is caught by that side's earlier count" (
+  rows: List<Row>,
+  runs: List<Run>,
+  gaps: List<Gap?>,
+  setup: Setup,
+) {
+  for (ship, shore) in [model.catalogs_of(rows), catalogs_with(runs)] {
+    ends = Ends(ship, shore)
+    var comparison = setup.comparison(), counted = Set<(Side, KeyRange)>()
+    for gap in gaps + gaps + gaps {
+      batch = comparison.next_batch() else break
+      var reply = ends.reply_to(batch)
+      for at, request in batch.requests {
+        :entries(selection) = request.question else {
+          counted.add((batch.side, request.range))
+          continue
+        }
+
+        // The shore's count of a range goes for each of its pages.
+        is_counted = counted.any(((side, range)) => {
+          side == batch.side and (side == :shore or range == request.range)
+        })
+
+        if is_counted and gap is some(lost) and reply.answers[at] is :entries(listing) {
+          entries = with_gaps(listing.entries, [lost])
+          reply.answers[at] = :entries(Listing { count: entries.size * selection.step, entries })
+        }
+      }
+
+      expect comparison.accept(reply) == :advanced
+    }
+
+    expect comparison.finish(ends).differences == model.full_comparison(ship, shore)
+  }
+}
+
+test "a ship that has counted four keys, and then lists and counts three, has the fourth found" {
+  ends = Ends(model.numbered(4), model.numbered(3))
+  var comparison = Comparison(satellite, usual, 1)
+  expect comparison.advance(ends, 2)
+  expect comparison.accept(ends.shore.reply_to(comparison.batch())) == :advanced
+  expect comparison.finish(ends).differences == [Difference { key: model.key_of(3), kind: :extra }]
+}
+
 test "a page that skips an entry is refused, even though it goes on to its limit" {
   var comparison = Comparison(satellite, usual, 1)
   _ = comparison.advance(Ends(Catalog {}, Catalog {}), 1)
