@@ -64,6 +64,12 @@ pub spec fn is_reply(reply: Reply, batch: Batch, contents: Contents) -> Bool {
 
 // Whether each count that the piece has kept is the true one.
 spec fn has_true_counts(piece: Piece, catalogs: Catalogs) -> Bool {
+  if piece.stage is :to_list(_) | :listed(_)
+      and piece.ship_count is some(count)
+      and count != count_in(catalogs.ship, piece.range) {
+    return false
+  }
+
   match piece.stage {
     :to_split(split) => split.count == count_in(catalogs.ship, piece.range)
     :summarized(summary) =>

@@ -20,7 +20,14 @@ pub type Stage =
 // The ship has `count` entries in the range, and each part gets `step` of them.
 pub data Split { count: Size, step: Size } where 1 <= step < count
 
-pub data Piece { range: KeyRange, stage: Stage }
+pub data Piece {
+  range: KeyRange,
+  stage: Stage,
+
+  // While the range is being listed, how many entries the ship has said that it has there. A part
+  // that's cut off by a page has no count.
+  ship_count: Size? = none,
+}
 
 // Whether the pieces run from one end of the range to the other, with no gap or overlap.
 pub spec fn tiles(pieces: [Piece], range: KeyRange) -> Bool {
@@ -258,17 +265,23 @@ pub fn Piece.after(self, answer: Answer, outlook: Outlook) -> List<Piece>? {
     }
   }
 
-  stage: Stage = match (@stage, answer) {
-    (:to_count, :count(count)) => first_stage(try Size.of(count), outlook)
+  next = match (@stage, answer) {
+    (:to_count, :count(count)) => after_count(@range, try Size.of(count), outlook)
     (:to_split(_), :entries(cuts)) => return after_cuts(@range, cuts.entries)
-    (:to_summarize, :fingerprint(shore)) if Size.of(shore.count) is not none => :summarized(shore)
-    (:summarized(shore), :fingerprint(ship)) => try after_summaries(ship, shore, outlook)
-    (:to_list(left), :entries(page)) => return after_page(@range, left, page.entries, outlook.sizes)
-    (:listed(shore), :entries(ship)) => :settled(differences.between(ship.entries, shore))
+    (:to_summarize, :fingerprint(shore)) if Size.of(shore.count) is not none => Piece {
+      range: @range,
+      stage: :summarized(shore),
+    }
+    (:summarized(shore), :fingerprint(ship)) => try after_summaries(@range, ship, shore, outlook)
+    (:to_list(left), :entries(page)) => return @after_page(left, page.entries, outlook.sizes)
+    (:listed(shore), :entries(ship)) => Piece {
+      range: @range,
+      stage: :settled(differences.between(ship.entries, shore)),
+    }
     else => return none
   }
 
-  some([Piece { range: @range, stage }])
+  some([next])
 }
 
 // Returns whether an intact listing has another size than an earlier count of the range called for.
@@ -276,28 +289,32 @@ fn Piece.is_contradicted_by(self, listing: Listing, sizes: Sizes) -> Bool {
   match @stage {
     :to_split(split) => listing.entries.size != split.count.ceil_div(split.step)
     :to_list(some(left)) => listing.entries.size != min(left, page_limit(left, sizes))
+    :listed(_) => @ship_count is some(count) and listing.entries.size != count
     else => false
   }
 }
 
 // One fingerprint of the whole catalog would spend a round trip to learn very little. So the first
 // trip is planned as if the shore had a catalog of the same size, which differs somewhere.
-fn first_stage(count: Size, outlook: Outlook) -> Stage {
+fn after_count(range: KeyRange, count: Size, outlook: Outlook) -> Piece {
   match plan.choose(Counts { ship: count, shore: count }, outlook) {
-    :list => :to_list(none)
-    :split(width) => :to_split(Split { count, step: count.ceil_div(width) })
+    :list => Piece { range, stage: :to_list(none), ship_count: count }
+    :split(width) => Piece { range, stage: :to_split(Split { count, step: count.ceil_div(width) }) }
   }
 }
 
-fn after_summaries(ship: Summary, shore: Summary, outlook: Outlook) -> Stage? {
-  if ship == shore { return :settled([]) }
+fn after_summaries(range: KeyRange, ship: Summary, shore: Summary, outlook: Outlook) -> Piece? {
+  if ship == shore { return Piece { range, stage: :settled([]) } }
 
   // The shore's count was checked when it came, but a checkpoint could hold any number.
-  shore_count = Size.of(shore.count) else return :to_summarize
+  shore_count = Size.of(shore.count) else return Piece { range, stage: :to_summarize }
   counts = Counts { ship: try Size.of(ship.count), shore: shore_count }
   match plan.choose(counts, outlook) {
-    :list => :to_list(counts.shore)
-    :split(width) => :to_split(Split { count: counts.ship, step: counts.ship.ceil_div(width) })
+    :list => Piece { range, stage: :to_list(counts.shore), ship_count: counts.ship }
+    :split(width) => Piece {
+      range,
+      stage: :to_split(Split { count: counts.ship, step: counts.ship.ceil_div(width) }),
+    }
   }
 }
 
@@ -328,22 +345,22 @@ fn after_cuts(range: KeyRange, cuts: [Entry]) -> List<Piece> {
   })
 }
 
-fn after_page(range: KeyRange, left: Size?, page: [Entry], sizes: Sizes) -> List<Piece> {
-  proved require range.has(range.start) and range.holds_in_order(page)
+fn Piece.after_page(self, left: Size?, page: [Entry], sizes: Sizes) -> List<Piece> {
+  proved require @range.has(@range.start) and @range.holds_in_order(page)
   proved require page.size <= page_limit(left, sizes) and page.size <= (left else page.size)
-  claim tiles(result, range)
+  claim tiles(result, @range)
   claim every world: World {
-    if truth.is_page(page, page_limit(left, sizes), world.shore, range) { are_true(result, world) }
+    if truth.is_page(page, page_limit(left, sizes), world.shore, @range) { are_true(result, world) }
   }
 
-  if page.size < page_limit(left, sizes) { return [Piece { range, stage: :listed(page) }] }
+  if page.size < page_limit(left, sizes) { return [Piece { ..self, stage: :listed(page) }] }
 
   // There may be more, so the listing is only known to be whole up to the page's last key.
   last = page.size - 1
   [
-    Piece { range: KeyRange { ..range, end: page[last].key }, stage: :listed(page[..last]) },
+    Piece { range: KeyRange { ..@range, end: page[last].key }, stage: :listed(page[..last]) },
     Piece {
-      range: KeyRange { ..range, start: page[last].key },
+      range: KeyRange { ..@range, start: page[last].key },
       stage: :to_list(if left is some(count) { some(count - last) } else { none }),
     },
   ]
