@@ -722,6 +722,25 @@ test "a checkpoint from before there were nonces goes on, with the same batch in
     == [Difference { key: model.key_of(20), kind: :missing }]
 }
 
+// The release before listings had counts saved these: one at each stage, and two that a wrong count
+// had stopped for good.
+const old_checkpoints = embed "golden/small_pair/"
+
+test "a checkpoint from before listings had counts keeps what it had settled, and finishes" {
+  var shore = model.numbered(16)
+  shore.values[model.key_of(9)] = 1
+  keys = shore.values.keys()
+  expect old_checkpoints.size == 8
+  for (name, checkpoint) in old_checkpoints {
+    var comparison = Comparison.resume(checkpoint)
+    has_settled = name == "to_list" or name == "listed" or name == "stuck_on_shore_count"
+    expect comparison.settled_among(keys)
+      == Set.of(if has_settled { keys[..8] + keys[12..] } else { [] })
+    expect comparison.finish(Ends(model.numbered(16), shore)).differences
+      == [Difference { key: model.key_of(9), kind: :changed }]
+  }
+}
+
 test "a checkpoint that's cut short or altered is refused" {
   var comparison = Comparison(satellite, usual, 1)
   expect comparison.advance(Ends(model.numbered(200), model.numbered(201)), 4)

@@ -2,6 +2,7 @@
 set -eu
 
 compare=$1
+golden=$PWD/golden
 work=$(mktemp -d)
 trap 'rm -r "$work"' EXIT
 cd "$work"
@@ -31,6 +32,15 @@ cmp found /dev/null
 expect 0 'Round trips: 2\.' ship shore checkpoint
 cmp found expected
 test ! -e checkpoint
+
+# The release before listings had counts took three round trips for these, and saved after the first.
+seq -f 'item-%.0f	in stock' 100000 299999 >large_ship
+sed '/item-250000/s/in stock/sold out/' large_ship >large_shore
+expect 0 'Finished. Round trips: 3\.' large_ship large_shore
+printf 'changed\titem-250000\n' | cmp found -
+cp "$golden/large_pair_after_one_trip" checkpoint
+expect 0 'Finished. Round trips: 2\.' large_ship large_shore checkpoint
+printf 'changed\titem-250000\n' | cmp found -
 
 # A key changes during the outage, in a range that was already settled.
 expect 1 'progress is saved' ship shore checkpoint 1

@@ -1,0 +1,1 @@
+…²ß0ð€˜È¡‚“Ú*è¤wöÁÆ¡‚Eä÷þ‚Ð% „˜†zñBéÓ÷KM0ÚÄ–‚$ôaKitem-000004@ÁÆ¡‚Eä÷þ‚Ð% „ZLò	Ý”oÄ[rfÝ¥c–‚$ôaKitem-000008Kitem-000004ÁÆ¡‚Eä÷þ‚Ð% „ª†£çùð±ˆH)® Èç‚$ôaKitem-000012Kitem-000008ÁÆ¡‚Eä÷þ‚Ð% „g¥ µà:ò±?”Ó¡²>µc‚$ôaàKitem-000012‚)]0øƒ!]¡Édƒ¨O,
