@@ -65,11 +65,12 @@ pub spec fn is_settled(pieces: [Piece], key: [u8]) -> Bool {
 }
 
 // Whether this answer is the last that the piece needs. Either the two sides' summaries match, or
-// both sides have now listed the range.
+// both sides have now listed the range, and the ship hasn't contradicted its own count.
 pub spec fn settles(answer: Answer, piece: Piece) -> Bool {
   match (piece.stage, answer) {
     (:summarized(shore), :fingerprint(ship)) => ship == shore
-    (:listed(_), :entries(_)) => true
+    (:listed(_), :entries(ship)) =>
+      piece.ship_count is none or piece.ship_count == ship.entries.size
     else => false
   }
 }
