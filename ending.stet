@@ -54,6 +54,15 @@ pub spec fn is_answer(answer: Answer, request: Request, contents: Contents) -> B
   }
 }
 
+// Whether this is the answer from these contents, but with fewer entries.
+pub spec fn has_lost_entries(answer: Answer, request: Request, contents: Contents) -> Bool {
+  answer is :entries(listing) and any whole: Listing {
+    is_answer(:entries(whole), request, contents)
+      and listing.count == whole.count
+      and listing.entries.size < whole.entries.size
+  }
+}
+
 // Whether the reply is for this batch, and answers all of it from these contents.
 pub spec fn is_reply(reply: Reply, batch: Batch, contents: Contents) -> Bool {
   reply.batch_id == batch.id

@@ -6,7 +6,7 @@ import ./ending { Catalogs, Contents, work_on, work_on_all }
 import ./link { Sizes }
 import ./messages { Answer, Listing, Question, Request, Selection, Side, Summary }
 import ./plan { Counts, Outlook, Width }
-import ./truth { World, has_no_collision, is_exact, is_honest, lists, snapshot_of }
+import ./truth { Snapshot, World, has_no_collision, is_exact, is_honest, lists, snapshot_of }
 
 pub type Stage =
   | to_count             // The first piece, which waits for the size of the ship's catalog.
@@ -106,7 +106,7 @@ pub spec fn have_heard(pieces: [Piece], side: Side) -> Bool {
 pub spec fn is_true(piece: Piece, world: World) -> Bool {
   match piece.stage {
     :to_count | :to_split(_) | :to_summarize | :to_list(_) => true
-    :summarized(summary) => world.shore.summaries.get(piece.range) == summary
+    :summarized(summary) => world.shore.fingerprints.get(piece.range) == summary.fingerprint
     :listed(entries) => lists(entries, world.shore, piece.range)
     :settled(found) => is_exact(found, world, piece.range)
   }
@@ -249,6 +249,10 @@ pub fn Piece.after(self, answer: Answer, outlook: Outlook) -> List<Piece>? {
     }
   }
 
+  claim every contents: Contents {
+    if ending.has_lost_entries(answer, @request(outlook.sizes), contents) { result is none }
+  }
+
   claim if result is some(parts) { take_cheaper_way(parts, self, answer, outlook) }
   claim if result is some(parts) {
     every side: Side {
@@ -258,6 +262,17 @@ pub fn Piece.after(self, answer: Answer, outlook: Outlook) -> List<Piece>? {
 
   if answer is :entries(listing) {
     if not listing.is_intact(@request(outlook.sizes)) { return none }
+
+    prove every snapshot: Snapshot {
+      spec request = @request(outlook.sizes)
+      if is_honest(answer, request, snapshot)
+          and request.question is :entries(selection)
+          and selection.step == 1 {
+        truth.is_page(listing.entries, selection.limit, snapshot, @range)
+      }
+    } by {
+      truth.nothing_is_lost(listing, @request(outlook.sizes), snapshot)
+    }
 
     // There's no telling which answer was wrong. To refuse the listing could be to refuse the truth
     // for ever, and to take it could let a short one through. So the range is asked about afresh.

@@ -236,6 +236,15 @@ export fn Comparison.accept(edit self, reply: Reply) -> Progress fails Rejection
     }
   }
 
+  // **Whole listings.** No reply is taken if one of its listings has lost entries.
+  claim if succeeds and result == :advanced and (old self).next_batch() is some(asked) {
+    every contents: Contents {
+      every index, request in asked.requests {
+        not ending.has_lost_entries(reply.answers[index], request, contents)
+      }
+    }
+  }
+
   // **Settled and pending.** A key is settled by the answer that decides it, and then stays so.
   claim if succeeds and result == :advanced and (old self).next_side() is some(side) {
     spec asked = (old self).positions_to_ask(side)
@@ -328,6 +337,14 @@ fn Comparison.replacements_for(self, side: Side, answers: [Answer]) -> List<Repl
         and pieces.follows_from(each.parts, @pieces[each.at], answers[index], @sizes)
         and pieces.are_settled_by(each.parts, @pieces[each.at], answers[index])
         and pieces.get_somewhere(each.parts, @pieces[each.at], answers[index], @sizes)
+    }
+  }
+
+  claim if succeeds {
+    every contents: Contents {
+      every index, at in asked {
+        not ending.has_lost_entries(answers[index], @pieces[at].request(@sizes), contents)
+      }
     }
   }
 

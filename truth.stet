@@ -2,14 +2,14 @@
 
 import ./catalog { Entry, Fingerprint, KeyRange }
 import ./differences { Difference, Kind }
-import ./messages { Answer, Batch, Reply, Request, Side, Summary }
+import ./messages { Answer, Batch, Listing, Reply, Request, Side }
 
-// One version of a catalog, with the summary that the daemon gives for each range that it's asked
-// about. Nothing is assumed of how it works those out.
+// One version of a catalog, with the fingerprint that the daemon gives for each range that it's
+// asked about. Nothing is assumed of how it works those out.
 pub spec data Snapshot {
   version: u64,
   entries: SpecMap<List<u8>, Fingerprint>,
-  summaries: SpecMap<KeyRange, Summary>,
+  fingerprints: SpecMap<KeyRange, Fingerprint>,
 }
 
 pub spec data World { ship: Snapshot, shore: Snapshot }
@@ -50,15 +50,26 @@ pub spec fn lists(entries: [Entry], snapshot: Snapshot, range: KeyRange) -> Bool
     }
 }
 
-// Whether this is the snapshot's answer to the request. Counts and the keys to cut at can't affect
-// the result, so they may be anything.
+// Whether this is the snapshot's answer to the request, but for the damage that can't affect the
+// result. Counts and the keys to cut at may be anything, and a listing may have lost any of its
+// entries so long as it has kept its count.
 pub spec fn is_honest(answer: Answer, request: Request, snapshot: Snapshot) -> Bool {
   match (request.question, answer) {
-    (:fingerprint, :fingerprint(summary)) => snapshot.summaries.get(request.range) == summary
-    (:entries(selection), :entries(listing)) if selection.step == 1 =>
-      is_page(listing.entries, selection.limit, snapshot, request.range)
+    (:fingerprint, :fingerprint(summary)) =>
+      snapshot.fingerprints.get(request.range) == summary.fingerprint
+    (:entries(selection), :entries(listing)) if selection.step == 1 => is_page(
+      listing.entries, selection.limit, snapshot, request.range,
+    )
+      or any whole: List<Entry> {
+        is_page(whole, selection.limit, snapshot, request.range) and is_left_of(listing, whole)
+      }
     else => true
   }
+}
+
+// Whether the listing counts all of these entries, and has only some of them, or all, or none.
+pub spec fn is_left_of(listing: Listing, whole: [Entry]) -> Bool {
+  listing.count == whole.size and every entry in listing.entries { whole.has(entry) }
 }
 
 // Whether these are entries of the snapshot, and leave none out, except past the end of a full
@@ -68,9 +79,28 @@ pub spec fn is_page(entries: [Entry], limit: Size?, snapshot: Snapshot, range: K
     and every key: List<u8> {
       if range.has(key) and snapshot.entries.has(key) {
         catalog.has_key(entries, key)
-          or (limit == entries.size and every entry in entries { entry.key < key })
+          or (limit is some(most)
+            and most <= entries.size
+            and every entry in entries { entry.key < key })
       }
     }
+}
+
+// A listing that has as many entries as it counts has lost none.
+pub proof fn nothing_is_lost(listing: Listing, request: Request, snapshot: Snapshot) {
+  require is_honest(:entries(listing), request, snapshot)
+  require listing.count == listing.entries.size and catalog.is_in_order(listing.entries)
+  claim if request.question is :entries(selection) and selection.step == 1 {
+    is_page(listing.entries, selection.limit, snapshot, request.range)
+  }
+
+  prove every whole: List<Entry> {
+    if is_left_of(listing, whole) {
+      every entry in whole { listing.entries.has(entry) }
+    }
+  } by {
+    if is_left_of(listing, whole) { pigeonhole(listing.entries, entry => entry, whole) }
+  }
 }
 
 // Whether the reply is honest, if it's for this batch and from this world's version of the catalog.
@@ -83,11 +113,12 @@ pub spec fn is_honest_reply(reply: Reply, batch: Batch, world: World) -> Bool {
   }
 }
 
-// Whether the two sides only give the same summary for a range if they have the same entries in it.
+// Whether the two sides only give the same fingerprint for a range if they have the same entries in
+// it.
 pub spec fn has_no_collision(world: World) -> Bool {
   every range: KeyRange {
-    if world.ship.summaries.has(range)
-        and world.ship.summaries.get(range) == world.shore.summaries.get(range) {
+    if world.ship.fingerprints.has(range)
+        and world.ship.fingerprints.get(range) == world.shore.fingerprints.get(range) {
       every key: List<u8> {
         if range.has(key) { difference_at(world, key) is none }
       }

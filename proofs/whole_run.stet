@@ -32,12 +32,14 @@ fn PlainStore.summary_of(self, range: KeyRange) -> Summary {
   Summary { count: within.size, fingerprint }
 }
 
-// Whether the snapshot has just this store's entries, and the summaries that it gives.
+// Whether the snapshot has just this store's entries, and the fingerprints that it gives.
 spec fn PlainStore.is_seen_in(self, snapshot: Snapshot) -> Bool {
   snapshot.version == @version
     and truth.lists(@entries, snapshot, KeyRange.whole())
     and every range: KeyRange {
-      if range.has(range.start) { snapshot.summaries.get(range) == @summary_of(range) }
+      if range.has(range.start) {
+        snapshot.fingerprints.get(range) == @summary_of(range).fingerprint
+      }
     }
 }
 
