@@ -21,5 +21,9 @@ sh hosts/c/test_compare.sh "$work/compare" "$work/short_of_memory"
 build test_damage hosts/c/test_damage.c
 "$work/test_damage"
 
+sed -n '/^## Calling it$/,/^```$/p' README.md | sed '1,/^```c$/d; $d' >"$work/readme_loop.c"
+build test_readme hosts/c/test_readme.c
+"$work/test_readme"
+
 build test_large hosts/c/test_large.c
 "$work/test_large" 1000000

@@ -1,0 +1,79 @@
+// Runs the loop that README.md prints under "Calling it", which test/hosts.sh copies to readme_loop.c.
+// The link keeps its order, and loses nothing.
+#include <stdio.h>
+#include <stdlib.h>
+#include <string.h>
+
+#include "daemon.h"
+
+enum { MOST_REPLIES = 100 };
+
+typedef struct {
+  const Store *store;
+  reconcile_Reply replies[MOST_REPLIES];
+  int batches, sent, received;
+  bool repeats_first_reply;
+} End;
+
+static Store ship, shore;
+static End ends[2];
+static bool has_right_report;
+
+static void expect(bool is_true, const char *what) {
+  if (is_true) return;
+  printf("FAILED: %s\n", what);
+  exit(1);
+}
+
+static void send_batch(const reconcile_Batch *batch) {
+  End *end = &ends[batch->side];
+  int copies = ++end->batches == 1 && end->repeats_first_reply ? 2 : 1;
+  for (int i = 0; i < copies; i++) {
+    expect(end->sent < MOST_REPLIES, "the loop ends");
+    end->replies[end->sent++] = store_reply(end->store, batch);
+  }
+}
+
+static reconcile_Reply receive_reply(reconcile_Side side) {
+  End *end = &ends[side];
+  expect(end->received < end->sent, "the loop only waits for a reply that's on its way");
+  return end->replies[end->received++];
+}
+
+static reconcile_ReportOrNone checked_report(const reconcile_Comparison *comparison) {
+  reconcile_ReportOrNone report = reconcile_Comparison_report(comparison);
+  if (!report.is_some || report.value.differences.size != 1) return report;
+
+  const reconcile_Difference *only = &report.value.differences.data[0];
+  has_right_report = only->kind == reconcile_Kind_changed && only->key.size == strlen("item-250000")
+    && !memcmp(only->key.data, "item-250000", only->key.size);
+  return report;
+}
+
+// Returns how many batches were sent to the shore.
+static int run_loop(End shore_end) {
+  ends[reconcile_Side_ship] = (End){.store = &ship};
+  ends[reconcile_Side_shore] = shore_end;
+  has_right_report = false;
+
+  // The loop drops its report, so this is how the test gets to see it.
+#define reconcile_Comparison_report checked_report
+#include "readme_loop.c"
+
+  expect(has_right_report, "the report says only that item-250000 is changed");
+  return ends[reconcile_Side_shore].batches;
+}
+
+int main(void) {
+  for (long number = 100000; number <= 299999; number++) {
+    char key[32];
+    snprintf(key, sizeof key, "item-%ld", number);
+    store_add(&ship, key, "in stock");
+    store_add(&shore, key, number == 250000 ? "sold out" : "in stock");
+  }
+  expect(store_seal(&ship) && store_seal(&shore), "the keys are distinct");
+
+  int batches = run_loop((End){.store = &shore});
+  expect(batches == 3, "it takes three batches");
+  expect(run_loop((End){.store = &shore, .repeats_first_reply = true}) == batches, "a repeated reply costs no batch");
+}
