@@ -29,7 +29,9 @@ reconcile_Sizes sizes = {.fingerprint_bytes = 48, .entry_bytes = 29, .batch_byte
 reconcile_Comparison comparison;
 reconcile_Comparison_new(&link, &sizes, new_nonce(), &comparison);
 
-for (reconcile_BatchOrNone batch; (batch = reconcile_Comparison_next_batch(&comparison)).is_some;) {
+// A refused reply changes nothing, so its batch goes again. When to give up is your choice.
+int refusals = 0;
+for (reconcile_BatchOrNone batch; refusals < 3 && (batch = reconcile_Comparison_next_batch(&comparison)).is_some;) {
   // This is your part. Only a batch for the shore crosses the link.
   send_batch(&batch.value);
 
@@ -42,7 +44,7 @@ for (reconcile_BatchOrNone batch; (batch = reconcile_Comparison_next_batch(&comp
   } while (outcome.kind == reconcile_ProgressOrRejection_failed && outcome.failed.kind == reconcile_Rejection_stale);
 
   reconcile_drop_BatchOrNone(&batch);
-  if (outcome.kind == reconcile_ProgressOrRejection_failed) break;
+  refusals = outcome.kind == reconcile_ProgressOrRejection_failed ? refusals + 1 : 0;
 }
 
 reconcile_ReportOrNone report = reconcile_Comparison_report(&comparison);

@@ -1,5 +1,5 @@
 // Runs the loop that README.md prints under "Calling it", which test/hosts.sh copies to readme_loop.c.
-// The link keeps its order, and loses nothing.
+// The link keeps its order, and every reply arrives.
 #include <stdio.h>
 #include <stdlib.h>
 #include <string.h>
@@ -13,11 +13,12 @@ typedef struct {
   reconcile_Reply replies[MOST_REPLIES];
   int batches, sent, received;
   bool repeats_first_reply;
+  int short_listings;  // This many of its listings lose their last entry.
 } End;
 
 static Store ship, shore;
 static End ends[2];
-static bool has_right_report;
+static bool has_report;
 
 static void expect(bool is_true, const char *what) {
   if (is_true) return;
@@ -30,7 +31,12 @@ static void send_batch(const reconcile_Batch *batch) {
   int copies = ++end->batches == 1 && end->repeats_first_reply ? 2 : 1;
   for (int i = 0; i < copies; i++) {
     expect(end->sent < MOST_REPLIES, "the loop ends");
-    end->replies[end->sent++] = store_reply(end->store, batch);
+    reconcile_Reply reply = store_reply(end->store, batch);
+    if (reply.answers.data[0].kind == reconcile_Answer_entries && end->short_listings > 0) {
+      reply.answers.data[0].entries.entries.size--;
+      end->short_listings--;
+    }
+    end->replies[end->sent++] = reply;
   }
 }
 
@@ -42,11 +48,13 @@ static reconcile_Reply receive_reply(reconcile_Side side) {
 
 static reconcile_ReportOrNone checked_report(const reconcile_Comparison *comparison) {
   reconcile_ReportOrNone report = reconcile_Comparison_report(comparison);
-  if (!report.is_some || report.value.differences.size != 1) return report;
+  has_report = report.is_some;
+  if (!has_report) return report;
 
-  const reconcile_Difference *only = &report.value.differences.data[0];
-  has_right_report = only->kind == reconcile_Kind_changed && only->key.size == strlen("item-250000")
-    && !memcmp(only->key.data, "item-250000", only->key.size);
+  const reconcile_Difference *only = report.value.differences.data;
+  expect(report.value.differences.size == 1 && only->kind == reconcile_Kind_changed
+           && only->key.size == strlen("item-250000") && !memcmp(only->key.data, "item-250000", only->key.size),
+         "the report says only that item-250000 is changed");
   return report;
 }
 
@@ -54,13 +62,12 @@ static reconcile_ReportOrNone checked_report(const reconcile_Comparison *compari
 static int run_loop(End shore_end) {
   ends[reconcile_Side_ship] = (End){.store = &ship};
   ends[reconcile_Side_shore] = shore_end;
-  has_right_report = false;
+  has_report = false;
 
   // The loop drops its report, so this is how the test gets to see it.
 #define reconcile_Comparison_report checked_report
 #include "readme_loop.c"
 
-  expect(has_right_report, "the report says only that item-250000 is changed");
   return ends[reconcile_Side_shore].batches;
 }
 
@@ -74,6 +81,11 @@ int main(void) {
   expect(store_seal(&ship) && store_seal(&shore), "the keys are distinct");
 
   int batches = run_loop((End){.store = &shore});
-  expect(batches == 3, "it takes three batches");
-  expect(run_loop((End){.store = &shore, .repeats_first_reply = true}) == batches, "a repeated reply costs no batch");
+  expect(batches == 3 && has_report, "it takes three batches");
+  expect(run_loop((End){.store = &shore, .repeats_first_reply = true}) == batches && has_report,
+         "a repeated reply costs no batch");
+  expect(run_loop((End){.store = &shore, .short_listings = 1}) == batches + 1 && has_report,
+         "a short listing costs one batch");
+  expect(run_loop((End){.store = &shore, .short_listings = MOST_REPLIES}) == batches + 2 && !has_report,
+         "it gives up on a shore that cuts every listing short");
 }
