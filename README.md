@@ -19,7 +19,7 @@ sed -e '/item-100007/d' -e '/item-250000/s/in stock/sold out/' shore.tsv >ship.t
 The link failed, and progress is saved. Round trips: 1. Bytes: 2272. Seconds: 0.8.
 missing	item-100007
 changed	item-250000
-Finished. Round trips: 2. Bytes: 9358. Seconds: 1.7.
+Finished. Round trips: 2. Bytes: 9366. Seconds: 1.7.
 ```
 
 ## Calling it
@@ -54,11 +54,12 @@ reconcile_drop_Comparison(&comparison);
 ```
 out/reconcile.h documents each function, and hosts/c/store.c shows how to answer.
 
-- **Requests** ask for a range's count, its fingerprint, or its entries. `reconcile_Fingerprint_of`, `_plus` and `_minus` let a store keep running totals, so that it needn't read a range to fingerprint it. Never cut a listing short, even to fit a message: the library can't always tell, and would report the keys that were left out as differences.
+- **Requests** ask for a range's count, its fingerprint, or its entries. `reconcile_Fingerprint_of`, `_plus` and `_minus` let a store keep running totals, so that it needn't read a range to fingerprint it.
+- **A listing** comes with a count, which is how many entries the range has. For a page that has reached its limit, count only as far as its last key. Get the count from the store, and never from the list's size. Don't cut a listing short to fit a message, since it will be refused. Give a smaller `batch_bytes` instead.
 - **The nonce** is a number that no earlier comparison has had, such as a random one. If you use one again, a late reply to the earlier comparison can be taken for a new one, and hide a change.
 - **Versions.** Each reply says which version of the catalog it's from. If that changes, the comparison starts again. The report names the two versions that it compares.
 - **Outages.** `next_batch` gives the same batch until it's answered, so send it again. To outlive the process, keep what `reconcile_Comparison_save` returns, and pass it to `_resume`. Write it to a new file and rename that, so that a failed save leaves the last one. `_set_link` takes a new measurement of the link, and `_ranges` shows what's settled and pending.
-- **A refused reply** that isn't stale means a bug in the daemon, or damage on the link. The fault may have been in an earlier count, so if the batch is refused again, start a new comparison.
+- **A refused reply** that isn't stale means a bug in the daemon, or damage on the link. The fault is in that reply, so have the same batch answered again.
 - **The process aborts** if it runs out of memory, or if you pass a value that C's types allow but the header doesn't, such as a size of 0 or an unknown `kind`. Call through `reconcile_TRY` to survive that.
 
 With a million keys, on a link of 700 ms and 32 KB/s, where listing everything takes 984 s:
@@ -68,28 +69,42 @@ With a million keys, on a link of 700 ms and 32 KB/s, where listing everything t
 | Nothing | 1 | 4 KB | 0.8 s |
 | One key | 3 | 12 KB | 2.5 s |
 | About 100 keys | 6 | 156 KB | 9 s |
-| 1% of the keys | 26 | 5.6 MB | 192 s |
-| Every key | 158 | 41 MB | 1,384 s |
+| 1% of the keys | 26 | 5.6 MB | 193 s |
+| Every key | 158 | 41 MB | 1,402 s |
 
 Each call takes time in proportion to the pending ranges, which shows when batches are small and much differs. With a tenth of those keys missing, the whole comparison takes about 1 s of CPU time in batches of 256 KB, and 35 s in batches of 1,400 bytes.
 
+## Wrong answers
+These are caught:
+- **A listing that has lost entries,** from either side and from anywhere in any page. It no longer fits its count, so it's refused as a bad answer, and nothing changes. So is one whose own count doesn't fit, or whose keys are out of order or outside the range.
+- **A wrong count in any other answer.** If a later listing contradicts it, that listing is dropped and just its range is asked about again. There's no restart, and what's settled stays settled. A count that nothing contradicts only costs time.
+- **A short listing whose count was lowered to match, if that side has counted the range before.** The library can't tell this from an earlier wrong count, so it asks again in the same way. There's no limit on that, so a daemon that contradicts itself every time keeps the comparison going.
+
+These aren't caught, and can make the report wrong:
+- **A false answer that agrees with all that's been said about its range.** So a short listing whose count was lowered to match gets through if there's no earlier count. The shore has given none when the ship's catalog is too small to split, and the ship has given none for the parts of a range that the shore lists in several pages. It also gets through if it's a page that skips entries and still reaches its limit.
+- **An altered key or fingerprint.** Protect your messages with a checksum.
+- **A short listing that an earlier release had already taken.** Its checkpoint resumes with all that it holds, so if you suspect one, start a new comparison.
+- **Chosen keys or values.** A sum of hashes finds accidental differences, but someone who can choose a few hundred values can make two ranges collide in about a minute. If that could happen, hash your entries with a secret that the ship and the shore share, which needs no change to the library. Nor is a batch's id safe against someone who chooses keys.
+
 ## What's proved
 - **Coverage.** Every possible key is in exactly one range, settled or pending.
-- **Settled and pending.** A key is shown as settled just when the two sides' fingerprints of its range have matched, or both have listed it. It stays so until a restart, and nothing more is asked about it.
-- **The right answer.** A report names just the keys that a full comparison of its two versions would, each once and in order. That's provided that no fingerprints collide, and that a reply from one of those versions truly answers the batch whose id it quotes. Replies from other versions can't affect it, whatever they hold.
+- **Settled and pending.** A key is shown as settled just when the two sides' fingerprints of its range have matched, with their counts, or both have listed it and neither listing was dropped. It stays so until a restart, and nothing more is asked about it.
+- **The right answer.** A report names just the keys that a full comparison of its two versions would, each once and in order. That's provided that no fingerprints collide, and that a reply from one of those versions truly answers the batch whose id it quotes, apart from two kinds of damage: any count may be wrong, and any listing may lose entries if it keeps its true count. Replies from other versions can't affect it, whatever they hold.
+- **Whole listings.** A reply is never used if one of its listings has lost entries and kept its count.
 - **One version.** When the current batch is answered from another version than it names, the comparison becomes just like a new one.
 - **The cheaper way.** When a range's fingerprints differ, its next request lists it, unless a split is estimated to cost less, and then it's for the cheapest split. The estimate is given both sides' counts, the link, the sizes, and how many of that batch's ranges differed. The first choice is made before the shore is heard, so it takes the ship's count for both. Not every width is weighed, but each that the ship's keys allow is within an eighth of one that is.
-- **Late replies.** A reply is refused as stale exactly when it doesn't quote the current batch's id. Batches with different nonces, sides, versions or requests only share an id if a 64-bit hash collides. A restart takes such a hash as its new nonce, and that this keeps earlier replies stale is only tested.
+- **Late replies.** A reply is refused as stale exactly when it doesn't quote the current batch's id. Batches with different nonces, sides, versions or requests only share an id if a 64-bit hash collides. Each reply that's taken makes its id the new nonce, and that this keeps earlier replies stale is only tested.
 - **Outages.** A refused reply changes nothing, a new measurement of the link leaves the batch as it was, and a checkpoint resumes as exactly what was saved. By the sizes that you gave, a batch for the shore is within `batch_bytes`, unless it's just one fingerprint or a page of two entries.
-- **It ends.** While the catalogs hold still, no true reply is refused, and each brings the end nearer. There's a report just when there's no batch left. That holds after changes of version too, but not once a version's own replies have given a wrong count. A new comparison takes at most 7 replies for each key on the ship, 2 for each ashore, and 3 more. That only shows that it ends, and the table above has the real numbers.
+- **It ends.** While the catalogs hold still, no true reply is refused, and each brings the end nearer. There's a report just when there's no batch left. That holds whatever came before, including wrong counts and changes of version. With true replies, a new comparison takes at most 7 replies for each key on the ship, 2 for each ashore, and 3 more. That only shows that it ends, and the table above has the real numbers.
 - No index, sum or conversion in the library's own code can fail.
 
 Most of these are claims about one call. proofs/whole_run.stet puts them together for a plain daemon and catalogs that hold still, and proves that its whole comparison ends with the right answer.
 
 ## What's only tested
-- The estimates themselves, which the proofs take as given. Larger runs from C check the time on the link.
-- That answers of the wrong form and damaged checkpoints are noticed, and that pages are as large as a batch allows. A listing that's cut short is only noticed if it's the shore's and its count is known, or if it's of the ship's keys to cut at.
+- The estimates themselves, which the proofs take as given. Larger runs from C check the time on the link, and the table's round trips and bytes.
+- That other answers of the wrong form and damaged checkpoints are noticed, that earlier releases' checkpoints resume, and that pages are as large as a batch allows.
+- That an earlier count catches a short listing whose own count was lowered to match.
 - Which keys a range has, which the proofs take as given.
-- The fingerprint functions and the C caller. A sum of hashes finds accidental differences, but someone who can choose a few hundred values can make two ranges collide in about a minute. Nor is a batch's id safe against someone who chooses keys.
+- The fingerprint functions, the C caller, and the loop under "Calling it", which a test runs just as it's printed.
 
 One assumption is checked at run time, by a panic: that a SHA-256 digest has 32 bytes. The proofs also take it that memory doesn't run out.

@@ -202,7 +202,9 @@ fn Comparison.positions_to_ask(self, side: Side) -> List<Size> {
   positions
 }
 
-// Takes in the reply to the current batch. If it fails, nothing has changed.
+// Takes in the reply to the current batch. If it fails, nothing has changed. If a listing
+// contradicts an earlier count, the reply is taken, but that range is asked about again in a later
+// batch.
 export fn Comparison.accept(edit self, reply: Reply) -> Progress fails Rejection {
   // **An outage loses only the batch in flight.**
   claim if fails { identical(self, old self) }
