@@ -57,12 +57,12 @@ pub spec fn is_honest(answer: Answer, request: Request, snapshot: Snapshot) -> B
   match (request.question, answer) {
     (:fingerprint, :fingerprint(summary)) =>
       snapshot.fingerprints.get(request.range) == summary.fingerprint
-    (:entries(selection), :entries(listing)) if selection.step == 1 => is_page(
-      listing.entries, selection.limit, snapshot, request.range,
-    )
-      or any whole: List<Entry> {
-        is_page(whole, selection.limit, snapshot, request.range) and is_left_of(listing, whole)
+    (:entries(selection), :entries(listing)) if selection.step == 1 => {
+      limit = selection.limit
+      is_page(listing.entries, limit, snapshot, request.range) or any whole: List<Entry> {
+        is_page(whole, limit, snapshot, request.range) and is_left_of(listing, whole)
       }
+    }
     else => true
   }
 }
