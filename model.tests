@@ -52,6 +52,11 @@ pub fn full_comparison(ship: Catalog, shore: Catalog) -> List<Difference> {
   found
 }
 
+// Returns a catalog of one-letter keys, from a text such as "a=1 b=2".
+pub fn lettered(text: Str) -> Catalog {
+  Catalog { values: Map.of(text.words().list(), word => (copy word.bytes[..1], word[2])) }
+}
+
 // Returns a catalog of the keys "item-000000", "item-000001" and so on.
 pub fn numbered(count: Size) -> Catalog {
   var catalog = Catalog {}

@@ -1,7 +1,7 @@
 // A comparison cuts the key space into pieces, each of which is settled or waits for one answer.
 
 import ./catalog { Entry, KeyRange }
-import ./differences { Difference }
+import ./differences { Finding }
 import ./ending { Catalogs, Contents, work_on, work_on_all }
 import ./link { Sizes }
 import ./messages { Answer, Listing, Question, Request, Selection, Side, Summary }
@@ -15,7 +15,7 @@ pub type Stage =
   | summarized(Summary)  // Has the shore's fingerprint, and waits for the ship's.
   | to_list(Size?)       // Waits for a page of the shore's entries, and may know how many are left.
   | listed(List<Entry>)  // Has all the shore's entries, and waits for the ship's.
-  | settled(List<Difference>)
+  | settled(List<Finding>)
 
 // The ship has `count` entries in the range, and each part gets `step` of them.
 pub data Split { count: Size, step: Size } where 1 <= step < count

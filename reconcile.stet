@@ -33,6 +33,12 @@ pub data RangeStatus { range: KeyRange, is_settled: Bool }
 // The differences between these two versions, in key order.
 pub data Report { ship_version: u64, shore_version: u64, differences: List<Difference> }
 
+spec fn is_in_key_order(found: [Difference]) -> Bool {
+  every j in 0..found.size {
+    every i in 0..j { found[i].key < found[j].key }
+  }
+}
+
 // The version that each side's answers have come from, once it has given any.
 data Versions { ship: u64? = none, shore: u64? = none }
 
@@ -454,7 +460,7 @@ export fn Comparison.report(self) -> Report? {
       if is_sound(self, world)
           and world.ship.version == report.ship_version
           and world.shore.version == report.shore_version {
-        differences.is_in_order(report.differences) and every each: Difference {
+        is_in_key_order(report.differences) and every each: Difference {
           report.differences.has(each) == (truth.difference_at(world, each.key) == each.kind)
         }
       }
@@ -466,7 +472,7 @@ export fn Comparison.report(self) -> Report? {
   Report {
     ship_version: @versions.ship else panic("it takes both sides to settle a range"),
     shore_version: @versions.shore else panic("it takes both sides to settle a range"),
-    differences: found,
+    differences: found.map(finding => finding.difference()),
   }
 }
 

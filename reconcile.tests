@@ -741,6 +741,28 @@ test "a checkpoint from before listings had counts keeps what it had settled, an
   }
 }
 
+// The release before journals saved this, once it had compared the two catalogs below.
+const finished_before_journals: [u8] = embed "golden/letters_finished"
+
+fn letters() -> (Catalog, Catalog) {
+  (model.lettered("a=1 b=1 c=1 e=1"), model.lettered("a=1 b=2 d=1 e=1"))
+}
+
+// Returns the report as a text such as "ship 1, shore 2: a extra, c changed".
+fn Comparison.summary(self) -> Text {
+  report = @report() else return "unfinished"
+  found = report.differences.map(each => "{each.key.utf8_lossy()} {each.kind.name}")
+  "ship {report.ship_version}, shore {report.shore_version}: {found.join(", ")}"
+}
+
+test "a checkpoint from before journals gives the report that it had" {
+  (ship, shore) = letters()
+  var comparison = Comparison(satellite, usual, 1)
+  _ = comparison.finish(Ends(ship, shore))
+  expect comparison.summary() == "ship 1, shore 1: b changed, c extra, d missing"
+  expect Comparison.resume(finished_before_journals).summary() == comparison.summary()
+}
+
 test "a checkpoint that's cut short or altered is refused" {
   var comparison = Comparison(satellite, usual, 1)
   expect comparison.advance(Ends(model.numbered(200), model.numbered(201)), 4)

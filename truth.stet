@@ -1,7 +1,7 @@
 // The terms in which the claims say that a result is right. None of this is ever run.
 
 import ./catalog { Entry, Fingerprint, KeyRange }
-import ./differences { Difference, Kind }
+import ./differences { Finding, Kind }
 import ./messages { Answer, Batch, Listing, Reply, Request, Side }
 
 // One version of a catalog, with the fingerprint that the daemon gives for each range that it's
@@ -28,12 +28,17 @@ pub spec fn difference_at(world: World, key: [u8]) -> Kind? {
   }
 }
 
+// Whether the key differs in this way, and has whatever fingerprints the finding has kept.
+pub spec fn is_so(finding: Finding, world: World) -> Bool {
+  difference_at(world, finding.key) == finding.kind
+    and (finding.ship is none or finding.ship == world.ship.entries.get(finding.key))
+    and (finding.shore is none or finding.shore == world.shore.entries.get(finding.key))
+}
+
 // Whether these are just the range's differences, each once, in key order.
-pub spec fn is_exact(found: [Difference], world: World, range: KeyRange) -> Bool {
+pub spec fn is_exact(found: [Finding], world: World, range: KeyRange) -> Bool {
   differences.is_in_order(found)
-    and every each in found {
-      range.has(each.key) and difference_at(world, each.key) == each.kind
-    }
+    and every each in found { range.has(each.key) and is_so(each, world) }
     and every key: List<u8> {
       if range.has(key) and difference_at(world, key) is not none { differences.names(found, key) }
     }
@@ -129,7 +134,7 @@ pub spec fn has_no_collision(world: World) -> Bool {
 pub proof fn listings_give_exact_differences(
   ship: [Entry],
   shore: [Entry],
-  found: [Difference],
+  found: [Finding],
   world: World,
   range: KeyRange,
 ) {
