@@ -3,6 +3,7 @@
 import bytes { Bytes }
 import xxh
 import ./catalog { Entry, Fingerprint, KeyRange }
+import ./ending { Contents }
 import ./link { Sizes }
 
 // Which catalog a batch is for. Only a batch for the shore crosses the link.
@@ -77,6 +78,27 @@ pub fn Listing.is_intact(self, request: Request) -> Bool {
 // An answer has the same case as its question. Its counts may be any number, so that a damaged one
 // is refused like any other bad answer, and doesn't stop the daemon.
 pub type Answer = count(Int) | fingerprint(Summary) | entries(Listing)
+
+// Returns whether this can be the request's answer. It doesn't depend on any earlier one.
+pub fn Answer.fits(self, request: Request) -> Bool {
+  proved require is_well_formed(request, :ship) or is_well_formed(request, :shore)
+  claim every contents: Contents {
+    if ending.is_answer(self, request, contents) { result }
+  } by {
+    ending.count_is_never_negative(contents, request.range)
+    if self is :entries(listing) { ending.listing_is_in_order(listing, request, contents) }
+  }
+
+  claim every contents: Contents {
+    if ending.has_lost_entries(self, request, contents) { not result }
+  }
+
+  match self {
+    :count(count) => request.question is :count and Size.of(count) is not none
+    :fingerprint(summary) => request.question is :fingerprint and Size.of(summary.count) is not none
+    :entries(listing) => listing.is_intact(request)
+  }
+}
 
 // The answers to all of a batch's requests, in the same order, and all from one version of the
 // catalog. A version is any number that's never used for two different contents.

@@ -234,35 +234,20 @@ pub spec fn get_somewhere(parts: [Piece], piece: Piece, answer: Answer, sizes: S
   }
 }
 
-// Returns the pieces that take this one's place, or none if that can't be its request's answer.
-pub fn Piece.after(self, answer: Answer, outlook: Outlook) -> List<Piece>? {
+// Returns the pieces that take this one's place.
+pub fn Piece.after(self, answer: Answer, outlook: Outlook) -> List<Piece> {
   proved require @range.has(@range.start) and @stage is not :settled(_)
-  claim if result is some(parts) { follows_from(parts, self, answer, outlook.sizes) }
-  claim if result is some(parts) { are_settled_by(parts, self, answer) }
-  claim if result is some(parts) { get_somewhere(parts, self, answer, outlook.sizes) }
-  claim every contents: Contents {
-    if is_fair(answer, self, outlook.sizes, contents) { result is not none }
-  } by {
-    ending.count_is_never_negative(contents, @range)
-    if answer is :entries(listing) {
-      ending.listing_is_in_order(listing, @request(outlook.sizes), contents)
-    }
-  }
-
-  claim every contents: Contents {
-    if ending.has_lost_entries(answer, @request(outlook.sizes), contents) { result is none }
-  }
-
-  claim if result is some(parts) { take_cheaper_way(parts, self, answer, outlook) }
-  claim if result is some(parts) {
-    every side: Side {
-      if have_heard(parts, side) { has_heard(self, side) or @waits_for() == side }
-    }
+  proved require answer.fits(@request(outlook.sizes))
+  claim never panics
+  claim follows_from(result, self, answer, outlook.sizes)
+  claim are_settled_by(result, self, answer)
+  claim get_somewhere(result, self, answer, outlook.sizes)
+  claim take_cheaper_way(result, self, answer, outlook)
+  claim every side: Side {
+    if have_heard(result, side) { has_heard(self, side) or @waits_for() == side }
   }
 
   if answer is :entries(listing) {
-    if not listing.is_intact(@request(outlook.sizes)) { return none }
-
     prove every snapshot: Snapshot {
       spec request = @request(outlook.sizes)
       if is_honest(answer, request, snapshot)
@@ -277,27 +262,24 @@ pub fn Piece.after(self, answer: Answer, outlook: Outlook) -> List<Piece>? {
     // There's no telling which answer was wrong. To refuse the listing could be to refuse the truth
     // for ever, and to take it could let a short one through. So the range is asked about afresh.
     if @is_contradicted_by(listing, outlook.sizes) {
-      return some([Piece { range: @range, stage: :to_summarize }])
+      return [Piece { range: @range, stage: :to_summarize }]
     }
   }
 
   next = match (@stage, answer) {
-    (:to_count, :count(count)) => after_count(@range, try Size.of(count), outlook)
+    (:to_count, :count(count)) => after_count(@range, Size(count), outlook)
     (:to_split(_), :entries(cuts)) => return after_cuts(@range, cuts.entries)
-    (:to_summarize, :fingerprint(shore)) if Size.of(shore.count) is not none => Piece {
-      range: @range,
-      stage: :summarized(shore),
-    }
-    (:summarized(shore), :fingerprint(ship)) => try after_summaries(@range, ship, shore, outlook)
+    (:to_summarize, :fingerprint(shore)) => Piece { range: @range, stage: :summarized(shore) }
+    (:summarized(shore), :fingerprint(ship)) => after_summaries(@range, ship, shore, outlook)
     (:to_list(left), :entries(page)) => return @after_page(left, page.entries, outlook.sizes)
     (:listed(shore), :entries(ship)) => Piece {
       range: @range,
       stage: :settled(differences.between(ship.entries, shore)),
     }
-    else => return none
+    else => panic("an answer that fits is of the kind that the stage waits for")
   }
 
-  some([next])
+  [next]
 }
 
 // Returns whether an intact listing has another size than an earlier count of the range called for.
@@ -319,12 +301,14 @@ fn after_count(range: KeyRange, count: Size, outlook: Outlook) -> Piece {
   }
 }
 
-fn after_summaries(range: KeyRange, ship: Summary, shore: Summary, outlook: Outlook) -> Piece? {
+fn after_summaries(range: KeyRange, ship: Summary, shore: Summary, outlook: Outlook) -> Piece {
+  proved require Size.of(ship.count) is not none
+
   if ship == shore { return Piece { range, stage: :settled([]) } }
 
   // The shore's count was checked when it came, but a checkpoint could hold any number.
   shore_count = Size.of(shore.count) else return Piece { range, stage: :to_summarize }
-  counts = Counts { ship: try Size.of(ship.count), shore: shore_count }
+  counts = Counts { ship: ship.count, shore: shore_count }
   match plan.choose(counts, outlook) {
     :list => Piece { range, stage: :to_list(counts.shore), ship_count: counts.ship }
     :split(width) => Piece {

@@ -307,7 +307,8 @@ export fn Comparison.accept(edit self, reply: Reply) -> Progress fails Rejection
     return :restarted
   }
 
-  replacements = @replacements_for(batch.side, reply.answers)
+  check_answers(batch, reply.answers)
+  replacements = @replacements_for(@positions_to_ask(batch.side), reply.answers)
   @pieces = pieces.with_replacements(replace(edit @pieces, []), replacements)
   @versions.set(batch.side, reply.version)
 
@@ -333,64 +334,56 @@ export fn Comparison.accept(edit self, reply: Reply) -> Progress fails Rejection
   :advanced
 }
 
-// Checks the answers to the side's batch, and returns what becomes of each piece that was in it.
-fn Comparison.replacements_for(self, side: Side, answers: [Answer]) -> List<Replacement>
-    fails Rejection {
-  spec asked = @positions_to_ask(side)
+// Fails unless there's an answer that fits each request.
+fn check_answers(batch: Batch, answers: [Answer]) fails Rejection {
+  proved require every request in batch.requests { messages.is_well_formed(request, batch.side) }
   claim never (fails Rejection.stale)
-  claim if succeeds {
-    answers.size == asked.size and result.size == asked.size and every index, each in result {
-      each.at == asked[index]
-        and each.at < @pieces.size
-        and pieces.follows_from(each.parts, @pieces[each.at], answers[index], @sizes)
-        and pieces.are_settled_by(each.parts, @pieces[each.at], answers[index])
-        and pieces.get_somewhere(each.parts, @pieces[each.at], answers[index], @sizes)
-    }
+  claim succeeds
+    == (answers.size == batch.requests.size
+      and every index, request in batch.requests { answers[index].fits(request) })
+
+  if answers.size != batch.requests.size { fail :wrong_answer_count }
+  for index, request in batch.requests {
+    if not answers[index].fits(request) { fail :bad_answer(index) }
+  }
+}
+
+// Returns what becomes of the pieces at these positions.
+fn Comparison.replacements_for(self, positions: [Size], answers: [Answer]) -> List<Replacement> {
+  proved require positions.size == answers.size and every index, at in positions {
+    at < @pieces.size
+      and @pieces[at].stage is not :settled(_)
+      and answers[index].fits(@pieces[at].request(@sizes))
   }
 
-  claim if succeeds {
-    every contents: Contents {
-      every index, at in asked {
-        not ending.has_lost_entries(answers[index], @pieces[at].request(@sizes), contents)
+  claim result.size == positions.size and every index, each in result {
+    each.at == positions[index]
+      and pieces.follows_from(each.parts, @pieces[each.at], answers[index], @sizes)
+      and pieces.are_settled_by(each.parts, @pieces[each.at], answers[index])
+      and pieces.get_somewhere(each.parts, @pieces[each.at], answers[index], @sizes)
+  }
+
+  claim every index, each in result {
+    pieces.take_cheaper_way(
+      each.parts,
+      @pieces[each.at],
+      answers[index],
+      outlook_after(self, positions, answers),
+    )
+  }
+
+  claim every side: Side {
+    every each in result {
+      if pieces.have_heard(each.parts, side) {
+        pieces.have_heard(@pieces, side) or @pieces[each.at].waits_for() == side
       }
     }
   }
-
-  claim every contents: Contents {
-    if answers.size == asked.size and every index, at in asked {
-      pieces.is_fair(answers[index], @pieces[at], @sizes, contents)
-    } {
-      succeeds
-    }
-  }
-
-  claim if succeeds {
-    every index, each in result {
-      pieces.take_cheaper_way(
-        each.parts,
-        @pieces[each.at],
-        answers[index],
-        outlook_after(self, asked, answers),
-      )
-    }
-  }
-
-  claim if succeeds {
-    every other: Side {
-      if other != side and not pieces.have_heard(@pieces, other) {
-        every each in result { not pieces.have_heard(each.parts, other) }
-      }
-    }
-  }
-
-  positions = @positions_to_ask(side)
-  if answers.size != positions.size { fail :wrong_answer_count }
 
   outlook = Outlook { link: @link, sizes: @sizes, tally: @tally_of(positions, answers) }
   var replacements = List<Replacement>()
   for index, at in positions {
-    parts = @pieces[at].after(answers[index], outlook) else fail :bad_answer(index)
-    replacements.push(Replacement { at, parts })
+    replacements.push(Replacement { at, parts: @pieces[at].after(answers[index], outlook) })
   }
 
   replacements
