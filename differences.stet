@@ -18,6 +18,13 @@ pub data Finding {
   shore: Fingerprint? = none,
 }
 
+// Returns how the sides differ, if these are their fingerprints for the key.
+pub fn Finding.of(key: [u8], ship: Fingerprint?, shore: Fingerprint?) -> Finding? {
+  if ship == shore { return none }
+  kind: Kind = if ship is none { :missing } else if shore is none { :extra } else { :changed }
+  Finding { key, kind, ship, shore }
+}
+
 pub fn Finding.difference(self) -> Difference { Difference { key: @key, kind: @kind } }
 
 pub spec fn is_in_order(found: [Finding]) -> Bool {

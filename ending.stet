@@ -71,7 +71,7 @@ pub spec fn is_reply(reply: Reply, batch: Batch, contents: Contents) -> Bool {
     and every at, request in batch.requests { is_answer(reply.answers[at], request, contents) }
 }
 
-// Whether each count that the piece has kept is the true one.
+// Whether each count that the piece has kept is the true one, and a split has keys to cut at.
 spec fn has_true_counts(piece: Piece, catalogs: Catalogs) -> Bool {
   if piece.stage is :to_list(_) | :listed(_)
       and piece.ship_count is some(count)
@@ -80,7 +80,9 @@ spec fn has_true_counts(piece: Piece, catalogs: Catalogs) -> Bool {
   }
 
   match piece.stage {
-    :to_split(split) => split.count == count_in(catalogs.ship, piece.range)
+    :to_split(split) => split.count is some(count)
+      and count == count_in(catalogs.ship, piece.range)
+      and split.step < count
     :summarized(summary) =>
       summary.count == count_in(catalogs.shore, piece.range) and Size.of(summary.count) is not none
     :to_list(some(left)) => left == count_in(catalogs.shore, piece.range)

@@ -2,6 +2,7 @@
 
 import ./catalog { Entry, Fingerprint }
 import ./differences { Difference }
+import ./journals { Journal, Write }
 
 pub data Catalog { version: u64 = 1, values: Map<List<u8>, u8> = Map() }
 
@@ -33,6 +34,40 @@ pub fn Catalog.entries(self) -> List<Entry> {
     @values.map((key, value) => Entry { key, fingerprint: Fingerprint.of(key, [value]) })
   entries.sort_by(entry => entry.key[..])
   entries
+}
+
+// Gives a key a value, or deletes it.
+pub data Edit { key: List<u8>, value: u8? }
+
+// Makes the edits, as the next version, and returns their journal.
+pub fn Catalog.write(edit self, edits: [Edit]) -> Journal {
+  keys = Set.of(edits.map(each => each.key)).keys().sorted()
+  befores = keys.map(key => @fingerprint_of(key))
+  for each in edits {
+    if each.value is some(value) {
+      @values[each.key] = value
+    } else {
+      _ = @values.swap_remove(each.key)
+    }
+  }
+
+  @version += 1
+  writes = List.filled_by(keys.size, at => Write {
+    key: keys[at],
+    before: befores[at],
+    after: @fingerprint_of(keys[at]),
+  })
+
+  Journal { from_version: @version - 1, to_version: @version, count: keys.size, writes }
+}
+
+fn Catalog.fingerprint_of(self, key: [u8]) -> Fingerprint? {
+  Fingerprint.of(key, [try @values.get(key)])
+}
+
+// Returns edits to one-letter keys, from a text such as "a=2 b", which deletes b.
+pub fn edits(text: Str) -> List<Edit> {
+  text.words().map(word => Edit { key: word.bytes[..1], value: word.get(2) })
 }
 
 pub fn full_comparison(ship: Catalog, shore: Catalog) -> List<Difference> {

@@ -17,8 +17,9 @@ pub type Stage =
   | listed(List<Entry>)  // Has all the shore's entries, and waits for the ship's.
   | settled(List<Finding>)
 
-// The ship has `count` entries in the range, and each part gets `step` of them.
-pub data Split { count: Size, step: Size } where 1 <= step < count
+// The ship has `count` entries in the range, and each part gets `step` of them. A journal may leave
+// it with too few to split, or show that the count was wrong.
+pub data Split { count: Size?, step: Size } where step >= 1
 
 pub data Piece {
   range: KeyRange,
@@ -268,6 +269,10 @@ pub fn Piece.after(self, answer: Answer, outlook: Outlook) -> List<Piece> {
 
   next = match (@stage, answer) {
     (:to_count, :count(count)) => after_count(@range, Size(count), outlook)
+    (:to_split(_), :entries(cuts)) if cuts.entries.size < 2 => Piece {
+      ..self,
+      stage: :to_summarize,
+    }
     (:to_split(_), :entries(cuts)) => return after_cuts(@range, cuts.entries)
     (:to_summarize, :fingerprint(shore)) => Piece { range: @range, stage: :summarized(shore) }
     (:summarized(shore), :fingerprint(ship)) => after_summaries(@range, ship, shore, outlook)
@@ -285,7 +290,8 @@ pub fn Piece.after(self, answer: Answer, outlook: Outlook) -> List<Piece> {
 // Returns whether an intact listing has another size than an earlier count of the range called for.
 fn Piece.is_contradicted_by(self, listing: Listing, sizes: Sizes) -> Bool {
   match @stage {
-    :to_split(split) => listing.entries.size != split.count.ceil_div(split.step)
+    :to_split(split) =>
+      split.count is some(count) and listing.entries.size != count.ceil_div(split.step)
     :to_list(some(left)) => listing.entries.size != min(left, page_limit(left, sizes))
     :listed(_) => @ship_count is some(count) and listing.entries.size != count
     else => false

@@ -14,19 +14,23 @@ import xxh
 import ./catalog { Entry, Fingerprint, KeyRange }
 import ./differences { Difference }
 import ./ending { Catalogs, Contents }
+import ./following
+import ./journals { Journal }
 import ./link { Link, Sizes }
 import ./messages { Answer, Batch, Listing, Reply, Request, Side, Summary }
 import ./pieces { Piece, Replacement, tiles }
 import ./plan { Outlook, Tally }
 import ./truth { Snapshot, World }
 
-// A comparison is `restarted` if the reply was from another version than that side's earlier ones.
-// The reply and all earlier answers are then dropped.
+// A comparison is `restarted` if the reply was from another version than that side's earlier ones,
+// or if it came from an earlier release's checkpoint that holds too little to follow the journal.
+// The reply or the journal is then dropped, with all earlier answers.
 pub type Progress = advanced | restarted
 
-// Why a reply wasn't used. It's `stale` if it isn't for the current batch, which is normal for a
-// late or repeated one. The other two mean that the daemon has a bug, or the reply was damaged.
-pub type Rejection = stale | wrong_answer_count | bad_answer(Size)
+// Why a reply or a journal wasn't used. A reply is `stale` if it isn't for the current batch, and a
+// journal if it isn't from the version that's held. That's normal for a late or repeated one. The
+// others mean that the daemon has a bug, or the message was damaged.
+pub type Rejection = stale | wrong_answer_count | bad_answer(Size) | bad_journal
 
 pub data RangeStatus { range: KeyRange, is_settled: Bool }
 
@@ -332,6 +336,33 @@ export fn Comparison.accept(edit self, reply: Reply) -> Progress fails Rejection
   }
 
   :advanced
+}
+
+// Takes in what one side has written, at any time, even after the end. If it fails, nothing has
+// changed. A ship's journal leaves a batch for the shore as it was. Any other batch may be
+// replaced, so ask for the next one again.
+export fn Comparison.accept_journal(edit self, side: Side, journal: Journal) -> Progress
+    fails Rejection {
+  if @versions.of(side) != journal.from_version { fail :stale }
+  if not journal.is_intact() { fail :bad_journal }
+
+  if not @can_follow(side, journal) {
+    // There may be no batch whose id would do for a new nonce, so this is the id of an empty one.
+    self = Comparison(@link, @sizes, Batch.new(@nonce, side, journal.to_version, []).id)
+    return :restarted
+  }
+
+  @follow(side, journal)
+  :advanced
+}
+
+fn Comparison.can_follow(self, side: Side, journal: Journal) -> Bool {
+  @pieces.all(piece => following.can_follow(piece, side, journal))
+}
+
+fn Comparison.follow(edit self, side: Side, journal: Journal) {
+  for edit piece in @pieces { following.follow(edit piece, side, journal) }
+  @versions.set(side, journal.to_version)
 }
 
 // Fails unless there's an answer that fits each request.

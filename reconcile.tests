@@ -1,6 +1,6 @@
 import codec
 import ./daemon { Store }
-import ./model { Catalog, Row }
+import ./model { Catalog, Edit, Row }
 
 const satellite = Link { round_trip_ms: 600, bytes_per_second: 2000 }
 const usual = Sizes { fingerprint_bytes: 40, entry_bytes: 30, batch_bytes: 3000 }
@@ -834,4 +834,156 @@ test "a checkpoint that would end with no report is refused" {
   ]
 
   expect Comparison.resume(Forgery { ..finished, pieces: halves }.save()) fails :unreadable
+}
+
+// Both catalogs, as they're written while they're compared.
+data Live { ship: Catalog, shore: Catalog }
+
+fn Live.of(catalogs: (Catalog, Catalog)) -> Live { Live { ship: catalogs.0, shore: catalogs.1 } }
+
+fn Live.ends(self) -> Ends { Ends(@ship, @shore) }
+
+fn Live.write(edit self, side: Side, edits: [Edit]) -> Journal {
+  if side == :ship { @ship.write(edits) } else { @shore.write(edits) }
+}
+
+fn Live.report(self) -> Report {
+  Report {
+    ship_version: @ship.version,
+    shore_version: @shore.version,
+    differences: model.full_comparison(@ship, @shore),
+  }
+}
+
+// Returns the finished comparison of the letters, and the journal of what the shore then writes.
+fn letters_and_journal() -> (Live, Comparison, Journal) {
+  var live = Live.of(letters()), comparison = Comparison(satellite, usual, 1)
+  _ = comparison.finish(live.ends())
+  journal = live.write(:shore, model.edits("a b=1 c=2 d f=1"))
+  (live, comparison, journal)
+}
+
+test "a finished comparison stays finished, and its report follows each side's journals" {
+  var (live, comparison, journal) = letters_and_journal()
+  expect comparison.accept_journal(:shore, journal) == :advanced
+  expect comparison.next_batch() is none
+  expect comparison.summary() == "ship 1, shore 2: a extra, c changed, f missing"
+
+  expect comparison.accept_journal(:ship, live.write(:ship, model.edits("c=2 e=3 f=1")))
+    == :advanced
+  expect comparison.next_batch() is none
+  expect comparison.summary() == "ship 2, shore 2: a extra, e changed"
+
+  empty = Journal { from_version: 2, to_version: 9, count: 0, writes: [] }
+  expect comparison.accept_journal(:ship, empty) == :advanced
+  expect comparison.summary() == "ship 9, shore 2: a extra, e changed"
+}
+
+// Returns journals that can be seen to be wrong, given a true one that has two keys or more.
+fn spoiled_journals(journal: Journal) -> List<Journal> {
+  writes = journal.writes
+  var wrong = [0, -1, Int.min_value(), Int.max_value()].map(count => Journal { ..journal, count })
+  for at in 0..writes.size {
+    var short = copy journal
+    _ = short.writes.remove(at)
+    wrong.push(short)
+  }
+
+  var swapped = copy journal
+  swapped.writes.swap(0, 1)
+  wrong + [
+    swapped,
+    Journal { ..journal, count: journal.count + 1, writes: writes[..1] + writes },
+    Journal { ..journal, to_version: journal.from_version },
+  ]
+}
+
+test "a bad or stale journal changes nothing, and the true one is then taken once" {
+  var (_, comparison, journal) = letters_and_journal()
+  before = comparison.save()
+  for bad in spoiled_journals(journal) {
+    expect comparison.accept_journal(:shore, bad) fails :bad_journal
+    expect comparison.save() == before
+  }
+
+  expect comparison.accept_journal(:shore, Journal { ..journal, from_version: 7 }) fails :stale
+  expect comparison.save() == before
+
+  expect comparison.accept_journal(:shore, journal) == :advanced
+  after = comparison.save()
+  expect comparison.accept_journal(:shore, journal) fails :stale
+  expect comparison.save() == after
+}
+
+test "a journal is stale if its side hasn't answered" {
+  (live, _, journal) = letters_and_journal()
+  var comparison = Comparison(satellite, usual, 1)
+  side = each(Side.all)
+  if side == :shore { expect comparison.advance(live.ends(), 1) }
+  before = comparison.save()
+  expect comparison.accept_journal(side, journal) fails :stale
+  expect comparison.save() == before
+}
+
+test "a checkpoint from before journals restarts if it lacks a fingerprint that one needs" {
+  (live, _, journal) = letters_and_journal()
+  var comparison = Comparison.resume(finished_before_journals)
+  before = comparison
+  expect comparison.accept_journal(:shore, journal) == :restarted
+  expect comparison.nonce != before.nonce
+  expect comparison == Comparison(before.link, before.sizes, comparison.nonce)
+  _ = comparison.finish(live.ends())
+  expect comparison.summary() == "ship 1, shore 2: a extra, c changed, f missing"
+}
+
+test "it follows any other, and restarts just if a key that differed is held by the other side" {
+  var live = Live.of(letters()), comparison = Comparison.resume(finished_before_journals)
+  side = each(Side.all)
+  key = each("a", "b", "c", "d", "f")
+  journal = live.write(side, model.edits(key + each("", "=1", "=2")))
+  lacks = key == "b" or key == (if side == :ship { "d" } else { "c" })
+  expect comparison.accept_journal(side, journal) == if lacks { :restarted } else { :advanced }
+  expect (comparison.next_batch() is not none) == lacks
+  expect comparison.finish(live.ends()) == live.report()
+}
+
+// Sets or deletes a run of the numbered keys, or of keys that come between them.
+data Burst { first: u8, size: u8, is_between: Bool, value: Bool? }
+
+fn edits_for(bursts: [Burst]) -> List<Edit> {
+  bursts.flat_map(burst => List.filled_by(Int(burst.size) % 24 + 1, at => Edit {
+    key: model.key_of(Int(burst.first) + at) + if burst.is_between { [u8(0)] } else { [] },
+    value: burst.value.map(is_set => if is_set { u8(1) } else { 0 }),
+  }))
+}
+
+// After some replies, one side writes.
+data Turn { replies_before: u8, side: Side, bursts: List<Burst> }
+
+test "a journal may come at any time, and undoes nothing, and the report is of the last versions" (
+  runs: List<Run>,
+  turns: List<Turn>,
+  setup: Setup,
+) {
+  var live = Live.of(catalogs_with(runs)), comparison = setup.comparison()
+  for turn in turns {
+    _ = comparison.advance(live.ends(), turn.replies_before % 8)
+    if comparison.versions.of(turn.side) is none { continue }
+
+    before = comparison
+    ends = live.ends()
+    journal = live.write(turn.side, edits_for(turn.bursts))
+    expect comparison.accept_journal(turn.side, journal) == :advanced
+    expect comparison.ranges() == before.ranges()
+    comparison = Comparison.resume(comparison.save())
+
+    batch = before.next_batch() else continue
+    if batch.side == turn.side {
+      expect comparison.accept(ends.reply_to(batch)) fails :stale
+    } else {
+      expect comparison.next_batch() == batch
+    }
+  }
+
+  expect comparison.finish(live.ends()) == live.report()
 }
