@@ -63,10 +63,12 @@ pub spec fn has_lost_entries(answer: Answer, request: Request, contents: Content
   }
 }
 
-// Whether the reply is for this batch, and answers all of it from these contents.
+// Whether the reply is for this batch, and answers all of it from these contents. If it has a
+// journal, that has to be of the right form.
 pub spec fn is_reply(reply: Reply, batch: Batch, contents: Contents) -> Bool {
   reply.batch_id == batch.id
     and reply.version == contents.version
+    and reply.has_fitting_journal(batch)
     and reply.answers.size == batch.requests.size
     and every at, request in batch.requests { is_answer(reply.answers[at], request, contents) }
 }

@@ -4,6 +4,7 @@ import bytes { Bytes }
 import xxh
 import ./catalog { Entry, Fingerprint, KeyRange }
 import ./ending { Contents }
+import ./journals { Journal }
 import ./link { Sizes }
 
 // Which catalog a batch is for. Only a batch for the shore crosses the link.
@@ -102,7 +103,21 @@ pub fn Answer.fits(self, request: Request) -> Bool {
 
 // The answers to all of a batch's requests, in the same order, and all from one version of the
 // catalog. A version is any number that's never used for two different contents.
-pub data Reply { batch_id: u64, version: u64, answers: List<Answer> }
+pub data Reply {
+  batch_id: u64,
+  version: u64,
+  answers: List<Answer>,
+
+  // If the batch names another version, this is what was written from that one to this one. Without
+  // it, such a reply restarts the comparison. It doesn't count toward the batch's size.
+  journal: Journal? = none,
+}
+
+// Returns whether the journal, if there is one, is intact and leads from the batch to the reply.
+pub fn Reply.has_fitting_journal(self, batch: Batch) -> Bool {
+  journal = @journal else return true
+  journal.is_intact() and batch.version == journal.from_version and @version == journal.to_version
+}
 
 // The id is a hash of what's asked, and not a counter. A counter would go back with a checkpoint,
 // and a late reply could then be taken for the answer to other requests. The comparison's nonce is

@@ -164,13 +164,25 @@ fn page_limit(left: Size?, sizes: Sizes) -> Size {
   max(if left is some(count) { min(count + 1, most) } else { most }, 2)
 }
 
+// Whether the piece can take this request's answer. A journal that comes with the answer may have
+// changed how large a page the piece would ask for, but nothing else in its request.
+pub spec fn may_have_asked(piece: Piece, request: Request) -> Bool {
+  request.range == piece.range and match (piece.stage, request.question) {
+    (:to_count, :count) | (:to_summarize, :fingerprint) | (:summarized(_), :fingerprint) => true
+    (:to_split(split), :entries(asked)) => asked.step == split.step and asked.limit is none
+    (:to_list(_), :entries(asked)) => asked.step == 1 and asked.limit is some(limit) and limit >= 2
+    (:listed(_), :entries(asked)) => asked.step == 1 and asked.limit is none
+    else => false
+  }
+}
+
 // Whether the parts cover the piece's range, and hold nothing false unless it or its answer did.
-pub spec fn follows_from(parts: [Piece], piece: Piece, answer: Answer, sizes: Sizes) -> Bool {
+pub spec fn follows_from(parts: [Piece], piece: Piece, request: Request, answer: Answer) -> Bool {
   side = piece.waits_for() else return false
   tiles(parts, piece.range) and every world: World {
     if is_true(piece, world)
         and has_no_collision(world)
-        and is_honest(answer, piece.request(sizes), snapshot_of(world, side)) {
+        and is_honest(answer, request, snapshot_of(world, side)) {
       are_true(parts, world)
     }
   }
@@ -220,49 +232,41 @@ pub spec fn take_cheaper_way(
   }
 }
 
-// Whether this answers the piece's request from these contents.
-pub spec fn is_fair(answer: Answer, piece: Piece, sizes: Sizes, contents: Contents) -> Bool {
-  piece.stage is not :settled(_) and ending.is_answer(answer, piece.request(sizes), contents)
-}
-
-// Whether the parts have less work left than the piece had, if its answer was fair.
-pub spec fn get_somewhere(parts: [Piece], piece: Piece, answer: Answer, sizes: Sizes) -> Bool {
+// Whether the parts have less work left than the piece had, if its answer was true.
+pub spec fn get_somewhere(parts: [Piece], piece: Piece, request: Request, answer: Answer) -> Bool {
   side = piece.waits_for() else return false
   every catalogs: Catalogs {
-    if is_fair(answer, piece, sizes, catalogs.of(side)) {
+    if ending.is_answer(answer, request, catalogs.of(side)) {
       work_on_all(parts, catalogs) < work_on(piece, catalogs)
     }
   }
 }
 
 // Returns the pieces that take this one's place.
-pub fn Piece.after(self, answer: Answer, outlook: Outlook) -> List<Piece> {
-  proved require @range.has(@range.start) and @stage is not :settled(_)
-  proved require answer.fits(@request(outlook.sizes))
+pub fn Piece.after(self, request: Request, answer: Answer, outlook: Outlook) -> List<Piece> {
+  proved require @range.has(@range.start) and may_have_asked(self, request) and answer.fits(request)
   claim never panics
-  claim follows_from(result, self, answer, outlook.sizes)
+  claim follows_from(result, self, request, answer)
   claim are_settled_by(result, self, answer)
-  claim get_somewhere(result, self, answer, outlook.sizes)
+  claim get_somewhere(result, self, request, answer)
   claim take_cheaper_way(result, self, answer, outlook)
   claim every side: Side {
     if have_heard(result, side) { has_heard(self, side) or @waits_for() == side }
   }
 
+  limit = if request.question is :entries(selection) { selection.limit } else { none }
   if answer is :entries(listing) {
     prove every snapshot: Snapshot {
-      spec request = @request(outlook.sizes)
-      if is_honest(answer, request, snapshot)
-          and request.question is :entries(selection)
-          and selection.step == 1 {
-        truth.is_page(listing.entries, selection.limit, snapshot, @range)
+      if is_honest(answer, request, snapshot) and @stage is :to_list(_) | :listed(_) {
+        truth.is_page(listing.entries, limit, snapshot, @range)
       }
     } by {
-      truth.nothing_is_lost(listing, @request(outlook.sizes), snapshot)
+      truth.nothing_is_lost(listing, request, snapshot)
     }
 
     // There's no telling which answer was wrong. To refuse the listing could be to refuse the truth
     // for ever, and to take it could let a short one through. So the range is asked about afresh.
-    if @is_contradicted_by(listing, outlook.sizes) {
+    if @is_contradicted_by(listing, limit) {
       return [Piece { range: @range, stage: :to_summarize }]
     }
   }
@@ -276,7 +280,7 @@ pub fn Piece.after(self, answer: Answer, outlook: Outlook) -> List<Piece> {
     (:to_split(_), :entries(cuts)) => return after_cuts(@range, cuts.entries)
     (:to_summarize, :fingerprint(shore)) => Piece { range: @range, stage: :summarized(shore) }
     (:summarized(shore), :fingerprint(ship)) => after_summaries(@range, ship, shore, outlook)
-    (:to_list(left), :entries(page)) => return @after_page(left, page.entries, outlook.sizes)
+    (:to_list(left), :entries(page)) => return @after_page(left, page.entries, limit)
     (:listed(shore), :entries(ship)) => Piece {
       range: @range,
       stage: :settled(differences.between(ship.entries, shore)),
@@ -288,11 +292,11 @@ pub fn Piece.after(self, answer: Answer, outlook: Outlook) -> List<Piece> {
 }
 
 // Returns whether an intact listing has another size than an earlier count of the range called for.
-fn Piece.is_contradicted_by(self, listing: Listing, sizes: Sizes) -> Bool {
+fn Piece.is_contradicted_by(self, listing: Listing, limit: Size?) -> Bool {
   match @stage {
     :to_split(split) =>
       split.count is some(count) and listing.entries.size != count.ceil_div(split.step)
-    :to_list(some(left)) => listing.entries.size != min(left, page_limit(left, sizes))
+    :to_list(some(left)) => listing.entries.size != min(left, limit else left)
     :listed(_) => @ship_count is some(count) and listing.entries.size != count
     else => false
   }
@@ -351,15 +355,15 @@ fn after_cuts(range: KeyRange, cuts: [Entry]) -> List<Piece> {
   })
 }
 
-fn Piece.after_page(self, left: Size?, page: [Entry], sizes: Sizes) -> List<Piece> {
+fn Piece.after_page(self, left: Size?, page: [Entry], limit: Size?) -> List<Piece> {
   proved require @range.has(@range.start) and @range.holds_in_order(page)
-  proved require page.size <= page_limit(left, sizes) and page.size <= (left else page.size)
+  proved require limit is some(most) and most >= 2 and page.size <= min(most, left else most)
   claim tiles(result, @range)
   claim every world: World {
-    if truth.is_page(page, page_limit(left, sizes), world.shore, @range) { are_true(result, world) }
+    if truth.is_page(page, limit, world.shore, @range) { are_true(result, world) }
   }
 
-  if page.size < page_limit(left, sizes) { return [Piece { ..self, stage: :listed(page) }] }
+  if limit != page.size { return [Piece { ..self, stage: :listed(page) }] }
 
   // There may be more, so the listing is only known to be whole up to the page's last key.
   last = page.size - 1

@@ -22,9 +22,9 @@ import ./pieces { Piece, Replacement, tiles }
 import ./plan { Outlook, Tally }
 import ./truth { Snapshot, World }
 
-// A comparison is `restarted` if the reply was from another version than that side's earlier ones,
-// or if it came from an earlier release's checkpoint that holds too little to follow the journal.
-// The reply or the journal is then dropped, with all earlier answers.
+// A comparison is `restarted` by a reply that's from another version than that side's earlier ones
+// and has no journal, or by a journal that an earlier release's checkpoint holds too little to
+// follow. The reply or the journal is then dropped, with all earlier answers.
 pub type Progress = advanced | restarted
 
 // Why a reply or a journal wasn't used. A reply is `stale` if it isn't for the current batch, and a
@@ -212,9 +212,9 @@ fn Comparison.positions_to_ask(self, side: Side) -> List<Size> {
   positions
 }
 
-// Takes in the reply to the current batch. If it fails, nothing has changed. If a listing
-// contradicts an earlier count, the reply is taken, but that range is asked about again in a later
-// batch.
+// Takes in the reply to the current batch, and its journal if it has one. If it fails, nothing has
+// changed. If a listing contradicts an earlier count, the reply is taken, but that range is asked
+// about again in a later batch.
 export fn Comparison.accept(edit self, reply: Reply) -> Progress fails Rejection {
   // **An outage loses only the batch in flight.**
   claim if fails { identical(self, old self) }
@@ -304,15 +304,22 @@ export fn Comparison.accept(edit self, reply: Reply) -> Progress fails Rejection
 
   batch = @next_batch() else fail :stale
   if reply.batch_id != batch.id { fail :stale }
+  if not reply.has_fitting_journal(batch) { fail :bad_journal }
 
-  if batch.version is some(earlier) and reply.version != earlier {
+  if @must_restart(batch, reply) {
     // The id is a hash of the old nonce, so it does for a new one, and earlier replies stay stale.
     self = Comparison(@link, @sizes, batch.id)
     return :restarted
   }
 
   check_answers(batch, reply.answers)
-  replacements = @replacements_for(@positions_to_ask(batch.side), reply.answers)
+
+  // The answers are from the new version, so the journal goes first. It may change what the next
+  // batch would be, so the positions are found before it does.
+  positions = @positions_to_ask(batch.side)
+  if reply.journal is some(journal) { @follow(batch.side, journal) }
+
+  replacements = @replacements_for(positions, batch.requests, reply.answers)
   @pieces = pieces.with_replacements(replace(edit @pieces, []), replacements)
   @versions.set(batch.side, reply.version)
 
@@ -356,6 +363,11 @@ export fn Comparison.accept_journal(edit self, side: Side, journal: Journal) -> 
   :advanced
 }
 
+fn Comparison.must_restart(self, batch: Batch, reply: Reply) -> Bool {
+  if reply.journal is some(journal) { return not @can_follow(batch.side, journal) }
+  batch.version is some(earlier) and reply.version != earlier
+}
+
 fn Comparison.can_follow(self, side: Side, journal: Journal) -> Bool {
   @pieces.all(piece => following.can_follow(piece, side, journal))
 }
@@ -380,18 +392,23 @@ fn check_answers(batch: Batch, answers: [Answer]) fails Rejection {
 }
 
 // Returns what becomes of the pieces at these positions.
-fn Comparison.replacements_for(self, positions: [Size], answers: [Answer]) -> List<Replacement> {
-  proved require positions.size == answers.size and every index, at in positions {
+fn Comparison.replacements_for(
+  self,
+  positions: [Size],
+  requests: [Request],
+  answers: [Answer],
+) -> List<Replacement> {
+  proved require positions.size == requests.size == answers.size and every index, at in positions {
     at < @pieces.size
-      and @pieces[at].stage is not :settled(_)
-      and answers[index].fits(@pieces[at].request(@sizes))
+      and pieces.may_have_asked(@pieces[at], requests[index])
+      and answers[index].fits(requests[index])
   }
 
   claim result.size == positions.size and every index, each in result {
     each.at == positions[index]
-      and pieces.follows_from(each.parts, @pieces[each.at], answers[index], @sizes)
+      and pieces.follows_from(each.parts, @pieces[each.at], requests[index], answers[index])
       and pieces.are_settled_by(each.parts, @pieces[each.at], answers[index])
-      and pieces.get_somewhere(each.parts, @pieces[each.at], answers[index], @sizes)
+      and pieces.get_somewhere(each.parts, @pieces[each.at], requests[index], answers[index])
   }
 
   claim every index, each in result {
@@ -414,7 +431,8 @@ fn Comparison.replacements_for(self, positions: [Size], answers: [Answer]) -> Li
   outlook = Outlook { link: @link, sizes: @sizes, tally: @tally_of(positions, answers) }
   var replacements = List<Replacement>()
   for index, at in positions {
-    replacements.push(Replacement { at, parts: @pieces[at].after(answers[index], outlook) })
+    parts = @pieces[at].after(requests[index], answers[index], outlook)
+    replacements.push(Replacement { at, parts })
   }
 
   replacements

@@ -987,3 +987,138 @@ test "a journal may come at any time, and undoes nothing, and the report is of t
 
   expect comparison.finish(live.ends()) == live.report()
 }
+
+// Makes the edits on the batch's side, if it has answered before, and replies with their journal.
+fn Live.reply_after(edit self, batch: Batch, edits: [Edit]) -> Reply {
+  journal = if batch.version is none { none } else { some(@write(batch.side, edits)) }
+  store = Store(if batch.side == :ship { @ship } else { @shore })
+  Reply { ..store.reply_to(batch), journal }
+}
+
+// Returns whether the range is back at the start, as it is after a wrong count.
+fn Comparison.starts_over(self, range: KeyRange) -> Bool {
+  @pieces.any(piece => piece.range == range and piece.stage is :to_summarize)
+}
+
+test "replies with journals advance, undo nothing, and have no write taken for a wrong count" (
+  runs: List<Run>,
+  writes: List<List<Burst>>,
+  setup: Setup,
+) {
+  keys = List.filled_by(34, at => model.key_of(at * 8))
+  var live = Live.of(catalogs_with(runs)), comparison = setup.comparison()
+  for bursts in writes + writes {
+    batch = comparison.next_batch() else break
+    before = comparison
+    reply = live.reply_after(batch, edits_for(bursts))
+    expect comparison.accept(reply) == :advanced
+    expect comparison.accept(reply) fails :stale
+    expect comparison.settled_among(keys).has_all(before.settled_among(keys))
+    expect_exact_cover(comparison.ranges())
+
+    for at, request in batch.requests {
+      :entries(listing) = reply.answers[at] else continue
+      has_too_few_to_split = batch.side == :ship and listing.entries.size < 2
+      expect has_too_few_to_split or not comparison.starts_over(request.range)
+    }
+
+    comparison = Comparison.resume(comparison.save())
+  }
+
+  expect comparison.finish(live.ends()) == live.report()
+}
+
+test "a reply and its journal are refused together, at every stage, whichever is at fault" {
+  var live = Live { ship: model.numbered(1000), shore: model.numbered(1250) }
+  var comparison = Comparison(satellite, usual, 1), turn = u8(0)
+  while comparison.next_batch() is some(batch) {
+    turn += 1
+    before = comparison
+    edits = [7, 999, 1200].map(number => Edit { key: model.key_of(number), value: turn })
+    reply = live.reply_after(batch, edits)
+    journal = reply.journal else Journal { from_version: 0, to_version: 1, count: 0, writes: [] }
+    var wrong: List<Journal> = if batch.version is none {
+      [journal]
+    } else {
+      spoiled_journals(journal)
+    }
+
+    wrong.extend([Journal { ..journal, from_version: 99 }, Journal { ..journal, to_version: 99 }])
+    for bad in wrong {
+      expect comparison.accept(Reply { ..reply, journal: bad }) fails :bad_journal
+    }
+
+    expect comparison.accept(Reply {
+      ..reply,
+      version: journal.from_version,
+      journal,
+    }) fails :bad_journal
+
+    expect comparison.accept(Reply {
+      ..reply,
+      answers: reply.answers[1..],
+    }) fails :wrong_answer_count
+
+    for at, request in batch.requests {
+      for answer in spoiled(request, reply.answers[at]) {
+        var bad = copy reply
+        bad.answers[at] = answer
+        expect comparison.rejection_of(bad) == :bad_answer(at)
+      }
+    }
+
+    expect comparison == before
+    expect comparison.accept(reply) == :advanced
+  }
+
+  expect comparison.report() == live.report()
+}
+
+test "a listing that leaves out a key that its journal adds is caught, though its count matches" {
+  side = each(Side.all)
+  var live = Live.of(letters()), comparison = Comparison(satellite, usual, 1)
+  expect comparison.advance(live.ends(), 2)
+  if side == :shore { comparison.pieces[0].stage = :to_list(4) }
+
+  batch = comparison.batch()
+  earlier = live.ends().reply_to(batch)
+  reply = Reply { ..live.reply_after(batch, model.edits("z=1")), answers: earlier.answers }
+  expect batch.side == side and comparison.accept(reply) == :advanced
+  expect comparison.starts_over(KeyRange.whole())
+  expect comparison.finish(live.ends()) == live.report()
+}
+
+test "wrong counts among the journals don't change the result" (
+  runs: List<Run>,
+  turns: List<(Slip?, List<Burst>, Bool)>,
+  setup: Setup,
+) {
+  var live = Live.of(catalogs_with(runs)), comparison = setup.comparison()
+  for (slip, bursts, is_other_writing) in turns + turns {
+    batch = comparison.next_batch() else break
+    reply = live.reply_after(batch, edits_for(bursts))
+    damaged = slip?.in_reply(reply) else reply
+    if comparison.rejection_of(damaged) is not none { expect comparison.accept(reply) == :advanced }
+
+    other: Side = if batch.side == :ship { :shore } else { :ship }
+    if is_other_writing and comparison.versions.of(other) is not none {
+      expect comparison.accept_journal(other, live.write(other, edits_for(bursts))) == :advanced
+    }
+  }
+
+  expect comparison.finish(live.ends()) == live.report()
+}
+
+test "a reply's journal restarts a comparison that lacks a fingerprint for it" {
+  var live = Live.of(letters()), comparison = Comparison.resume(finished_before_journals)
+  comparison.pieces = [
+    Piece { ..comparison.pieces[0], range: KeyRange { start: [], end: some(['e']) } },
+    Piece { range: KeyRange { start: ['e'], end: none }, stage: :to_summarize },
+  ]
+
+  key = each("a", "b")
+  reply = live.reply_after(comparison.batch(), model.edits("{key}=3"))
+  expect comparison.accept(reply) == if key == "b" { :restarted } else { :advanced }
+  expect comparison.accept(reply) fails :stale
+  expect comparison.finish(live.ends()) == live.report()
+}
