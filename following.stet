@@ -21,7 +21,12 @@ pub fn follow(edit piece: Piece, side: Side, journal: Journal) {
   writes = journal.writes_in(piece.range)
   if writes.is_empty() { return }
 
-  if side == :ship { piece.ship_count = count_after(piece.ship_count, writes) }
+  if side == :ship {
+    piece.ship_count = count_after(piece.ship_count, writes)
+  } else {
+    piece.shore_added.add_capped(journals.count_added(writes))
+  }
+
   match edit piece.stage {
     :settled(found) => update_findings(edit found, side, writes)
     :to_split(split) if side == :ship => split.count = count_after(split.count, writes)

@@ -55,6 +55,10 @@ pub fn count_after(count: Size?, writes: [Write]) -> Size? {
   Size.of((try count) - had + has)
 }
 
+pub fn count_added(writes: [Write]) -> Size {
+  writes.count(write => write.before is none and write.after is not none)
+}
+
 // Returns a range's fingerprint after these writes to it.
 pub fn fingerprint_after(fingerprint: Fingerprint, writes: [Write]) -> Fingerprint {
   var total = fingerprint

@@ -28,6 +28,14 @@ pub data Piece {
   // While the range is being listed, how many entries the ship has said that it has there. A part
   // that's cut off by a page has no count.
   ship_count: Size? = none,
+
+  // How many keys the shore's journals have added to the range since it was cut from a larger one.
+  shore_added: Size = 0,
+}
+
+// Returns the piece at another stage, with no count from the ship.
+fn Piece.at_stage(self, take stage: Stage) -> Piece {
+  Piece { range: @range, stage, shore_added: @shore_added }
 }
 
 // Whether the pieces run from one end of the range to the other, with no gap or overlap.
@@ -135,7 +143,7 @@ pub fn Piece.request(self, sizes: Sizes) -> Request {
     :to_count => :count
     :to_split(split) => :entries(Selection { step: split.step, limit: none })
     :to_summarize | :summarized(_) => :fingerprint
-    :to_list(left) => :entries(Selection { step: 1, limit: page_limit(left, sizes) })
+    :to_list(left) => :entries(Selection { step: 1, limit: @page_limit(left, sizes) })
     :listed(_) => :entries(Selection { step: 1, limit: none })
     :settled(_) => panic("a settled piece is never in a batch")
   }
@@ -152,16 +160,19 @@ pub fn Piece.link_bytes(self, sizes: Sizes) -> Int {
 
   match @stage {
     :to_summarize => sizes.fingerprint_bytes
-    :to_list(left) => page_limit(left, sizes) * sizes.entry_bytes
+    :to_list(left) => @page_limit(left, sizes) * sizes.entry_bytes
     :to_count | :to_split(_) | :summarized(_) | :listed(_) | :settled(_) => 0
   }
 }
 
 // A page that isn't full is the last, so this leaves room for one more entry than is expected. The
 // last entry of a full page starts the next, so a page of one would get nowhere.
-fn page_limit(left: Size?, sizes: Sizes) -> Size {
+//
+// It also leaves room for the shore to add as many keys again as it has. A journal that overflows
+// the page more than doubles that room, so the pages catch up with a range that keeps growing.
+fn Piece.page_limit(self, left: Size?, sizes: Sizes) -> Size {
   most = Int(sizes.batch_bytes / sizes.entry_bytes)
-  max(if left is some(count) { min(count + 1, most) } else { most }, 2)
+  max(if left is some(count) { min(count + 1 + @shore_added, most) } else { most }, 2)
 }
 
 // Whether the piece can take this request's answer. A journal that comes with the answer may have
@@ -266,20 +277,15 @@ pub fn Piece.after(self, request: Request, answer: Answer, outlook: Outlook) -> 
 
     // There's no telling which answer was wrong. To refuse the listing could be to refuse the truth
     // for ever, and to take it could let a short one through. So the range is asked about afresh.
-    if @is_contradicted_by(listing, limit) {
-      return [Piece { range: @range, stage: :to_summarize }]
-    }
+    if @is_contradicted_by(listing, limit) { return [@at_stage(:to_summarize)] }
   }
 
   next = match (@stage, answer) {
     (:to_count, :count(count)) => after_count(@range, Size(count), outlook)
-    (:to_split(_), :entries(cuts)) if cuts.entries.size < 2 => Piece {
-      ..self,
-      stage: :to_summarize,
-    }
+    (:to_split(_), :entries(cuts)) if cuts.entries.size < 2 => @at_stage(:to_summarize)
     (:to_split(_), :entries(cuts)) => return after_cuts(@range, cuts.entries)
-    (:to_summarize, :fingerprint(shore)) => Piece { range: @range, stage: :summarized(shore) }
-    (:summarized(shore), :fingerprint(ship)) => after_summaries(@range, ship, shore, outlook)
+    (:to_summarize, :fingerprint(shore)) => @at_stage(:summarized(shore))
+    (:summarized(shore), :fingerprint(ship)) => @after_summaries(ship, shore, outlook)
     (:to_list(left), :entries(page)) => return @after_page(left, page.entries, limit)
     (:listed(shore), :entries(ship)) => Piece {
       range: @range,
@@ -311,20 +317,18 @@ fn after_count(range: KeyRange, count: Size, outlook: Outlook) -> Piece {
   }
 }
 
-fn after_summaries(range: KeyRange, ship: Summary, shore: Summary, outlook: Outlook) -> Piece {
+fn Piece.after_summaries(self, ship: Summary, shore: Summary, outlook: Outlook) -> Piece {
   proved require Size.of(ship.count) is not none
 
-  if ship == shore { return Piece { range, stage: :settled([]) } }
+  if ship == shore { return Piece { range: @range, stage: :settled([]) } }
 
   // The shore's count was checked when it came, but a checkpoint could hold any number.
-  shore_count = Size.of(shore.count) else return Piece { range, stage: :to_summarize }
+  shore_count = Size.of(shore.count) else return @at_stage(:to_summarize)
   counts = Counts { ship: ship.count, shore: shore_count }
   match plan.choose(counts, outlook) {
-    :list => Piece { range, stage: :to_list(counts.shore), ship_count: counts.ship }
-    :split(width) => Piece {
-      range,
-      stage: :to_split(Split { count: counts.ship, step: counts.ship.ceil_div(width) }),
-    }
+    :list => Piece { ..@at_stage(:to_list(counts.shore)), ship_count: counts.ship }
+    :split(width) =>
+      @at_stage(:to_split(Split { count: counts.ship, step: counts.ship.ceil_div(width) }))
   }
 }
 
@@ -370,8 +374,8 @@ fn Piece.after_page(self, left: Size?, page: [Entry], limit: Size?) -> List<Piec
   [
     Piece { range: KeyRange { ..@range, end: page[last].key }, stage: :listed(page[..last]) },
     Piece {
+      ..@at_stage(:to_list(if left is some(count) { some(count - last) } else { none })),
       range: KeyRange { ..@range, start: page[last].key },
-      stage: :to_list(if left is some(count) { some(count - last) } else { none }),
     },
   ]
 }

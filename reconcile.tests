@@ -1122,3 +1122,60 @@ test "a reply's journal restarts a comparison that lacks a fingerprint for it" {
   expect comparison.accept(reply) fails :stale
   expect comparison.finish(live.ends()) == live.report()
 }
+
+// Where a side adds its keys. The last two aim at a range that it's being asked about.
+type Aim = after_last_key | first_request | last_request
+
+// Returns edits that add up to this many keys, none of which was added in another turn.
+fn additions(aim: Aim, batch: Batch, turn: Int, count: Int) -> List<Edit> {
+  range = match aim {
+    :after_last_key => KeyRange { start: [255, 255, 255], end: none }
+    :first_request => batch.requests[0].range
+    :last_request => batch.requests[batch.requests.size - 1].range
+  }
+
+  value = if batch.side == :ship { u8(0) } else { 1 }
+  List
+    .filled_by(count, at => Edit { key: range.start + model.key_of(turn * 100 + at), value })
+    .filter(each => range.has(each.key))
+}
+
+// Has each side add this many keys before each of its replies, and expects the right report.
+fn Comparison.finish_while_adding(edit self, edit live: Live, aim: Aim, counts: plan.Counts) {
+  for turn in 0..1000 {
+    batch = @next_batch() else break
+    count = if batch.side == :ship { counts.ship } else { counts.shore }
+    expect @accept(live.reply_after(batch, additions(aim, batch, turn, count))) == :advanced
+  }
+
+  expect @report() == live.report()
+}
+
+test "it ends while the shore keeps adding as many keys as the README allows, and the ship more" {
+  var live = Live { ship: model.numbered(40), shore: model.numbered(41) }
+  page_size = each(u32(3), 10)
+  link = Link { round_trip_ms: each(u32(0), 700), bytes_per_second: 100 }
+  sizes = Sizes {
+    fingerprint_bytes: each(u32(1), 40),
+    entry_bytes: 30,
+    batch_bytes: 30 * page_size,
+  }
+
+  counts = plan.Counts { ship: each(0, 12), shore: each(0, 1, Int(page_size) - 2) }
+  var comparison = Comparison(link, sizes, 1)
+  comparison.finish_while_adding(edit live, each(Aim.all), counts)
+}
+
+test "so it does for any catalogs and sizes, if the shore adds under half a page" (
+  rows: List<Row>,
+  aim: Aim,
+  counts: (u8, u8),
+  setup: Setup,
+) {
+  var live = Live.of(model.catalogs_of(rows)), comparison = setup.comparison()
+  half_page = max(Int(comparison.sizes.batch_bytes / setup.entry_bytes) / 2, 1)
+  comparison.finish_while_adding(edit live, aim, plan.Counts {
+    ship: counts.0 % 8,
+    shore: Int(counts.1) % min(half_page, 8),
+  })
+}
