@@ -23,6 +23,7 @@ pub fn follow(edit piece: Piece, side: Side, journal: Journal) {
 
   if side == :ship {
     piece.ship_count = count_after(piece.ship_count, writes)
+    piece.ship_added.add_capped(journals.count_added(writes))
   } else {
     piece.shore_added.add_capped(journals.count_added(writes))
   }

@@ -5,7 +5,7 @@ import ./differences { Finding }
 import ./ending { Catalogs, Contents, work_on, work_on_all }
 import ./link { Sizes }
 import ./messages { Answer, Listing, Question, Request, Selection, Side, Summary }
-import ./plan { Counts, Outlook, Width }
+import ./plan { Counts, Outlook, Plan, Width }
 import ./truth { Snapshot, World, has_no_collision, is_exact, is_honest, lists, snapshot_of }
 
 pub type Stage =
@@ -29,13 +29,14 @@ pub data Piece {
   // that's cut off by a page has no count.
   ship_count: Size? = none,
 
-  // How many keys the shore's journals have added to the range since it was cut from a larger one.
+  // How many keys each side's journals have added to the range since it was cut from a larger one.
+  ship_added: Size = 0,
   shore_added: Size = 0,
 }
 
 // Returns the piece at another stage, with no count from the ship.
 fn Piece.at_stage(self, take stage: Stage) -> Piece {
-  Piece { range: @range, stage, shore_added: @shore_added }
+  Piece { range: @range, stage, ship_added: @ship_added, shore_added: @shore_added }
 }
 
 // Whether the pieces run from one end of the range to the other, with no gap or overlap.
@@ -229,6 +230,7 @@ pub spec fn asks_cheaper_way(piece: Piece, counts: Counts, outlook: Outlook) -> 
 }
 
 // Whether one of the pieces goes on with that one's range in the cheaper way, if there's a choice.
+// A range that the ship has outgrown is listed, whatever the estimate.
 pub spec fn take_cheaper_way(
   pieces: [Piece],
   piece: Piece,
@@ -236,10 +238,15 @@ pub spec fn take_cheaper_way(
   outlook: Outlook,
 ) -> Bool {
   counts = counts_to_plan_by(piece, answer) else return true
+  is_outgrown = piece.stage is :summarized(_) and 4 * piece.ship_added > counts.ship
   any next in pieces {
     next.range == piece.range
       and next.stage is not :settled(_)
-      and asks_cheaper_way(next, counts, outlook)
+      and if is_outgrown {
+        next.stage is :to_list(_)
+      } else {
+        asks_cheaper_way(next, counts, outlook)
+      }
   }
 }
 
@@ -325,12 +332,18 @@ fn Piece.after_summaries(self, ship: Summary, shore: Summary, outlook: Outlook) 
   // The shore's count was checked when it came, but a checkpoint could hold any number.
   shore_count = Size.of(shore.count) else return @at_stage(:to_summarize)
   counts = Counts { ship: ship.count, shore: shore_count }
-  match plan.choose(counts, outlook) {
+  way: Plan = if @is_outgrown(counts) { :list } else { plan.choose(counts, outlook) }
+  match way {
     :list => Piece { ..@at_stage(:to_list(counts.shore)), ship_count: counts.ship }
     :split(width) =>
       @at_stage(:to_split(Split { count: counts.ship, step: counts.ship.ceil_div(width) }))
   }
 }
+
+// Returns whether the ship has added over a quarter of the range's keys since it was cut. Splitting
+// might then go on for ever, as each part grows back. Short of that, the next parts are always cut
+// smaller than this one was.
+fn Piece.is_outgrown(self, counts: Counts) -> Bool { 4 * @ship_added > counts.ship }
 
 // Each cut starts a part, except that the first part starts where the range does.
 fn after_cuts(range: KeyRange, cuts: [Entry]) -> List<Piece> {

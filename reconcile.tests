@@ -988,11 +988,14 @@ test "a journal may come at any time, and undoes nothing, and the report is of t
   expect comparison.finish(live.ends()) == live.report()
 }
 
-// Makes the edits on the batch's side, if it has answered before, and replies with their journal.
+// Makes the edits on the batch's side, and replies with their journal if it has answered before.
 fn Live.reply_after(edit self, batch: Batch, edits: [Edit]) -> Reply {
-  journal = if batch.version is none { none } else { some(@write(batch.side, edits)) }
+  journal = @write(batch.side, edits)
   store = Store(if batch.side == :ship { @ship } else { @shore })
-  Reply { ..store.reply_to(batch), journal }
+  Reply {
+    ..store.reply_to(batch),
+    journal: if batch.version is none { none } else { some(journal) },
+  }
 }
 
 // Returns whether the range is back at the start, as it is after a wrong count.
@@ -1178,4 +1181,27 @@ test "so it does for any catalogs and sizes, if the shore adds under half a page
     ship: counts.0 % 8,
     shore: Int(counts.1) % min(half_page, 8),
   })
+}
+
+test "it ends while both sides keep adding to a range that's cheaper to split than to list" {
+  var live = Live { ship: model.numbered(400), shore: model.numbered(400) }
+  link = Link { round_trip_ms: 0, bytes_per_second: 100 }
+  sizes = Sizes { fingerprint_bytes: each(u32(1), 40), entry_bytes: 30, batch_bytes: 30_000 }
+  var comparison = Comparison(link, sizes, 1)
+
+  // Both add the same keys after their last, so that range never shrinks, and differs only a
+  // little.
+  var added = plan.Counts { ship: 0, shore: 0 }
+  for _ in 0..100 {
+    batch = comparison.next_batch() else break
+    most = max(added.ship, added.shore)
+    edit count = if batch.side == :ship { added.ship } else { added.shore }
+    wanted = most + 20
+    edits =
+      List.filled_by(wanted - count, at => Edit { key: model.key_of(1000 + count + at), value: 0 })
+    count = wanted
+    expect comparison.accept(live.reply_after(batch, edits)) == :advanced
+  }
+
+  expect comparison.report() == live.report()
 }
