@@ -74,6 +74,82 @@ With a million keys, on a link of 700 ms and 32 KB/s, where listing everything t
 
 Each call takes time in proportion to the pending ranges, which shows when batches are small and much differs. With a tenth of those keys missing, the whole comparison takes about 1 s of CPU time in batches of 256 KB, and 35 s in batches of 1,400 bytes.
 
+## Catalogs that are being written
+A journal says what one side wrote between two versions, so that the comparison can go on. In this daemon, the shore sells an item before each of its replies. The ship then makes its repairs, and checks them without using the link.
+
+```c
+#include <stdio.h>
+
+#include "daemon.h"
+
+static void print_report(const reconcile_Comparison *comparison) {
+  reconcile_ReportOrNone report = reconcile_Comparison_report(comparison);
+  printf("%zu keys differ\n", report.value.differences.size);
+  reconcile_drop_ReportOrNone(&report);
+}
+
+static const char *item(int number) {
+  static char key[32];
+  snprintf(key, sizeof key, "item-%d", number);
+  return key;
+}
+
+int main(void) {
+  Store ship = {0}, shore = {0};
+  for (int number = 100000; number < 300000; number++) {
+    store_add(&ship, item(number), "in stock");
+    store_add(&shore, item(number), "in stock");
+  }
+  if (!store_seal(&ship) || !store_seal(&shore)) return 1;
+
+  reconcile_Link link = {.round_trip_ms = 700, .bytes_per_second = 32000};
+  reconcile_Comparison comparison;
+  reconcile_Comparison_new(&link, &message_sizes, new_nonce(), &comparison);
+
+  int sold = 0;
+  for (reconcile_BatchOrNone batch; (batch = reconcile_Comparison_next_batch(&comparison)).is_some;) {
+    Store *store = batch.value.side == reconcile_Side_shore ? &shore : &ship;
+    if (store == &shore) {
+      store_write(&shore, item(150000 + 1000 * sold++), "sold out");
+      store_commit(&shore);
+    }
+
+    // Answer from the latest version. If the batch names another, say what has been written since.
+    reconcile_Reply reply = store_reply(store, &batch.value);
+    if (batch.value.version.is_some) reply.journal = store_journal(store, batch.value.version.value);
+    if (reconcile_Comparison_accept(&comparison, &reply).kind == reconcile_ProgressOrRejection_failed) return 1;
+    reply_free(&reply);
+    reconcile_drop_BatchOrNone(&batch);
+  }
+  printf("%d round trips\n", sold);
+  print_report(&comparison);
+
+  // A journal can also be handed in by itself, even after the end.
+  uint64_t compared = ship.version;
+  for (int i = 0; i < sold; i++) store_write(&ship, item(150000 + 1000 * i), "sold out");
+  store_commit(&ship);
+  reconcile_JournalOrNone repairs = store_journal(&ship, compared);
+  reconcile_ProgressOrRejection outcome = reconcile_Comparison_accept_journal(&comparison, reconcile_Side_ship, &repairs.value);
+  if (outcome.kind == reconcile_ProgressOrRejection_failed || outcome.ok == reconcile_Progress_restarted) return 1;
+  print_report(&comparison);
+
+  journal_free(&repairs);
+  reconcile_drop_Comparison(&comparison);
+  store_free(&ship);
+  store_free(&shore);
+}
+```
+Save that as out/live.c, and run it with the library from "Try it".
+```sh
+cc -O2 -iquote out -iquote hosts/c out/live.c hosts/c/daemon.c hosts/c/store.c out/libreconcile.a -pthread -lm -o out/live
+out/live
+```
+```text
+3 round trips
+3 keys differ
+0 keys differ
+```
+
 ## Wrong answers
 These are caught:
 - **A listing that has lost entries,** from either side and from anywhere in any page. It no longer fits its count, so it's refused as a bad answer, and nothing changes. So is one whose own count doesn't fit, or whose keys are out of order or outside the range.

@@ -21,9 +21,19 @@ sh hosts/c/test_compare.sh "$work/compare" "$work/short_of_memory"
 build test_damage hosts/c/test_damage.c
 "$work/test_damage"
 
-sed -n '/^## Calling it$/,/^```$/p' README.md | sed '1,/^```c$/d; $d' >"$work/readme_loop.c"
+# Prints the first block in this language under one of the README's headings.
+readme_block() {
+  sed -n "/^## $1\$/,\$p" README.md | sed "1,/^\`\`\`$2\$/d" | sed '/^```$/,$d'
+}
+
+readme_block 'Calling it' c >"$work/readme_loop.c"
 build test_readme hosts/c/test_readme.c
 "$work/test_readme"
+
+readme_block 'Catalogs that are being written' c >"$work/live.c"
+build live -iquote hosts/c "$work/live.c"
+"$work/live" >"$work/printed"
+readme_block 'Catalogs that are being written' text | cmp - "$work/printed"
 
 build test_large hosts/c/test_large.c
 "$work/test_large" 1000000

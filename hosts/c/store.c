@@ -11,7 +11,7 @@ void *resize(void *block, size_t count, size_t item_size) {
   exit(2);
 }
 
-static int compare_keys(const reconcile_U8List *a, const reconcile_U8List *b) {
+int compare_keys(const reconcile_U8List *a, const reconcile_U8List *b) {
   size_t shared = a->size < b->size ? a->size : b->size;
   int order = shared ? memcmp(a->data, b->data, shared) : 0;
   return order ? order : (a->size > b->size) - (a->size < b->size);
@@ -21,31 +21,40 @@ static int compare_entries(const void *a, const void *b) {
   return compare_keys(&((const reconcile_Entry *)a)->key, &((const reconcile_Entry *)b)->key);
 }
 
+static reconcile_U8List copy_key(const char *key) {
+  // A capacity of 0 tells the library that a list isn't its own.
+  size_t size = strlen(key);
+  return (reconcile_U8List){.data = memcpy(resize(NULL, size, 1), key, size), .size = size, .capacity = 0};
+}
+
+static reconcile_Fingerprint fingerprint_of(const char *key, const char *value) {
+  return reconcile_Fingerprint_of((reconcile_Bytes){(const uint8_t *)key, strlen(key)},
+                                  (reconcile_Bytes){(const uint8_t *)value, strlen(value)});
+}
+
 void store_add(Store *store, const char *key, const char *value) {
   if (store->size == store->capacity) {
     store->capacity = store->capacity * 2 + 16;
     store->entries = resize(store->entries, store->capacity, sizeof *store->entries);
   }
 
-  size_t size = strlen(key);
-  uint8_t *bytes = memcpy(resize(NULL, size, 1), key, size);
-  reconcile_Bytes contents = {(const uint8_t *)value, strlen(value)};
+  store->entries[store->size++] = (reconcile_Entry){.key = copy_key(key), .fingerprint = fingerprint_of(key, value)};
+}
 
-  // A capacity of 0 tells the library that a list isn't its own.
-  store->entries[store->size++] = (reconcile_Entry){
-    .key = {.data = bytes, .size = size, .capacity = 0},
-    .fingerprint = reconcile_Fingerprint_of((reconcile_Bytes){bytes, size}, contents),
-  };
+static void add_up(Store *store) {
+  store->totals = resize(store->totals, store->size + 1, sizeof *store->totals);
+  store->totals[0] = (reconcile_Fingerprint){0, 0};
+  for (size_t i = 0; i < store->size; i++) {
+    store->totals[i + 1] = reconcile_Fingerprint_plus(&store->totals[i], &store->entries[i].fingerprint);
+  }
 }
 
 bool store_seal(Store *store) {
   if (store->size) qsort(store->entries, store->size, sizeof *store->entries, compare_entries);
-  store->totals = resize(store->totals, store->size + 1, sizeof *store->totals);
-  store->totals[0] = (reconcile_Fingerprint){0, 0};
-  for (size_t i = 0; i < store->size; i++) {
-    if (i > 0 && compare_entries(&store->entries[i - 1], &store->entries[i]) == 0) return false;
-    store->totals[i + 1] = reconcile_Fingerprint_plus(&store->totals[i], &store->entries[i].fingerprint);
+  for (size_t i = 1; i < store->size; i++) {
+    if (compare_entries(&store->entries[i - 1], &store->entries[i]) == 0) return false;
   }
+  add_up(store);
 
   // A database would use its commit number. Here, a hash of the contents does as well.
   store->version = store->totals[store->size].low;
@@ -54,6 +63,8 @@ bool store_seal(Store *store) {
 
 void store_free(Store *store) {
   for (size_t i = 0; i < store->size; i++) free(store->entries[i].key.data);
+  for (size_t i = 0; i < store->log_size; i++) free(store->log[i].write.key.data);
+  free(store->log);
   free(store->entries);
   free(store->totals);
 }
@@ -67,6 +78,81 @@ static size_t rank(const Store *store, const reconcile_U8List *key) {
     else high = middle;
   }
   return low;
+}
+
+void store_write(Store *store, const char *key, const char *value) {
+  reconcile_Write write = {.key = copy_key(key)};
+  if (value) write.after = (reconcile_FingerprintOrNone){.is_some = true, .value = fingerprint_of(key, value)};
+
+  size_t at = rank(store, &write.key), later = store->size - at;
+  if (later && compare_keys(&store->entries[at].key, &write.key) == 0) {
+    reconcile_Entry *entry = &store->entries[at];
+    write.before = (reconcile_FingerprintOrNone){.is_some = true, .value = entry->fingerprint};
+    if (value) {
+      entry->fingerprint = write.after.value;
+    } else {
+      free(entry->key.data);
+      memmove(entry, entry + 1, (later - 1) * sizeof *entry);
+      store->size--;
+    }
+  } else if (value) {
+    store_add(store, key, value);
+    reconcile_Entry added = store->entries[store->size - 1];
+    memmove(&store->entries[at + 1], &store->entries[at], later * sizeof added);
+    store->entries[at] = added;
+  }
+
+  if (store->log_size == store->log_capacity) {
+    store->log_capacity = store->log_capacity * 2 + 16;
+    store->log = resize(store->log, store->log_capacity, sizeof *store->log);
+  }
+  store->log[store->log_size++] = (Record){.version = store->version, .write = write};
+}
+
+void store_commit(Store *store) {
+  add_up(store);
+  store->version++;
+  store->commits++;
+}
+
+// Sorts pointers into the log by key, and then from oldest to newest.
+static int compare_records(const void *a, const void *b) {
+  const Record *first = *(const Record *const *)a, *second = *(const Record *const *)b;
+  int order = compare_keys(&first->write.key, &second->write.key);
+  return order ? order : (first > second) - (first < second);
+}
+
+reconcile_JournalOrNone store_journal(const Store *store, uint64_t since) {
+  uint64_t age = store->version - since;
+  if (age == 0 || age > store->commits) return (reconcile_JournalOrNone){.is_some = false};
+
+  size_t size = 0;
+  while (size < store->log_size && store->version - store->log[store->log_size - size - 1].version <= age) size++;
+  const Record **records = resize(NULL, size, sizeof *records);
+  for (size_t i = 0; i < size; i++) records[i] = &store->log[store->log_size - size + i];
+  qsort(records, size, sizeof *records, compare_records);
+
+  // The count comes from the log, so that it shows if the list has left anything out.
+  int64_t count = 0;
+  for (size_t i = 0; i < size; i++) count += i == 0 || compare_keys(&records[i - 1]->write.key, &records[i]->write.key);
+
+  // A key that was written several times is given once, from its first `before` to its last `after`.
+  reconcile_WriteList writes = {.data = resize(NULL, size, sizeof *writes.data)};
+  for (size_t i = 0; i < size; i++) {
+    const reconcile_Write *write = &records[i]->write;
+    if (writes.size == 0 || compare_keys(&writes.data[writes.size - 1].key, &write->key)) writes.data[writes.size++] = *write;
+    else writes.data[writes.size - 1].after = write->after;
+  }
+
+  free(records);
+  return (reconcile_JournalOrNone){
+    .is_some = true,
+    .value = {.from_version = since, .to_version = store->version, .count = count, .writes = writes},
+  };
+}
+
+void journal_free(reconcile_JournalOrNone *journal) {
+  if (journal->is_some) free(journal->value.writes.data);
 }
 
 static reconcile_Listing select_entries(const Store *store, size_t from, size_t to, reconcile_Selection wanted) {
@@ -124,4 +210,5 @@ void reply_free(reconcile_Reply *reply) {
     if (reply->answers.data[i].kind == reconcile_Answer_entries) free(reply->answers.data[i].entries.entries.data);
   }
   free(reply->answers.data);
+  journal_free(&reply->journal);
 }
