@@ -35,5 +35,8 @@ build live -iquote hosts/c "$work/live.c"
 "$work/live" >"$work/printed"
 readme_block 'Catalogs that are being written' text | cmp - "$work/printed"
 
+build test_journals hosts/c/test_journals.c
+"$work/test_journals"
+
 build test_large hosts/c/test_large.c
 "$work/test_large" 1000000
