@@ -50,13 +50,14 @@ static const reconcile_Link links[] = {
 };
 
 // What README.md's rows took on its link, with a million keys, when listings had no counts. They may
-// take no more round trips than this, and 5% more bytes.
-static const struct { Pattern *pattern; long round_trips, bytes; } budgets[] = {
-  {no_keys, 1, 4000},
-  {one_key, 3, 12330},
-  {about_100_keys, 6, 155544},
-  {one_percent, 26, 5564148},
-  {every_key, 158, 40735072},
+// take 5% more bytes than that. The last column is what they took before there were journals, and they
+// have to take just that, in the same round trips.
+static const struct { Pattern *pattern; long round_trips, bytes, exact_bytes; } budgets[] = {
+  {no_keys, 1, 4000, 4000},
+  {one_key, 3, 12330, 12334},
+  {about_100_keys, 6, 155544, 156012},
+  {one_percent, 26, 5564148, 5603044},
+  {every_key, 158, 40735072, 41308768},
 };
 
 static void expect(bool is_true, const char *what) {
@@ -115,8 +116,9 @@ static void expect_within_budget(Pattern *pattern, long count, const Satellite *
   if (count != 1000000 || satellite->link.round_trip_ms != 700 || satellite->link.bytes_per_second != 32000) return;
   for (size_t i = 0; i < sizeof budgets / sizeof *budgets; i++) {
     if (budgets[i].pattern != pattern) continue;
-    expect(satellite->round_trips <= budgets[i].round_trips, "it keeps to its round trips");
+    expect(satellite->round_trips == budgets[i].round_trips, "it keeps to its round trips");
     expect(satellite->bytes * 100 <= budgets[i].bytes * 105, "it keeps to its bytes");
+    expect(satellite->bytes == budgets[i].exact_bytes, "it takes the bytes that it did before journals");
   }
 }
 
