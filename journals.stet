@@ -6,6 +6,9 @@ import ./catalog { Entry, Fingerprint, KeyRange }
 // Either is none if the key didn't exist then, and they may be the same.
 pub data Write { key: List<u8>, before: Fingerprint?, after: Fingerprint? }
 
+// Returns the entry that the write leaves, if any.
+fn Write.entry(self) -> Entry? { Entry { key: @key, fingerprint: try @after } }
+
 // Takes one side from one version to another. It has each key that was written between them once,
 // in key order, and it may have none.
 pub data Journal {
@@ -27,8 +30,14 @@ pub spec fn has_key(writes: [Write], key: [u8]) -> Bool {
   any write in writes { write.key == key }
 }
 
+pub spec fn is_well_formed(journal: Journal) -> Bool {
+  journal.from_version != journal.to_version
+    and journal.count == journal.writes.size
+    and is_in_order(journal.writes)
+}
+
 pub fn Journal.is_intact(self) -> Bool {
-  claim result == (@from_version != @to_version and @count == @writes.size and is_in_order(@writes))
+  claim result == is_well_formed(self)
 
   for at in 1..@writes.size {
     if @writes[at - 1].key >= @writes[at].key { return false }
@@ -38,12 +47,19 @@ pub fn Journal.is_intact(self) -> Bool {
 }
 
 pub fn Journal.writes_in(self, range: KeyRange) -> [Write] {
+  claim every write in result { @writes.has(write) }
+  claim if is_in_order(@writes) {
+    is_in_order(result) and identical(result, @writes.filter(write => range.has(write.key)))
+  }
+
   rest = @writes[@writes.partition_point(write => write.key < range.start)..]
   rest[..rest.partition_point(write => range.has(write.key))]
 }
 
 // Returns whether these writes, which are in key order, include the key.
 pub fn touch(writes: [Write], key: [u8]) -> Bool {
+  claim if is_in_order(writes) { result == has_key(writes, key) }
+
   writes.get(writes.partition_point(write => write.key < key)) is some(next) and next.key == key
 }
 
@@ -59,10 +75,23 @@ pub fn count_added(writes: [Write]) -> Size {
   writes.count(write => write.before is none and write.after is not none)
 }
 
+// A range's fingerprint is a sum, so a write takes out its old entry's and puts in its new one's.
+pub spec fn sum_after(total: Fingerprint, writes: [Write]) -> Fingerprint {
+  last = writes.last() else return total
+  zero = Fingerprint { high: 0, low: 0 }
+  sum_after(total, writes[..writes.size - 1])
+    .minus(last.before else zero)
+    .plus(last.after else zero)
+}
+
 // Returns a range's fingerprint after these writes to it.
 pub fn fingerprint_after(fingerprint: Fingerprint, writes: [Write]) -> Fingerprint {
+  claim result == sum_after(fingerprint, writes)
+
   var total = fingerprint
-  for write in writes {
+  for at, write in writes {
+    invariant total == sum_after(fingerprint, writes[..at])
+
     if write.before is some(before) { total = total.minus(before) }
     if write.after is some(after) { total = total.plus(after) }
   }
@@ -72,7 +101,28 @@ pub fn fingerprint_after(fingerprint: Fingerprint, writes: [Write]) -> Fingerpri
 
 // Makes these writes to a range's listing.
 pub fn apply(edit entries: List<Entry>, writes: [Write]) {
+  claim if is_in_order(writes) and catalog.is_in_order(old entries) {
+    catalog.is_in_order(entries)
+      and every entry in entries {
+        ((old entries).has(entry) and not has_key(writes, entry.key))
+          or any write in writes { write.key == entry.key and write.after == entry.fingerprint }
+      }
+      and every entry in old entries { has_key(writes, entry.key) or entries.has(entry) }
+      and every write in writes { write.after is none or catalog.has_key(entries, write.key) }
+  }
+
+  spec is_sorted = is_in_order(writes) and catalog.is_in_order(entries)
+  fresh = writes.filter_map(write => write.entry())
+  prove if is_sorted { catalog.is_in_order(fresh) }
+  prove every entry in fresh { has_key(writes, entry.key) }
   entries.retain(entry => not touch(writes, entry.key))
-  entries.append(writes.filter_map(write => Entry { key: write.key, fingerprint: try write.after }))
+  prove if is_sorted { catalog.is_in_order(entries) }
+  entries.append(fresh)
+  prove if is_sorted {
+    every j in 0..entries.size {
+      every i in 0..j { entries[i].key != entries[j].key }
+    }
+  }
+
   entries.sort_by(entry => entry.key[..])
 }

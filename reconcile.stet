@@ -82,6 +82,17 @@ spec fn is_sound(comparison: Comparison, world: World) -> Bool {
     or pieces.are_true(comparison.pieces, world)
 }
 
+// Whether the side is now at this version, and the other is where it was.
+spec fn has_moved(now: Versions, before: Versions, side: Side, version: u64) -> Bool {
+  now.ship == (if side == :ship { some(version) } else { before.ship })
+    and now.shore == (if side == :shore { some(version) } else { before.shore })
+}
+
+// Whether the journal writes a key that differed, and the other side's fingerprint wasn't kept.
+spec fn lacks_fingerprint(comparison: Comparison, side: Side, journal: Journal) -> Bool {
+  any piece in comparison.pieces { following.lacks_fingerprint(piece, side, journal.writes) }
+}
+
 spec fn is_outdated(comparison: Comparison, side: Side, contents: Contents) -> Bool {
   comparison.versions.of(side) is some(version) and version != contents.version
 }
@@ -221,29 +232,55 @@ export fn Comparison.accept(edit self, reply: Reply) -> Progress fails Rejection
   claim (fails Rejection.stale)
     == not ((old self).next_batch() is some(asked) and asked.id == reply.batch_id)
 
-  // **One version.** A change of version leaves nothing behind, and nothing else loses progress.
+  // A journal is refused just if it's malformed, or doesn't lead from the batch to the reply.
   claim if (old self).next_batch() is some(asked) and asked.id == reply.batch_id {
-    if asked.version is some(earlier) and earlier != reply.version {
-      succeeds
-        and result == :restarted
-        and identical(self, Comparison(old @link, old @sizes, asked.id))
-    } else if succeeds {
-      result == :advanced
-        and (@link, @sizes, @nonce) == (old @link, old @sizes, asked.id)
-        and @versions.ship
-          == (if asked.side == :ship { some(reply.version) } else { old @versions.ship })
-        and @versions.shore
-          == (if asked.side == :shore { some(reply.version) } else { old @versions.shore })
+    (fails Rejection.bad_journal)
+      == (reply.journal is some(journal)
+        and not (journals.is_well_formed(journal)
+          and asked.version == journal.from_version
+          and reply.version == journal.to_version))
+  }
+
+  // **One version.** A change of version leaves nothing behind unless it has a journal, and nothing
+  // else loses progress but a journal that an old checkpoint can't follow.
+  claim if (old self).next_batch() is some(asked) and asked.id == reply.batch_id {
+    if reply.journal is none and asked.version is some(earlier) and earlier != reply.version {
+      succeeds and result == :restarted
+    } else if succeeds and result == :restarted {
+      reply.journal is some(journal) and lacks_fingerprint(old self, asked.side, journal)
     }
   }
 
-  // **The right answer.**
+  claim if succeeds and (old self).next_batch() is some(asked) {
+    match result {
+      :restarted => identical(self, Comparison(old @link, old @sizes, asked.id))
+      :advanced => (@link, @sizes, @nonce) == (old @link, old @sizes, asked.id)
+        and has_moved(@versions, old @versions, asked.side, reply.version)
+    }
+  }
+
+  // **The right answer.** The second claim is for the version that a journal leads to.
   claim if succeeds and (old self).next_batch() is some(asked) {
     every world: World {
       if is_sound(old self, world)
+          and (reply.journal is none
+            or reply.version != truth.snapshot_of(world, asked.side).version)
           and truth.has_no_collision(world)
           and truth.is_honest_reply(reply, asked, world) {
         is_sound(self, world)
+      }
+    }
+  }
+
+  claim if succeeds and (old self).next_batch() is some(asked) and reply.journal is some(journal) {
+    every before: World {
+      every world: World {
+        if is_sound(old self, before)
+            and truth.is_true_journal(journal, asked.side, before, world)
+            and truth.has_no_collision(world)
+            and truth.is_honest_reply(reply, asked, world) {
+          is_sound(self, world)
+        }
       }
     }
   }
@@ -260,11 +297,11 @@ export fn Comparison.accept(edit self, reply: Reply) -> Progress fails Rejection
   // **Settled and pending.** A key is settled by the answer that decides it, and then stays so.
   claim if succeeds and result == :advanced and (old self).next_side() is some(side) {
     spec asked = (old self).positions_to_ask(side)
+    spec current = (old self).caught_up(side, reply.journal).pieces
     every key: List<u8> {
       pieces.is_settled(@pieces, key)
         == (pieces.is_settled(old @pieces, key) or any index, at in asked {
-          (old @pieces)[at].range.has(key)
-            and pieces.settles(reply.answers[index], (old @pieces)[at])
+          current[at].range.has(key) and pieces.settles(reply.answers[index], current[at])
         })
     }
   }
@@ -272,22 +309,24 @@ export fn Comparison.accept(edit self, reply: Reply) -> Progress fails Rejection
   // **The cheaper way.** A range that's found to differ is next asked about by the cheapest plan.
   claim if succeeds and result == :advanced and (old self).next_side() is some(side) {
     spec asked = (old self).positions_to_ask(side)
-    spec outlook = outlook_after(old self, asked, reply.answers)
+    spec current = (old self).caught_up(side, reply.journal)
+    spec outlook = outlook_after(current, asked, reply.answers)
     every index, at in asked {
-      pieces.take_cheaper_way(@pieces, (old @pieces)[at], reply.answers[index], outlook)
+      pieces.take_cheaper_way(@pieces, current.pieces[at], reply.answers[index], outlook)
     }
   }
 
   // A pending range that wasn't in the batch goes on waiting for the same answer.
   claim if succeeds and result == :advanced and (old self).next_side() is some(side) {
-    every at, piece in old @pieces {
+    every at, piece in (old self).caught_up(side, reply.journal).pieces {
       (old self).positions_to_ask(side).has(at) or piece.stage is :settled(_) or @pieces.has(piece)
     }
   }
 
-  // **It ends.** Each true reply brings the end nearer, whatever wrong counts came before.
+  // **It ends.** Each true reply brings the end nearer, whatever wrong counts or journals came
+  // before.
   claim terminates
-  claim if succeeds and (old self).next_batch() is some(asked) {
+  claim if succeeds and (old self).next_batch() is some(asked) and reply.journal is none {
     every catalogs: Catalogs {
       if ending.is_reply(reply, asked, catalogs.of(asked.side)) {
         0 <= replies_left(self, catalogs) < replies_left(old self, catalogs)
@@ -319,6 +358,61 @@ export fn Comparison.accept(edit self, reply: Reply) -> Progress fails Rejection
   positions = @positions_to_ask(batch.side)
   if reply.journal is some(journal) { @follow(batch.side, journal) }
 
+  @take_answers(positions, batch, reply)
+  :advanced
+}
+
+// Replaces the pieces at these positions, which are the batch's, with what its reply makes of them.
+fn Comparison.take_answers(edit self, positions: [Size], batch: Batch, reply: Reply) {
+  proved require positions.size == batch.requests.size == reply.answers.size
+    and every index, at in positions {
+      at < @pieces.size
+        and @pieces[at].waits_for() == batch.side
+        and pieces.may_have_asked(@pieces[at], batch.requests[index])
+        and reply.answers[index].fits(batch.requests[index])
+    }
+
+  proved require every j in 0..positions.size {
+    every i in 0..j { positions[i] < positions[j] }
+  }
+
+  claim (@link, @sizes, @nonce) == (old @link, old @sizes, batch.id)
+  claim has_moved(@versions, old @versions, batch.side, reply.version)
+  claim every world: World {
+    if pieces.are_true(old @pieces, world)
+        and truth.has_no_collision(world)
+        and every index, request in batch.requests {
+          truth.is_honest(reply.answers[index], request, truth.snapshot_of(world, batch.side))
+        } {
+      pieces.are_true(@pieces, world)
+    }
+  }
+
+  claim every key: List<u8> {
+    pieces.is_settled(@pieces, key)
+      == (pieces.is_settled(old @pieces, key) or any index, at in positions {
+        (old @pieces)[at].range.has(key) and pieces.settles(reply.answers[index], (old @pieces)[at])
+      })
+  }
+
+  spec outlook = outlook_after(old self, positions, reply.answers)
+  claim every index, at in positions {
+    pieces.take_cheaper_way(@pieces, (old @pieces)[at], reply.answers[index], outlook)
+  }
+
+  claim every at, piece in old @pieces {
+    positions.has(at) or piece.stage is :settled(_) or @pieces.has(piece)
+  }
+
+  claim every catalogs: Catalogs {
+    if every index, request in batch.requests {
+      ending.is_answer(reply.answers[index], request, catalogs.of(batch.side))
+    } {
+      ending.work_on_all(@pieces, catalogs)
+        <= ending.work_on_all(old @pieces, catalogs) - positions.size
+    }
+  }
+
   replacements = @replacements_for(positions, batch.requests, reply.answers)
   @pieces = pieces.with_replacements(replace(edit @pieces, []), replacements)
   @versions.set(batch.side, reply.version)
@@ -327,8 +421,6 @@ export fn Comparison.accept(edit self, reply: Reply) -> Progress fails Rejection
   @nonce = batch.id
 
   // These steps keep the proofs of the cheaper way and the right answer quick.
-  spec asked = (old self).positions_to_ask(batch.side)
-  spec outlook = outlook_after(old self, asked, reply.answers)
   prove every index, each in replacements {
     pieces.take_cheaper_way(@pieces, (old @pieces)[each.at], reply.answers[index], outlook)
   }
@@ -336,13 +428,12 @@ export fn Comparison.accept(edit self, reply: Reply) -> Progress fails Rejection
   prove every world: World {
     if pieces.are_true(old @pieces, world)
         and truth.has_no_collision(world)
-        and truth.is_honest_reply(reply, batch, world)
-        and truth.snapshot_of(world, batch.side).version == reply.version {
+        and every index, request in batch.requests {
+          truth.is_honest(reply.answers[index], request, truth.snapshot_of(world, batch.side))
+        } {
       every each in replacements { pieces.are_true(each.parts, world) }
     }
   }
-
-  :advanced
 }
 
 // Takes in what one side has written, at any time, even after the end. If it fails, nothing has
@@ -350,6 +441,41 @@ export fn Comparison.accept(edit self, reply: Reply) -> Progress fails Rejection
 // replaced, so ask for the next one again.
 export fn Comparison.accept_journal(edit self, side: Side, journal: Journal) -> Progress
     fails Rejection {
+  // **A refused journal changes nothing,** and no other is refused.
+  claim if fails { identical(self, old self) }
+  claim if (old @versions).of(side) != journal.from_version {
+    fails Rejection.stale
+  } else if journals.is_well_formed(journal) {
+    succeeds
+  } else {
+    fails Rejection.bad_journal
+  }
+
+  // **Settled and pending.** A journal that's followed leaves each range settled or pending as it
+  // was.
+  claim if succeeds {
+    match result {
+      :restarted => lacks_fingerprint(old self, side, journal)
+        and identical(self, Comparison(old @link, old @sizes, @nonce))
+      :advanced => @ranges() == (old self).ranges()
+        and (@link, @sizes, @nonce) == (old @link, old @sizes, old @nonce)
+        and has_moved(@versions, old @versions, side, journal.to_version)
+    }
+  }
+
+  // **The right answer.**
+  claim if succeeds {
+    every before: World {
+      every world: World {
+        if is_sound(old self, before) and truth.is_true_journal(journal, side, before, world) {
+          is_sound(self, world)
+        }
+      }
+    }
+  }
+
+  claim terminates
+
   if @versions.of(side) != journal.from_version { fail :stale }
   if not journal.is_intact() { fail :bad_journal }
 
@@ -369,18 +495,49 @@ fn Comparison.must_restart(self, batch: Batch, reply: Reply) -> Bool {
 }
 
 fn Comparison.can_follow(self, side: Side, journal: Journal) -> Bool {
+  claim result or lacks_fingerprint(self, side, journal)
+  claim every world: World {
+    if result and pieces.are_true(@pieces, world) and journals.is_in_order(journal.writes) {
+      not lacks_fingerprint(self, side, journal)
+    }
+  }
+
   @pieces.all(piece => following.can_follow(piece, side, journal))
 }
 
 fn Comparison.follow(edit self, side: Side, journal: Journal) {
+  claim (@link, @sizes, @nonce) == (old @link, old @sizes, old @nonce)
+  claim has_moved(@versions, old @versions, side, journal.to_version)
+  claim @pieces.size == old @pieces.size
+    and every at, piece in @pieces { following.keeps_place(piece, (old @pieces)[at], side) }
+
+  claim every before: World {
+    every after: World {
+      if pieces.are_true(old @pieces, before)
+          and truth.is_true_journal(journal, side, before, after)
+          and journals.is_in_order(journal.writes)
+          and not lacks_fingerprint(old self, side, journal) {
+        pieces.are_true(@pieces, after)
+      }
+    }
+  }
+
   for edit piece in @pieces { following.follow(edit piece, side, journal) }
   @versions.set(side, journal.to_version)
+}
+
+// Returns the comparison as a reply's answers find it. Only claims use this.
+fn Comparison.caught_up(self, side: Side, journal: Journal?) -> Comparison {
+  var next = copy self
+  if journal is some(given) { next.follow(side, given) }
+  next
 }
 
 // Fails unless there's an answer that fits each request.
 fn check_answers(batch: Batch, answers: [Answer]) fails Rejection {
   proved require every request in batch.requests { messages.is_well_formed(request, batch.side) }
   claim never (fails Rejection.stale)
+  claim never (fails Rejection.bad_journal)
   claim succeeds
     == (answers.size == batch.requests.size
       and every index, request in batch.requests { answers[index].fits(request) })

@@ -2,10 +2,11 @@
 
 import ./catalog { Entry, Fingerprint, KeyRange }
 import ./differences { Finding, Kind }
+import ./journals { Journal, Write }
 import ./messages { Answer, Batch, Listing, Reply, Request, Side }
 
 // One version of a catalog, with the fingerprint that the daemon gives for each range that it's
-// asked about. Nothing is assumed of how it works those out.
+// asked about. Nothing is assumed of how it works those out, until there's a journal.
 pub spec data Snapshot {
   version: u64,
   entries: SpecMap<List<u8>, Fingerprint>,
@@ -116,6 +117,47 @@ pub spec fn is_honest_reply(reply: Reply, batch: Batch, world: World) -> Bool {
   every at in 0..min(reply.answers.size, batch.requests.size) {
     is_honest(reply.answers[at], batch.requests[at], snapshot)
   }
+}
+
+// Whether the journal truly says what its side wrote between these two worlds, in which the other
+// side is the same.
+pub spec fn is_true_journal(journal: Journal, side: Side, before: World, after: World) -> Bool {
+  earlier = snapshot_of(before, side)
+  later = snapshot_of(after, side)
+  earlier.version == journal.from_version
+    and later.version == journal.to_version
+    and are_writes_in(KeyRange.whole(), journal.writes, side, before, after)
+    and every range: KeyRange {
+      if earlier.fingerprints.get(range) is some(total) {
+        later.fingerprints.get(range)
+          == journals.sum_after(total, journal.writes.filter(write => range.has(write.key)))
+      }
+    }
+}
+
+// Whether these writes are true, and are all that changed in the range.
+pub spec fn are_writes_in(
+  range: KeyRange,
+  writes: [Write],
+  side: Side,
+  before: World,
+  after: World,
+) -> Bool {
+  earlier = snapshot_of(before, side).entries
+  later = snapshot_of(after, side).entries
+  (if side == :ship {
+    identical(before.shore, after.shore)
+  } else {
+    identical(before.ship, after.ship)
+  })
+    and every write in writes {
+      range.has(write.key)
+        and earlier.get(write.key) == write.before
+        and later.get(write.key) == write.after
+    }
+    and every key: List<u8> {
+      if range.has(key) and not journals.has_key(writes, key) { earlier.get(key) == later.get(key) }
+    }
 }
 
 // Whether the two sides only give the same fingerprint for a range if they have the same entries in

@@ -79,7 +79,7 @@ proof fn PlainStore.start_is_a_page(self, page: [Entry], limit: Size?, range: Ke
 
 fn PlainStore.reply_to(self, batch: Batch) -> Reply {
   proved require every request in batch.requests { messages.is_well_formed(request, batch.side) }
-  claim ending.is_reply(result, batch, @contents())
+  claim ending.is_reply(result, batch, @contents()) and result.journal is none
   claim every world: World {
     if @is_seen_in(truth.snapshot_of(world, batch.side)) {
       truth.is_honest_reply(result, batch, world)
