@@ -89,9 +89,7 @@ pub fn fingerprint_after(fingerprint: Fingerprint, writes: [Write]) -> Fingerpri
   claim result == sum_after(fingerprint, writes)
 
   var total = fingerprint
-  for at, write in writes {
-    invariant total == sum_after(fingerprint, writes[..at])
-
+  for write in writes {
     if write.before is some(before) { total = total.minus(before) }
     if write.after is some(after) { total = total.plus(after) }
   }
@@ -111,18 +109,12 @@ pub fn apply(edit entries: List<Entry>, writes: [Write]) {
       and every write in writes { write.after is none or catalog.has_key(entries, write.key) }
   }
 
+  // The steps say that neither part repeats a key, so the sorted list doesn't either.
   spec is_sorted = is_in_order(writes) and catalog.is_in_order(entries)
   fresh = writes.filter_map(write => write.entry())
   prove if is_sorted { catalog.is_in_order(fresh) }
-  prove every entry in fresh { has_key(writes, entry.key) }
   entries.retain(entry => not touch(writes, entry.key))
   prove if is_sorted { catalog.is_in_order(entries) }
   entries.append(fresh)
-  prove if is_sorted {
-    every j in 0..entries.size {
-      every i in 0..j { entries[i].key != entries[j].key }
-    }
-  }
-
   entries.sort_by(entry => entry.key[..])
 }

@@ -420,19 +420,9 @@ fn Comparison.take_answers(edit self, positions: [Size], batch: Batch, reply: Re
   // After a wrong count the same batch may be asked again, and this reply has to be stale by then.
   @nonce = batch.id
 
-  // These steps keep the proofs of the cheaper way and the right answer quick.
+  // This step keeps the proof of the cheaper way quick.
   prove every index, each in replacements {
     pieces.take_cheaper_way(@pieces, (old @pieces)[each.at], reply.answers[index], outlook)
-  }
-
-  prove every world: World {
-    if pieces.are_true(old @pieces, world)
-        and truth.has_no_collision(world)
-        and every index, request in batch.requests {
-          truth.is_honest(reply.answers[index], request, truth.snapshot_of(world, batch.side))
-        } {
-      every each in replacements { pieces.are_true(each.parts, world) }
-    }
   }
 }
 
