@@ -947,6 +947,21 @@ test "it follows any other, and restarts just if a key that differed is held by 
   expect comparison.finish(live.ends()) == live.report()
 }
 
+test "an old checkpoint at any stage follows journals that touch none of its differences" {
+  side = each(Side.all)
+  for (_, checkpoint) in old_checkpoints {
+    var live = Live { ship: model.numbered(16), shore: model.numbered(16) }
+    live.shore.values[model.key_of(9)] = 1
+    var comparison = Comparison.resume(checkpoint)
+    if comparison.versions.of(side) is none { continue }
+
+    edits = [0, 10, 20].map(number => Edit { key: model.key_of(number), value: 2 })
+    journal = live.write(side, edits + [Edit { key: model.key_of(8), value: none }])
+    expect comparison.accept_journal(side, journal) == :advanced
+    expect comparison.finish(live.ends()) == live.report()
+  }
+}
+
 // Sets or deletes a run of the numbered keys, or of keys that come between them.
 data Burst { first: u8, size: u8, is_between: Bool, value: Bool? }
 
