@@ -20,8 +20,6 @@ None.
 - A reply from another version restarts the comparison, unless it carries the journal from its batch's version to its own.
 - A journal by itself is stale unless it starts from the version that's held for its side. That's checked first, so one that's both stale and malformed is stale. A reply's journal is checked before its answers.
 - A reply to a batch that names no version can't carry a journal, and is refused if it does.
-- A ship's journal leaves a batch for the shore as it was. Any other batch may be replaced, and its reply is then stale.
-- A written key that was settled stays settled, and a finished comparison stays finished, with a report of the new version.
 - A write in a pending range moves that range's counts, so it isn't taken for a wrong count. A count that a journal would take below zero was wrong, and is forgotten.
 - A range isn't split again if the ship has added over a quarter of its keys since it was cut. It's listed, since splitting might never catch up.
 - A daemon that keeps contradicting itself isn't stopped. Giving up is its choice.

@@ -48,8 +48,8 @@ pub data Batch is Bytes {
   id: u64,
   side: Side,
 
-  // The version of that side's catalog that earlier answers came from. Answer from a snapshot of it
-  // if there is one, and otherwise from the latest.
+  // The version of that side's catalog that the comparison holds. Answer from a snapshot of it if
+  // there is one, and otherwise from the latest, with the journal from this one.
   version: u64?,
   requests: List<Request>,
 }

@@ -1,7 +1,8 @@
 // Finds the differences between the ship's catalog and the one ashore, over a slow link.
 //
 // The library does no input or output. The daemon calls `next_batch`, has the batch answered by the
-// side that it names, and passes the reply to `accept`, until there's a `report`.
+// side that it names, and passes the reply to `accept`, until there's a `report`. If a catalog is
+// written meanwhile, a journal says how, in a reply or by `accept_journal`.
 
 // A panic would end the daemon, so each index and sum has to be proved safe.
 must only panic explicitly
@@ -131,7 +132,7 @@ export fn Comparison.set_link(edit self, link: Link) {
 }
 
 // Returns the requests to answer next, or none if the comparison is finished. It's the same batch
-// until a reply is accepted, so after an outage, just send it again.
+// until a reply or a journal is accepted, so after an outage, just send it again.
 export fn Comparison.next_batch(self) -> Batch? {
   claim terminates
   claim if result is some(batch) {
