@@ -192,7 +192,7 @@ Most of these are claims about one call. proofs/whole_run.stet puts them togethe
 - That other answers of the wrong form and damaged checkpoints are noticed, that earlier releases' checkpoints resume, and that pages are as large as a batch allows.
 - That an earlier count catches a short listing whose own count was lowered to match.
 - That a comparison ends while the catalogs are being written, up to the limit.
-- That a write isn't taken for a wrong count, that a journal by itself leaves the other side's batch as it was and makes its own side's reply stale, and that only an earlier release's checkpoint lacks a fingerprint.
+- That a write isn't taken for a wrong count, that a ship's journal leaves a batch for the shore as it was, that a journal by itself makes its own side's reply in flight stale, and that only an earlier release's checkpoint lacks a fingerprint.
 - Which keys a range has, which the proofs take as given.
 - The fingerprint functions, the C caller, and the two examples in C, which tests run just as they're printed.
 
