@@ -12,6 +12,8 @@ None.
 6. **It ends.** While the catalogs hold still and true replies get through, the comparison finishes, whatever wrong counts came before. A wrong count never causes a restart. It also finishes while both sides write before every reply, if their journals keep to the limit in README.md.
 7. **Whole listings.** A listing that has lost entries never gets into a report. The limit is that an answer can't be known to be false when all that's been said about its range agrees with it.
 8. **A refused reply or journal changes nothing.** A reply and its journal are taken together or refused together.
+9. **The size in force.** Every batch for the shore that's given out keeps to the latest batch size, unless it's the least that can be asked.
+10. **A change of size loses nothing.** It causes no restart, and leaves the ranges, a batch for the ship and a finished report as they were. A reply that was on its way is still taken, however many times the size has changed.
 
 ## Other rules
 - A key is any string of bytes, in the order of `memcmp`, with a prefix before what it starts. A numeric id goes in big-endian.
@@ -29,8 +31,10 @@ None.
 - A range that's asked about again starts from the shore's fingerprint, whichever side's count was wrong. The rest of that reply is used as usual.
 - Differences are only given out at the end, since a restart could still void them.
 - A reply that causes a restart is dropped along with everything else, so it needn't hold any answers.
-- A reply is late if it's for other requests than the current batch's, for another comparison, or from before the last reply that was taken, even if the same is being asked again. A checkpoint keeps the comparison's nonce, so a reply that was in flight is still used after `resume`, however old it is.
+- A reply is late if it's for other requests than those of the current batch or of one that a change of size replaced, for another comparison, or from before the last reply that was taken, even if the same is being asked again. A checkpoint keeps the comparison's nonce, so a reply that was in flight is still used after `resume`, however old it is.
+- If a batch was sent at several sizes, the first of their replies to be taken makes the others late, even if they hold more. A shore's journal by itself makes them all late.
+- A choice between listing and splitting that was made before a change of size stands.
 - `batch_bytes` is kept by the daemon's own average sizes, and only for the shore. A batch always has at least one request, and a page at least two entries, even if that's over the size.
 - A link that's measured at 0 bytes a second is planned for like any very slow one, with the fewest bytes and however many round trips.
-- A checkpoint holds the link's last measurement and the message sizes. The sizes can't change during a comparison.
+- A checkpoint holds the link's last measurement and the message sizes, with the latest batch size, and a restart keeps them too. The sizes of a fingerprint and of an entry can't change during a comparison.
 - Checkpoints from earlier releases resume with all that they had settled. They lack the fingerprints of the differences that they had found, so a journal restarts the comparison if it writes such a key and the other side has it. That goes for a ship's journal too, even with a batch in flight to the shore. An earlier release refuses this one's checkpoints as unreadable.
