@@ -17,7 +17,7 @@ import ./differences { Difference }
 import ./ending { Catalogs, Contents }
 import ./following
 import ./journals { Journal }
-import ./link { Link, Sizes }
+import ./link { ByteCount, Link, Sizes }
 import ./messages { Answer, Batch, Listing, Reply, Request, Side, Summary }
 import ./pieces { Piece, Replacement, tiles }
 import ./plan { Outlook, Tally }
@@ -131,8 +131,15 @@ export fn Comparison.set_link(edit self, link: Link) {
   @link = link
 }
 
+// Sets the batch size, at any time. A batch for the shore is replaced at once, so ask for the next
+// one again. A batch for the ship stays as it was.
+export fn Comparison.set_batch_bytes(edit self, batch_bytes: ByteCount) {
+  @sizes.batch_bytes = batch_bytes
+}
+
 // Returns the requests to answer next, or none if the comparison is finished. It's the same batch
-// until a reply or a journal is accepted, so after an outage, just send it again.
+// until a reply or a journal is accepted or the batch size is changed, so after an outage, just
+// send it again.
 export fn Comparison.next_batch(self) -> Batch? {
   claim terminates
   claim if result is some(batch) {

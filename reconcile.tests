@@ -1220,3 +1220,87 @@ test "it ends while both sides keep adding to a range that's cheaper to split th
 
   expect comparison.report() == live.report()
 }
+
+// A batch size. Most are small enough to matter to a Setup's comparison.
+type NewSize = small(u8) | tiny(FewBytes) | just(ByteCount)
+
+fn NewSize.bytes(self) -> ByteCount {
+  match self {
+    :small(count) => u32(count) + 1
+    :tiny(count) => count
+    :just(count) => count
+  }
+}
+
+fn expect_within(batch: Batch, sizes: Sizes) {
+  if batch.side == :ship { return }
+
+  costs = batch.requests.map(request => match request.question {
+    :entries(selection) => sizes.entry_bytes * (selection.limit else panic("a page has a limit"))
+    :count | :fingerprint => Int(sizes.fingerprint_bytes)
+  })
+
+  least: List<messages.Question> = [
+    :fingerprint,
+    :entries(messages.Selection { step: 1, limit: 2 }),
+  ]
+  expect costs.sum() <= sizes.batch_bytes
+    or (batch.requests.size == 1 and least.has(batch.requests[0].question))
+}
+
+test "a size that's set before any reply gives the batches of a comparison that began with it" (
+  runs: List<Run>,
+  size: NewSize,
+  setup: Setup,
+) {
+  ends = Live.of(catalogs_with(runs)).ends()
+  var changed = setup.comparison()
+  var begun = Comparison(changed.link, Sizes { ..changed.sizes, batch_bytes: size.bytes() }, 0)
+  changed.set_batch_bytes(size.bytes())
+  expect changed.shore_batches(ends) == begun.shore_batches(ends)
+}
+
+test "the size may change at any time, and undoes nothing, and each later batch keeps to it" (
+  runs: List<Run>,
+  changes: List<(NewSize, u8)>,
+  setup: Setup,
+) {
+  live = Live.of(catalogs_with(runs))
+  ends = live.ends()
+  var comparison = setup.comparison()
+  for (size, replies) in changes {
+    before = comparison
+    comparison.set_batch_bytes(size.bytes())
+    comparison = Comparison.resume(comparison.save())
+    expect comparison.ranges() == before.ranges() and comparison.report() == before.report()
+    if before.next_batch()?.side != :shore { expect comparison.next_batch() == before.next_batch() }
+
+    for _ in 0..replies % 8 {
+      batch = comparison.next_batch() else break
+      expect_within(batch, Sizes { ..before.sizes, batch_bytes: size.bytes() })
+      expect comparison.accept(ends.reply_to(batch)) == :advanced
+    }
+  }
+
+  expect comparison.finish(ends) == live.report()
+}
+
+test "a page is at once as large as the new size allows, from the least size to the greatest" {
+  var comparison = Comparison(satellite, usual, 1)
+  expect comparison.advance(Ends(Catalog {}, Catalog {}), 1)
+  (size, limit) = each((u32(1), 2), (u32(119), 3), (u32(6000), 200), (u32.max_value(), 143_165_576))
+  comparison.set_batch_bytes(size)
+  expect comparison.batch().requests[0].question is :entries(page) and page.limit == limit
+}
+
+test "setting the size that's in force changes nothing, at any stage" {
+  ends = typical_ends()
+  var comparison = Comparison(satellite, usual, 1)
+  loop {
+    before = comparison.save()
+    comparison.set_batch_bytes(usual.batch_bytes)
+    expect comparison.save() == before
+    batch = comparison.next_batch() else break
+    expect comparison.accept(ends.reply_to(batch)) == :advanced
+  }
+}
