@@ -64,6 +64,10 @@ pub type Comparison {
   // Goes into the batch's id, and changes with each reply that's taken. The default is for
   // checkpoints that were saved without one.
   nonce: u64 = 0,
+
+  // The id of each batch that a change of size has replaced, with the size that it had. That's
+  // enough to make the batch again when its reply comes.
+  replaced: Map<u64, ByteCount> = Map(),
 }
   claim tiles(@pieces, KeyRange.whole())
 
@@ -132,8 +136,15 @@ export fn Comparison.set_link(edit self, link: Link) {
 }
 
 // Sets the batch size, at any time. A batch for the shore is replaced at once, so ask for the next
-// one again. A batch for the ship stays as it was.
+// one again. A reply to the old one is still taken, unless the shore is heard from first. A batch
+// for the ship stays as it was.
 export fn Comparison.set_batch_bytes(edit self, batch_bytes: ByteCount) {
+  if batch_bytes == @sizes.batch_bytes { return }
+
+  if @next_batch() is some(batch) and batch.side == :shore {
+    @replaced[batch.id] = @sizes.batch_bytes
+  }
+
   @sizes.batch_bytes = batch_bytes
 }
 
@@ -161,7 +172,7 @@ export fn Comparison.next_batch(self) -> Batch? {
 
   // It has just the requests of the pieces whose answers `accept` will take.
   claim if result is some(batch) {
-    spec asked = @positions_to_ask(batch.side)
+    spec asked = @positions_to_ask(batch.side, @sizes)
     @next_side() == batch.side
       and batch.requests.size == asked.size
       and every index, at in asked { batch.requests[index] == @pieces[at].request(@sizes) }
@@ -180,9 +191,26 @@ export fn Comparison.next_batch(self) -> Batch? {
 
   claim (result is none) == @ranges().all(status => status.is_settled)
 
+  @batch_within(@sizes)
+}
+
+fn Comparison.batch_within(self, sizes: Sizes) -> Batch? {
   side = try @next_side()
-  requests = @positions_to_ask(side).map(at => @pieces[at].request(@sizes))
+  requests = @positions_to_ask(side, sizes).map(at => @pieces[at].request(sizes))
   Batch.new(@nonce, side, @versions.of(side), requests)
+}
+
+// Returns the batch with this id, if it's the current one or a change of size has replaced it.
+fn Comparison.awaited(self, id: u64) -> Batch? {
+  batch = try @batch_within(@sizes_for(id))
+  if batch.id == id { batch } else { none }
+}
+
+// Returns the sizes that the batch with this id was made for. If ids collide, the current batch
+// wins.
+fn Comparison.sizes_for(self, id: u64) -> Sizes {
+  batch_bytes = @replaced.get(id) else return @sizes
+  if @next_batch()?.id == id { @sizes } else { Sizes { ..@sizes, batch_bytes } }
 }
 
 // The ship's answers are free and lead to more requests for the shore, so they come first.
@@ -195,33 +223,33 @@ fn Comparison.next_side(self) -> Side? {
 
 // Returns the positions of the pieces in the side's next batch. The lowest keys go first, so that a
 // long comparison finishes with those before it makes many more pieces elsewhere.
-fn Comparison.positions_to_ask(self, side: Side) -> List<Size> {
+fn Comparison.positions_to_ask(self, side: Side, sizes: Sizes) -> List<Size> {
   claim every at in result { at < @pieces.size and @pieces[at].waits_for() == side }
   claim every j in 0..result.size {
     every i in 0..j { result[i] < result[j] }
   }
 
   // The batch keeps to its size, and leaves out nothing that would have fitted.
-  spec used = result.sum(at => @pieces[at].link_bytes(@sizes))
-  claim result.size == 1 or used <= @sizes.batch_bytes
+  spec used = result.sum(at => @pieces[at].link_bytes(sizes))
+  claim result.size == 1 or used <= sizes.batch_bytes
   claim every at, piece in @pieces {
     piece.waits_for() != side
       or result.has(at)
-      or used + piece.link_bytes(@sizes) > @sizes.batch_bytes
+      or used + piece.link_bytes(sizes) > sizes.batch_bytes
   }
 
   claim result.is_empty() == @pieces.all(piece => piece.waits_for() != side)
 
-  var positions = List<Size>(), room = Int(@sizes.batch_bytes)
+  var positions = List<Size>(), room = Int(sizes.batch_bytes)
   for at, piece in @pieces {
     invariant every each in positions { each < at }
-    invariant room == @sizes.batch_bytes - positions.sum(each => @pieces[each].link_bytes(@sizes))
+    invariant room == sizes.batch_bytes - positions.sum(each => @pieces[each].link_bytes(sizes))
 
     invariant every i in 0..at {
-      @pieces[i].waits_for() != side or positions.has(i) or @pieces[i].link_bytes(@sizes) > room
+      @pieces[i].waits_for() != side or positions.has(i) or @pieces[i].link_bytes(sizes) > room
     }
 
-    cost = piece.link_bytes(@sizes)
+    cost = piece.link_bytes(sizes)
     if piece.waits_for() == side and (cost <= room or positions.is_empty()) {
       positions.push(at)
       room -= cost
@@ -231,17 +259,19 @@ fn Comparison.positions_to_ask(self, side: Side) -> List<Size> {
   positions
 }
 
-// Takes in the reply to the current batch, and its journal if it has one. If it fails, nothing has
-// changed. If a listing contradicts an earlier count, the reply is taken, but that range is asked
-// about again in a later batch.
+// Takes in the reply to the current batch, or to one that a change of size has replaced, and its
+// journal if it has one. If it fails, nothing has changed. If a listing contradicts an earlier
+// count, the reply is taken, but that range is asked about again in a later batch.
 export fn Comparison.accept(edit self, reply: Reply) -> Progress fails Rejection {
+  spec answered = (old self).awaited(reply.batch_id)
+  spec sizes = (old self).sizes_for(reply.batch_id)
+
   // **An outage loses only the batch in flight.**
   claim if fails { identical(self, old self) }
-  claim (fails Rejection.stale)
-    == not ((old self).next_batch() is some(asked) and asked.id == reply.batch_id)
+  claim (fails Rejection.stale) == (answered is none)
 
   // A journal is refused just if it's malformed, or doesn't lead from the batch to the reply.
-  claim if (old self).next_batch() is some(asked) and asked.id == reply.batch_id {
+  claim if answered is some(asked) {
     (fails Rejection.bad_journal)
       == (reply.journal is some(journal)
         and not (journals.is_well_formed(journal)
@@ -251,7 +281,7 @@ export fn Comparison.accept(edit self, reply: Reply) -> Progress fails Rejection
 
   // **One version.** A change of version leaves nothing behind unless it has a journal, and nothing
   // else loses progress but a journal that an old checkpoint can't follow.
-  claim if (old self).next_batch() is some(asked) and asked.id == reply.batch_id {
+  claim if answered is some(asked) {
     if reply.journal is none and asked.version is some(earlier) and earlier != reply.version {
       succeeds and result == :restarted
     } else if succeeds and result == :restarted {
@@ -259,7 +289,7 @@ export fn Comparison.accept(edit self, reply: Reply) -> Progress fails Rejection
     }
   }
 
-  claim if succeeds and (old self).next_batch() is some(asked) {
+  claim if succeeds and answered is some(asked) {
     match result {
       :restarted => identical(self, Comparison(old @link, old @sizes, asked.id))
       :advanced => (@link, @sizes, @nonce) == (old @link, old @sizes, asked.id)
@@ -268,7 +298,7 @@ export fn Comparison.accept(edit self, reply: Reply) -> Progress fails Rejection
   }
 
   // **The right answer.** The second claim is for the version that a journal leads to.
-  claim if succeeds and (old self).next_batch() is some(asked) {
+  claim if succeeds and answered is some(asked) {
     every world: World {
       if is_sound(old self, world)
           and (reply.journal is none
@@ -280,7 +310,7 @@ export fn Comparison.accept(edit self, reply: Reply) -> Progress fails Rejection
     }
   }
 
-  claim if succeeds and (old self).next_batch() is some(asked) and reply.journal is some(journal) {
+  claim if succeeds and answered is some(asked) and reply.journal is some(journal) {
     every before: World {
       every world: World {
         if is_sound(old self, before)
@@ -294,7 +324,7 @@ export fn Comparison.accept(edit self, reply: Reply) -> Progress fails Rejection
   }
 
   // **Whole listings.** No reply is taken if one of its listings has lost entries.
-  claim if succeeds and result == :advanced and (old self).next_batch() is some(asked) {
+  claim if succeeds and result == :advanced and answered is some(asked) {
     every contents: Contents {
       every index, request in asked.requests {
         not ending.has_lost_entries(reply.answers[index], request, contents)
@@ -304,7 +334,7 @@ export fn Comparison.accept(edit self, reply: Reply) -> Progress fails Rejection
 
   // **Settled and pending.** A key is settled by the answer that decides it, and then stays so.
   claim if succeeds and result == :advanced and (old self).next_side() is some(side) {
-    spec asked = (old self).positions_to_ask(side)
+    spec asked = (old self).positions_to_ask(side, sizes)
     spec current = (old self).caught_up(side, reply.journal).pieces
     every key: List<u8> {
       pieces.is_settled(@pieces, key)
@@ -316,7 +346,7 @@ export fn Comparison.accept(edit self, reply: Reply) -> Progress fails Rejection
 
   // **The cheaper way.** A range that's found to differ is next asked about by the cheapest plan.
   claim if succeeds and result == :advanced and (old self).next_side() is some(side) {
-    spec asked = (old self).positions_to_ask(side)
+    spec asked = (old self).positions_to_ask(side, sizes)
     spec current = (old self).caught_up(side, reply.journal)
     spec outlook = outlook_after(current, asked, reply.answers)
     every index, at in asked {
@@ -327,14 +357,16 @@ export fn Comparison.accept(edit self, reply: Reply) -> Progress fails Rejection
   // A pending range that wasn't in the batch goes on waiting for the same answer.
   claim if succeeds and result == :advanced and (old self).next_side() is some(side) {
     every at, piece in (old self).caught_up(side, reply.journal).pieces {
-      (old self).positions_to_ask(side).has(at) or piece.stage is :settled(_) or @pieces.has(piece)
+      (old self).positions_to_ask(side, sizes).has(at)
+        or piece.stage is :settled(_)
+        or @pieces.has(piece)
     }
   }
 
   // **It ends.** Each true reply brings the end nearer, whatever wrong counts or journals came
   // before.
   claim terminates
-  claim if succeeds and (old self).next_batch() is some(asked) and reply.journal is none {
+  claim if succeeds and answered is some(asked) and reply.journal is none {
     every catalogs: Catalogs {
       if ending.is_reply(reply, asked, catalogs.of(asked.side)) {
         0 <= replies_left(self, catalogs) < replies_left(old self, catalogs)
@@ -343,14 +375,13 @@ export fn Comparison.accept(edit self, reply: Reply) -> Progress fails Rejection
   }
 
   // A true reply is never refused, whatever came before it.
-  claim if (old self).next_batch() is some(asked) {
+  claim if answered is some(asked) {
     every contents: Contents {
       if ending.is_reply(reply, asked, contents) { succeeds }
     }
   }
 
-  batch = @next_batch() else fail :stale
-  if reply.batch_id != batch.id { fail :stale }
+  batch = @awaited(reply.batch_id) else fail :stale
   if not reply.has_fitting_journal(batch) { fail :bad_journal }
 
   if @must_restart(batch, reply) {
@@ -363,7 +394,7 @@ export fn Comparison.accept(edit self, reply: Reply) -> Progress fails Rejection
 
   // The answers are from the new version, so the journal goes first. It may change what the next
   // batch would be, so the positions are found before it does.
-  positions = @positions_to_ask(batch.side)
+  positions = @positions_to_ask(batch.side, @sizes_for(batch.id))
   if reply.journal is some(journal) { @follow(batch.side, journal) }
 
   @take_answers(positions, batch, reply)
@@ -427,6 +458,7 @@ fn Comparison.take_answers(edit self, positions: [Size], batch: Batch, reply: Re
 
   // After a wrong count the same batch may be asked again, and this reply has to be stale by then.
   @nonce = batch.id
+  @replaced.clear()
 
   // This step keeps the proof of the cheaper way quick.
   prove every index, each in replacements {
@@ -522,6 +554,7 @@ fn Comparison.follow(edit self, side: Side, journal: Journal) {
 
   for edit piece in @pieces { following.follow(edit piece, side, journal) }
   @versions.set(side, journal.to_version)
+  if side == :shore { @replaced.clear() }
 }
 
 // Returns the comparison as a reply's answers find it. Only claims use this.

@@ -1304,3 +1304,113 @@ test "setting the size that's in force changes nothing, at any stage" {
     expect comparison.accept(ends.reply_to(batch)) == :advanced
   }
 }
+
+test "a reply that's on its way does just what it would have, however often the size changes" (
+  runs: List<Run>,
+  turns: List<(List<NewSize>, u8, List<Burst>?)>,
+  setup: Setup,
+) {
+  var live = Live.of(catalogs_with(runs)), comparison = setup.comparison()
+  for (sizes, pick, bursts) in turns + turns {
+    if comparison.next_batch() is none { break }
+
+    var history: List<Comparison> = [comparison]
+    for size in sizes {
+      comparison.set_batch_bytes(size.bytes())
+      history.push(comparison)
+    }
+
+    // The batch was sent at every size. One reply comes first, and it may have a journal.
+    ends = live.ends()
+    replies = history.map(each => ends.reply_to(each.batch()))
+    var unchanged = copy history[Int(pick) % history.size]
+    first = match bursts {
+      none => ends.reply_to(unchanged.batch())
+      some(writes) => live.reply_after(unchanged.batch(), edits_for(writes))
+    }
+
+    // A ship's answers lead to choices between listing and splitting, which go by the new size.
+    if unchanged.batch().side == :ship { unchanged.sizes = comparison.sizes }
+    expect unchanged.accept(first) == :advanced
+    expected = Comparison { ..unchanged, sizes: comparison.sizes }
+    comparison = Comparison.resume(comparison.save())
+    expect comparison.accept(first) == :advanced
+    for late in replies { expect comparison.accept(late) fails :stale }
+    expect comparison == expected
+  }
+
+  expect comparison.finish(live.ends()) == live.report()
+}
+
+// Returns a comparison whose size was cut once the shore's second batch was sent, and that batch.
+fn shrunk_in_flight() -> (Live, Comparison, Batch) {
+  live = Live { ship: model.numbered(1000), shore: model.numbered(1250) }
+  var comparison = Comparison(satellite, usual, 1)
+  while comparison.batch().side == :ship or comparison.batch().version is none {
+    _ = comparison.advance(live.ends(), 1)
+  }
+
+  sent = comparison.batch()
+  comparison.set_batch_bytes(300)
+  expect comparison.batch().requests != sent.requests
+  (live, comparison, sent)
+}
+
+test "a reply of the old size is checked against its own batch, and can be given again" {
+  var (live, comparison, sent) = shrunk_in_flight()
+  before = comparison.save()
+  large = live.ends().reply_to(sent)
+  for answer in spoiled(sent.requests[0], large.answers[0]) {
+    expect comparison.accept(Reply { ..large, answers: [answer] }) fails :bad_answer(0)
+  }
+
+  expect comparison.accept(Reply { ..large, batch_id: comparison.batch().id }) fails :bad_answer(0)
+  expect comparison.save() == before
+  expect comparison.accept(large) == :advanced
+  expect comparison.finish(live.ends()) == live.report()
+}
+
+test "a full page of the old size isn't taken for the last, though the new size has room for more" {
+  live = Live { ship: Catalog {}, shore: model.numbered(150) }
+  var comparison = Comparison(satellite, usual, 1)
+  expect comparison.advance(live.ends(), 1)
+  page = live.ends().reply_to(comparison.batch())
+  comparison.set_batch_bytes(30_000)
+  expect comparison.accept(page) == :advanced
+  expect comparison.finish(live.ends()) == live.report()
+}
+
+test "a reply of the old size is taken after a ship's journal, and is stale after a shore's" {
+  var (live, comparison, sent) = shrunk_in_flight()
+  reply = live.ends().reply_to(sent)
+  side = each(Side.all)
+  journal = live.write(side, [Edit { key: model.key_of(2000), value: 1 }])
+  expect comparison.accept_journal(side, journal) == :advanced
+  expect comparison.rejection_of(reply) == if side == :ship { none } else { some(:stale) }
+  expect comparison.replaced.is_empty()
+  expect comparison.finish(live.ends()) == live.report()
+}
+
+test "a reply of the old size from another version restarts the comparison, at the new size" {
+  var (live, comparison, sent) = shrunk_in_flight()
+  reply = Reply { ..live.ends().reply_to(sent), version: 2 }
+  expect comparison.accept(reply) == :restarted
+  expect comparison == Comparison(satellite, Sizes { ..usual, batch_bytes: 300 }, sent.id)
+  expect comparison.accept(reply) fails :stale
+}
+
+// The release before the size could change saved this, as it asked the shore for a page of three.
+const in_flight_before_resizing: [u8] = embed "golden/small_pair_in_flight"
+
+test "a checkpoint from before the size could change takes a new one, and its reply in flight" {
+  var live = Live { ship: model.numbered(16), shore: model.numbered(16) }
+  for number in [1, 9] { live.shore.values[model.key_of(number)] = 1 }
+  var comparison = Comparison.resume(in_flight_before_resizing)
+  sent = comparison.batch()
+  expect sent.id == 12241524380449441420
+
+  comparison.set_batch_bytes(each(u32(1), 3000))
+  expect comparison.batch().requests != sent.requests
+  expect comparison.accept(live.ends().reply_to(sent)) == :advanced
+  expect comparison.finish(live.ends()) == live.report()
+}
