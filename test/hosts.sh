@@ -38,5 +38,8 @@ readme_block 'Catalogs that are being written' text | cmp - "$work/printed"
 build test_journals hosts/c/test_journals.c
 "$work/test_journals"
 
+build test_batch_size hosts/c/test_batch_size.c
+"$work/test_batch_size"
+
 build test_large hosts/c/test_large.c
 "$work/test_large" 1000000
