@@ -139,6 +139,28 @@ export fn Comparison.set_link(edit self, link: Link) {
 // one again. A reply to the old one is still taken, unless the shore is heard from first. A batch
 // for the ship stays as it was.
 export fn Comparison.set_batch_bytes(edit self, batch_bytes: ByteCount) {
+  // **The size in force,** which `next_batch` keeps to.
+  claim @sizes == Sizes { ..old @sizes, batch_bytes }
+  claim if batch_bytes == (old @sizes).batch_bytes { identical(self, old self) }
+
+  // **A change of size loses nothing.**
+  claim identical(self, Comparison { ..old self, sizes: @sizes, replaced: @replaced })
+  claim @ranges() == (old self).ranges() and @report() == (old self).report()
+  claim if (old self).next_side() != :shore { @next_batch() == (old self).next_batch() }
+
+  // **Late replies.** No reply becomes stale, and only the new batch's stops being so.
+  claim every id: u64 {
+    (@awaited(id) is not none) == ((old self).awaited(id) is not none or @next_batch()?.id == id)
+  }
+
+  // **The right answer,** and **it ends** no later for this.
+  claim every world: World { is_sound(self, world) == is_sound(old self, world) }
+  claim every catalogs: Catalogs {
+    replies_left(self, catalogs) == replies_left(old self, catalogs)
+  }
+
+  claim terminates
+
   if batch_bytes == @sizes.batch_bytes { return }
 
   if @next_batch() is some(batch) and batch.side == :shore {
@@ -202,6 +224,16 @@ fn Comparison.batch_within(self, sizes: Sizes) -> Batch? {
 
 // Returns the batch with this id, if it's the current one or a change of size has replaced it.
 fn Comparison.awaited(self, id: u64) -> Batch? {
+  claim if @next_batch() is some(current) and current.id == id { result == current }
+
+  // **Late replies.** No other id will do, nor one from another nonce or version.
+  claim if result is some(batch) {
+    (@next_batch()?.id == id or @replaced.has(id))
+      and batch.id == id
+      and id == xxh.xxh64(batch.description(@nonce))
+      and batch.version == @versions.of(batch.side)
+  }
+
   batch = try @batch_within(@sizes_for(id))
   if batch.id == id { batch } else { none }
 }
@@ -240,6 +272,11 @@ fn Comparison.positions_to_ask(self, side: Side, sizes: Sizes) -> List<Size> {
 
   claim result.is_empty() == @pieces.all(piece => piece.waits_for() != side)
 
+  // The ship is asked everything at once, whatever the size.
+  claim if side == :ship {
+    result == range_list(0, @pieces.size).filter(at => @pieces[at].waits_for() == :ship)
+  }
+
   var positions = List<Size>(), room = Int(sizes.batch_bytes)
   for at, piece in @pieces {
     invariant every each in positions { each < at }
@@ -247,6 +284,11 @@ fn Comparison.positions_to_ask(self, side: Side, sizes: Sizes) -> List<Size> {
 
     invariant every i in 0..at {
       @pieces[i].waits_for() != side or positions.has(i) or @pieces[i].link_bytes(sizes) > room
+    }
+
+    invariant if side == :ship {
+      room == sizes.batch_bytes
+        and positions == range_list(0, at).filter(i => @pieces[i].waits_for() == :ship)
     }
 
     cost = piece.link_bytes(sizes)
@@ -269,6 +311,9 @@ export fn Comparison.accept(edit self, reply: Reply) -> Progress fails Rejection
   // **An outage loses only the batch in flight.**
   claim if fails { identical(self, old self) }
   claim (fails Rejection.stale) == (answered is none)
+
+  // **Late replies.** Once one is taken, no batch of an earlier size is awaited.
+  claim if succeeds { @replaced.is_empty() }
 
   // A journal is refused just if it's malformed, or doesn't lead from the batch to the reply.
   claim if answered is some(asked) {
@@ -415,7 +460,7 @@ fn Comparison.take_answers(edit self, positions: [Size], batch: Batch, reply: Re
     every i in 0..j { positions[i] < positions[j] }
   }
 
-  claim (@link, @sizes, @nonce) == (old @link, old @sizes, batch.id)
+  claim (@link, @sizes, @nonce) == (old @link, old @sizes, batch.id) and @replaced.is_empty()
   claim has_moved(@versions, old @versions, batch.side, reply.version)
   claim every world: World {
     if pieces.are_true(old @pieces, world)
@@ -711,6 +756,7 @@ export fn Comparison.save(self) -> List<u8> {
   // **An outage loses only the batch in flight.**
   claim identical(Comparison.resume(result), self)
 
+  proof maps_go_by_entries()
   var checkpoint = bytes.encode(self)
   checkpoint.put_be32(crc.crc32(0, checkpoint))
   checkpoint
