@@ -168,6 +168,13 @@ export fn Comparison.set_batch_bytes(edit self, batch_bytes: ByteCount) {
   }
 
   @sizes.batch_bytes = batch_bytes
+
+  // This step keeps the proof about the ship's batch quick.
+  prove if @next_batch() is some(now)
+      and (old self).next_batch() is some(was)
+      and was.side == :ship {
+    identical(now.requests, was.requests)
+  }
 }
 
 // Returns the requests to answer next, or none if the comparison is finished. It's the same batch
@@ -217,6 +224,17 @@ export fn Comparison.next_batch(self) -> Batch? {
 }
 
 fn Comparison.batch_within(self, sizes: Sizes) -> Batch? {
+  claim (result is none) == (@next_side() is none)
+  claim if result is some(batch) {
+    spec asked = @positions_to_ask(batch.side, sizes)
+    @next_side() == batch.side
+      and batch.version == @versions.of(batch.side)
+      and batch.id == xxh.xxh64(batch.description(@nonce))
+      and batch.requests.size == asked.size
+      and not asked.is_empty()
+      and every index, at in asked { batch.requests[index] == @pieces[at].request(sizes) }
+  }
+
   side = try @next_side()
   requests = @positions_to_ask(side, sizes).map(at => @pieces[at].request(sizes))
   Batch.new(@nonce, side, @versions.of(side), requests)
