@@ -1414,3 +1414,21 @@ test "a checkpoint from before the size could change takes a new one, and its re
   expect comparison.accept(live.ends().reply_to(sent)) == :advanced
   expect comparison.finish(live.ends()) == live.report()
 }
+
+test "it ends while the size keeps changing, if the shore keeps to the smaller size's limit" {
+  var live = Live { ship: model.numbered(40), shore: model.numbered(41) }
+  page_sizes = [each(u32(3), 10), 100]
+  link = Link { round_trip_ms: each(u32(0), 700), bytes_per_second: 100 }
+  aim = each(Aim.all)
+  turns_at_each_size = each(1, 2, 5)
+  var comparison = Comparison(link, usual, 1)
+  for turn in 0..1000 {
+    batch = comparison.next_batch() else break
+    count = if batch.side == :ship { 12 } else { Int(page_sizes[0]) - 2 }
+    reply = live.reply_after(batch, additions(aim, batch, turn, count))
+    comparison.set_batch_bytes(usual.entry_bytes * page_sizes[turn / turns_at_each_size % 2])
+    expect comparison.accept(reply) == :advanced
+  }
+
+  expect comparison.report() == live.report()
+}
