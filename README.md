@@ -58,7 +58,7 @@ out/reconcile.h documents each function, and hosts/c/store.c shows how to answer
 - **A listing** comes with a count, which is how many entries the range has. For a page that has reached its limit, count only as far as its last key. Get the count from the store, and never from the list's size. Don't cut a listing short to fit a message, since it will be refused. Give a smaller `batch_bytes` instead.
 - **The nonce** is a number that no earlier comparison has had, such as a random one. If you use one again, a late reply to the earlier comparison can be taken for a new one, and hide a change.
 - **Versions.** Each reply says which version of the catalog it's from. If that changes, the comparison starts again, unless you give it a [journal](#catalogs-that-are-being-written). A reply that has none needs `journal.is_some` to be false. The report names the two versions that it compares.
-- **Outages.** `next_batch` gives the same batch until it's answered or a journal replaces it, so send it again. To outlive the process, keep what `reconcile_Comparison_save` returns, and pass it to `_resume`. Write it to a new file and rename that, so that a failed save leaves the last one. `_set_link` takes a new measurement of the link, and `_ranges` shows what's settled and pending.
+- **Outages.** `next_batch` gives the same batch until it's answered, or a journal or a change of size replaces it, so send it again. To outlive the process, keep what `reconcile_Comparison_save` returns, and pass it to `_resume`. Write it to a new file and rename that, so that a failed save leaves the last one. `_set_link` takes a new measurement of the link, `_set_batch_bytes` takes a [new batch size](#changing-links), and `_ranges` shows what's settled and pending.
 - **A refused reply** that isn't stale means a bug in the daemon, or damage on the link. The fault is in that reply, so have the same batch answered again.
 - **The process aborts** if it runs out of memory, or if you pass a value that C's types allow but the header doesn't, such as a size of 0 or an unknown `kind`. Call through `reconcile_TRY` to survive that.
 
@@ -73,6 +73,19 @@ With a million keys, on a link of 700 ms and 32 KB/s, where listing everything t
 | Every key | 158 | 41 MB | 1,402 s |
 
 Each call takes time in proportion to the pending ranges, which shows when batches are small and much differs. With a tenth of those keys missing, the whole comparison takes about 1 s of CPU time in batches of 256 KB, and 35 s in batches of 1,400 bytes.
+
+## Changing links
+When the ship falls back to a slow link, or gets its dish back, the comparison goes on from where it was:
+
+1. Give the new delay and speed to `reconcile_Comparison_set_link`.
+2. Give the new batch size to `reconcile_Comparison_set_batch_bytes`. It can be any size from 1 up, at any time. The sizes of a fingerprint and of an entry stay fixed.
+3. Save a checkpoint if you keep them, since an earlier one has the old size.
+4. Drop the batch that you hold, and call `next_batch` again. A batch for the shore is now of the new size, whether that's smaller or larger. A batch for the ship is the same.
+5. If a reply to the old batch may still come, pass it to `accept` as usual when it does. It's taken however many times the size has changed, even after a `resume`. Otherwise send the new batch.
+
+If you send both batches, the first reply to be taken makes the other stale, and its bytes are wasted. So wait for a reply that you still expect. A shore's journal by itself makes both stale.
+
+Later choices between listing and splitting go by the new size. Set it back when the dish returns: with 200,000 keys and 200 differences, batches of 1,960 bytes take 129 round trips, and batches of 262,144 take 6. Setting the size that's in force changes nothing.
 
 ## Catalogs that are being written
 A journal says what one side wrote between two versions, so that the comparison can go on. In this daemon, the shore sells an item before each of its replies. The ship then makes its repairs, and checks them without using the link.
@@ -154,7 +167,7 @@ out/live
 - **By itself,** it can come at any time, and is stale unless it starts from the version that the comparison holds for its side. A ship's journal leaves a batch for the shore as it was. Any other batch may be replaced, and its reply is then stale, so call `next_batch` again and don't wait for another reply.
 - **It's refused** as `bad_journal` if its count doesn't fit, its keys are out of order or repeated, its versions are the same, or it doesn't run from its reply's batch to that reply.
 - **A settled key stays settled,** even if it's written, and a finished comparison stays finished. The report is then of the new version.
-- **The limit.** A page holds `batch_bytes / entry_bytes` entries, which is 9,039 with the sizes above. The comparison ends if, between one of the shore's replies being taken and the next, the shore adds at most two fewer keys than that. The nearer it comes, the longer that takes, so keep well under it. There's no limit on changes or deletions, or on the keys that the ship adds.
+- **The limit.** A page holds `batch_bytes / entry_bytes` entries, which is 9,039 with the sizes above. That goes by the size in force, so it's only 67 on a link of 1,960 bytes. The comparison ends if, between one of the shore's replies being taken and the next, the shore adds at most two fewer keys than that. The nearer it comes, the longer that takes, so keep well under it. There's no limit on changes or deletions, or on the keys that the ship adds.
 - **A checkpoint from before journals** lacks the fingerprints of the differences that it had found. If a journal writes one of those keys, and the other side has it, the comparison starts again, and the call returns `restarted`.
 
 With 200,000 keys, 200 differences take 6 round trips. They take 7 if both sides write 16 keys before every reply. A journal takes time in proportion to its keys, the pending ranges, and the differences in each settled range that it touches, which is about 0.1 s for a million. A checkpoint holds a fingerprint or two for each difference.
@@ -166,7 +179,7 @@ These are caught, with or without journals:
 - **A short listing whose count was lowered to match, if that side has counted the range before.** The library can't tell this from an earlier wrong count, so it asks again in the same way. There's no limit on that, so a daemon that contradicts itself every time keeps the comparison going, until it chooses to give up.
 
 These aren't caught, and can make the report wrong:
-- **A false answer that agrees with all that's been said about its range.** So a short listing whose count was lowered to match gets through if there's no earlier count. The shore has given none when the ship's catalog is too small to split, and the ship has given none for the parts of a range that the shore lists in several pages, as it does if it adds more keys than a page had room for. It also gets through if it's a page that skips entries and still reaches its limit.
+- **A false answer that agrees with all that's been said about its range.** So a short listing whose count was lowered to match gets through if there's no earlier count. The shore has given none when the ship's catalog is too small to split, and the ship has given none for the parts of a range that the shore lists in several pages, as it does if it adds more keys than a page had room for, or the batch size shrinks. It also gets through if it's a page that skips entries and still reaches its limit.
 - **An altered key or fingerprint.** Protect your messages with a checksum.
 - **A false fingerprint in a journal, or a write that's left out of both a journal and its count.** The report can then stay wrong until you start a new comparison.
 - **A short listing that an earlier release had already taken.** Its checkpoint resumes with all that it holds, so if you suspect one, start a new comparison.
@@ -177,11 +190,12 @@ These aren't caught, and can make the report wrong:
 - **Settled and pending.** A key is shown as settled just when the two sides' fingerprints of its range have matched, with their counts, or both have listed it and neither listing was dropped. It stays so until a restart, whatever journals are followed, and nothing more is asked about it.
 - **The right answer.** A report names just the keys that a full comparison of its two versions would, each once and in order. That's provided that no fingerprints collide, and that a reply from one of those versions truly answers the batch whose id it quotes, apart from two kinds of damage: any count may be wrong, and any listing may lose entries if it keeps its true count. It holds through any number of true journals, if each range's fingerprint moves by the sum of its writes. Replies that have no journal and are from other versions than those that led there can't affect it, whatever they hold.
 - **Whole listings.** A reply is never used if one of its listings has lost entries and kept its count.
-- **One version.** When the current batch is answered from another version than it names, with no journal, the comparison becomes just like a new one. A journal only does that if it writes a key that differed, and the other side's fingerprint wasn't kept.
+- **One version.** When the current batch, or one that a change of size replaced, is answered from another version than it names, with no journal, the comparison becomes just like a new one. A journal only does that if it writes a key that differed, and the other side's fingerprint wasn't kept.
 - **Journals.** One is refused in just the cases that are listed above, and then nothing changes. One that's followed by itself leaves each range settled or pending as it was, so a finished comparison stays finished.
 - **The cheaper way.** When a range's fingerprints differ, its next request lists it, unless a split is estimated to cost less, and then it's for the cheapest split. But it's always listed if the ship's journals have added over a quarter of its keys since it was cut, or splitting might never catch up. Keeping that tally is only tested. The estimate is given both sides' counts, the link, the sizes, and how many of that batch's ranges differed. The first choice is made before the shore is heard, so it takes the ship's count for both. Not every width is weighed, but each that the ship's keys allow is within an eighth of one that is.
-- **Late replies.** A reply is refused as stale exactly when it doesn't quote the current batch's id. Batches with different nonces, sides, versions or requests only share an id if a 64-bit hash collides. Each reply that's taken makes its id the new nonce, and that this keeps earlier replies stale is only tested.
-- **Outages.** A refused reply changes nothing, a new measurement of the link leaves the batch as it was, and a checkpoint resumes as exactly what was saved. By the sizes that you gave, a batch for the shore is within `batch_bytes`, unless it's just one fingerprint or a page of two entries.
+- **Late replies.** A reply is refused as stale unless it quotes the id of the current batch, or of one that a change of size has replaced since the last reply was taken. One that quotes the current batch's is never stale. Batches with different nonces, sides, versions or requests only share an id if a 64-bit hash collides. Each reply that's taken makes its id the new nonce, and that this keeps earlier replies stale is only tested.
+- **Outages.** A refused reply changes nothing, a new measurement of the link leaves the batch as it was, and a checkpoint resumes as exactly what was saved. By the sizes that you last gave, a batch for the shore is within `batch_bytes`, unless it's just one fingerprint or a page of two entries.
+- **Changing the size.** The new size is in force at once. The ranges, a batch for the ship and a finished report stay as they were, and no reply becomes stale. The right answer and the end hold through any changes, and for replies of an earlier size. Setting the size that's in force changes nothing.
 - **It ends.** While the catalogs hold still, no true reply is refused, and each that has no journal brings the end nearer. There's a report just when there's no batch left. That holds whatever came before, including wrong counts, journals and changes of version. With true replies, a new comparison takes at most 7 replies for each key on the ship, 2 for each ashore, and 3 more. That only shows that it ends, and the table above has the real numbers.
 - No index, sum or conversion in the library's own code can fail.
 
@@ -192,8 +206,8 @@ Most of these are claims about one call. proofs/whole_run.stet puts them togethe
 - That other answers of the wrong form and damaged checkpoints are noticed, that earlier releases' checkpoints resume, and that pages are as large as a batch allows.
 - That an earlier count catches a short listing whose own count was lowered to match.
 - That a comparison ends while the catalogs are being written, up to the limit.
-- That a write isn't taken for a wrong count, that a ship's journal leaves a batch for the shore as it was, that a journal by itself makes its own side's reply in flight stale, and that only an earlier release's checkpoint lacks a fingerprint.
+- That a write isn't taken for a wrong count, that a ship's journal leaves a batch for the shore as it was, even one that a change of size replaced, that a journal by itself makes its own side's reply in flight stale, and that only an earlier release's checkpoint lacks a fingerprint.
 - Which keys a range has, which the proofs take as given.
 - The fingerprint functions, the C caller, and the two examples in C, which tests run just as they're printed.
 
-One assumption is checked at run time, by a panic: that a SHA-256 digest has 32 bytes. The proofs also take it that memory doesn't run out.
+One assumption is checked at run time, by a panic: that a SHA-256 digest has 32 bytes. The proofs also take it that memory doesn't run out, and the one about checkpoints that two maps are the same if they have the same entries in the same order.

@@ -28,9 +28,10 @@ import ./truth { Snapshot, World }
 // follow. The reply or the journal is then dropped, with all earlier answers.
 pub type Progress = advanced | restarted
 
-// Why a reply or a journal wasn't used. A reply is `stale` if it isn't for the current batch, and a
-// journal if it isn't from the version that's held. That's normal for a late or repeated one. The
-// others mean that the daemon has a bug, or the message was damaged.
+// Why a reply or a journal wasn't used. A reply is `stale` if it isn't for the current batch or one
+// that a change of size has replaced, and a journal if it isn't from the version that's held.
+// That's normal for a late or repeated one. The others mean that the daemon has a bug, or the
+// message was damaged.
 pub type Rejection = stale | wrong_answer_count | bad_answer(Size) | bad_journal
 
 pub data RangeStatus { range: KeyRange, is_settled: Bool }
