@@ -13,7 +13,7 @@ None.
 7. **Whole listings.** A listing that has lost entries never gets into a report. The limit is that an answer can't be known to be false when all that's been said about its range agrees with it.
 8. **A refused reply or journal changes nothing.** A reply and its journal are taken together or refused together.
 9. **The size in force.** Every batch for the shore that's given out keeps to the latest batch size, unless it's the least that can be asked.
-10. **A change of size loses nothing.** It causes no restart, and leaves the ranges, a batch for the ship and a finished report as they were. A reply that was on its way is still taken, however many times the size has changed.
+10. **A change of size loses nothing.** It causes no restart, and leaves the ranges, a batch for the ship and a finished report as they were. A reply that was on its way is still taken, however many times the size has changed, unless something else has made it late.
 
 ## Other rules
 - A key is any string of bytes, in the order of `memcmp`, with a prefix before what it starts. A numeric id goes in big-endian.
