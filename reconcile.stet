@@ -253,6 +253,15 @@ fn Comparison.awaited(self, id: u64) -> Batch? {
       and batch.version == @versions.of(batch.side)
   }
 
+  // It has just the requests of the pieces whose answers `accept` will take.
+  claim if result is some(batch) {
+    spec sizes = @sizes_for(id)
+    spec asked = @positions_to_ask(batch.side, sizes)
+    @next_side() == batch.side
+      and batch.requests.size == asked.size
+      and every index, at in asked { batch.requests[index] == @pieces[at].request(sizes) }
+  }
+
   batch = try @batch_within(@sizes_for(id))
   if batch.id == id { batch } else { none }
 }
@@ -460,6 +469,9 @@ export fn Comparison.accept(edit self, reply: Reply) -> Progress fails Rejection
   // batch would be, so the positions are found before it does.
   positions = @positions_to_ask(batch.side, @sizes_for(batch.id))
   if reply.journal is some(journal) { @follow(batch.side, journal) }
+
+  // This step keeps the proofs about the batch's pieces quick.
+  prove identical(@pieces, (old self).caught_up(batch.side, reply.journal).pieces)
 
   @take_answers(positions, batch, reply)
   :advanced
