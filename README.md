@@ -187,25 +187,34 @@ These aren't caught, and can make the report wrong:
 
 ## What's proved
 - **Coverage.** Every possible key is in exactly one range, settled or pending.
-- **Settled and pending.** A key is shown as settled just when the two sides' fingerprints of its range have matched, with their counts, or both have listed it and neither listing was dropped. It stays so until a restart, whatever journals are followed, and nothing more is asked about it.
-- **The right answer.** A report names just the keys that a full comparison of its two versions would, each once and in order. That's provided that no fingerprints collide, and that a reply from one of those versions truly answers the batch whose id it quotes, apart from two kinds of damage: any count may be wrong, and any listing may lose entries if it keeps its true count. It holds through any number of true journals, if each range's fingerprint moves by the sum of its writes. Replies that have no journal and are from other versions than those that led there can't affect it, whatever they hold.
+- **Settled and pending.** A key is shown as settled just when the two sides have given the same fingerprint and count for its range, or both have listed it and neither listing was dropped. It then stays settled until a restart, even through journals, and nothing more is asked about it.
+- **The right answer.** A report names just the keys that a full comparison of its two versions would, each once and in order. That's provided that:
+  - No fingerprints collide.
+  - Replies are true, apart from two kinds of damage: any count may be wrong, and any listing may lose entries if it keeps its true count. A reply with no journal may hold anything, if its version isn't one that led to the report.
+  - Journals are true, and each range's fingerprint moves by the sum of its writes.
 - **Whole listings.** A reply is never used if one of its listings has lost entries and kept its count.
-- **One version.** When the current batch, or one that a change of size replaced, is answered from another version than it names, with no journal, the comparison becomes just like a new one. A journal only does that if it writes a key that differed, and the other side's fingerprint wasn't kept.
-- **Journals.** One is refused in just the cases that are listed above, and then nothing changes. One that's followed by itself leaves each range settled or pending as it was, so a finished comparison stays finished.
-- **The cheaper way.** When a range's fingerprints differ, its next request lists it, unless a split is estimated to cost less, and then it's for the cheapest split. But it's always listed if the ship's journals have added over a quarter of its keys since it was cut, or splitting might never catch up. Keeping that tally is only tested. The estimate is given both sides' counts, the link, the sizes, and how many of that batch's ranges differed. The first choice is made before the shore is heard, so it takes the ship's count for both. Not every width is weighed, but each that the ship's keys allow is within an eighth of one that is.
-- **Late replies.** A reply is refused as stale unless it quotes the id of the current batch, or of one that a change of size has replaced since the last reply was taken. One that quotes the current batch's is never stale. Batches with different nonces, sides, versions or requests only share an id if a 64-bit hash collides. Each reply that's taken makes its id the new nonce, and that this keeps earlier replies stale is only tested.
-- **Outages.** A refused reply changes nothing, a new measurement of the link leaves the batch as it was, and a checkpoint resumes as exactly what was saved. By the sizes that you last gave, a batch for the shore is within `batch_bytes`, unless it's just one fingerprint or a page of two entries.
-- **Changing the size.** The new size is in force at once. The ranges, a batch for the ship and a finished report stay as they were, and no reply becomes stale. The right answer and the end hold through any changes, and for replies of an earlier size. Setting the size that's in force changes nothing.
-- **It ends.** While the catalogs hold still, no true reply is refused, and each that has no journal brings the end nearer. There's a report just when there's no batch left. That holds whatever came before, including wrong counts, journals and changes of version. With true replies, a new comparison takes at most 7 replies for each key on the ship, 2 for each ashore, and 3 more. That only shows that it ends, and the table above has the real numbers.
+- **One version.** A reply from another version than its batch names starts the comparison afresh, unless it's stale or has a journal. The only other cause of a restart is a journal that writes a key that differed, when the other side's fingerprint wasn't kept.
+- **Journals.** One is refused in just the cases that are [listed above](#catalogs-that-are-being-written), and then nothing changes. One that's followed by itself leaves each range settled or pending as it was, so a finished comparison stays finished.
+- **The cheaper way.** When a range's fingerprints differ, it's listed unless a split is estimated to cost less, and then it's split in the way with the lowest estimate. That the estimates are good isn't proved, and they can be far off when runs of keys have been deleted (see REVIEWS.md).
+  - An estimate goes by both sides' counts, the link, the sizes, and how many of that batch's ranges differed. The first is made before the shore is heard, so it takes the ship's count for both.
+  - Not every number of parts is weighed, but each that the ship's keys allow is within an eighth of one that is.
+  - A range is always listed if the ship has added over a quarter of its keys since it was cut, since splitting might never catch up. Counting those keys is only tested.
+- **Late replies.** A reply to the current batch is never stale. Any other is refused as stale, unless a change of size has replaced its batch since the last reply was taken. That a reply stays stale for good, once it or a later one has been taken, is only tested.
+- **Outages.** A refused reply changes nothing, a new measurement of the link leaves the batch as it was, and a checkpoint resumes as exactly what was saved.
+- **The batch size.** A batch for the shore keeps to the latest `batch_bytes`, unless it's just one fingerprint or a page of two entries. That's counting `fingerprint_bytes` for each fingerprint, `entry_bytes` for each entry that a page may hold, and nothing else. Headers, journals and the keys in a listing's request can take your real messages over it, so leave room if your link has a hard limit.
+- **Changing the size.** The ranges, a batch for the ship and a finished report stay as they were, and no reply becomes stale. The answer is still right and the comparison still ends, through any changes, and with replies of an earlier size. Setting the size that's in force changes nothing.
+- **It ends.** While the catalogs hold still, a true reply is only refused if it's stale, and each that's taken without a journal brings the end nearer. That holds whatever came before, including wrong counts, journals and changes of version. There's a report just when there's no batch left. With true replies, a new comparison takes at most 7 replies for each key on the ship, 2 for each ashore, and 3 more. That shows that it ends, and not that it's quick.
 - No index, sum or conversion in the library's own code can fail.
 
-Most of these are claims about one call. proofs/whole_run.stet puts them together for a plain daemon and catalogs that hold still, and proves that its whole comparison ends with the right answer.
+A reply is matched to its batch by the id, which is a 64-bit hash of the nonce, the side, the version and the requests. So all of this takes it that different batches' ids don't collide.
+
+Most of these are claims about one call. proofs/whole_run.stet puts them together for a plain daemon, with catalogs that hold still and one batch size, and proves that its whole comparison ends with the right answer.
 
 ## What's only tested
 - The estimates themselves, which the proofs take as given. Larger runs from C check the time on the link, and the table's round trips and bytes.
 - That other answers of the wrong form and damaged checkpoints are noticed, that earlier releases' checkpoints resume, and that pages are as large as a batch allows.
 - That an earlier count catches a short listing whose own count was lowered to match.
-- That a comparison ends while the catalogs are being written, up to the limit.
+- That a comparison ends while the catalogs are being written, up to the limit. That needs the shore's replies to be taken, and none is if a shore's journal comes by itself during every round trip.
 - That a write isn't taken for a wrong count, that a ship's journal leaves a batch for the shore as it was, even one that a change of size replaced, that a journal by itself makes its own side's reply in flight stale, and that only an earlier release's checkpoint lacks a fingerprint.
 - Which keys a range has, which the proofs take as given.
 - The fingerprint functions, the C caller, and the two examples in C, which tests run just as they're printed.
