@@ -35,7 +35,7 @@ build live -iquote hosts/c "$work/live.c"
 "$work/live" >"$work/printed"
 readme_block 'Catalogs that are being written' text | cmp - "$work/printed"
 
-build test_journals hosts/c/test_journals.c
+build test_journals hosts/c/test_journals.c hosts/c/test_run.c
 "$work/test_journals"
 
 build test_batch_size hosts/c/test_batch_size.c

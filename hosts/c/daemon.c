@@ -34,6 +34,11 @@ static long bytes_for(const reconcile_Batch *batch, const reconcile_Reply *reply
   return (long)bytes;
 }
 
+void satellite_carry(Satellite *satellite, const reconcile_Batch *batch, const reconcile_Reply *reply) {
+  satellite->round_trips++;
+  satellite->bytes += bytes_for(batch, reply);
+}
+
 bool run(reconcile_Comparison *comparison, const Store *ship, const Store *shore, Satellite *satellite) {
   for (;;) {
     reconcile_BatchOrNone next = reconcile_Comparison_next_batch(comparison);
@@ -47,10 +52,7 @@ bool run(reconcile_Comparison *comparison, const Store *ship, const Store *shore
 
     // A real daemon would send the shore's batches over its link here.
     reconcile_Reply reply = store_reply(is_for_shore ? shore : ship, &next.value);
-    if (is_for_shore) {
-      satellite->round_trips++;
-      satellite->bytes += bytes_for(&next.value, &reply);
-    }
+    if (is_for_shore) satellite_carry(satellite, &next.value, &reply);
 
     // A real link can repeat a reply, which is then rejected as stale and can be ignored.
     reconcile_ProgressOrRejection outcome = reconcile_Comparison_accept(comparison, &reply);

@@ -16,6 +16,9 @@ extern const reconcile_Sizes message_sizes;
 // Returns a random number for a new comparison.
 uint64_t new_nonce(void);
 
+// Counts one round trip, and the bytes of its batch and reply.
+void satellite_carry(Satellite *satellite, const reconcile_Batch *batch, const reconcile_Reply *reply);
+
 // Runs the comparison until it's finished, and returns true, or until the link fails.
 bool run(reconcile_Comparison *comparison, const Store *ship, const Store *shore, Satellite *satellite);
 
