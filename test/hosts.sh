@@ -35,6 +35,9 @@ build live -iquote hosts/c "$work/live.c"
 "$work/live" >"$work/printed"
 readme_block 'Catalogs that are being written' text | cmp - "$work/printed"
 
+build test_store hosts/c/test_store.c hosts/c/test_run.c
+"$work/test_store"
+
 build test_journals hosts/c/test_journals.c hosts/c/test_run.c
 "$work/test_journals"
 
