@@ -1,5 +1,4 @@
 // Tests the sample store's versions, through crashes that lose its commits.
-#include <stdio.h>
 #include <stdlib.h>
 #include <string.h>
 
@@ -34,7 +33,88 @@ static void test_a_lost_commit(bool sends_no_journals) {
   run_free(&run);
 }
 
+// A small catalog's contents are a number, with two bits for each key that pick its value.
+enum { KEYS = 3, CONTENTS = 1 << 2 * KEYS };
+
+static const char *value_in(int contents, int key) {
+  static const char *const values[] = {NULL, "in stock", "sold out", "on order"};
+  return values[contents >> 2 * key & 3];
+}
+
+static Store small_catalog(int contents) {
+  Store store = {0};
+  for (int key = 0; key < KEYS; key++) {
+    if (value_in(contents, key)) store_add(&store, item(key), value_in(contents, key));
+  }
+  store_seal(&store);
+  return store;
+}
+
+static bool is_fingerprint_in(reconcile_FingerprintOrNone given, int contents, int key) {
+  const char *name = item(key), *value = value_in(contents, key);
+  if (!value) return !given.is_some;
+  reconcile_Fingerprint wanted = reconcile_Fingerprint_of((reconcile_Bytes){(const uint8_t *)name, strlen(name)},
+                                                          (reconcile_Bytes){(const uint8_t *)value, strlen(value)});
+  return given.is_some && given.value.high == wanted.high && given.value.low == wanted.low;
+}
+
+static bool leads_between(const reconcile_Journal *journal, int before, int after) {
+  size_t at = 0;
+  for (int key = 0; key < KEYS; key++) {
+    reconcile_U8List name = key_of(item(key));
+    if (at < journal->writes.size && compare_keys(&journal->writes.data[at].key, &name) == 0) {
+      const reconcile_Write *write = &journal->writes.data[at++];
+      if (!is_fingerprint_in(write->before, before, key) || !is_fingerprint_in(write->after, after, key)) return false;
+    } else if (value_in(before, key) != value_in(after, key)) {
+      return false;
+    }
+  }
+  return at == journal->writes.size && journal->count == (int64_t)at;
+}
+
+// The catalog is so small that it often comes back to earlier contents, or commits no change.
+static void test_drawn_histories(void) {
+  const Run run = {.name = "a store is written and restored at random"};
+  uint64_t versions[CONTENTS] = {0};
+  bool is_seen[CONTENTS] = {0}, is_seen_since_load[CONTENTS] = {0};
+  int contents = 0;
+  Store store = small_catalog(contents);
+
+  srandom(1);
+  for (int turn = 0; turn < 20000; turn++) {
+    for (int other = 0; other < CONTENTS; other++) {
+      if (!is_seen[other]) continue;
+      if (other != contents) expect(&run, store.version != versions[other], "different contents have different versions");
+      else expect(&run, store.version == versions[other], "the same contents have the same version");
+
+      reconcile_JournalOrNone journal = store_journal(&store, versions[other]);
+      expect(&run, journal.is_some == (is_seen_since_load[other] && other != contents), "there's a journal from each version in the log");
+      expect(&run, !journal.is_some || leads_between(&journal.value, other, contents), "the journal is true");
+      journal_free(&journal);
+    }
+    versions[contents] = store.version;
+    is_seen[contents] = is_seen_since_load[contents] = true;
+
+    if (random() % 20 == 0) {
+      store_free(&store);
+      contents = (int)(random() % CONTENTS);
+      store = small_catalog(contents);
+      memset(is_seen_since_load, 0, sizeof is_seen_since_load);
+      continue;
+    }
+
+    for (long writes = random() % 4; writes > 0; writes--) {
+      int key = (int)(random() % KEYS);
+      contents ^= (int)(random() % 4) << 2 * key;
+      store_write(&store, item(key), value_in(contents, key));
+    }
+    store_commit(&store);
+  }
+  store_free(&store);
+}
+
 int main(void) {
+  test_drawn_histories();
   test_a_lost_commit(false);
   test_a_lost_commit(true);
 }
