@@ -14,11 +14,13 @@ None.
 8. **A refused reply or journal changes nothing.** A reply and its journal are taken together or refused together.
 9. **The size in force.** Every batch for the shore that's given out keeps to the latest batch size, unless it's the least that can be asked.
 10. **A change of size loses nothing.** It causes no restart, and leaves the ranges, a batch for the ship and a finished report as they were. A reply that was on its way is still taken, however many times the size has changed, unless something else has made it late.
+11. **The sample store's versions.** It never gives one version to two different contents, unless hashes collide.
 
 ## Other rules
 - A key is any string of bytes, in the order of `memcmp`, with a prefix before what it starts. A numeric id goes in big-endian.
 - The shore's catalog is the master. A missing key is only ashore, and an extra key is only on the ship.
 - The daemon can list every nth entry of a range of the ship's catalog. That's how the library finds keys to split at.
+- The sample store gives the same contents the same version, however it came by them. So loading them again causes no restart, and a commit that changes nothing has no journal.
 - A reply from another version restarts the comparison, unless it carries the journal from its batch's version to its own.
 - A journal by itself is stale unless it starts from the version that's held for its side. That's checked first, so one that's both stale and malformed is stale. A reply's journal is checked before its answers.
 - A reply to a batch that names no version can't carry a journal, and is refused if it does.

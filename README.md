@@ -58,6 +58,7 @@ out/reconcile.h documents each function, and hosts/c/store.c shows how to answer
 - **A listing** comes with a count, which is how many entries the range has. For a page that has reached its limit, count only as far as its last key. Get the count from the store, and never from the list's size. Don't cut a listing short to fit a message, since it will be refused. Give a smaller `batch_bytes` instead.
 - **The nonce** is a number that no earlier comparison has had, such as a random one. If you use one again, a late reply to the earlier comparison can be taken for a new one, and hide a change.
 - **Versions.** Each reply says which version of the catalog it's from. If that changes, the comparison starts again, unless you give it a [journal](#catalogs-that-are-being-written). A reply that has none needs `journal.is_some` to be false. The report names the two versions that it compares.
+- **Never give one version to two contents.** The library can't tell, and the report may then leave out a change. A store that's restored from a backup, or loses commits in a crash, can repeat a commit number. So use a hash of the contents, as hosts/c/store.c does, or hash the commit number with a random number that's drawn each time the store is opened. If you can do neither, throw away the comparison and its checkpoints after a restore or a crash on either side, and start a new one.
 - **Outages.** `next_batch` gives the same batch until it's answered, or a journal or a change of size replaces it, so send it again. To outlive the process, keep what `reconcile_Comparison_save` returns, and pass it to `_resume`. Write it to a new file and rename that, so that a failed save leaves the last one. `_set_link` takes a new measurement of the link, `_set_batch_bytes` takes a [new batch size](#changing-links), and `_ranges` shows what's settled and pending.
 - **A refused reply** that isn't stale means a bug in the daemon, or damage on the link. The fault is in that reply, so have the same batch answered again.
 - **The process aborts** if it runs out of memory, or if you pass a value that C's types allow but the header doesn't, such as a size of 0 or an unknown `kind`. Call through `reconcile_TRY` to survive that.

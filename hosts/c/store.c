@@ -41,12 +41,19 @@ void store_add(Store *store, const char *key, const char *value) {
   store->entries[store->size++] = (reconcile_Entry){.key = copy_key(key), .fingerprint = fingerprint_of(key, value)};
 }
 
+// Works out the running totals, and the version. That's a hash of the contents, because a commit number
+// would be used again after a crash had lost a commit.
 static void add_up(Store *store) {
   store->totals = resize(store->totals, store->size + 1, sizeof *store->totals);
   store->totals[0] = (reconcile_Fingerprint){0, 0};
   for (size_t i = 0; i < store->size; i++) {
     store->totals[i + 1] = reconcile_Fingerprint_plus(&store->totals[i], &store->entries[i].fingerprint);
   }
+  store->version = store->totals[store->size].low;
+}
+
+static void clear_log(Store *store) {
+  while (store->log_size) free(store->log[--store->log_size].write.key.data);
 }
 
 bool store_seal(Store *store) {
@@ -56,14 +63,14 @@ bool store_seal(Store *store) {
   }
   add_up(store);
 
-  // A database would use its commit number. Here, a hash of the contents does as well.
-  store->version = store->totals[store->size].low;
+  // What store_add has added isn't logged, so no journal can lead here.
+  clear_log(store);
   return true;
 }
 
 void store_free(Store *store) {
   for (size_t i = 0; i < store->size; i++) free(store->entries[i].key.data);
-  for (size_t i = 0; i < store->log_size; i++) free(store->log[i].write.key.data);
+  clear_log(store);
   free(store->log);
   free(store->entries);
   free(store->totals);
@@ -109,11 +116,7 @@ void store_write(Store *store, const char *key, const char *value) {
   store->log[store->log_size++] = (Record){.version = store->version, .write = write};
 }
 
-void store_commit(Store *store) {
-  add_up(store);
-  store->version++;
-  store->commits++;
-}
+void store_commit(Store *store) { add_up(store); }
 
 // Sorts pointers into the log by key, and then from oldest to newest.
 static int compare_records(const void *a, const void *b) {
@@ -122,12 +125,21 @@ static int compare_records(const void *a, const void *b) {
   return order ? order : (first > second) - (first < second);
 }
 
-reconcile_JournalOrNone store_journal(const Store *store, uint64_t since) {
-  uint64_t age = store->version - since;
-  if (age == 0 || age > store->commits) return (reconcile_JournalOrNone){.is_some = false};
+// Returns how many writes have been logged since the store was last at this version, or 0 if it never was.
+static size_t writes_since(const Store *store, uint64_t version) {
+  if (version == store->version) return 0;
 
-  size_t size = 0;
-  while (size < store->log_size && store->version - store->log[store->log_size - size - 1].version <= age) size++;
+  size_t first = store->log_size;
+  while (first > 0 && store->log[first - 1].version != version) first--;
+  if (first == 0) return 0;
+  while (first > 0 && store->log[first - 1].version == version) first--;
+  return store->log_size - first;
+}
+
+reconcile_JournalOrNone store_journal(const Store *store, uint64_t since) {
+  size_t size = writes_since(store, since);
+  if (size == 0) return (reconcile_JournalOrNone){.is_some = false};
+
   const Record **records = resize(NULL, size, sizeof *records);
   for (size_t i = 0; i < size; i++) records[i] = &store->log[store->log_size - size + i];
   qsort(records, size, sizeof *records, compare_records);

@@ -8,7 +8,7 @@
 typedef struct { uint64_t version; reconcile_Write write; } Record;
 
 typedef struct {
-  uint64_t version;
+  uint64_t version;  // A hash of the contents, as they were last sealed or committed.
   reconcile_Entry *entries;
   size_t size, capacity;
   reconcile_Fingerprint *totals;  // totals[n] is the fingerprint of the first n entries.
@@ -16,7 +16,6 @@ typedef struct {
   // The writes that made its latest few versions, oldest first.
   Record *log;
   size_t log_size, log_capacity;
-  uint64_t commits;
 } Store;
 
 // Adds an entry to a store that began as {0}.
@@ -28,7 +27,7 @@ bool store_seal(Store *store);
 // Gives a key of a sealed store a value, or deletes it if that's NULL. Commit before answering again.
 void store_write(Store *store, const char *key, const char *value);
 
-// Ends a run of writes, and moves on to the next version.
+// Ends a run of writes. If they leave the contents as they were, the version is the same too.
 void store_commit(Store *store);
 
 // Returns what has been written since that version, or none if it's the latest or isn't in the log.

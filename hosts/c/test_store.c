@@ -113,7 +113,19 @@ static void test_drawn_histories(void) {
   store_free(&store);
 }
 
+static void test_sealing_again(void) {
+  const Run run = {.name = "a store that has a log is loaded with more keys"};
+  Store store = small_catalog(0);
+  uint64_t first = store.version;
+  store_write(&store, "towel", "in stock");
+  store_commit(&store);
+  store_add(&store, "robe", "in stock");
+  expect(&run, store_seal(&store) && !store_journal(&store, first).is_some, "there's no journal that leaves them out");
+  store_free(&store);
+}
+
 int main(void) {
+  test_sealing_again();
   test_drawn_histories();
   test_a_lost_commit(false);
   test_a_lost_commit(true);
