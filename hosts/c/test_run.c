@@ -5,13 +5,19 @@
 #include <string.h>
 #include <time.h>
 
-// This is far more than any case needs, so one that never ends fails and doesn't hang.
-enum { MOST_REPLIES = 1000 };
+// These are far more than any case needs, so one that never ends fails and doesn't hang.
+enum { MOST_REPLIES = 1000, MOST_REPLIES_IF_LONG = 100000 };
 
 void expect(const Run *run, bool is_true, const char *what) {
   if (is_true) return;
   printf("FAILED: %s: %s\n", run->name, what);
   exit(1);
+}
+
+void expect_at_most(const Run *run, double amount, double most, const char *of_what) {
+  char what[200];
+  snprintf(what, sizeof what, "at most %.0f %s, and not %.0f", most, of_what, amount);
+  expect(run, amount <= most, what);
 }
 
 const char *item(long number) {
@@ -77,7 +83,7 @@ reconcile_Reply next_reply(Run *run) {
   reconcile_Side side = batch.value.side;
   Store *store = &run->stores[side];
   if (run->writer) run->writer(store, side, run->replies[side]);
-  expect(run, ++run->replies[side] < MOST_REPLIES, "it ends");
+  expect(run, ++run->replies[side] < (run->is_long ? MOST_REPLIES_IF_LONG : MOST_REPLIES), "it ends");
 
   reconcile_Reply reply = store_reply(store, &batch.value);
   if (batch.value.version.is_some && !run->sends_no_journals) reply.journal = store_journal(store, batch.value.version.value);

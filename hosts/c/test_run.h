@@ -13,6 +13,7 @@ static const reconcile_Side SHIP = reconcile_Side_ship, SHORE = reconcile_Side_s
 typedef struct { reconcile_Link link; uint32_t batch_bytes; } Route;
 
 static const Route dish = {{.round_trip_ms = 700, .bytes_per_second = 32000}, 262144};
+static const Route fallback = {{.round_trip_ms = 700, .bytes_per_second = 300}, 1960};
 
 // Makes the writes that come before a side's reply. `replies` is how many it has given so far.
 typedef void Writer(Store *store, reconcile_Side side, int replies);
@@ -25,9 +26,11 @@ typedef struct {
   int replies[2], restarts;
   Writer *writer;
   bool sends_no_journals, resumes;
+  bool is_long;  // Whether it may take thousands of replies.
 } Run;
 
 void expect(const Run *run, bool is_true, const char *what);
+void expect_at_most(const Run *run, double amount, double most, const char *of_what);
 
 // The name lasts until the next call.
 const char *item(long number);
