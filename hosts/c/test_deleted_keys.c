@@ -21,7 +21,7 @@ static bool is_lacking(const Gaps *gaps, long number) {
   return gaps->period && number % gaps->period < gaps->size;
 }
 
-typedef struct { size_t differences; double seconds; long bytes; } Outcome;
+typedef struct { size_t differences; double seconds; long bytes, matches_listed; } Outcome;
 
 static Outcome compare(const Run *test, Route route, reconcile_Side lacking, Gaps gaps) {
   Run run = {.name = test->name, .is_long = true};
@@ -33,7 +33,7 @@ static Outcome compare(const Run *test, Route route, reconcile_Side lacking, Gap
   run_to_end(&run);
   expect(&run, run.restarts == 0, "there's no restart");
 
-  Outcome outcome = {expect_full_comparison(&run), seconds_used(&run.satellite), run.satellite.bytes};
+  Outcome outcome = {expect_full_comparison(&run), seconds_used(&run.satellite), run.satellite.bytes, run.matches_listed};
   run_free(&run);
   return outcome;
 }
@@ -76,6 +76,19 @@ static void test_ten_runs_at_random(void) {
   }
 }
 
+// Whichever side lacks the runs, and wherever they fall, only the keys at their ends are worth listing.
+static void test_any_runs(void) {
+  const Run test = {.name = "any runs"};
+  const Route routes[] = {dish, fallback, stalled, {dish.link, fallback.batch_bytes}, {fallback.link, dish.batch_bytes}};
+  srandom(2);
+  for (int draw = 0; draw < 200; draw++) {
+    int count = 1 + (int)(random() % MOST_SPANS);
+    long keys = 5000 + random() % 45000, size = 1 + random() % (keys / count);
+    Outcome outcome = compare(&test, routes[draw % 5], draw % 2 ? SHIP : SHORE, drawn_runs(FIRST + keys, count, size));
+    expect_at_most(&test, outcome.matches_listed, 800 * count, "matching keys are listed");
+  }
+}
+
 // Looking for runs may add a tenth to these times, which are from before the library did.
 static void test_scattered_keys(void) {
   const Run test = {.name = "scattered keys"};
@@ -88,6 +101,7 @@ static void test_scattered_keys(void) {
 }
 
 int main(void) {
+  test_any_runs();
   test_scattered_keys();
   test_three_runs();
   test_evenly_spaced_runs();

@@ -77,6 +77,23 @@ void save_and_resume(Run *run) {
   reconcile_drop_U8List(&saved);
 }
 
+static int compare_with_entry(const void *key, const void *entry) {
+  return compare_keys(key, &((const reconcile_Entry *)entry)->key);
+}
+
+static long count_matches(const Store *ship, const reconcile_AnswerList *answers) {
+  long count = 0;
+  for (size_t i = 0; i < answers->size && ship->size; i++) {
+    if (answers->data[i].kind != reconcile_Answer_entries) continue;
+    const reconcile_EntryList *listed = &answers->data[i].entries.entries;
+    for (const reconcile_Entry *theirs = listed->data; theirs < listed->data + listed->size; theirs++) {
+      const reconcile_Entry *ours = bsearch(&theirs->key, ship->entries, ship->size, sizeof *ours, compare_with_entry);
+      count += ours && !memcmp(&ours->fingerprint, &theirs->fingerprint, sizeof ours->fingerprint);
+    }
+  }
+  return count;
+}
+
 reconcile_Reply next_reply(Run *run) {
   reconcile_BatchOrNone batch = reconcile_Comparison_next_batch(&run->comparison);
   expect(run, batch.is_some, "there's a batch");
@@ -87,7 +104,10 @@ reconcile_Reply next_reply(Run *run) {
 
   reconcile_Reply reply = store_reply(store, &batch.value);
   if (batch.value.version.is_some && !run->sends_no_journals) reply.journal = store_journal(store, batch.value.version.value);
-  if (side == SHORE) satellite_carry(&run->satellite, &batch.value, &reply);
+  if (side == SHORE) {
+    satellite_carry(&run->satellite, &batch.value, &reply);
+    run->matches_listed += count_matches(&run->stores[SHIP], &reply.answers);
+  }
   reconcile_drop_BatchOrNone(&batch);
   return reply;
 }

@@ -24,6 +24,7 @@ typedef struct {
   reconcile_Comparison comparison;
   Satellite satellite;
   int replies[2], restarts;
+  long matches_listed;  // How many entries the shore has listed that the ship already had.
   Writer *writer;
   bool sends_no_journals, resumes;
   bool is_long;  // Whether it may take thousands of replies.
