@@ -15,6 +15,7 @@ None.
 9. **The size in force.** Every batch for the shore that's given out keeps to the latest batch size, unless it's the least that can be asked.
 10. **A change of size loses nothing.** It causes no restart, and leaves the ranges, a batch for the ship and a finished report as they were. A reply that was on its way is still taken, however many times the size has changed, unless something else has made it late.
 11. **The sample store's versions.** It never gives one version to two different contents, unless hashes collide.
+12. **No needless listing.** Keys that match aren't listed by the thousand because a run was deleted beside them. README.md gives the limit.
 
 ## Other rules
 - A key is any string of bytes, in the order of `memcmp`, with a prefix before what it starts. A numeric id goes in big-endian.
@@ -28,8 +29,8 @@ None.
 - A range isn't split again if the ship has added over a quarter of its keys since it was cut. It's listed, since splitting might never catch up.
 - A daemon that keeps contradicting itself isn't stopped. Giving up is its choice.
 - Nobody hostile chooses keys or values. README.md keeps its warning, and its advice on a shared secret.
-- An undamaged comparison takes no more round trips than it did before listings had counts, and at most 5% more bytes in each row of README.md's table.
-- A comparison without journals takes the same round trips and bytes as it did before there were any. A journal doesn't count toward `batch_bytes`.
+- Looking for runs may add at most 10% to the time on the link for a row of README.md's table, or for 200,000 keys of which the shore lacks every 2nd, 5th or 20th.
+- A journal doesn't count toward `batch_bytes`.
 - A range that's asked about again starts from the shore's fingerprint, whichever side's count was wrong. The rest of that reply is used as usual.
 - Differences are only given out at the end, since a restart could still void them.
 - A reply that causes a restart is dropped along with everything else, so it needn't hold any answers.

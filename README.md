@@ -73,6 +73,8 @@ With a million keys, on a link of 700 ms and 32 KB/s, where listing everything t
 | 1% of the keys | 26 | 5.6 MB | 193 s |
 | Every key | 158 | 41 MB | 1,402 s |
 
+**Runs of keys that one side lacks** are found by their ends, and only those that the ship lacks cross the link. With ten runs of 2,000 deleted ashore, out of 200,000 keys, that's under 2 minutes at 300 bytes a second in batches of 1,960. The limit is that runs have to be about 800 keys apart. If no range in a batch matches, the library looks for runs only until the ranges have 200 to 400 keys on the side that has fewer. So runs that are closer may be taken for scattered keys, and the keys between them listed.
+
 Each call takes time in proportion to the pending ranges, which shows when batches are small and much differs. With a tenth of those keys missing, the whole comparison takes about 1 s of CPU time in batches of 256 KB, and 35 s in batches of 1,400 bytes.
 
 ## Changing links
@@ -196,7 +198,7 @@ These aren't caught, and can make the report wrong:
 - **Whole listings.** A reply is never used if one of its listings has lost entries and kept its count.
 - **One version.** A reply from another version than its batch names starts the comparison afresh, unless it's stale or has a journal. The only other cause of a restart is a journal that writes a key that differed, when the other side's fingerprint wasn't kept.
 - **Journals.** One is refused in just the cases that are [listed above](#catalogs-that-are-being-written), and then nothing changes. One that's followed by itself leaves each range settled or pending as it was, so a finished comparison stays finished.
-- **The cheaper way.** When a range's fingerprints differ, it's listed unless a split is estimated to cost less, and then it's split in the way with the lowest estimate. That the estimates are good isn't proved, and they can be far off when runs of keys have been deleted (see REVIEWS.md).
+- **The cheaper way.** When a range's fingerprints differ, it's listed unless a split is estimated to cost less, and then it's split in the way with the lowest estimate. That the estimates are good isn't proved.
   - An estimate goes by both sides' counts, the link, the sizes, and how many of that batch's ranges differed. The first is made before the shore is heard, so it takes the ship's count for both.
   - Not every number of parts is weighed, but each that the ship's keys allow is within an eighth of one that is.
   - A range is always listed if the ship has added over a quarter of its keys since it was cut, since splitting might never catch up. Counting those keys is only tested.

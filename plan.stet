@@ -11,6 +11,8 @@ pub data Counts { ship: Size, shore: Size }
 // How many ranges had their fingerprints compared in the latest round, and how many differed.
 pub data Tally { compared: Size, mismatched: Size } where mismatched <= compared
 
+fn Tally.did_all_differ(self) -> Bool { 0 < @mismatched == @compared }
+
 // What's known of the link and of the differences, which is the same for each range in a round.
 pub data Outlook { link: Link, sizes: Sizes, tally: Tally }
 
@@ -87,6 +89,9 @@ fn widths_up_to(most: Size) -> List<Width> {
   widths
 }
 
+// Cutting a range into parts of this many keys adds only a few percent to the cost of listing it.
+const keys_in_large_part = 200.0
+
 type Estimate {
   // The shore's entries that may have a match on the ship, and those that can't.
   common: F64,
@@ -94,6 +99,9 @@ type Estimate {
 
   // In how many separate places the range is expected to differ.
   spots: F64,
+
+  // The gap between the counts, if it may be keys that are scattered all through the range.
+  scattered: F64,
 
   // This range's share of a round trip.
   trip_bytes: F64,
@@ -110,7 +118,12 @@ fn Estimate.new(counts: Counts, outlook: Outlook) -> Estimate {
   Estimate {
     common: F64(common),
     surplus: F64(counts.shore - common),
-    spots: expected_spots(counts, outlook.tally),
+    spots: expected_spots(common, outlook.tally),
+    scattered: if outlook.tally.did_all_differ() {
+      F64((counts.ship - counts.shore).abs())
+    } else {
+      0.0
+    },
     trip_bytes: round_trip_bytes(outlook.link, outlook.sizes) / F64(sharers),
     fingerprint_bytes: F64(outlook.sizes.fingerprint_bytes),
     entry_bytes: F64(outlook.sizes.entry_bytes),
@@ -122,29 +135,35 @@ fn round_trip_bytes(link: Link, sizes: Sizes) -> F64 {
   min(F64(link.bytes_per_second) * F64(link.round_trip_ms) / 1000.0, F64(sizes.batch_bytes))
 }
 
-fn expected_spots(counts: Counts, tally: Tally) -> F64 {
+// A gap between the counts is left out, since it's usually a few runs of new or deleted keys.
+fn expected_spots(common: Size, tally: Tally) -> F64 {
   // Until there's evidence, the catalogs are taken to be nearly the same.
   if tally.mismatched == 0 { return 1.0 }
 
   // If no range matched, there could be anything from one spot to one for each entry, so this takes
-  // their geometric mean. A gap between the counts is then likely to be spread out too.
-  if tally.mismatched == tally.compared {
-    return max(F64(max(counts.ship, 1)).sqrt(), F64((counts.ship - counts.shore).abs()))
-  }
+  // their geometric mean.
+  if tally.did_all_differ() { return F64(max(common, 1)).sqrt() }
 
   // If spots fall at random, m to a range on average, then e^-m of the ranges have none. The rest
-  // share them all. A gap between the counts is left out, since it's usually one run of new keys.
+  // share them all.
   share = F64(tally.mismatched) / F64(tally.compared)
   -(-share).log1p() / share
 }
 
-fn Estimate.listing_cost(self) -> F64 { @cost_to_list(1.0) }
+// Until a part matches, runs look just like scattered keys. To take them for that could be to list
+// the whole catalog, so a split into large parts, which costs little if it's in vain, expects runs.
+fn Estimate.spots_if_split(self, width: Width) -> F64 {
+  if @common >= keys_in_large_part * F64(width) { @spots } else { max(@spots, @scattered) }
+}
+
+fn Estimate.listing_cost(self) -> F64 { @cost_to_list(1.0, @spots) }
 
 // Returns the cost of splitting this widely for the best number of rounds, and then listing.
 fn Estimate.splitting_cost(self, width: Width) -> F64 {
   claim terminates
   claim never panics
 
+  spots = @spots_if_split(width)
   var parts = 1.0, spent = 0.0, lowest = F64.infinity()
   spec var rounds = 0
   while parts < @common {
@@ -152,9 +171,9 @@ fn Estimate.splitting_cost(self, width: Width) -> F64 {
     decreases (1 << 60) - rounds
 
     spec rounds += 1
-    spent += @trip_bytes + @mismatched_among(parts) * F64(width) * @fingerprint_bytes
+    spent += @trip_bytes + mismatched_among(parts, spots) * F64(width) * @fingerprint_bytes
     parts *= F64(width)
-    lowest = min(lowest, spent + @cost_to_list(parts))
+    lowest = min(lowest, spent + @cost_to_list(parts, spots))
   }
 
   lowest
@@ -162,11 +181,11 @@ fn Estimate.splitting_cost(self, width: Width) -> F64 {
 
 // Returns the cost of listing the parts that mismatch, once the range is in this many. Asking for a
 // listing counts as one more entry.
-fn Estimate.cost_to_list(self, parts: F64) -> F64 {
-  @trip_bytes + (@surplus + @mismatched_among(parts) * (@common / parts + 1.0)) * @entry_bytes
+fn Estimate.cost_to_list(self, parts: F64, spots: F64) -> F64 {
+  @trip_bytes + (@surplus + mismatched_among(parts, spots) * (@common / parts + 1.0)) * @entry_bytes
 }
 
 // Returns how many of this many equal parts are expected to have a spot.
-fn Estimate.mismatched_among(self, parts: F64) -> F64 {
-  parts * (1.0 - (1.0 - 1.0 / parts).pow(@spots))
+fn mismatched_among(parts: F64, spots: F64) -> F64 {
+  parts * (1.0 - (1.0 - 1.0 / parts).pow(spots))
 }

@@ -45,7 +45,13 @@ test "a range that's almost empty on either side is listed" {
 test "a run of new keys isn't mistaken for differences all through the range" {
   counts = Counts { ship: 10_000, shore: 30_000 }
   expect choose(counts, at_delay(600)) is :split(_)
-  expect choose(counts, at_delay(600, Tally { compared: 100, mismatched: 100 })) == :list
+  expect choose(counts, at_delay(600, Tally { compared: 100, mismatched: 100 })) is :split(_)
+}
+
+test "if no range matched, runs are looked for only in parts of 200 keys or more" {
+  outlook = at_delay(600, Tally { compared: 100, mismatched: 100 })
+  expect choose(Counts { ship: 800, shore: 400 }, outlook) == :split(2)
+  expect choose(Counts { ship: 800, shore: 399 }, outlook) == :list
 }
 
 fn is_about(cost: F64, expected: F64) -> Bool { (cost - expected).abs() < 0.01 }
@@ -69,16 +75,19 @@ test "the estimates are those that were worked out by hand" {
   )
 
   // Two spots fall in the same half one time in two.
-  expect is_about(Estimate { ..estimate, spots: 2.0 }.mismatched_among(2.0), 1.5)
+  expect is_about(mismatched_among(2.0, 2.0), 1.5)
 }
 
 test "the spots that are expected go by how many ranges differed" {
   // If half of the ranges have no spot, there are ln 2 to a range, and twice that in the others.
-  expect is_about(expected_spots(both(400), Tally { compared: 10, mismatched: 5 }), 1.386)
+  expect is_about(expected_spots(400, Tally { compared: 10, mismatched: 5 }), 1.386)
 
   all = Tally { compared: 10, mismatched: 10 }
-  expect is_about(expected_spots(both(400), all), 20.0)
-  expect is_about(expected_spots(Counts { ship: 400, shore: each(350, 450) }, all), 50.0)
+  expect is_about(expected_spots(400, all), 20.0)
+
+  counts = each(Counts { ship: 400, shore: 450 }, Counts { ship: 450, shore: 400 })
+  estimate = Estimate(counts, at_delay(600, all))
+  expect is_about(estimate.spots_if_split(2), 20.0) and is_about(estimate.spots_if_split(3), 50.0)
 }
 
 test "a round trip is worth no more than a batch" {
