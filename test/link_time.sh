@@ -14,3 +14,4 @@ run() {
 }
 
 run test_deleted_keys
+run test_loaded_keys
