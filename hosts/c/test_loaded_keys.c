@@ -40,7 +40,48 @@ static void test_a_load_during_the_first_trip(long count) {
   expect_at_most(&run, seconds_used(&run.satellite), 120, "seconds");
 }
 
+static bool is_in_a_round_trip(const Run *run) { return next_side(run) == SHORE; }
+
+// There are up to three loads, each of which goes before the items, among them or after them.
+static void test_any_loads(const char *name, bool is_time_to_load(const Run *)) {
+  srandom(1);
+  for (int draw = 0; draw < 100; draw++) {
+    long items = 10000 + random() % 10000, sold_out = FIRST + (draw % 3 ? random() % items : items - 1);
+    Run run = begin(name, draw % 4 ? fallback : dish, FIRST + items, sold_out);
+    run.resumes = random() % 2;
+    give(&run, next_reply(&run));
+
+    long loads = 1 + random() % 3;
+    for (long left = loads; left > 0 && next_side(&run) != -1; give(&run, next_reply(&run))) {
+      if (!is_time_to_load(&run) || random() % 2) continue;
+
+      uint64_t before = run.stores[SHIP].version;
+      const char *const prefixes[] = {"cabin", item(random() % 2 ? sold_out : FIRST + random() % items), "photo"};
+      const char *prefix = prefixes[random() % 3];
+      load(&run, prefix, 100000 * left--, 1 + random() % 8000);
+      if (random() % 2) hand_in_journal(&run, SHIP, before);
+    }
+
+    finish(&run);
+    expect_at_most(&run, run.matches_listed, 999, "matching keys are listed");
+    expect_at_most(&run, seconds_used(&run.satellite), 30 * (loads + 1), "seconds");
+  }
+}
+
+// Each load lands right after the items, so the range that has the last of them always grows back.
+static void test_a_load_before_every_reply(void) {
+  Run run = begin("a load before every reply", fallback, END, 0);
+  run.is_long = false;
+  for (long first = 9000000; next_side(&run) != -1; give(&run, next_reply(&run))) {
+    if (next_side(&run) == SHIP) load(&run, "photo", first -= 2000, 2000);
+  }
+  finish(&run);
+  expect_at_most(&run, run.matches_listed, 999, "matching keys are listed");
+}
+
 int main(void) {
+  test_any_loads("any loads during round trips", is_in_a_round_trip);
+  test_a_load_before_every_reply();
   test_a_load_during_the_first_trip(14000);
   test_a_load_during_the_first_trip(200000);
 }
