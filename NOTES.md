@@ -9,13 +9,13 @@ None.
 3. **One version.** Answers from different versions of a catalog are never combined. Nothing that was learned earlier counts for a new version until a journal has brought it up to date.
 4. **The cheaper way.** A range is listed outright when that's estimated to be cheaper than splitting it.
 5. **An outage loses only the batch in flight.** A saved comparison goes on from where it was, and a reply that's late, repeated or of the wrong form changes nothing.
-6. **It ends.** While the catalogs hold still and true replies get through, the comparison finishes, whatever wrong counts came before. A wrong count never causes a restart. It also finishes while both sides write before every reply, if their journals keep to the limit in README.md.
+6. **It ends.** While the catalogs hold still and true replies get through, the comparison finishes, whatever wrong counts came before. A wrong count never causes a restart. It also finishes while both sides write before every reply, if the shore keeps to the limit in README.md, however many keys the ship adds.
 7. **Whole listings.** A listing that has lost entries never gets into a report. The limit is that an answer can't be known to be false when all that's been said about its range agrees with it.
 8. **A refused reply or journal changes nothing.** A reply and its journal are taken together or refused together.
 9. **The size in force.** Every batch for the shore that's given out keeps to the latest batch size, unless it's the least that can be asked.
 10. **A change of size loses nothing.** It causes no restart, and leaves the ranges, a batch for the ship and a finished report as they were. A reply that was on its way is still taken, however many times the size has changed, unless something else has made it late.
 11. **The sample store's versions.** It never gives one version to two different contents, unless hashes collide.
-12. **No needless listing.** Keys that match aren't listed by the thousand because a run was deleted beside them. README.md gives the limit.
+12. **No needless listing.** Keys that match aren't listed by the thousand because a run was deleted, or the ship loaded new keys, beside them. README.md gives the limit.
 
 ## Other rules
 - A key is any string of bytes, in the order of `memcmp`, with a prefix before what it starts. A numeric id goes in big-endian.
@@ -26,7 +26,6 @@ None.
 - A journal by itself is stale unless it starts from the version that's held for its side. That's checked first, so one that's both stale and malformed is stale. A reply's journal is checked before its answers.
 - A reply to a batch that names no version can't carry a journal, and is refused if it does.
 - A write in a pending range moves that range's counts, so it isn't taken for a wrong count. A count that a journal would take below zero was wrong, and is forgotten.
-- A range isn't split again if the ship has added over a quarter of its keys since it was cut. It's listed, since splitting might never catch up.
 - A daemon that keeps contradicting itself isn't stopped. Giving up is its choice.
 - Nobody hostile chooses keys or values. README.md keeps its warning, and its advice on a shared secret.
 - Looking for runs may add at most 10% to the time on the link for a row of README.md's table, or for 200,000 keys of which the shore lacks every 2nd, 5th or 20th.

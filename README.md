@@ -171,6 +171,7 @@ out/live
 - **It's refused** as `bad_journal` if its count doesn't fit, its keys are out of order or repeated, its versions are the same, or it doesn't run from its reply's batch to that reply.
 - **A settled key stays settled,** even if it's written, and a finished comparison stays finished. The report is then of the new version.
 - **The limit.** A page holds `batch_bytes / entry_bytes` entries, which is 9,039 with the sizes above. That goes by the size in force, so it's only 67 on a link of 1,960 bytes. The comparison ends if, between one of the shore's replies being taken and the next, the shore adds at most two fewer keys than that. The nearer it comes, the longer that takes, so keep well under it. There's no limit on changes or deletions, or on the keys that the ship adds.
+- **A load of new keys on the ship** costs a few more round trips. If it's over a quarter of a pending range's keys, the least number of parts in a split doubles, for that range and all that's cut from it. So a range that the ship keeps swamping is split ever more widely, until it's cheaper to list.
 - **A checkpoint from before journals** lacks the fingerprints of the differences that it had found. If a journal writes one of those keys, and the other side has it, the comparison starts again, and the call returns `restarted`.
 
 With 200,000 keys, 200 differences take 6 round trips. They take 7 if both sides write 16 keys before every reply. A journal takes time in proportion to its keys, the pending ranges, and the differences in each settled range that it touches, which is about 0.1 s for a million. A checkpoint holds a fingerprint or two for each difference.
@@ -200,8 +201,8 @@ These aren't caught, and can make the report wrong:
 - **Journals.** One is refused in just the cases that are [listed above](#catalogs-that-are-being-written), and then nothing changes. One that's followed by itself leaves each range settled or pending as it was, so a finished comparison stays finished.
 - **The cheaper way.** When a range's fingerprints differ, it's listed unless a split is estimated to cost less, and then it's split in the way with the lowest estimate. That the estimates are good isn't proved.
   - An estimate goes by both sides' counts, the link, the sizes, and how many of that batch's ranges differed. The first is made before the shore is heard, so it takes the ship's count for both.
-  - Not every number of parts is weighed, but each that the ship's keys allow is within an eighth of one that is.
-  - A range is always listed if the ship has added over a quarter of its keys since it was cut, since splitting might never catch up. Counting those keys is only tested.
+  - Not every number of parts is weighed, but each from the range's least to the most that the ship's keys allow is within an eighth of one that is.
+  - That least is doubled if the ship has added over a quarter of the range's keys since it was cut. Counting those keys, starting the least at two and handing it on to the parts are only tested.
 - **Late replies.** A reply to the current batch is never stale. Any other is refused as stale, unless a change of size has replaced its batch since the last reply was taken. That a reply stays stale for good, once it or a later one has been taken, is only tested.
 - **Outages.** A refused reply changes nothing, a new measurement of the link leaves the batch as it was, and a checkpoint resumes as exactly what was saved.
 - **The batch size.** A batch for the shore keeps to the latest `batch_bytes`, unless it's just one fingerprint or a page of two entries. That's counting `fingerprint_bytes` for each fingerprint, `entry_bytes` for each entry that a page may hold, and nothing else. Headers, journals and the keys in a listing's request can take your real messages over it, so leave room if your link has a hard limit.

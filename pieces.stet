@@ -32,11 +32,21 @@ pub data Piece {
   // How many keys each side's journals have added to the range since it was cut from a larger one.
   ship_added: Size = 0,
   shore_added: Size = 0,
+
+  // The narrowest split that may be planned, which the range's parts inherit. It doubles whenever
+  // the ship outgrows a split. So if the parts keep growing back, in the end it's cheaper to list.
+  least_width: Width = 2,
 }
 
 // Returns the piece at another stage, with no count from the ship.
 fn Piece.at_stage(self, take stage: Stage) -> Piece {
-  Piece { range: @range, stage, ship_added: @ship_added, shore_added: @shore_added }
+  Piece {
+    range: @range,
+    stage,
+    ship_added: @ship_added,
+    shore_added: @shore_added,
+    least_width: @least_width,
+  }
 }
 
 // Whether the pieces run from one end of the range to the other, with no gap or overlap.
@@ -214,23 +224,23 @@ pub spec fn counts_to_plan_by(piece: Piece, answer: Answer) -> Counts? {
 
 // **The cheaper way.** Whether the piece's request carries out the cheapest plan. A listing asks
 // the shore for every entry, and a split asks the ship for evenly spaced keys to cut at.
-pub spec fn asks_cheaper_way(piece: Piece, counts: Counts, outlook: Outlook) -> Bool {
+pub spec fn asks_cheaper_way(piece: Piece, counts: Counts, outlook: Outlook, least: Width) -> Bool {
   opaque
 
   side = piece.waits_for() else return false
   request = piece.request(outlook.sizes)
   :entries(selection) = request.question else return false
   request.range == piece.range and match side {
-    :shore => selection.step == 1 and plan.is_cheapest(:list, counts, outlook)
+    :shore => selection.step == 1 and plan.is_cheapest(:list, counts, outlook, least)
     :ship => piece.stage is :to_split(_) and any width: Width {
       selection.step == counts.ship.ceil_div(width)
-        and plan.is_cheapest(:split(width), counts, outlook)
+        and plan.is_cheapest(:split(width), counts, outlook, least)
     }
   }
 }
 
 // Whether one of the pieces goes on with that one's range in the cheaper way, if there's a choice.
-// A range that the ship has outgrown is listed, whatever the estimate.
+// If the ship has outgrown the range, that's with twice the least width.
 pub spec fn take_cheaper_way(
   pieces: [Piece],
   piece: Piece,
@@ -239,14 +249,11 @@ pub spec fn take_cheaper_way(
 ) -> Bool {
   counts = counts_to_plan_by(piece, answer) else return true
   is_outgrown = piece.stage is :summarized(_) and 4 * piece.ship_added > counts.ship
+  least = if is_outgrown { doubled(piece.least_width) } else { piece.least_width }
   any next in pieces {
     next.range == piece.range
       and next.stage is not :settled(_)
-      and if is_outgrown {
-        next.stage is :to_list(_)
-      } else {
-        asks_cheaper_way(next, counts, outlook)
-      }
+      and asks_cheaper_way(next, counts, outlook, least)
   }
 }
 
@@ -288,9 +295,9 @@ pub fn Piece.after(self, request: Request, answer: Answer, outlook: Outlook) -> 
   }
 
   next = match (@stage, answer) {
-    (:to_count, :count(count)) => after_count(@range, Size(count), outlook)
+    (:to_count, :count(count)) => @after_count(Size(count), outlook)
     (:to_split(_), :entries(cuts)) if cuts.entries.size < 2 => @at_stage(:to_summarize)
-    (:to_split(_), :entries(cuts)) => return after_cuts(@range, cuts.entries)
+    (:to_split(_), :entries(cuts)) => return after_cuts(@range, cuts.entries, @least_width)
     (:to_summarize, :fingerprint(shore)) => @at_stage(:summarized(shore))
     (:summarized(shore), :fingerprint(ship)) => @after_summaries(ship, shore, outlook)
     (:to_list(left), :entries(page)) => return @after_page(left, page.entries, limit)
@@ -317,10 +324,10 @@ fn Piece.is_contradicted_by(self, listing: Listing, limit: Size?) -> Bool {
 
 // One fingerprint of the whole catalog would spend a round trip to learn very little. So the first
 // trip is planned as if the shore had a catalog of the same size, which differs somewhere.
-fn after_count(range: KeyRange, count: Size, outlook: Outlook) -> Piece {
-  match plan.choose(Counts { ship: count, shore: count }, outlook) {
-    :list => Piece { range, stage: :to_list(none), ship_count: count }
-    :split(width) => Piece { range, stage: :to_split(Split { count, step: count.ceil_div(width) }) }
+fn Piece.after_count(self, count: Size, outlook: Outlook) -> Piece {
+  match plan.choose(Counts { ship: count, shore: count }, outlook, @least_width) {
+    :list => Piece { ..@at_stage(:to_list(none)), ship_count: count }
+    :split(width) => @at_stage(:to_split(Split { count, step: count.ceil_div(width) }))
   }
 }
 
@@ -332,21 +339,25 @@ fn Piece.after_summaries(self, ship: Summary, shore: Summary, outlook: Outlook) 
   // The shore's count was checked when it came, but a checkpoint could hold any number.
   shore_count = Size.of(shore.count) else return @at_stage(:to_summarize)
   counts = Counts { ship: ship.count, shore: shore_count }
-  way: Plan = if @is_outgrown(counts) { :list } else { plan.choose(counts, outlook) }
-  match way {
+  least_width = if @is_outgrown(counts) { doubled(@least_width) } else { @least_width }
+  next = match plan.choose(counts, outlook, least_width) {
     :list => Piece { ..@at_stage(:to_list(counts.shore)), ship_count: counts.ship }
     :split(width) =>
       @at_stage(:to_split(Split { count: counts.ship, step: counts.ship.ceil_div(width) }))
   }
+
+  Piece { ..next, least_width }
 }
 
-// Returns whether the ship has added over a quarter of the range's keys since it was cut. Splitting
-// might then go on for ever, as each part grows back. Short of that, the next parts are always cut
-// smaller than this one was.
+// Returns whether the ship has added over a quarter of the range's keys since it was cut. Short of
+// that, it has fewer than the range that it was cut from, so splitting is getting somewhere.
 fn Piece.is_outgrown(self, counts: Counts) -> Bool { 4 * @ship_added > counts.ship }
 
+// A width that's too large to double is already more than any range has keys.
+fn doubled(width: Width) -> Width { Width.of(2 * width) else width }
+
 // Each cut starts a part, except that the first part starts where the range does.
-fn after_cuts(range: KeyRange, cuts: [Entry]) -> List<Piece> {
+fn after_cuts(range: KeyRange, cuts: [Entry], least_width: Width) -> List<Piece> {
   proved require range.holds_in_order(cuts) and cuts.size >= 2
   claim tiles(result, range)
   claim result.size == cuts.size and every at, part in result {
@@ -369,6 +380,7 @@ fn after_cuts(range: KeyRange, cuts: [Entry]) -> List<Piece> {
       end: if at + 1 == cuts.size { range.end } else { some(cuts[at + 1].key) },
     },
     stage: :to_summarize,
+    least_width,
   })
 }
 

@@ -20,10 +20,10 @@ pub type Width = Size where it >= 2
 pub type Plan = list | split(Width)
 
 // **The cheaper way.** Whether the plan is to list unless a split is estimated to cost less, and
-// then to take the cheapest split.
-pub spec fn is_cheapest(plan: Plan, counts: Counts, outlook: Outlook) -> Bool {
+// then to take the cheapest split. None is narrower than the least width.
+pub spec fn is_cheapest(plan: Plan, counts: Counts, outlook: Outlook, least_width: Width) -> Bool {
   estimate = Estimate(counts, outlook)
-  widths = widths_up_to(counts.ship)
+  widths = widths_between(least_width, counts.ship)
   match plan {
     :list => every width in widths { not estimate.splitting_cost(width) < estimate.listing_cost() }
     :split(chosen) => widths.has(chosen)
@@ -34,12 +34,12 @@ pub spec fn is_cheapest(plan: Plan, counts: Counts, outlook: Outlook) -> Bool {
   }
 }
 
-pub fn choose(counts: Counts, outlook: Outlook) -> Plan {
-  claim is_cheapest(result, counts, outlook)
-  claim if result is :split(width) { width <= counts.ship }
+pub fn choose(counts: Counts, outlook: Outlook, least_width: Width = 2) -> Plan {
+  claim is_cheapest(result, counts, outlook, least_width)
+  claim if result is :split(width) { least_width <= width <= counts.ship }
 
   estimate = Estimate(counts, outlook)
-  splits = widths_up_to(counts.ship)
+  splits = widths_between(least_width, counts.ship)
     .map(width => PricedSplit { width, cost: estimate.splitting_cost(width) })
   prove every split in splits { identical(split.cost, estimate.splitting_cost(split.width)) }
   cheapest(estimate.listing_cost(), splits)
@@ -73,14 +73,14 @@ fn cheapest(listing_cost: F64, splits: [PricedSplit]) -> Plan {
 
 // Returns the widths that are worth weighing. Cost changes slowly with width, so each is about an
 // eighth more than the last. A range is cut at the ship's keys, which limits how many parts it has.
-fn widths_up_to(most: Size) -> List<Width> {
+fn widths_between(least: Width, most: Size) -> List<Width> {
   claim terminates
-  claim every width in result { width <= most }
-  claim every wanted in 2..=most {
+  claim every width in result { least <= width <= most }
+  claim every wanted in least..=most {
     any width in result { width <= wanted <= width + width / 8 }
   }
 
-  var widths = List<Width>(), width = 2
+  var widths = List<Width>(), width = Int(least)
   while width <= most {
     widths.push(width)
     width += width / 8 + 1

@@ -54,6 +54,11 @@ test "if no range matched, runs are looked for only in parts of 200 keys or more
   expect choose(Counts { ship: 800, shore: 399 }, outlook) == :list
 }
 
+test "a split has at least the least width, and a range is listed once that costs too much" {
+  expect choose(both(1000), at_delay(20), 256) == :split(256)
+  expect choose(Counts { ship: each(1000, 1_000_000), shore: 1000 }, at_delay(20), 1024) == :list
+}
+
 fn is_about(cost: F64, expected: F64) -> Bool { (cost - expected).abs() < 0.01 }
 
 test "the estimates are those that were worked out by hand" {
@@ -100,6 +105,6 @@ test "any input gives costs that can be compared, and a width that the ship's ke
 ) {
   estimate = Estimate(counts, outlook)
   expect estimate.listing_cost().is_finite() and estimate.listing_cost() >= 0.0
-  expect widths_up_to(counts.ship).all(width => estimate.splitting_cost(width) >= 0.0)
+  expect widths_between(2, counts.ship).all(width => estimate.splitting_cost(width) >= 0.0)
   if choose(counts, outlook) is :split(width) { expect width <= counts.ship }
 }

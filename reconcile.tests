@@ -1221,6 +1221,31 @@ test "it ends while both sides keep adding to a range that's cheaper to split th
   expect comparison.report() == live.report()
 }
 
+test "it ends even if no cut ever divides the shore's keys" {
+  var live = Live { ship: model.numbered(8), shore: model.numbered(8) }
+  link = Link { round_trip_ms: 0, bytes_per_second: 100 }
+  var comparison = Comparison(link, Sizes { ..usual, fingerprint_bytes: each(u32(10), 20) }, 1)
+
+  // Before each of its replies, or just those of one kind, the ship swamps the first range with
+  // keys that come after the shore's.
+  (adds_to_cuts, adds_to_others) = each((true, true), (true, false), (false, true))
+  for turn in 0..40 {
+    batch = comparison.next_batch() else break
+    is_adding = if comparison.pieces[0].stage is :to_split(_) {
+      adds_to_cuts
+    } else {
+      adds_to_others
+    }
+
+    count = if batch.side == :ship and is_adding { 300 } else { 0 }
+    edits =
+      List.filled_by(count, at => Edit { key: model.key_of(99_000 - 300 * turn + at), value: 0 })
+    expect comparison.accept(live.reply_after(batch, edits)) == :advanced
+  }
+
+  expect comparison.report() == live.report()
+}
+
 // A batch size. Most are small enough to matter to a Setup's comparison.
 type NewSize = small(u8) | tiny(FewBytes) | just(ByteCount)
 
