@@ -40,6 +40,21 @@ static void test_a_load_during_the_first_trip(long count) {
   expect_at_most(&run, seconds_used(&run.satellite), 120, "seconds");
 }
 
+static void test_a_load_at_each_of_the_ships_batches(long count, bool comes_by_itself) {
+  for (int taken = 0;; taken++) {
+    Run run = begin("a load while the ship has a batch", fallback, END, END - 1);
+    while (next_side(&run) == SHORE || (next_side(&run) == SHIP && run.replies[SHIP] < taken)) give(&run, next_reply(&run));
+    bool is_finished = next_side(&run) == -1;
+
+    uint64_t before = run.stores[SHIP].version;
+    load(&run, "photo", 100000, count);
+    if (comes_by_itself && taken > 0) hand_in_journal(&run, SHIP, before);
+    finish(&run);
+    expect_at_most(&run, seconds_used(&run.satellite), 120, "seconds");
+    if (is_finished) return;
+  }
+}
+
 static bool is_in_a_round_trip(const Run *run) { return next_side(run) == SHORE; }
 
 // There are up to three loads, each of which goes before the items, among them or after them.
@@ -84,4 +99,8 @@ int main(void) {
   test_a_load_before_every_reply();
   test_a_load_during_the_first_trip(14000);
   test_a_load_during_the_first_trip(200000);
+  for (int comes_by_itself = 0; comes_by_itself < 2; comes_by_itself++) {
+    test_a_load_at_each_of_the_ships_batches(20000, comes_by_itself);
+    test_a_load_at_each_of_the_ships_batches(200000, comes_by_itself);
+  }
 }
