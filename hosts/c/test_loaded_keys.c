@@ -56,6 +56,18 @@ static void test_a_load_at_each_of_the_ships_batches(long count, bool comes_by_i
 }
 
 static bool is_in_a_round_trip(const Run *run) { return next_side(run) == SHORE; }
+static bool is_any_time(const Run *run) { return (void)run, true; }
+
+static bool is_cutting(const Run *run) {
+  reconcile_BatchOrNone batch = reconcile_Comparison_next_batch(&run->comparison);
+  bool has_step = false;
+  for (size_t i = 0; i < batch.value.requests.size; i++) {
+    const reconcile_Question *question = &batch.value.requests.data[i].question;
+    has_step |= question->kind == reconcile_Question_entries && question->entries.step > 1;
+  }
+  reconcile_drop_BatchOrNone(&batch);
+  return has_step;
+}
 
 // There are up to three loads, each of which goes before the items, among them or after them.
 static void test_any_loads(const char *name, bool is_time_to_load(const Run *)) {
@@ -96,6 +108,8 @@ static void test_a_load_before_every_reply(void) {
 
 int main(void) {
   test_any_loads("any loads during round trips", is_in_a_round_trip);
+  test_any_loads("any loads just before a cut", is_cutting);
+  test_any_loads("any loads at any time", is_any_time);
   test_a_load_before_every_reply();
   test_a_load_during_the_first_trip(14000);
   test_a_load_during_the_first_trip(200000);
