@@ -26,6 +26,7 @@ None.
 - A journal by itself is stale unless it starts from the version that's held for its side. That's checked first, so one that's both stale and malformed is stale. A reply's journal is checked before its answers.
 - A reply to a batch that names no version can't carry a journal, and is refused if it does.
 - A write in a pending range moves that range's counts, so it isn't taken for a wrong count. A count that a journal would take below zero was wrong, and is forgotten.
+- Keys that the ship adds while it's being asked where to cut make the parts larger. A range is cut into fewer than twice as many parts as were planned.
 - A daemon that keeps contradicting itself isn't stopped. Giving up is its choice.
 - Nobody hostile chooses keys or values. README.md keeps its warning, and its advice on a shared secret.
 - Looking for runs may add at most 10% to the time on the link for a row of README.md's table, or for 200,000 keys of which the shore lacks every 2nd, 5th or 20th.

@@ -171,7 +171,7 @@ out/live
 - **It's refused** as `bad_journal` if its count doesn't fit, its keys are out of order or repeated, its versions are the same, or it doesn't run from its reply's batch to that reply.
 - **A settled key stays settled,** even if it's written, and a finished comparison stays finished. The report is then of the new version.
 - **The limit.** A page holds `batch_bytes / entry_bytes` entries, which is 9,039 with the sizes above. That goes by the size in force, so it's only 67 on a link of 1,960 bytes. The comparison ends if, between one of the shore's replies being taken and the next, the shore adds at most two fewer keys than that. The nearer it comes, the longer that takes, so keep well under it. There's no limit on changes or deletions, or on the keys that the ship adds.
-- **A load of new keys on the ship** costs a few more round trips. If it's over a quarter of a pending range's keys, the least number of parts in a split doubles, for that range and all that's cut from it. So a range that the ship keeps swamping is split ever more widely, until it's cheaper to list.
+- **A load of new keys on the ship** costs a few more round trips, whenever it comes, and at worst a listing of the few hundred keys on each side of it. If it's over a quarter of a pending range's keys, the least number of parts in a split doubles, for that range and all that's cut from it. So a range that the ship keeps swamping is split ever more widely, until it's cheaper to list. With 200,000 keys before every reply, each time just after the shore's last, about 700 matching keys are listed.
 - **A checkpoint from before journals** lacks the fingerprints of the differences that it had found. If a journal writes one of those keys, and the other side has it, the comparison starts again, and the call returns `restarted`.
 
 With 200,000 keys, 200 differences take 6 round trips. They take 7 if both sides write 16 keys before every reply. A journal takes time in proportion to its keys, the pending ranges, and the differences in each settled range that it touches, which is about 0.1 s for a million. A checkpoint holds a fingerprint or two for each difference.

@@ -30,6 +30,7 @@ pub data Piece {
   ship_count: Size? = none,
 
   // How many keys each side's journals have added to the range since it was cut from a larger one.
+  // The ship's are counted afresh from each choice between listing and splitting.
   ship_added: Size = 0,
   shore_added: Size = 0,
 
@@ -297,7 +298,11 @@ pub fn Piece.after(self, request: Request, answer: Answer, outlook: Outlook) -> 
   next = match (@stage, answer) {
     (:to_count, :count(count)) => @after_count(Size(count), outlook)
     (:to_split(_), :entries(cuts)) if cuts.entries.size < 2 => @at_stage(:to_summarize)
-    (:to_split(_), :entries(cuts)) => return after_cuts(@range, cuts.entries, @least_width)
+    (:to_split(split), :entries(cuts)) => {
+      kept = thinned(cuts.entries, @planned_parts(split, Size(cuts.count)))
+      is_outgrown = kept.size < cuts.entries.size
+      return after_cuts(@range, kept, @next_least_width(is_outgrown))
+    }
     (:to_summarize, :fingerprint(shore)) => @at_stage(:summarized(shore))
     (:summarized(shore), :fingerprint(ship)) => @after_summaries(ship, shore, outlook)
     (:to_list(left), :entries(page)) => return @after_page(left, page.entries, limit)
@@ -339,22 +344,44 @@ fn Piece.after_summaries(self, ship: Summary, shore: Summary, outlook: Outlook) 
   // The shore's count was checked when it came, but a checkpoint could hold any number.
   shore_count = Size.of(shore.count) else return @at_stage(:to_summarize)
   counts = Counts { ship: ship.count, shore: shore_count }
-  least_width = if @is_outgrown(counts) { doubled(@least_width) } else { @least_width }
+  least_width = @next_least_width(@is_outgrown(counts))
   next = match plan.choose(counts, outlook, least_width) {
     :list => Piece { ..@at_stage(:to_list(counts.shore)), ship_count: counts.ship }
     :split(width) =>
       @at_stage(:to_split(Split { count: counts.ship, step: counts.ship.ceil_div(width) }))
   }
 
-  Piece { ..next, least_width }
+  Piece { ..next, least_width, ship_added: 0 }
 }
 
 // Returns whether the ship has added over a quarter of the range's keys since it was cut. Short of
 // that, it has fewer than the range that it was cut from, so splitting is getting somewhere.
 fn Piece.is_outgrown(self, counts: Counts) -> Bool { 4 * @ship_added > counts.ship }
 
+fn Piece.next_least_width(self, is_outgrown: Bool) -> Width {
+  if is_outgrown { doubled(@least_width) } else { @least_width }
+}
+
 // A width that's too large to double is already more than any range has keys.
 fn doubled(width: Width) -> Width { Width.of(2 * width) else width }
+
+// Returns how many parts a range of this count would have, but for the keys that the ship has
+// added.
+fn Piece.planned_parts(self, split: Split, count: Size) -> Width {
+  max((count - @ship_added).ceil_div(split.step), 2)
+}
+
+// Returns evenly spaced cuts for about this many parts. The shore is asked about every part, so a
+// load of new keys mustn't multiply them.
+fn thinned(cuts: [Entry], parts: Width) -> List<Entry> {
+  claim min(parts, cuts.size) <= result.size < 2 * parts
+  claim if cuts.size < 2 * parts { result == cuts }
+  claim every cut in result { cuts.has(cut) }
+  claim if catalog.is_in_order(cuts) { catalog.is_in_order(result) }
+
+  stride = max(cuts.size / parts, 1)
+  List.filled_by(cuts.size.ceil_div(stride), at => cuts[at * stride])
+}
 
 // Each cut starts a part, except that the first part starts where the range does.
 fn after_cuts(range: KeyRange, cuts: [Entry], least_width: Width) -> List<Piece> {

@@ -22,7 +22,7 @@ pub type Plan = list | split(Width)
 // **The cheaper way.** Whether the plan is to list unless a split is estimated to cost less, and
 // then to take the cheapest split. None is narrower than the least width.
 pub spec fn is_cheapest(plan: Plan, counts: Counts, outlook: Outlook, least_width: Width) -> Bool {
-  estimate = Estimate(counts, outlook)
+  estimate = Estimate(counts, outlook, least_width)
   widths = widths_between(least_width, counts.ship)
   match plan {
     :list => every width in widths { not estimate.splitting_cost(width) < estimate.listing_cost() }
@@ -38,7 +38,7 @@ pub fn choose(counts: Counts, outlook: Outlook, least_width: Width = 2) -> Plan 
   claim is_cheapest(result, counts, outlook, least_width)
   claim if result is :split(width) { least_width <= width <= counts.ship }
 
-  estimate = Estimate(counts, outlook)
+  estimate = Estimate(counts, outlook, least_width)
   splits = widths_between(least_width, counts.ship)
     .map(width => PricedSplit { width, cost: estimate.splitting_cost(width) })
   prove every split in splits { identical(split.cost, estimate.splitting_cost(split.width)) }
@@ -90,7 +90,7 @@ fn widths_between(least: Width, most: Size) -> List<Width> {
 }
 
 // Cutting a range into parts of this many keys adds only a few percent to the cost of listing it.
-const keys_in_large_part = 200.0
+const keys_in_large_part = 200
 
 type Estimate {
   // The shore's entries that may have a match on the ship, and those that can't.
@@ -103,6 +103,9 @@ type Estimate {
   // The gap between the counts, if it may be keys that are scattered all through the range.
   scattered: F64,
 
+  // The widest split that takes the gap for runs instead.
+  widest_for_runs: Size,
+
   // This range's share of a round trip.
   trip_bytes: F64,
   fingerprint_bytes: F64,
@@ -110,7 +113,7 @@ type Estimate {
 }
   claim @common <= 1e17  // It's a Size, so `splitting_cost` gets past it.
 
-fn Estimate.new(counts: Counts, outlook: Outlook) -> Estimate {
+fn Estimate.new(counts: Counts, outlook: Outlook, least_width: Width = 2) -> Estimate {
   common = min(counts.ship, counts.shore)
 
   // All the mismatched ranges travel together, so they share the wait.
@@ -124,6 +127,7 @@ fn Estimate.new(counts: Counts, outlook: Outlook) -> Estimate {
     } else {
       0.0
     },
+    widest_for_runs: widest_for_runs(common, least_width),
     trip_bytes: round_trip_bytes(outlook.link, outlook.sizes) / F64(sharers),
     fingerprint_bytes: F64(outlook.sizes.fingerprint_bytes),
     entry_bytes: F64(outlook.sizes.entry_bytes),
@@ -152,8 +156,14 @@ fn expected_spots(common: Size, tally: Tally) -> F64 {
 
 // Until a part matches, runs look just like scattered keys. To take them for that could be to list
 // the whole catalog, so a split into large parts, which costs little if it's in vain, expects runs.
+// So does the narrowest that's allowed, if the range has room for two such parts.
+fn widest_for_runs(common: Size, least_width: Width) -> Size {
+  large_parts = common / keys_in_large_part
+  if large_parts >= 2 { max(large_parts, least_width) } else { 0 }
+}
+
 fn Estimate.spots_if_split(self, width: Width) -> F64 {
-  if @common >= keys_in_large_part * F64(width) { @spots } else { max(@spots, @scattered) }
+  if width <= @widest_for_runs { @spots } else { max(@spots, @scattered) }
 }
 
 fn Estimate.listing_cost(self) -> F64 { @cost_to_list(1.0, @spots) }

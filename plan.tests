@@ -59,6 +59,11 @@ test "a split has at least the least width, and a range is listed once that cost
   expect choose(Counts { ship: each(1000, 1_000_000), shore: 1000 }, at_delay(20), 1024) == :list
 }
 
+test "a least width doesn't get a load of new keys taken for scattered ones" {
+  outlook = at_delay(20, Tally { compared: 8, mismatched: 8 })
+  expect choose(Counts { ship: 2500, shore: 1244 }, outlook, each(8, 64)) is :split(_)
+}
+
 fn is_about(cost: F64, expected: F64) -> Bool { (cost - expected).abs() < 0.01 }
 
 test "the estimates are those that were worked out by hand" {

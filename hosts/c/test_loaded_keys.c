@@ -48,7 +48,7 @@ static void test_a_load_at_each_of_the_ships_batches(long count, bool comes_by_i
 
     uint64_t before = run.stores[SHIP].version;
     load(&run, "photo", 100000, count);
-    if (comes_by_itself && taken > 0) hand_in_journal(&run, SHIP, before);
+    if (is_finished || (comes_by_itself && taken > 0)) hand_in_journal(&run, SHIP, before);
     finish(&run);
     expect_at_most(&run, seconds_used(&run.satellite), 120, "seconds");
     if (is_finished) return;
@@ -79,14 +79,19 @@ static void test_any_loads(const char *name, bool is_time_to_load(const Run *)) 
     give(&run, next_reply(&run));
 
     long loads = 1 + random() % 3;
-    for (long left = loads; left > 0 && next_side(&run) != -1; give(&run, next_reply(&run))) {
-      if (!is_time_to_load(&run) || random() % 2) continue;
+    uint64_t held = run.stores[SHIP].version;
+    for (long left = loads; left > 0 && next_side(&run) != -1;) {
+      bool has_journal = false;
+      if (is_time_to_load(&run) && random() % 2 == 0) {
+        const char *const prefixes[] = {"cabin", item(random() % 2 ? sold_out : FIRST + random() % items), "photo"};
+        const char *prefix = prefixes[random() % 3];
+        load(&run, prefix, 100000 * left--, 1 + random() % 8000);
+        has_journal = random() % 2;
+      }
 
-      uint64_t before = run.stores[SHIP].version;
-      const char *const prefixes[] = {"cabin", item(random() % 2 ? sold_out : FIRST + random() % items), "photo"};
-      const char *prefix = prefixes[random() % 3];
-      load(&run, prefix, 100000 * left--, 1 + random() % 8000);
-      if (random() % 2) hand_in_journal(&run, SHIP, before);
+      if (has_journal) hand_in_journal(&run, SHIP, held);
+      if (has_journal || next_side(&run) == SHIP) held = run.stores[SHIP].version;
+      give(&run, next_reply(&run));
     }
 
     finish(&run);
