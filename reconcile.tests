@@ -1222,9 +1222,10 @@ test "it ends while both sides keep adding to a range that's cheaper to split th
 }
 
 test "it ends even if no cut ever divides the shore's keys" {
-  var live = Live { ship: model.numbered(8), shore: model.numbered(8) }
+  var live = Live { ship: model.numbered(400), shore: model.numbered(400) }
   link = Link { round_trip_ms: 0, bytes_per_second: 100 }
-  var comparison = Comparison(link, Sizes { ..usual, fingerprint_bytes: each(u32(10), 20) }, 1)
+  var comparison =
+    Comparison(link, Sizes { ..usual, fingerprint_bytes: 80, batch_bytes: 30_000 }, 1)
 
   // Before each of its replies, or just those of one kind, the ship swamps the first range with
   // keys that come after the shore's.
@@ -1237,9 +1238,9 @@ test "it ends even if no cut ever divides the shore's keys" {
       adds_to_others
     }
 
-    count = if batch.side == :ship and is_adding { 300 } else { 0 }
+    count = if batch.side == :ship and is_adding { 1200 } else { 0 }
     edits =
-      List.filled_by(count, at => Edit { key: model.key_of(99_000 - 300 * turn + at), value: 0 })
+      List.filled_by(count, at => Edit { key: model.key_of(99_000 - 1200 * turn + at), value: 0 })
     expect comparison.accept(live.reply_after(batch, edits)) == :advanced
   }
 
