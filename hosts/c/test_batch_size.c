@@ -13,6 +13,7 @@ typedef struct { long end, divisor, remainder; reconcile_Kind kind; } Catalogs;
 static const Catalogs one_changed = {END, END, 250000, reconcile_Kind_changed};
 static const Catalogs many_changed = {END, 1000, 500, reconcile_Kind_changed};
 static const Catalogs empty_ship = {FIRST + 1000, 1, 0, reconcile_Kind_missing};
+static const Catalogs few_and_same = {FIRST + 500, END, 0, reconcile_Kind_changed};
 
 typedef struct {
   const char *name;
@@ -282,6 +283,27 @@ static void test_changing_nothing(void) {
   finish(&run);
 }
 
+static bool asks_ship_for_every_entry(const Run *run) {
+  const reconcile_Question *question = &run->batch.value.requests.data[0].question;
+  return !is_for_shore(run) && question->kind == reconcile_Question_entries && question->entries.step == 1;
+}
+
+static void test_a_short_listing_after_shrinking(void) {
+  Run run = begin("it shrinks, and the ship's listing is short", few_and_same, DISH_BYTES);
+  give(&run, next_reply(&run));
+  set_size(&run, FALLBACK_BYTES);
+  while (!asks_ship_for_every_entry(&run)) give(&run, next_reply(&run));
+
+  // It loses item-100003, and its count is lowered to match.
+  reconcile_Reply reply = next_reply(&run);
+  reconcile_Listing *listing = &reply.answers.data[0].entries;
+  memmove(listing->entries.data + 3, listing->entries.data + 4, (listing->entries.size - 4) * sizeof(reconcile_Entry));
+  listing->entries.size--;
+  listing->count--;
+  give(&run, reply);
+  finish(&run);
+}
+
 int main(void) {
   test_shrinking_at_the_start();
   test_shrinking_partway();
@@ -291,4 +313,5 @@ int main(void) {
   test_many_changes();
   test_the_least_size();
   test_changing_nothing();
+  test_a_short_listing_after_shrinking();
 }
