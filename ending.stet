@@ -73,6 +73,14 @@ pub spec fn is_reply(reply: Reply, batch: Batch, contents: Contents) -> Bool {
     and every at, request in batch.requests { is_answer(reply.answers[at], request, contents) }
 }
 
+// Whether the reply is the shore's, or else is true of the ship but for its listings, which may
+// hold anything.
+pub spec fn has_no_false_ship_count(reply: Reply, batch: Batch, ship: Contents) -> Bool {
+  batch.side == :shore or every at in 0..min(reply.answers.size, batch.requests.size) {
+    reply.answers[at] is :entries(_) or is_answer(reply.answers[at], batch.requests[at], ship)
+  }
+}
+
 // Whether each count that the piece has kept is the true one, and a split has keys to cut at.
 spec fn has_true_counts(piece: Piece, catalogs: Catalogs) -> Bool {
   if piece.stage is :to_list(_) | :listed(_)

@@ -86,12 +86,11 @@ pub spec fn is_settled(pieces: [Piece], key: [u8]) -> Bool {
 }
 
 // Whether this answer is the last that the piece needs. Either the two sides' summaries match, or
-// both sides have now listed the range, and the ship hasn't contradicted its own count.
+// both sides have now listed the range, and the ship has listed as many entries as it had counted.
 pub spec fn settles(answer: Answer, piece: Piece) -> Bool {
   match (piece.stage, answer) {
     (:summarized(shore), :fingerprint(ship)) => ship == shore
-    (:listed(_), :entries(ship)) =>
-      piece.ship_count is none or piece.ship_count == ship.entries.size
+    (:listed(_), :entries(ship)) => piece.ship_count == ship.entries.size
     else => false
   }
 }
@@ -135,6 +134,30 @@ pub spec fn is_true(piece: Piece, world: World) -> Bool {
 
 pub spec fn are_true(pieces: [Piece], world: World) -> Bool {
   every piece in pieces { is_true(piece, world) }
+}
+
+pub spec fn have_true_ship_counts(pieces: [Piece], ship: Contents) -> Bool {
+  every piece in pieces {
+    if piece.ship_count is some(count) { count == ending.count_in(ship, piece.range) }
+  }
+}
+
+// Whether the parts' counts are true unless the piece's was false, or the ship has just given a
+// false one. What a listing says never becomes a count, so it can't vouch for itself.
+pub spec fn keep_true_ship_counts(
+  parts: [Piece],
+  piece: Piece,
+  request: Request,
+  answer: Answer,
+) -> Bool {
+  every ship: Contents {
+    if have_true_ship_counts([piece], ship)
+        and (piece.waits_for() == :shore
+          or answer is :entries(_)
+          or ending.is_answer(answer, request, ship)) {
+      have_true_ship_counts(parts, ship)
+    }
+  }
 }
 
 // Returns the side that has to answer next, or none if the piece is settled.
@@ -274,6 +297,7 @@ pub fn Piece.after(self, request: Request, answer: Answer, outlook: Outlook) -> 
   claim never panics
   claim follows_from(result, self, request, answer)
   claim are_settled_by(result, self, answer)
+  claim keep_true_ship_counts(result, self, request, answer)
   claim get_somewhere(result, self, request, answer)
   claim take_cheaper_way(result, self, answer, outlook)
   claim every side: Side {

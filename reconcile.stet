@@ -405,6 +405,17 @@ export fn Comparison.accept(edit self, reply: Reply) -> Progress fails Rejection
     }
   }
 
+  // A ship's listing only settles a range if it has as many entries as this count, which no listing
+  // can make false.
+  claim if succeeds and result == :advanced and answered is some(asked) {
+    every ship: Contents {
+      if pieces.have_true_ship_counts((old self).caught_up(asked.side, reply.journal).pieces, ship)
+          and ending.has_no_false_ship_count(reply, asked, ship) {
+        pieces.have_true_ship_counts(@pieces, ship)
+      }
+    }
+  }
+
   // **Settled and pending.** A key is settled by the answer that decides it, and then stays so.
   claim if succeeds and result == :advanced and (old self).next_side() is some(side) {
     spec asked = (old self).positions_to_ask(side, sizes)
@@ -508,6 +519,13 @@ fn Comparison.take_answers(edit self, positions: [Size], batch: Batch, reply: Re
       == (pieces.is_settled(old @pieces, key) or any index, at in positions {
         (old @pieces)[at].range.has(key) and pieces.settles(reply.answers[index], (old @pieces)[at])
       })
+  }
+
+  claim every ship: Contents {
+    if pieces.have_true_ship_counts(old @pieces, ship)
+        and ending.has_no_false_ship_count(reply, batch, ship) {
+      pieces.have_true_ship_counts(@pieces, ship)
+    }
   }
 
   spec outlook = outlook_after(old self, positions, reply.answers)
@@ -672,6 +690,12 @@ fn Comparison.replacements_for(
     each.at == positions[index]
       and pieces.follows_from(each.parts, @pieces[each.at], requests[index], answers[index])
       and pieces.are_settled_by(each.parts, @pieces[each.at], answers[index])
+      and pieces.keep_true_ship_counts(
+        each.parts,
+        @pieces[each.at],
+        requests[index],
+        answers[index],
+      )
       and pieces.get_somewhere(each.parts, @pieces[each.at], requests[index], answers[index])
   }
 

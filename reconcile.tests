@@ -398,21 +398,18 @@ test "a short listing whose count was lowered to match is caught by that side's 
 ) {
   for (ship, shore) in [model.catalogs_of(rows), catalogs_with(runs)] {
     ends = Ends(ship, shore)
-    var comparison = setup.comparison(), counted = Set<(Side, KeyRange)>()
+    var comparison = setup.comparison(), has_shore_counted = false
     for gap in gaps + gaps + gaps {
       batch = comparison.next_batch() else break
       var reply = ends.reply_to(batch)
       for at, request in batch.requests {
         :entries(selection) = request.question else {
-          counted.add((batch.side, request.range))
+          if batch.side == :shore { has_shore_counted = true }
           continue
         }
 
-        // The shore's count of a range goes for each of its pages.
-        is_counted = counted.any(((side, range)) => {
-          side == batch.side and (side == :shore or range == request.range)
-        })
-
+        // The ship always counts a range first. The shore's count goes for each of its pages.
+        is_counted = batch.side == :ship or has_shore_counted
         if is_counted and gap is some(lost) and reply.answers[at] is :entries(listing) {
           entries = with_gaps(listing.entries, [lost])
           reply.answers[at] = :entries(Listing { count: entries.size * selection.step, entries })
@@ -1309,6 +1306,31 @@ test "the size may change at any time, and undoes nothing, and each later batch 
   }
 
   expect comparison.finish(ends) == live.report()
+}
+
+test "no short listing from the ship gets into a report, through any sizes and writes" (
+  runs: List<Run>,
+  turns: List<(NewSize?, List<Burst>, Gap?)>,
+  setup: Setup,
+) {
+  var live = Live.of(catalogs_with(runs)), comparison = setup.comparison()
+  for (size, bursts, gap) in turns + turns + turns {
+    if size is some(given) { comparison.set_batch_bytes(given.bytes()) }
+    batch = comparison.next_batch() else break
+    var reply = live.reply_after(batch, edits_for(bursts))
+    for at, request in batch.requests {
+      :entries(selection) = request.question else continue
+      if batch.side == :ship and gap is some(lost) and reply.answers[at] is :entries(listing) {
+        entries = with_gaps(listing.entries, [lost])
+        reply.answers[at] = :entries(Listing { count: entries.size * selection.step, entries })
+      }
+    }
+
+    expect comparison.accept(reply) == :advanced
+    comparison = Comparison.resume(comparison.save())
+  }
+
+  expect comparison.finish(live.ends()) == live.report()
 }
 
 test "a page is at once as large as the new size allows, from the least size to the greatest" {
