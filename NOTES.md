@@ -10,7 +10,7 @@ None.
 4. **The cheaper way.** A range is listed outright when that's estimated to be cheaper than splitting it.
 5. **An outage loses only the batch in flight.** A saved comparison goes on from where it was, and a reply that's late, repeated or of the wrong form changes nothing.
 6. **It ends.** While the catalogs hold still and true replies get through, the comparison finishes, whatever wrong counts came before. A wrong count never causes a restart. It also finishes while both sides write before every reply, if the shore keeps to the limit in README.md, however many keys the ship adds.
-7. **Whole listings.** A listing that has lost entries never gets into a report. The limit is that an answer can't be known to be false when all that's been said about its range agrees with it.
+7. **Whole listings.** A listing that has lost entries never gets into a report. The limit is that an answer can't be known to be false when all that's been said about its range agrees with it. A short listing from the ship is always caught if its other answers are true, and checking true answers costs nothing on the link.
 8. **A refused reply or journal changes nothing.** A reply and its journal are taken together or refused together.
 9. **The size in force.** Every batch for the shore that's given out keeps to the latest batch size, unless it's the least that can be asked.
 10. **A change of size loses nothing.** It causes no restart, and leaves the ranges, a batch for the ship and a finished report as they were. A reply that was on its way is still taken, however many times the size has changed, unless something else has made it late.

@@ -180,10 +180,10 @@ With 200,000 keys, 200 differences take 6 round trips. They take 7 if both sides
 These are caught, with or without journals:
 - **A listing that has lost entries,** from either side and from anywhere in any page. It no longer fits its count, so it's refused as a bad answer, and nothing changes. So is one whose own count doesn't fit, or whose keys are out of order or outside the range.
 - **A wrong count in any other answer.** If a later listing contradicts it, that listing is dropped and just its range is asked about again. There's no restart, and what's settled stays settled. A count that nothing contradicts only costs time.
-- **A short listing whose count was lowered to match, if that side has counted the range before.** The library can't tell this from an earlier wrong count, so it asks again in the same way. There's no limit on that, so a daemon that contradicts itself every time keeps the comparison going, until it chooses to give up.
+- **A short listing whose count was lowered to match, if that side has counted the range before.** The ship always has, since it's asked for a count before it lists a range, which costs nothing on the link. The library can't tell this from an earlier wrong count, so it asks again in the same way. There's no limit on that, so a daemon that contradicts itself every time keeps the comparison going, until it chooses to give up.
 
 These aren't caught, and can make the report wrong:
-- **A false answer that agrees with all that's been said about its range.** So a short listing whose count was lowered to match gets through if there's no earlier count. The shore has given none when the ship's catalog is too small to split, and the ship has given none for the parts of a range that the shore lists in several pages, as it does if it adds more keys than a page had room for, or the batch size shrinks. It also gets through if it's a page that skips entries and still reaches its limit.
+- **A false answer that agrees with all that's been said about its range.** So a short listing from the shore, whose count was lowered to match, gets through if there's no earlier count. The shore has given none when the ship's catalog is too small to split. It also gets through if it's a page that skips entries and still reaches its limit.
 - **An altered key or fingerprint.** Protect your messages with a checksum.
 - **A false fingerprint in a journal, or a write that's left out of both a journal and its count.** The report can then stay wrong until you start a new comparison.
 - **A short listing that an earlier release had already taken.** Its checkpoint resumes with all that it holds, so if you suspect one, start a new comparison.
@@ -197,6 +197,7 @@ These aren't caught, and can make the report wrong:
   - Replies are true, apart from two kinds of damage: any count may be wrong, and any listing may lose entries if it keeps its true count. A reply with no journal may hold anything, if its version isn't one that led to the report.
   - Journals are true, and each range's fingerprint moves by the sum of its writes.
 - **Whole listings.** A reply is never used if one of its listings has lost entries and kept its count.
+- **The ship's listings.** One only settles a range if it has just as many entries as the count that's held from the ship. No listing can make that count false, and nor can any true answer. So a short one settles nothing, even if its own count was lowered to match. That a journal keeps the held count true is only tested.
 - **One version.** A reply from another version than its batch names starts the comparison afresh, unless it's stale or has a journal. The only other cause of a restart is a journal that writes a key that differed, when the other side's fingerprint wasn't kept.
 - **Journals.** One is refused in just the cases that are [listed above](#catalogs-that-are-being-written), and then nothing changes. One that's followed by itself leaves each range settled or pending as it was, so a finished comparison stays finished.
 - **The cheaper way.** When a range's fingerprints differ, it's listed unless a split is estimated to cost less, and then it's split in the way with the lowest estimate. That the estimates are good isn't proved.
@@ -207,7 +208,7 @@ These aren't caught, and can make the report wrong:
 - **Outages.** A refused reply changes nothing, a new measurement of the link leaves the batch as it was, and a checkpoint resumes as exactly what was saved.
 - **The batch size.** A batch for the shore keeps to the latest `batch_bytes`, unless it's just one fingerprint or a page of two entries. That's counting `fingerprint_bytes` for each fingerprint, `entry_bytes` for each entry that a page may hold, and nothing else. Headers, journals and the keys in a listing's request can take your real messages over it, so leave room if your link has a hard limit.
 - **Changing the size.** The ranges, a batch for the ship and a finished report stay as they were, and no reply becomes stale. The answer is still right and the comparison still ends, through any changes, and with replies of an earlier size. Setting the size that's in force changes nothing.
-- **It ends.** While the catalogs hold still, a true reply is only refused if it's stale, and each that's taken without a journal brings the end nearer. That holds whatever came before, including wrong counts, journals and changes of version. There's a report just when there's no batch left. With true replies, a new comparison takes at most 7 replies for each key on the ship, 2 for each ashore, and 3 more. That shows that it ends, and not that it's quick.
+- **It ends.** While the catalogs hold still, a true reply is only refused if it's stale, and each that's taken without a journal brings the end nearer. That holds whatever came before, including wrong counts, journals and changes of version. There's a report just when there's no batch left. With true replies, a new comparison takes at most 8 replies for each key on the ship, 3 for each ashore, and 4 more. That shows that it ends, and not that it's quick.
 - No index, sum or conversion in the library's own code can fail.
 
 A reply is matched to its batch by the id, which is a 64-bit hash of the nonce, the side, the version and the requests. So all of this takes it that different batches' ids don't collide.
@@ -215,12 +216,12 @@ A reply is matched to its batch by the id, which is a 64-bit hash of the nonce, 
 Most of these are claims about one call. proofs/whole_run.stet puts them together for a plain daemon, with catalogs that hold still and one batch size, and proves that its whole comparison ends with the right answer.
 
 ## What's only tested
-- The estimates themselves, which the proofs take as given. Larger runs from C check the time on the link, and the table's round trips and bytes.
+- The estimates themselves, which the proofs take as given. Larger runs from C check the time on the link, the table's round trips and bytes, and that few matching keys are listed beside deleted runs and the ship's loads.
 - That other answers of the wrong form and damaged checkpoints are noticed, that earlier releases' checkpoints resume, and that pages are as large as a batch allows.
-- That an earlier count catches a short listing whose own count was lowered to match.
+- That an earlier count catches a short listing from the shore whose own count was lowered to match.
 - That a comparison ends while the catalogs are being written, up to the limit. That needs the shore's replies to be taken, and none is if a shore's journal comes by itself during every round trip.
 - That a write isn't taken for a wrong count, that a ship's journal leaves a batch for the shore as it was, even one that a change of size replaced, that a journal by itself makes its own side's reply in flight stale, and that only an earlier release's checkpoint lacks a fingerprint.
 - Which keys a range has, which the proofs take as given.
-- The fingerprint functions, the C caller, and the two examples in C, which tests run just as they're printed.
+- The fingerprint functions, the C caller with its store's versions, and the two examples in C, which tests run just as they're printed.
 
 One assumption is checked at run time, by a panic: that a SHA-256 digest has 32 bytes. The proofs also take it that memory doesn't run out, and the one about checkpoints that two maps are the same if they have the same entries in the same order.

@@ -104,11 +104,11 @@ spec fn has_true_counts(piece: Piece, catalogs: Catalogs) -> Bool {
 // plans are chosen. Each cut is at one of the ship's keys other than the first, and each full page
 // gets past one of the shore's.
 pub spec fn work_from_start(range: KeyRange, catalogs: Catalogs) -> Int {
-  7 * max(count_in(catalogs.ship, range) - 1, 0) + paging(range, catalogs) + 4
+  8 * max(count_in(catalogs.ship, range) - 1, 0) + paging(range, catalogs) + 5
 }
 
 spec fn paging(range: KeyRange, catalogs: Catalogs) -> Int {
-  2 * max(count_in(catalogs.shore, range), 0)
+  3 * max(count_in(catalogs.shore, range), 0)
 }
 
 // The same for a piece. If it has kept a wrong count, it may have to go back to the start once.
@@ -120,8 +120,9 @@ pub spec fn work_on(piece: Piece, catalogs: Catalogs) -> Int {
     :to_summarize => from_start
     :to_count | :summarized(_) => from_start - 1
     :to_split(_) => from_start - 2
-    :to_list(_) => paging(piece.range, catalogs) + 2
-    :listed(_) => 1
+    :to_list(_) => paging(piece.range, catalogs) + 3
+    :uncounted(_) => 2
+    :listed(_) => if piece.ship_count is none { 3 } else { 1 }
     :settled(_) => 0
   }
 
@@ -150,7 +151,7 @@ pub proof fn work_after_cutting(parts: [Piece], range: KeyRange, catalogs: Catal
   }
 
   claim work_on_all(parts, catalogs)
-    == 7 * count_in(catalogs.ship, range) + 2 * count_in(catalogs.shore, range) - 3 * parts.size
+    == 8 * count_in(catalogs.ship, range) + 3 * count_in(catalogs.shore, range) - 3 * parts.size
 
   last = parts.size - 1
   if last > 0 {

@@ -102,10 +102,16 @@ pub fn follow(edit piece: Piece, side: Side, journal: Journal) {
     :to_split(split) if side == :ship => split.count = count_after(split.count, writes)
     :summarized(summary) if side == :shore => piece.stage = summarized_after(summary, writes)
     :to_list(left) if side == :shore => left = count_after(left, writes)
-    :listed(entries) if side == :shore => journals.apply(edit entries, writes)
+    :uncounted(entries) | :listed(entries) if side == :shore => journals.apply(edit entries, writes)
 
     // These hold nothing about the side that wrote.
-    :to_count | :to_split(_) | :to_summarize | :summarized(_) | :to_list(_) | :listed(_) => {}
+    :to_count
+      | :to_split(_)
+      | :to_summarize
+      | :summarized(_)
+      | :to_list(_)
+      | :uncounted(_)
+      | :listed(_) => {}
   }
 }
 

@@ -9,12 +9,13 @@ import ./plan { Counts, Outlook, Plan, Width }
 import ./truth { Snapshot, World, has_no_collision, is_exact, is_honest, lists, snapshot_of }
 
 pub type Stage =
-  | to_count             // The first piece, which waits for the size of the ship's catalog.
-  | to_split(Split)      // Waits for the ship's keys to cut at.
-  | to_summarize         // Waits for the shore's fingerprint.
-  | summarized(Summary)  // Has the shore's fingerprint, and waits for the ship's.
-  | to_list(Size?)       // Waits for a page of the shore's entries, and may know how many are left.
-  | listed(List<Entry>)  // Has all the shore's entries, and waits for the ship's.
+  | to_count                // The first piece, which waits for the size of the ship's catalog.
+  | to_split(Split)         // Waits for the ship's keys to cut at.
+  | to_summarize            // Waits for the shore's fingerprint.
+  | summarized(Summary)     // Has the shore's fingerprint, and waits for the ship's.
+  | to_list(Size?)          // Waits for a page from the shore, and may know how many are left.
+  | uncounted(List<Entry>)  // Has all the shore's entries, and waits for the ship's count.
+  | listed(List<Entry>)     // Has all the shore's entries, and waits for the ship's.
   | settled(List<Finding>)
 
 // The ship has `count` entries in the range, and each part gets `step` of them. A journal may leave
@@ -25,8 +26,8 @@ pub data Piece {
   range: KeyRange,
   stage: Stage,
 
-  // While the range is being listed, how many entries the ship has said that it has there. A part
-  // that's cut off by a page has no count.
+  // While the range is being listed, how many entries the ship has said that it has there. Its
+  // listing has to agree. A part that's cut off by a page has no count until the ship is asked.
   ship_count: Size? = none,
 
   // How many keys each side's journals have added to the range since it was cut from a larger one.
@@ -113,7 +114,7 @@ pub spec fn are_joined(pieces: [Piece]) -> Bool {
 pub spec fn has_heard(piece: Piece, side: Side) -> Bool {
   match piece.stage {
     :to_count | :to_split(_) | :to_summarize | :to_list(_) => false
-    :summarized(_) | :listed(_) => side == :shore
+    :summarized(_) | :uncounted(_) | :listed(_) => side == :shore
     :settled(_) => true
   }
 }
@@ -127,7 +128,7 @@ pub spec fn is_true(piece: Piece, world: World) -> Bool {
   match piece.stage {
     :to_count | :to_split(_) | :to_summarize | :to_list(_) => true
     :summarized(summary) => world.shore.fingerprints.get(piece.range) == summary.fingerprint
-    :listed(entries) => lists(entries, world.shore, piece.range)
+    :uncounted(entries) | :listed(entries) => lists(entries, world.shore, piece.range)
     :settled(found) => is_exact(found, world, piece.range)
   }
 }
@@ -136,9 +137,12 @@ pub spec fn are_true(pieces: [Piece], world: World) -> Bool {
   every piece in pieces { is_true(piece, world) }
 }
 
+// Whether each count from the ship that a pending piece holds is the true one.
 pub spec fn have_true_ship_counts(pieces: [Piece], ship: Contents) -> Bool {
   every piece in pieces {
-    if piece.ship_count is some(count) { count == ending.count_in(ship, piece.range) }
+    if piece.stage is not :settled(_) and piece.ship_count is some(count) {
+      count == ending.count_in(ship, piece.range)
+    }
   }
 }
 
@@ -164,7 +168,7 @@ pub spec fn keep_true_ship_counts(
 pub fn Piece.waits_for(self) -> Side? {
   match @stage {
     :to_summarize | :to_list(_) => :shore
-    :to_count | :to_split(_) | :summarized(_) | :listed(_) => :ship
+    :to_count | :to_split(_) | :summarized(_) | :uncounted(_) | :listed(_) => :ship
     :settled(_) => none
   }
 }
@@ -175,7 +179,7 @@ pub fn Piece.request(self, sizes: Sizes) -> Request {
   claim never panics
 
   question: Question = match @stage {
-    :to_count => :count
+    :to_count | :uncounted(_) => :count
     :to_split(split) => :entries(Selection { step: split.step, limit: none })
     :to_summarize | :summarized(_) => :fingerprint
     :to_list(left) => :entries(Selection { step: 1, limit: @page_limit(left, sizes) })
@@ -196,7 +200,7 @@ pub fn Piece.link_bytes(self, sizes: Sizes) -> Int {
   match @stage {
     :to_summarize => sizes.fingerprint_bytes
     :to_list(left) => @page_limit(left, sizes) * sizes.entry_bytes
-    :to_count | :to_split(_) | :summarized(_) | :listed(_) | :settled(_) => 0
+    :to_count | :to_split(_) | :summarized(_) | :uncounted(_) | :listed(_) | :settled(_) => 0
   }
 }
 
@@ -214,7 +218,8 @@ fn Piece.page_limit(self, left: Size?, sizes: Sizes) -> Size {
 // changed how large a page the piece would ask for, but nothing else in its request.
 pub spec fn may_have_asked(piece: Piece, request: Request) -> Bool {
   request.range == piece.range and match (piece.stage, request.question) {
-    (:to_count, :count) | (:to_summarize, :fingerprint) | (:summarized(_), :fingerprint) => true
+    (:to_count, :count) | (:uncounted(_), :count) => true
+    (:to_summarize, :fingerprint) | (:summarized(_), :fingerprint) => true
     (:to_split(split), :entries(asked)) => asked.step == split.step and asked.limit is none
     (:to_list(_), :entries(asked)) => asked.step == 1 and asked.limit is some(limit) and limit >= 2
     (:listed(_), :entries(asked)) => asked.step == 1 and asked.limit is none
@@ -330,6 +335,13 @@ pub fn Piece.after(self, request: Request, answer: Answer, outlook: Outlook) -> 
     (:to_summarize, :fingerprint(shore)) => @at_stage(:summarized(shore))
     (:summarized(shore), :fingerprint(ship)) => @after_summaries(ship, shore, outlook)
     (:to_list(left), :entries(page)) => return @after_page(left, page.entries, limit)
+    (:uncounted(shore), :count(count)) => Piece {
+      ..@at_stage(:listed(shore)),
+      ship_count: Size(count),
+    }
+
+    // A journal showed that the count was wrong, or an earlier release asked for this without one.
+    (:listed(shore), :entries(_)) if @ship_count is none => @at_stage(:uncounted(shore))
     (:listed(shore), :entries(ship)) => Piece {
       range: @range,
       stage: :settled(differences.between(ship.entries, shore)),
@@ -443,12 +455,19 @@ fn Piece.after_page(self, left: Size?, page: [Entry], limit: Size?) -> List<Piec
     if truth.is_page(page, limit, world.shore, @range) { are_true(result, world) }
   }
 
-  if limit != page.size { return [Piece { ..self, stage: :listed(page) }] }
+  if limit != page.size {
+    return [
+      Piece { ..self, stage: if @ship_count is none { :uncounted(page) } else { :listed(page) } },
+    ]
+  }
 
   // There may be more, so the listing is only known to be whole up to the page's last key.
   last = page.size - 1
   [
-    Piece { range: KeyRange { ..@range, end: page[last].key }, stage: :listed(page[..last]) },
+    Piece {
+      ..@at_stage(:uncounted(page[..last])),
+      range: KeyRange { ..@range, end: page[last].key },
+    },
     Piece {
       ..@at_stage(:to_list(if left is some(count) { some(count - last) } else { none })),
       range: KeyRange { ..@range, start: page[last].key },

@@ -113,7 +113,7 @@ spec fn replies_left(comparison: Comparison, catalogs: Catalogs) -> Int {
 }
 
 spec fn most_replies(catalogs: Catalogs) -> Int {
-  7 * catalogs.ship.entries.size + 2 * catalogs.shore.entries.size + 3
+  8 * catalogs.ship.entries.size + 3 * catalogs.shore.entries.size + 4
 }
 
 // Begins a comparison. The nonce is a number that no earlier one has had, such as a random one.

@@ -398,18 +398,19 @@ test "a short listing whose count was lowered to match is caught by that side's 
 ) {
   for (ship, shore) in [model.catalogs_of(rows), catalogs_with(runs)] {
     ends = Ends(ship, shore)
-    var comparison = setup.comparison(), has_shore_counted = false
+    var comparison = setup.comparison(), counted_ashore = List<KeyRange>()
     for gap in gaps + gaps + gaps {
       batch = comparison.next_batch() else break
       var reply = ends.reply_to(batch)
       for at, request in batch.requests {
         :entries(selection) = request.question else {
-          if batch.side == :shore { has_shore_counted = true }
+          if batch.side == :shore { counted_ashore.push(request.range) }
           continue
         }
 
         // The ship always counts a range first. The shore's count goes for each of its pages.
-        is_counted = batch.side == :ship or has_shore_counted
+        is_counted =
+          batch.side == :ship or counted_ashore.any(range => range.has(request.range.start))
         if is_counted and gap is some(lost) and reply.answers[at] is :entries(listing) {
           entries = with_gaps(listing.entries, [lost])
           reply.answers[at] = :entries(Listing { count: entries.size * selection.step, entries })
@@ -1461,6 +1462,21 @@ test "a checkpoint from before the size could change takes a new one, and its re
   expect comparison.batch().requests != sent.requests
   expect comparison.accept(live.ends().reply_to(sent)) == :advanced
   expect comparison.finish(live.ends()) == live.report()
+}
+
+// An earlier release saved this, as it asked the ship to list a page's part of a range uncounted.
+const page_without_ship_count: [u8] = embed "golden/page_without_ship_count"
+
+test "an old checkpoint's reply in flight is taken, but its uncounted listing isn't used" {
+  live = Live { ship: model.numbered(6), shore: model.numbered(6) }
+  var comparison = Comparison.resume(page_without_ship_count)
+  expect comparison.batch().id == 9525952090478420885
+  in_flight = Store(model.numbered(each(2, 6))).reply_to(comparison.batch())
+  expect comparison.accept(in_flight) == :advanced
+
+  // Only the last page is left to cross the link.
+  expect comparison.shore_batches(live.ends()).map(batch => batch.requests.size) == [1]
+  expect comparison.report() == live.report()
 }
 
 test "it ends while the size keeps changing, if the shore keeps to the smaller size's limit" {
