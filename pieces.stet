@@ -399,10 +399,13 @@ fn Piece.next_least_width(self, is_outgrown: Bool) -> Width {
 }
 
 // A width that's too large to double is already more than any range has keys.
-fn doubled(width: Width) -> Width { Width.of(2 * width) else width }
+fn doubled(width: Width) -> Width {
+  claim if width <= Size.max_items() { result == 2 * width }
 
-// Returns how many parts a range of this count would have, but for the keys that the ship has
-// added.
+  Width.of(2 * width) else width
+}
+
+// Returns how many parts the range would have without the keys that the ship has added.
 fn Piece.planned_parts(self, split: Split, count: Size) -> Width {
   max((count - @ship_added).ceil_div(split.step), 2)
 }
