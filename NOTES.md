@@ -1,7 +1,7 @@
 # Notes
 
 ## Open questions about the spec
-None.
+- Does the 10% that looking for runs may add to scattered deletions go for every catalog? It's taken to mean the ones that are named under "Other rules". README.md gives another that takes 23% longer.
 
 ## Rules that must always hold
 1. **Coverage.** Every possible key is in exactly one range, which is either settled or pending. A key is settled as soon as the answers decide it, and stays so until a restart. A journal that's followed never makes a settled key pending.
@@ -36,7 +36,7 @@ None.
 - A reply that causes a restart is dropped along with everything else, so it needn't hold any answers.
 - A reply is late if it's for other requests than those of the current batch or of one that a change of size replaced, for another comparison, or from before the last reply that was taken, even if the same is being asked again. A checkpoint keeps the comparison's nonce, so a reply that was in flight is still used after `resume`, however old it is.
 - If a batch was sent at several sizes, the first of their replies to be taken makes the others late, even if they hold more. A shore's journal by itself makes them all late.
-- A choice between listing and splitting that was made before a change of size stands.
+- A choice between listing and splitting stands once it's made, even after a change of size or a journal, or if an earlier release made it.
 - `batch_bytes` is kept by the daemon's own average sizes, and only for the shore. A batch always has at least one request, and a page at least two entries, even if that's over the size.
 - A link that's measured at 0 bytes a second is planned for like any very slow one, with the fewest bytes and however many round trips.
 - A checkpoint holds the link's last measurement and the message sizes, with the latest batch size, and a restart keeps them too. The sizes of a fingerprint and of an entry can't change during a comparison.

@@ -73,9 +73,12 @@ With a million keys, on a link of 700 ms and 32 KB/s, where listing everything t
 | 1% of the keys | 26 | 5.6 MB | 193 s |
 | Every key | 158 | 41 MB | 1,402 s |
 
-**Runs of keys that one side lacks** are found by their ends, and only those that the ship lacks cross the link. With ten runs of 2,000 deleted ashore, out of 200,000 keys, that's under 2 minutes at 300 bytes a second in batches of 1,960. The limit is that runs have to be about 800 keys apart. If no range in a batch matches, the library looks for runs only until the ranges have 200 to 400 keys on the side that has fewer. So runs that are closer may be taken for scattered keys, and the keys between them listed.
+Each call takes time in proportion to the pending ranges. With a tenth of those keys missing, the whole comparison takes about 1 s of CPU time, in batches of 256 KB or of 1,400 bytes.
 
-Each call takes time in proportion to the pending ranges, which shows when batches are small and much differs. With a tenth of those keys missing, the whole comparison takes about 1 s of CPU time in batches of 256 KB, and 35 s in batches of 1,400 bytes.
+**Runs of keys that one side lacks** are found by their ends, and only those that the ship lacks cross the link. Ten runs of 2,000 deleted ashore, out of 200,000 keys, take under 2 minutes at 300 bytes a second in batches of 1,960.
+- **The rule.** While both sides have 400 keys or more in a range, the library expects a gap between their counts to be runs. In a smaller range it expects scattered keys, if no range in the batch matched.
+- **The limit.** So up to 400 matching keys may be listed at each end of a run, and more only if that's estimated to be quicker than further round trips. If runs are under 800 keys apart, that can be all the keys between them.
+- **The cost.** Keys that really are scattered mostly take a few percent longer for this. The worst that was measured is 23%, with every 20th of 77,000 keys deleted, on that slow link.
 
 ## Changing links
 When the ship falls back to a slow link, or gets its dish back, the comparison goes on from where it was:
