@@ -1,21 +1,17 @@
 # Notes
 
-## Open questions about the spec
-- Does the 10% that looking for runs may add to scattered deletions go for every catalog? It's taken to mean the ones that are named under "Other rules". README.md gives another that takes 23% longer.
-
 ## Rules that must always hold
 1. **Coverage.** Every possible key is in exactly one range, which is either settled or pending. A key is settled as soon as the answers decide it, and stays so until a restart. A journal that's followed never makes a settled key pending.
 2. **The right answer.** Unless fingerprints collide, a finished comparison names exactly the keys that a full comparison of its two versions would, each once, however many true journals led there.
 3. **One version.** Answers from different versions of a catalog are never combined. Nothing that was learned earlier counts for a new version until a journal has brought it up to date.
 4. **The cheaper way.** A range is listed outright when that's estimated to be cheaper than splitting it.
-5. **An outage loses only the batch in flight.** A saved comparison goes on from where it was, and a reply that's late, repeated or of the wrong form changes nothing.
+5. **An outage loses only the batch in flight.** A saved comparison goes on from where it was. A reply or a journal that's late, repeated or of the wrong form is refused, and changes nothing. A reply and its journal are taken together or refused together.
 6. **It ends.** While the catalogs hold still and true replies get through, the comparison finishes, whatever wrong counts came before. A wrong count never causes a restart. It also finishes while both sides write before every reply, if the shore keeps to the limit in README.md, however many keys the ship adds.
 7. **Whole listings.** A listing that has lost entries never gets into a report. The limit is that an answer can't be known to be false when all that's been said about its range agrees with it. A short listing from the ship is always caught if its other answers are true, and checking true answers costs nothing on the link.
-8. **A refused reply or journal changes nothing.** A reply and its journal are taken together or refused together.
-9. **The size in force.** Every batch for the shore that's given out keeps to the latest batch size, unless it's the least that can be asked.
-10. **A change of size loses nothing.** It causes no restart, and leaves the ranges, a batch for the ship and a finished report as they were. A reply that was on its way is still taken, however many times the size has changed, unless something else has made it late.
-11. **The sample store's versions.** It never gives one version to two different contents, unless hashes collide.
-12. **No needless listing.** Keys that match aren't listed by the thousand because a run was deleted, or the ship loaded new keys, beside them. README.md gives the limit.
+8. **Late replies.** A reply is late unless it's for this comparison's current batch, or for one that only changes of size have replaced. Taking a reply makes it and every other reply in flight late, even if they hold more or the same is asked again. A journal by itself does that to its own side's replies. Age, a `resume` and any number of changes of size never make a reply late.
+9. **The size in force.** Every batch for the shore that's given out keeps to the latest batch size, unless it's as little as can be asked. A change of size loses nothing: it causes no restart, and leaves the ranges, a batch for the ship and a finished report as they were.
+10. **The sample store's versions.** It never gives one version to two different contents, unless hashes collide.
+11. **No needless listing.** Keys that match aren't listed by the thousand because a run was deleted, or the ship loaded new keys, beside them. README.md gives the limit.
 
 ## Other rules
 - A key is any string of bytes, in the order of `memcmp`, with a prefix before what it starts. A numeric id goes in big-endian.
@@ -28,14 +24,10 @@
 - A write in a pending range moves that range's counts, so it isn't taken for a wrong count. A count that a journal would take below zero was wrong, and is forgotten.
 - Keys that the ship adds while it's being asked where to cut make the parts larger. A range is cut into fewer than twice as many parts as were planned.
 - A daemon that keeps contradicting itself isn't stopped. Giving up is its choice.
-- Nobody hostile chooses keys or values. README.md keeps its warning, and its advice on a shared secret.
-- Looking for runs may add at most 10% to the time on the link for a row of README.md's table, or for 200,000 keys of which the shore lacks every 2nd, 5th or 20th.
 - A journal doesn't count toward `batch_bytes`.
 - A range that's asked about again starts from the shore's fingerprint, whichever side's count was wrong. The rest of that reply is used as usual.
 - Differences are only given out at the end, since a restart could still void them.
 - A reply that causes a restart is dropped along with everything else, so it needn't hold any answers.
-- A reply is late if it's for other requests than those of the current batch or of one that a change of size replaced, for another comparison, or from before the last reply that was taken, even if the same is being asked again. A checkpoint keeps the comparison's nonce, so a reply that was in flight is still used after `resume`, however old it is.
-- If a batch was sent at several sizes, the first of their replies to be taken makes the others late, even if they hold more. A shore's journal by itself makes them all late.
 - A choice between listing and splitting stands once it's made, even after a change of size or a journal, or if an earlier release made it.
 - `batch_bytes` is kept by the daemon's own average sizes, and only for the shore. A batch always has at least one request, and a page at least two entries, even if that's over the size.
 - A link that's measured at 0 bytes a second is planned for like any very slow one, with the fewest bytes and however many round trips.
