@@ -1,18 +1,6 @@
 #!/bin/sh
-# Builds the library for C, and tests it through the callers in hosts/c.
-set -eu
-
-work=$(mktemp -d)
-trap 'rm -r "$work"' EXIT
-
-stet build --lib c reconcile.stet -o "$work"
-
-build() {
-  name=$1
-  shift
-  cc -O2 -Wall -Wextra -Werror -iquote "$work" -o "$work/$name" \
-    "$@" hosts/c/daemon.c hosts/c/store.c "$work/libreconcile.a" -pthread -lm
-}
+# Tests the library through the callers in hosts/c.
+. hosts/c/test_build.sh
 
 build compare hosts/c/compare.c
 build short_of_memory hosts/c/compare.c hosts/c/test_getline.c
@@ -35,11 +23,8 @@ build live -iquote hosts/c "$work/live.c"
 "$work/live" >"$work/printed"
 readme_block 'Catalogs that are being written' text | cmp - "$work/printed"
 
-build test_store hosts/c/test_store.c hosts/c/test_run.c
-"$work/test_store"
-
-build test_journals hosts/c/test_journals.c hosts/c/test_run.c
-"$work/test_journals"
+run_test test_store
+run_test test_journals
 
 build test_batch_size hosts/c/test_batch_size.c
 "$work/test_batch_size"
