@@ -4,37 +4,10 @@
 
 #include "test_run.h"
 
-// Begins with the large catalog on both sides. The shore has sold out of each key whose number leaves
-// this remainder.
-static Run begin(const char *name, long divisor, long remainder, Writer *writer) {
-  Run run = {.name = name, .writer = writer};
-  for (long number = FIRST; number < END; number++) {
-    store_add(&run.stores[SHIP], item(number), "in stock");
-    store_add(&run.stores[SHORE], item(number), number % divisor == remainder ? "sold out" : "in stock");
-  }
-  start(&run, dish);
-  run.stores[SHIP].version = run.stores[SHORE].version = 1;
-  return run;
-}
-
-static void expect_refused(Run *run, const reconcile_Reply *reply, int reason) {
-  reconcile_U8List before = reconcile_Comparison_save(&run->comparison);
-  reconcile_ProgressOrRejection outcome = reconcile_Comparison_accept(&run->comparison, reply);
-  reconcile_U8List after = reconcile_Comparison_save(&run->comparison);
-  expect(run, outcome.kind == reconcile_ProgressOrRejection_failed && outcome.failed.kind == reason, "the reply is refused");
-  expect(run, compare_keys(&before, &after) == 0, "a refusal changes nothing");
-  reconcile_drop_U8List(&before);
-  reconcile_drop_U8List(&after);
-}
-
-// Finishes the run, checks it and frees it. Returns how many keys differ.
-static size_t finish(Run *run, int most_round_trips, int restarts) {
-  run_to_end(run);
-  size_t count = expect_full_comparison(run);
-  printf("%-48s %3d round trips, %6zu keys differ\n", run->name, run->replies[SHORE], count);
-  expect(run, run->replies[SHORE] <= most_round_trips, "it keeps to its round trips");
-  expect(run, run->restarts == restarts, "it restarts as often as it should");
-  run_free(run);
+// Finishes the run, and returns how many keys differ.
+static size_t finish_within(Run *run, int round_trips) {
+  size_t count = finish(run);
+  expect_at_most(run->replies[SHORE], round_trips, "round trips");
   return count;
 }
 
@@ -47,44 +20,51 @@ static void make_three_writes(Store *shore) {
 }
 
 static void test_one_journal_with_a_reply(void) {
-  Run run = begin("a reply carries a journal", END, 250000, NULL);
+  name_test("a reply carries a journal");
+  Run run = start_items(dish, END, one_sold_out);
   run_to_second_trip(&run);
-  expect(&run, is_settled(&run, "item-100007") && !is_settled(&run, "item-250000"), "only one of the keys is settled");
+  expect(is_settled(&run, "item-100007") && !is_settled(&run, "item-250000"), "only one of the keys is settled");
   make_three_writes(&run.stores[SHORE]);
 
   reconcile_Reply reply = next_reply(&run), too_far = reply, short_of_an_answer = reply;
-  too_far.journal.value.to_version = 3;
+  too_far.journal.value.to_version++;
   short_of_an_answer.answers.size--;
   expect_refused(&run, &too_far, reconcile_Rejection_bad_journal);
   expect_refused(&run, &short_of_an_answer, reconcile_Rejection_wrong_answer_count);
   give(&run, reply);
-  expect(&run, finish(&run, 3, 0) == 2 && run.replies[SHORE] == 3, "it finds two keys in three round trips");
+  expect(finish_within(&run, 3) == 2 && run.replies[SHORE] == 3, "it finds two keys in three round trips");
 
-  run = begin("the reply has no journal", END, 250000, NULL);
+  name_test("the reply has no journal");
+  run = start_items(dish, END, one_sold_out);
   run.sends_no_journals = true;
+  run.expected_restarts = 1;
   run_to_second_trip(&run);
   make_three_writes(&run.stores[SHORE]);
-  expect(&run, finish(&run, 5, 1) == 2, "two keys differ");
+  expect(finish_within(&run, 5) == 2, "two keys differ");
 }
 
 static void test_a_journal_while_a_batch_is_in_flight(void) {
-  Run run = begin("the ship writes while a batch is in flight", END, 250000, NULL);
+  name_test("the ship writes while a batch is in flight");
+  Run run = start_items(dish, END, one_sold_out);
   run_to_second_trip(&run);
   reconcile_Reply in_flight = next_reply(&run);
+  uint64_t held = run.stores[SHIP].version;
   store_write(&run.stores[SHIP], "item-250000", "sold out");
   store_commit(&run.stores[SHIP]);
-  hand_in_journal(&run, SHIP, 1);
+  hand_in_journal(&run, SHIP, held);
   give(&run, in_flight);
-  expect(&run, finish(&run, 2, 0) == 0, "no keys differ");
+  expect(finish_within(&run, 2) == 0, "no keys differ");
 
-  run = begin("the shore writes while a batch is in flight", END, 250000, NULL);
+  name_test("the shore writes while a batch is in flight");
+  run = start_items(dish, END, one_sold_out);
   run_to_second_trip(&run);
   in_flight = next_reply(&run);
+  held = run.stores[SHORE].version;
   make_three_writes(&run.stores[SHORE]);
-  hand_in_journal(&run, SHORE, 1);
+  hand_in_journal(&run, SHORE, held);
   expect_refused(&run, &in_flight, reconcile_Rejection_stale);
   reply_free(&in_flight);
-  expect(&run, finish(&run, 4, 0) == 2, "two keys differ");
+  expect(finish_within(&run, 4) == 2, "two keys differ");
 }
 
 static const char *drawn_key(const Store *store) {
@@ -109,15 +89,18 @@ static void write_everywhere(Store *store, reconcile_Side side, int replies) {
 }
 
 static void test_writes_before_every_reply(void) {
-  Run run = begin("200 keys differ, and nothing is written", 1000, 500, NULL);
-  expect(&run, finish(&run, 6, 0) == 200 && run.replies[SHORE] == 6, "it finds them in six round trips");
+  name_test("200 keys differ, and nothing is written");
+  Run run = start_items(dish, END, two_hundred_sold_out);
+  expect(finish_within(&run, 6) == 200 && run.replies[SHORE] == 6, "it finds them in six round trips");
 
   for (unsigned seed = 1; seed <= 8; seed++) {
     srandom(seed);
     bool resumes = seed % 2 == 0;
-    run = begin(resumes ? "both sides keep writing, with resumes" : "both sides keep writing", 1000, 500, write_everywhere);
+    name_test(resumes ? "both sides keep writing, with resumes" : "both sides keep writing");
+    run = start_items(dish, END, two_hundred_sold_out);
+    run.writer = write_everywhere;
     run.resumes = resumes;
-    finish(&run, 10, 0);
+    finish_within(&run, 10);
   }
 }
 
@@ -136,29 +119,36 @@ static void append_on_ship(Store *store, reconcile_Side side, int replies) {
 }
 
 static void test_keys_added_after_the_last(void) {
-  Run run = begin("the shore keeps adding keys", END, END - 1, append_ashore);
-  size_t count = finish(&run, 6, 0);
-  expect(&run, count == 1 + 20 * (size_t)(run.replies[SHORE] - 1), "each added key is reported");
+  name_test("the shore keeps adding keys");
+  Run run = start_items(dish, END, (SoldOut){.number = END - 1});
+  run.writer = append_ashore;
+  size_t count = finish_within(&run, 6);
+  expect(count == 1 + 20 * (size_t)(run.replies[SHORE] - 1), "each added key is reported");
 
-  run = begin("the ship keeps adding keys", END, END - 1, append_on_ship);
-  count = finish(&run, 6, 0);
-  expect(&run, count == 1 + 20 * (size_t)(run.replies[SHIP] - 1), "each added key is reported");
+  name_test("the ship keeps adding keys");
+  run = start_items(dish, END, (SoldOut){.number = END - 1});
+  run.writer = append_on_ship;
+  count = finish_within(&run, 6);
+  expect(count == 1 + 20 * (size_t)(run.replies[SHIP] - 1), "each added key is reported");
 }
 
 static void test_checking_repairs(void) {
-  Run run = begin("the ship repairs all but one of 20,000 keys", 10, 0, NULL);
+  name_test("the ship repairs all but one of 20,000 keys");
+  Run run = start_items(dish, END, (SoldOut){.number = FIRST, .period = 10});
   run_to_end(&run);
-  expect(&run, expect_full_comparison(&run) == 20000, "20,000 keys differ");
+  expect(expect_full_comparison(&run) == 20000, "20,000 keys differ");
+  uint64_t held = run.stores[SHIP].version;
   for (long number = FIRST + 10; number < END; number += 10) store_write(&run.stores[SHIP], item(number), "sold out");
   store_commit(&run.stores[SHIP]);
 
-  expect(&run, hand_in_journal(&run, SHIP, 1) < 1, "the journal takes under a second");
-  expect(&run, next_side(&run) == -1, "there's no batch");
-  expect(&run, finish(&run, run.replies[SHORE], 0) == 1, "one key differs");
+  expect(hand_in_journal(&run, SHIP, held) < 1, "the journal takes under a second");
+  expect(next_side(&run) == FINISHED, "there's no batch");
+  expect(finish_within(&run, run.replies[SHORE]) == 1, "one key differs");
 }
 
 static void test_a_journal_of_several_versions(void) {
-  Run run = begin("a journal spans three versions", END, 250000, NULL);
+  name_test("a journal spans three versions");
+  Run run = start_items(dish, END, one_sold_out);
   run_to_second_trip(&run);
   const char *const values[] = {NULL, "sold out", "in stock"};
   for (int i = 0; i < 3; i++) {
@@ -167,7 +157,7 @@ static void test_a_journal_of_several_versions(void) {
     store_write(&run.stores[SHORE], "towel", values[2 - i]);
     store_commit(&run.stores[SHORE]);
   }
-  expect(&run, finish(&run, 2, 0) == 0, "no keys differ");
+  expect(finish_within(&run, 2) == 0, "no keys differ");
 }
 
 int main(void) {

@@ -5,13 +5,9 @@
 #include "test_run.h"
 
 // Begins with the items up to `end` on both sides. The shore has sold out of one, unless that's 0.
-static Run begin(const char *name, Route route, long end, long sold_out) {
-  Run run = {.name = name, .is_long = true};
-  for (long number = FIRST; number < end; number++) {
-    store_add(&run.stores[SHIP], item(number), "in stock");
-    store_add(&run.stores[SHORE], item(number), number == sold_out ? "sold out" : "in stock");
-  }
-  start(&run, route);
+static Run start_long(Route route, long end, long sold_out) {
+  Run run = start_items(route, end, (SoldOut){.number = sold_out});
+  run.is_long = true;
   return run;
 }
 
@@ -25,32 +21,27 @@ static void load(Run *run, const char *prefix, long first, long count) {
   store_commit(&run->stores[SHIP]);
 }
 
-static void finish(Run *run) {
-  run_to_end(run);
-  expect_full_comparison(run);
-  expect(run, run->restarts == 0, "there's no restart");
-  run_free(run);
-}
-
 static void test_a_load_during_the_first_trip(long count) {
-  Run run = begin("a load during the first round trip", fallback, END, 0);
-  while (next_side(&run) == SHIP) give(&run, next_reply(&run));
+  name_test("a load during the first round trip");
+  Run run = start_long(fallback, END, 0);
+  run_to_shore(&run);
   load(&run, "photo", 100000, count);
   finish(&run);
-  expect_at_most(&run, seconds_used(&run.satellite), 120, "seconds");
+  expect_at_most(seconds_used(&run.satellite), 120, "seconds");
 }
 
 static void test_a_load_at_each_of_the_ships_batches(long count, bool comes_by_itself) {
+  name_test("a load while the ship has a batch");
   for (int taken = 0;; taken++) {
-    Run run = begin("a load while the ship has a batch", fallback, END, END - 1);
+    Run run = start_long(fallback, END, END - 1);
     while (next_side(&run) == SHORE || (next_side(&run) == SHIP && run.replies[SHIP] < taken)) give(&run, next_reply(&run));
-    bool is_finished = next_side(&run) == -1;
+    bool is_finished = next_side(&run) == FINISHED;
 
     uint64_t before = run.stores[SHIP].version;
     load(&run, "photo", 100000, count);
     if (is_finished || (comes_by_itself && taken > 0)) hand_in_journal(&run, SHIP, before);
     finish(&run);
-    expect_at_most(&run, seconds_used(&run.satellite), 120, "seconds");
+    expect_at_most(seconds_used(&run.satellite), 120, "seconds");
     if (is_finished) return;
   }
 }
@@ -71,16 +62,17 @@ static bool is_cutting(const Run *run) {
 
 // There are up to three loads, each of which goes before the items, among them or after them.
 static void test_any_loads(const char *name, bool is_time_to_load(const Run *)) {
+  name_test(name);
   srandom(1);
   for (int draw = 0; draw < 100; draw++) {
     long items = 10000 + random() % 10000, sold_out = FIRST + (draw % 3 ? random() % items : items - 1);
-    Run run = begin(name, draw % 4 ? fallback : dish, FIRST + items, sold_out);
+    Run run = start_long(draw % 4 ? fallback : dish, FIRST + items, sold_out);
     run.resumes = random() % 2;
     give(&run, next_reply(&run));
 
     long loads = 1 + random() % 3;
     uint64_t held = run.stores[SHIP].version;
-    for (long left = loads; left > 0 && next_side(&run) != -1;) {
+    for (long left = loads; left > 0 && next_side(&run) != FINISHED;) {
       bool has_journal = false;
       if (is_time_to_load(&run) && random() % 2 == 0) {
         const char *const prefixes[] = {"cabin", item(random() % 2 ? sold_out : FIRST + random() % items), "photo"};
@@ -95,20 +87,20 @@ static void test_any_loads(const char *name, bool is_time_to_load(const Run *)) 
     }
 
     finish(&run);
-    expect_at_most(&run, run.matches_listed, 999, "matching keys are listed");
-    expect_at_most(&run, seconds_used(&run.satellite), 30 * (loads + 1), "seconds");
+    expect_at_most(run.matches_listed, 999, "matching keys are listed");
+    expect_at_most(seconds_used(&run.satellite), 30 * (loads + 1), "seconds");
   }
 }
 
 // Each load lands right after the items, so the range that has the last of them always grows back.
 static void test_a_load_before_every_reply(void) {
-  Run run = begin("a load before every reply", fallback, END, 0);
-  run.is_long = false;
-  for (long first = 9000000; next_side(&run) != -1; give(&run, next_reply(&run))) {
+  name_test("a load before every reply");
+  Run run = start_items(fallback, END, none_sold_out);
+  for (long first = 9000000; next_side(&run) != FINISHED; give(&run, next_reply(&run))) {
     if (next_side(&run) == SHIP) load(&run, "photo", first -= 2000, 2000);
   }
   finish(&run);
-  expect_at_most(&run, run.matches_listed, 999, "matching keys are listed");
+  expect_at_most(run.matches_listed, 999, "matching keys are listed");
 }
 
 int main(void) {

@@ -1,11 +1,33 @@
-// Takes a comparison of two sample stores through its replies, for tests that step in between them.
+// The harness that all the tests in C share. It builds catalogs, and takes a comparison of two of them
+// through its replies, so that a test can step in between those.
 #ifndef TEST_RUN_H
 #define TEST_RUN_H
 
 #include "daemon.h"
 
+// Gives the name that a later failure is printed under. The first failure ends the program.
+void name_test(const char *name);
+void expect(bool is_true, const char *what);
+void expect_at_most(double amount, double most, const char *of_what);
+
 // The large catalog has the items from FIRST up to END.
 enum { FIRST = 100000, END = 300000 };
+
+// Returns a key such as "item-100000", which lasts until the next call.
+const char *item(long number);
+reconcile_U8List key_of(const char *key);
+bool range_has(const reconcile_KeyRange *range, const char *key);
+
+// The item with this number is sold out, and so is every `period`th after it, unless that's 0.
+typedef struct { long number, period; } SoldOut;
+
+static const SoldOut none_sold_out = {0, 0}, one_sold_out = {250000, 0}, two_hundred_sold_out = {100500, 1000};
+
+// Returns a sealed store of the items from FIRST up to `end`. Those that aren't sold out are in stock.
+Store items(long end, SoldOut sold_out);
+
+// Returns a sealed store that has each of these letters as a key.
+Store letters(const char *keys);
 
 static const reconcile_Side SHIP = reconcile_Side_ship, SHORE = reconcile_Side_shore;
 
@@ -19,44 +41,56 @@ static const Route fallback = {{.round_trip_ms = 700, .bytes_per_second = 300}, 
 typedef void Writer(Store *store, reconcile_Side side, int replies);
 
 typedef struct {
-  const char *name;
   Store stores[2];
   reconcile_Comparison comparison;
   Satellite satellite;
-  int replies[2], restarts;
+  int replies[2];
   long matches_listed;  // How many entries the shore has listed that the ship already had.
+
+  // A test may set these.
   Writer *writer;
-  bool sends_no_journals, resumes;
+  bool sends_no_journals;
+  bool resumes;  // Whether it's saved and resumed after each reply.
   bool is_long;  // Whether it may take thousands of replies.
+  int expected_restarts;
 } Run;
 
-void expect(const Run *run, bool is_true, const char *what);
-void expect_at_most(const Run *run, double amount, double most, const char *of_what);
+// Begins to compare two sealed stores.
+Run start(Route route, Store ship, Store shore);
 
-// The name lasts until the next call.
-const char *item(long number);
-reconcile_U8List key_of(const char *key);
+// Begins with the items up to `end` on both sides. Only the shore has sold out of any.
+Run start_items(Route route, long end, SoldOut sold_out);
 
-// Seals the run's stores, and begins to compare them.
-void start(Run *run, Route route);
-void run_free(Run *run);
-
-// Returns the side that the next batch is for, or -1 if there's none.
+// Returns the side that the next batch is for, or FINISHED if there's none.
+enum { FINISHED = -1 };
 int next_side(const Run *run);
 
-// Returns the reply to the current batch, once its side has made any writes.
+// Returns the reply to the current batch, once its side has made any writes. A reply from the shore counts
+// as a round trip, whatever becomes of it.
 reconcile_Reply next_reply(Run *run);
+
+// Expects the reply to be taken, and frees it.
 void give(Run *run, reconcile_Reply reply);
 
-// Returns how many seconds it took.
+// Expects the reply to be refused for this reason, with no change to the checkpoint.
+reconcile_Rejection expect_refused(Run *run, const reconcile_Reply *reply, int reason);
+
+// Hands in what the side has written since that version. Returns how many seconds it took.
 double hand_in_journal(Run *run, reconcile_Side side, uint64_t since);
 
 void save_and_resume(Run *run);
+bool is_settled(const Run *run, const char *key);
+
+// Answers the ship's batches, and returns whether there's then one for the shore.
+bool run_to_shore(Run *run);
 void run_to_second_trip(Run *run);
 void run_to_end(Run *run);
-bool is_settled(const Run *run, const char *name);
 
 // Expects the report to be a full comparison of the stores as they now are, and returns its size.
 size_t expect_full_comparison(const Run *run);
+
+// Runs to the end, and expects a full comparison and just the expected restarts. Returns how many keys differ.
+// It frees the comparison and the stores, but the run's counts can still be read.
+size_t finish(Run *run);
 
 #endif

@@ -4,33 +4,23 @@
 
 #include "test_run.h"
 
-static Store large_catalog(long sold_out) {
-  Store store = {0};
-  for (long number = FIRST; number < END; number++) store_add(&store, item(number), number == sold_out ? "sold out" : "in stock");
-  return store;
-}
-
 static void test_a_lost_commit(bool sends_no_journals) {
-  Run run = {.name = "a crash loses a commit", .sends_no_journals = sends_no_journals};
+  name_test("a crash loses a commit");
+  Run run = start_items(dish, END, one_sold_out);
+  run.sends_no_journals = sends_no_journals;
+  run.expected_restarts = 1;
   Store *shore = &run.stores[SHORE];
-  run.stores[SHIP] = large_catalog(0);
-  *shore = large_catalog(250000);
-  start(&run, dish);
   store_write(shore, "item-250001", "sold out");
   store_commit(shore);
   run_to_second_trip(&run);
 
   store_free(shore);
-  *shore = large_catalog(250000);
-  expect(&run, store_seal(shore), "the keys are distinct");
+  *shore = items(END, one_sold_out);
   store_write(shore, "item-100001", "sold out");
   store_commit(shore);
 
   save_and_resume(&run);
-  run_to_end(&run);
-  expect(&run, expect_full_comparison(&run) == 2, "two keys differ");
-  expect(&run, run.restarts == 1, "it restarts once");
-  run_free(&run);
+  expect(finish(&run) == 2, "two keys differ");
 }
 
 // A small catalog's contents are a number, with two bits for each key that pick its value.
@@ -74,7 +64,7 @@ static bool leads_between(const reconcile_Journal *journal, int before, int afte
 
 // The catalog is so small that it often comes back to earlier contents, or commits no change.
 static void test_drawn_histories(void) {
-  const Run run = {.name = "a store is written and restored at random"};
+  name_test("a store is written and restored at random");
   uint64_t versions[CONTENTS] = {0};
   bool is_seen[CONTENTS] = {0}, is_seen_since_load[CONTENTS] = {0};
   int contents = 0;
@@ -84,12 +74,12 @@ static void test_drawn_histories(void) {
   for (int turn = 0; turn < 20000; turn++) {
     for (int other = 0; other < CONTENTS; other++) {
       if (!is_seen[other]) continue;
-      if (other != contents) expect(&run, store.version != versions[other], "different contents have different versions");
-      else expect(&run, store.version == versions[other], "the same contents have the same version");
+      if (other != contents) expect(store.version != versions[other], "different contents have different versions");
+      else expect(store.version == versions[other], "the same contents have the same version");
 
       reconcile_JournalOrNone journal = store_journal(&store, versions[other]);
-      expect(&run, journal.is_some == (is_seen_since_load[other] && other != contents), "there's a journal from each version in the log");
-      expect(&run, !journal.is_some || leads_between(&journal.value, other, contents), "the journal is true");
+      expect(journal.is_some == (is_seen_since_load[other] && other != contents), "there's a journal from each version in the log");
+      expect(!journal.is_some || leads_between(&journal.value, other, contents), "the journal is true");
       journal_free(&journal);
     }
     versions[contents] = store.version;
@@ -114,13 +104,13 @@ static void test_drawn_histories(void) {
 }
 
 static void test_sealing_again(void) {
-  const Run run = {.name = "a store that has a log is loaded with more keys"};
+  name_test("a store that has a log is loaded with more keys");
   Store store = small_catalog(0);
   uint64_t first = store.version;
   store_write(&store, "towel", "in stock");
   store_commit(&store);
   store_add(&store, "robe", "in stock");
-  expect(&run, store_seal(&store) && !store_journal(&store, first).is_some, "there's no journal that leaves them out");
+  expect(store_seal(&store) && !store_journal(&store, first).is_some, "there's no journal that leaves them out");
   store_free(&store);
 }
 
