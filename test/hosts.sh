@@ -25,9 +25,7 @@ readme_block 'Catalogs that are being written' text | cmp - "$work/printed"
 
 run_test test_store
 run_test test_journals
-
-build test_batch_size hosts/c/test_batch_size.c
-"$work/test_batch_size"
+run_test test_batch_size
 
 build test_large hosts/c/test_large.c
 "$work/test_large" 1000000

@@ -46,22 +46,19 @@ static void test_a_load_at_each_of_the_ships_batches(long count, bool comes_by_i
   }
 }
 
-static bool is_in_a_round_trip(const Run *run) { return next_side(run) == SHORE; }
-static bool is_any_time(const Run *run) { return (void)run, true; }
+static bool is_in_a_round_trip(Run *run) { return next_side(run) == SHORE; }
+static bool is_any_time(Run *run) { return (void)run, true; }
 
-static bool is_cutting(const Run *run) {
-  reconcile_BatchOrNone batch = reconcile_Comparison_next_batch(&run->comparison);
-  bool has_step = false;
-  for (size_t i = 0; i < batch.value.requests.size; i++) {
-    const reconcile_Question *question = &batch.value.requests.data[i].question;
-    has_step |= question->kind == reconcile_Question_entries && question->entries.step > 1;
+static bool is_cutting(Run *run) {
+  const reconcile_RequestList *requests = &current_batch(run)->requests;
+  for (size_t i = 0; i < requests->size; i++) {
+    if (step_of(&requests->data[i]) > 1) return true;
   }
-  reconcile_drop_BatchOrNone(&batch);
-  return has_step;
+  return false;
 }
 
 // There are up to three loads, each of which goes before the items, among them or after them.
-static void test_any_loads(const char *name, bool is_time_to_load(const Run *)) {
+static void test_any_loads(const char *name, bool is_time_to_load(Run *)) {
   name_test(name);
   srandom(1);
   for (int draw = 0; draw < 100; draw++) {

@@ -121,22 +121,38 @@ static long count_matches(const Store *ship, const reconcile_AnswerList *answers
   return count;
 }
 
+const reconcile_Batch *current_batch(Run *run) {
+  reconcile_drop_BatchOrNone(&run->batch);
+  run->batch = reconcile_Comparison_next_batch(&run->comparison);
+  expect(run->batch.is_some, "there's a batch");
+  return &run->batch.value;
+}
+
+long step_of(const reconcile_Request *request) {
+  return request->question.kind == reconcile_Question_entries ? request->question.entries.step : 0;
+}
+
 reconcile_Reply next_reply(Run *run) {
-  reconcile_BatchOrNone batch = reconcile_Comparison_next_batch(&run->comparison);
-  expect(batch.is_some, "there's a batch");
-  reconcile_Side side = batch.value.side;
+  const reconcile_Batch *batch = current_batch(run);
+  reconcile_Side side = batch->side;
   Store *store = &run->stores[side];
   if (run->writer) run->writer(store, side, run->replies[side]);
   expect(++run->replies[side] < (run->is_long ? MOST_REPLIES_IF_LONG : MOST_REPLIES), "it ends");
 
-  reconcile_Reply reply = store_reply(store, &batch.value);
-  if (batch.value.version.is_some && !run->sends_no_journals) reply.journal = store_journal(store, batch.value.version.value);
+  reconcile_Reply reply = store_reply(store, batch);
+  if (batch->version.is_some && !run->sends_no_journals) reply.journal = store_journal(store, batch->version.value);
   if (side == SHORE) {
-    satellite_carry(&run->satellite, &batch.value, &reply);
+    satellite_carry(&run->satellite, batch, &reply);
     run->matches_listed += count_matches(&run->stores[SHIP], &reply.answers);
   }
-  reconcile_drop_BatchOrNone(&batch);
   return reply;
+}
+
+void lose_entries(reconcile_Listing *listing, size_t from, size_t count) {
+  reconcile_EntryList *entries = &listing->entries;
+  size_t to = from + count < entries->size ? from + count : entries->size;
+  memmove(entries->data + from, entries->data + to, (entries->size - to) * sizeof *entries->data);
+  entries->size -= to - from;
 }
 
 void give(Run *run, reconcile_Reply reply) {
@@ -221,6 +237,7 @@ size_t finish(Run *run) {
   run_to_end(run);
   size_t count = expect_full_comparison(run);
   expect(run->satellite.restarts == run->expected_restarts, "it restarts as often as it should");
+  reconcile_drop_BatchOrNone(&run->batch);
   reconcile_drop_Comparison(&run->comparison);
   store_free(&run->stores[SHIP]);
   store_free(&run->stores[SHORE]);

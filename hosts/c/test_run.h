@@ -43,6 +43,7 @@ typedef void Writer(Store *store, reconcile_Side side, int replies);
 typedef struct {
   Store stores[2];
   reconcile_Comparison comparison;
+  reconcile_BatchOrNone batch;  // What current_batch last returned.
   Satellite satellite;
   int replies[2];
   long matches_listed;  // How many entries the shore has listed that the ship already had.
@@ -65,9 +66,18 @@ Run start_items(Route route, long end, SoldOut sold_out);
 enum { FINISHED = -1 };
 int next_side(const Run *run);
 
+// Returns the next batch, which lasts until this or next_reply is called again.
+const reconcile_Batch *current_batch(Run *run);
+
+// Returns the request's step, or 0 if it doesn't ask for entries.
+long step_of(const reconcile_Request *request);
+
 // Returns the reply to the current batch, once its side has made any writes. A reply from the shore counts
 // as a round trip, whatever becomes of it.
 reconcile_Reply next_reply(Run *run);
+
+// Removes this many entries from a position on, or as many as there are, and leaves the count as it was.
+void lose_entries(reconcile_Listing *listing, size_t from, size_t count);
 
 // Expects the reply to be taken, and frees it.
 void give(Run *run, reconcile_Reply reply);
