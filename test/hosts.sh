@@ -12,8 +12,7 @@ readme_block() {
 }
 
 readme_block 'Calling it' c >"$work/readme_loop.c"
-build test_readme hosts/c/test_readme.c
-"$work/test_readme"
+run_test test_readme
 
 readme_block 'Catalogs that are being written' c >"$work/live.c"
 build live -iquote hosts/c "$work/live.c"
@@ -24,6 +23,4 @@ run_test test_store
 run_test test_damage
 run_test test_journals
 run_test test_batch_size
-
-build test_large hosts/c/test_large.c
-"$work/test_large" 1000000
+run_test test_large 1000000

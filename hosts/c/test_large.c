@@ -2,10 +2,9 @@
 // the differences that were planted, and to arrive in time. The argument is the number of keys.
 #include <stdio.h>
 #include <stdlib.h>
-#include <string.h>
 #include <time.h>
 
-#include "daemon.h"
+#include "test_run.h"
 
 enum { SAME = -1 };
 
@@ -49,24 +48,16 @@ static const reconcile_Link links[] = {
   {.round_trip_ms = 700, .bytes_per_second = 1000000},
 };
 
-// What README.md's rows took on its link, with a million keys, when listings had no counts. They may
-// take 5% more bytes than that. The last column is what they took before there were journals, and they
-// have to take just that, in the same round trips.
-static const struct { Pattern *pattern; long round_trips, bytes, exact_bytes; } budgets[] = {
-  {no_keys, 1, 4000, 4000},
-  {one_key, 3, 12330, 12334},
-  {about_100_keys, 6, 155544, 156012},
-  {one_percent, 26, 5564148, 5603044},
-  {every_key, 158, 40735072, 41308768},
+// README.md's rows take just these round trips and bytes, on its link and with a million keys.
+static const struct { Pattern *pattern; long round_trips, bytes; } readme_rows[] = {
+  {no_keys, 1, 4000},
+  {one_key, 3, 12334},
+  {about_100_keys, 6, 156012},
+  {one_percent, 26, 5603044},
+  {every_key, 158, 41308768},
 };
 
-static void expect(bool is_true, const char *what) {
-  if (is_true) return;
-  printf("FAILED: %s\n", what);
-  exit(1);
-}
-
-static const char *key_of(long number) {
+static const char *sku(long number) {
   static char key[32];
   snprintf(key, sizeof key, "sku-%08ld", number);
   return key;
@@ -80,30 +71,24 @@ static void expect_planted(const reconcile_DifferenceList *found, Pattern *patte
     expect(at < found->size, "every difference is found");
 
     const reconcile_Difference *difference = &found->data[at++];
-    const char *key = key_of(number);
-    expect(difference->key.size == strlen(key) && !memcmp(difference->key.data, key, strlen(key)), "the key is right");
+    reconcile_U8List key = key_of(sku(number));
+    expect(compare_keys(&difference->key, &key) == 0, "the key is right");
     expect(difference->kind == kind, "the kind is right");
   }
   expect(at == found->size, "nothing else is reported");
 }
 
-// Runs a comparison, with an outage and a checkpoint after the first round trip, the second, the
-// fourth and so on.
+// Runs a comparison by the sample daemon's own loop, with an outage and a checkpoint after the first round
+// trip, the second, the fourth and so on.
 static reconcile_Report compare(const Store *ship, const Store *shore, Satellite *satellite) {
-  reconcile_Comparison comparison;
-  reconcile_Comparison_new(&satellite->link, &message_sizes, new_nonce(), &comparison);
-  for (satellite->outage_after = 1; !run(&comparison, ship, shore, satellite); satellite->outage_after *= 2) {
-    reconcile_U8List saved = reconcile_Comparison_save(&comparison);
-    reconcile_drop_Comparison(&comparison);
-    reconcile_ComparisonOrBadCheckpoint resumed = reconcile_Comparison_resume((reconcile_Bytes){saved.data, saved.size});
-    expect(resumed.kind == reconcile_ComparisonOrBadCheckpoint_ok, "a checkpoint can be resumed");
-    comparison = resumed.ok;
-    reconcile_drop_U8List(&saved);
+  Run test = start((Route){satellite->link, dish.batch_bytes}, *ship, *shore);
+  for (satellite->outage_after = 1; !run(&test.comparison, ship, shore, satellite); satellite->outage_after *= 2) {
+    save_and_resume(&test);
   }
 
-  reconcile_ReportOrNone report = reconcile_Comparison_report(&comparison);
+  reconcile_ReportOrNone report = reconcile_Comparison_report(&test.comparison);
   expect(report.is_some, "a finished comparison has a report");
-  reconcile_drop_Comparison(&comparison);
+  reconcile_drop_Comparison(&test.comparison);
   return report.value;
 }
 
@@ -112,13 +97,12 @@ static double seconds_to_list(long count, reconcile_Link link) {
   return seconds_used(&(Satellite){.link = link, .round_trips = bytes / message_sizes.batch_bytes + 1, .bytes = bytes});
 }
 
-static void expect_within_budget(Pattern *pattern, long count, const Satellite *satellite) {
+static void expect_readme_row(Pattern *pattern, long count, const Satellite *satellite) {
   if (count != 1000000 || satellite->link.round_trip_ms != 700 || satellite->link.bytes_per_second != 32000) return;
-  for (size_t i = 0; i < sizeof budgets / sizeof *budgets; i++) {
-    if (budgets[i].pattern != pattern) continue;
-    expect(satellite->round_trips == budgets[i].round_trips, "it keeps to its round trips");
-    expect(satellite->bytes * 100 <= budgets[i].bytes * 105, "it keeps to its bytes");
-    expect(satellite->bytes == budgets[i].exact_bytes, "it takes the bytes that it did before journals");
+  for (size_t i = 0; i < sizeof readme_rows / sizeof *readme_rows; i++) {
+    if (readme_rows[i].pattern != pattern) continue;
+    expect(satellite->round_trips == readme_rows[i].round_trips, "it takes the README's round trips");
+    expect(satellite->bytes == readme_rows[i].bytes, "it takes the README's bytes");
   }
 }
 
@@ -128,11 +112,12 @@ int main(int argc, char **argv) {
 
   printf("%-24s %8s %8s %6s %10s %9s %9s %6s\n", "what differs", "delay ms", "bytes/s", "trips", "bytes", "seconds", "listing", "cpu s");
   for (size_t i = 0; i < sizeof cases / sizeof *cases; i++) {
+    name_test(cases[i].name);
     Store ship = {0}, shore = {0};
     for (long number = 0; number < count; number++) {
       int kind = cases[i].pattern(number, count);
-      if (kind != reconcile_Kind_missing) store_add(&ship, key_of(number), "old");
-      if (kind != reconcile_Kind_extra) store_add(&shore, key_of(number), kind == reconcile_Kind_changed ? "new" : "old");
+      if (kind != reconcile_Kind_missing) store_add(&ship, sku(number), "old");
+      if (kind != reconcile_Kind_extra) store_add(&shore, sku(number), kind == reconcile_Kind_changed ? "new" : "old");
     }
     expect(store_seal(&ship) && store_seal(&shore), "the keys are distinct");
 
@@ -147,7 +132,7 @@ int main(int argc, char **argv) {
       expect_planted(&report.differences, cases[i].pattern, count);
       expect(report.ship_version == ship.version && report.shore_version == shore.version, "the versions are right");
       expect(seconds <= cases[i].most * listing, "it's quick enough");
-      expect_within_budget(cases[i].pattern, count, &satellite);
+      expect_readme_row(cases[i].pattern, count, &satellite);
       reconcile_drop_Report(&report);
     }
     store_free(&ship);

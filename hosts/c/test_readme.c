@@ -1,10 +1,8 @@
 // Runs the loop that README.md prints under "Calling it", which test/hosts.sh copies to readme_loop.c.
 // The link keeps its order, and every reply arrives.
 #include <stdio.h>
-#include <stdlib.h>
-#include <string.h>
 
-#include "daemon.h"
+#include "test_run.h"
 
 enum { MOST_REPLIES = 100 };
 
@@ -19,12 +17,6 @@ typedef struct {
 static Store ship, shore;
 static End ends[2];
 static bool has_report;
-
-static void expect(bool is_true, const char *what) {
-  if (is_true) return;
-  printf("FAILED: %s\n", what);
-  exit(1);
-}
 
 static void send_batch(const reconcile_Batch *batch) {
   End *end = &ends[batch->side];
@@ -51,9 +43,7 @@ static reconcile_ReportOrNone checked_report(const reconcile_Comparison *compari
   has_report = report.is_some;
   if (!has_report) return report;
 
-  const reconcile_Difference *only = report.value.differences.data;
-  expect(report.value.differences.size == 1 && only->kind == reconcile_Kind_changed
-           && only->key.size == strlen("item-250000") && !memcmp(only->key.data, "item-250000", only->key.size),
+  expect(report.value.differences.size == 1 && reports(comparison, reconcile_Kind_changed, "item-250000"),
          "the report says only that item-250000 is changed");
   return report;
 }
@@ -72,13 +62,9 @@ static int run_loop(End shore_end) {
 }
 
 int main(void) {
-  for (long number = 100000; number <= 299999; number++) {
-    char key[32];
-    snprintf(key, sizeof key, "item-%ld", number);
-    store_add(&ship, key, "in stock");
-    store_add(&shore, key, number == 250000 ? "sold out" : "in stock");
-  }
-  expect(store_seal(&ship) && store_seal(&shore), "the keys are distinct");
+  name_test("the README's loop");
+  ship = items(END, none_sold_out);
+  shore = items(END, one_sold_out);
 
   int batches = run_loop((End){.store = &shore});
   expect(batches == 3 && has_report, "it takes three batches");

@@ -207,6 +207,18 @@ void run_to_end(Run *run) {
   while (next_side(run) != FINISHED) give(run, next_reply(run));
 }
 
+bool reports(const reconcile_Comparison *comparison, reconcile_Kind kind, const char *key) {
+  reconcile_ReportOrNone report = reconcile_Comparison_report(comparison);
+  reconcile_U8List bytes = key_of(key);
+  bool is_named = false;
+  for (size_t i = 0; report.is_some && i < report.value.differences.size; i++) {
+    const reconcile_Difference *difference = &report.value.differences.data[i];
+    is_named |= difference->kind == kind && compare_keys(&difference->key, &bytes) == 0;
+  }
+  reconcile_drop_ReportOrNone(&report);
+  return is_named;
+}
+
 size_t expect_full_comparison(const Run *run) {
   const Store *ship = &run->stores[SHIP], *shore = &run->stores[SHORE];
   reconcile_ReportOrNone report = reconcile_Comparison_report(&run->comparison);

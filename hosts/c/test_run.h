@@ -96,6 +96,9 @@ bool run_to_shore(Run *run);
 void run_to_second_trip(Run *run);
 void run_to_end(Run *run);
 
+// Returns whether there's a report that names this key as differing in this way.
+bool reports(const reconcile_Comparison *comparison, reconcile_Kind kind, const char *key);
+
 // Expects the report to be a full comparison of the stores as they now are, and returns its size.
 size_t expect_full_comparison(const Run *run);
 
