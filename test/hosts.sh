@@ -23,4 +23,5 @@ run_test test_store
 run_test test_damage
 run_test test_journals
 run_test test_batch_size
+run_test test_try
 run_test test_large 1000000

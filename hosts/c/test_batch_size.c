@@ -6,22 +6,11 @@ static Run start_empty_ship(Route route) { return start(route, letters(""), item
 // Only the size changes in these tests, so the small batches go over the dish too.
 static Route dish_with_small_batches(void) { return (Route){dish.link, fallback.batch_bytes}; }
 
-static bool is_same_range(const reconcile_KeyRange *a, const reconcile_KeyRange *b) {
-  return compare_keys(&a->start, &b->start) == 0 && a->end.is_some == b->end.is_some
-    && (!a->end.is_some || compare_keys(&a->end.value, &b->end.value) == 0);
-}
-
 static void set_size(Run *run, uint32_t batch_bytes) {
   reconcile_RangeStatusList before = reconcile_Comparison_ranges(&run->comparison);
   reconcile_Comparison_set_batch_bytes(&run->comparison, batch_bytes);
-  reconcile_RangeStatusList after = reconcile_Comparison_ranges(&run->comparison);
-  expect(after.size == before.size, "there are as many ranges as there were");
-  for (size_t i = 0; i < after.size; i++) {
-    expect(is_same_range(&after.data[i].range, &before.data[i].range) && after.data[i].is_settled == before.data[i].is_settled,
-           "the ranges are as they were");
-  }
+  expect_same_ranges(run, &before);
   reconcile_drop_RangeStatusList(&before);
-  reconcile_drop_RangeStatusList(&after);
 }
 
 // Returns the request's limit, or 0 if it has none.
@@ -135,7 +124,8 @@ static void test_a_reply_on_its_way(bool resumes) {
 
   give(&run, in_flight);
   set_size(&run, dish.batch_bytes);
-  expect(finish(&run) == 1 && run.replies[SHORE] == 3, "it finds one key in 3 round trips");
+  finish_with_one_sold_out(&run);
+  expect(run.replies[SHORE] == 3, "it takes 3 round trips");
 }
 
 static void test_many_changes(void) {
@@ -181,7 +171,7 @@ static void test_changing_nothing(void) {
   expect_full_comparison(&run);
   set_size(&run, fallback.batch_bytes);
   expect(next_side(&run) == FINISHED, "there's still no batch");
-  expect(finish(&run) == 1, "one key differs");
+  finish_with_one_sold_out(&run);
 }
 
 static void test_a_short_listing_after_shrinking(void) {

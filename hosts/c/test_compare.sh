@@ -60,6 +60,22 @@ expect 2 'a key is repeated' repeated shore
 expect 2 'No such file' ship nowhere
 expect 2 'usage' ship
 
+# A key may be empty, a value may have a tab, and the lines may be in any order or lack the last newline.
+printf '\t1\na\tx\ty\nb\t2' >odd_ship
+printf 'b\t2\na\tx\tz\n' >odd_shore
+expect 0 'Finished' odd_ship odd_shore
+printf 'extra\t\nchanged\ta\n' | cmp found -
+
+printf 'a\t1\nb\n' >no_tab
+expect 2 'a line has no tab' no_tab odd_shore
+printf 'a\t1\000x\n' >zero_byte
+expect 2 'a line has a zero byte' zero_byte odd_shore
+
+for round_trips in 0 2x; do
+  expect 2 "isn't a positive number" ship shore unwritten "$round_trips"
+  test ! -e unwritten
+done
+
 # There's no room to save a later checkpoint, so the earlier one has to be left to go on from.
 sed '/000	/s/in stock/sold out/' ship >repriced
 rm checkpoint

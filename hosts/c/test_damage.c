@@ -113,6 +113,19 @@ static void test_each_kind_of_damage(void) {
   }
 }
 
+static void test_the_cost_of_a_first_count(int64_t count, long round_trips, long bytes) {
+  name_test(count ? "the ship's first count is true, on the fallback link" : "the ship's first count is 0, on the fallback link");
+  Run run = start_items(fallback, END, one_sold_out);
+  run.is_long = true;
+  reconcile_Reply reply = next_reply(&run);
+  reply.answers.data[0].count = count;
+  give(&run, reply);
+  finish_with_one_sold_out(&run);
+  expect(run.satellite.round_trips == round_trips && run.satellite.bytes == bytes, "it takes just its round trips and bytes");
+}
+
 int main(void) {
   test_each_kind_of_damage();
+  test_the_cost_of_a_first_count(0, 3031, 5875782);
+  test_the_cost_of_a_first_count(END - FIRST, 7, 2016);
 }

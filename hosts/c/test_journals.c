@@ -67,6 +67,56 @@ static void test_a_journal_while_a_batch_is_in_flight(void) {
   expect(finish_within(&run, 4) == 2, "two keys differ");
 }
 
+static void test_a_journal_during_every_round_trip(void) {
+  name_test("a shore's journal comes by itself during every round trip");
+  Run run = start_items(dish, END, one_sold_out);
+  run_to_second_trip(&run);
+  reconcile_RangeStatusList ranges = reconcile_Comparison_ranges(&run.comparison);
+  for (int trip = 0; trip < 10; trip++) {
+    reconcile_Reply in_flight = next_reply(&run);
+
+    // The sample store has no empty journals, so this stands in for one that numbers its commits.
+    Store *shore = &run.stores[SHORE];
+    reconcile_Journal empty = {.from_version = shore->version, .to_version = shore->version + 1};
+    shore->version = empty.to_version;
+    reconcile_ProgressOrRejection outcome = reconcile_Comparison_accept_journal(&run.comparison, SHORE, &empty);
+    expect(outcome.kind == reconcile_ProgressOrRejection_ok && outcome.ok == reconcile_Progress_advanced, "the journal is followed");
+
+    expect_refused(&run, &in_flight, reconcile_Rejection_stale);
+    expect_same_ranges(&run, &ranges);
+    reply_free(&in_flight);
+  }
+  reconcile_drop_RangeStatusList(&ranges);
+
+  int trips = run.replies[SHORE];
+  finish_with_one_sold_out(&run);
+  expect(run.replies[SHORE] == trips + 2, "it then takes 2 round trips");
+}
+
+static void test_a_journal_that_leaves_nothing_to_cut_at(void) {
+  name_test("the ship deletes all but one key while it's asked where to cut");
+  Run run = start_items(dish, END, one_sold_out);
+  give(&run, next_reply(&run));
+  expect(next_side(&run) == SHIP && step_of(current_batch(&run)->requests.data) == 4082, "the ship is asked for every 4,082nd entry");
+
+  // The store is quickest to delete from its end.
+  for (long number = END - 1; number >= FIRST; number--) {
+    if (number != one_sold_out.number) store_write(&run.stores[SHIP], item(number), NULL);
+  }
+  store_commit(&run.stores[SHIP]);
+  give(&run, next_reply(&run));
+
+  const reconcile_Batch *batch = current_batch(&run);
+  const reconcile_Request *only = batch->requests.data;
+  expect(batch->side == SHORE && batch->requests.size == 1 && only->question.kind == reconcile_Question_fingerprint
+           && only->range.start.size == 0 && !only->range.end.is_some,
+         "the shore is asked for one fingerprint, of the whole key space");
+
+  run_to_end(&run);
+  expect(reports(&run.comparison, reconcile_Kind_changed, "item-250000"), "item-250000 is changed");
+  expect(finish(&run) == 200000 && run.replies[SHORE] == 24, "it finds 200,000 keys in 24 round trips");
+}
+
 static const char *drawn_key(const Store *store) {
   static char key[64];
   const reconcile_U8List *drawn = &store->entries[(size_t)random() % store->size].key;
@@ -163,6 +213,8 @@ static void test_a_journal_of_several_versions(void) {
 int main(void) {
   test_one_journal_with_a_reply();
   test_a_journal_while_a_batch_is_in_flight();
+  test_a_journal_during_every_round_trip();
+  test_a_journal_that_leaves_nothing_to_cut_at();
   test_writes_before_every_reply();
   test_keys_added_after_the_last();
   test_checking_repairs();

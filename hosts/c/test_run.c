@@ -41,6 +41,11 @@ bool range_has(const reconcile_KeyRange *range, const char *key) {
   return compare_keys(&range->start, &bytes) <= 0 && !ends_by(range, &bytes);
 }
 
+bool is_same_range(const reconcile_KeyRange *a, const reconcile_KeyRange *b) {
+  return compare_keys(&a->start, &b->start) == 0 && a->end.is_some == b->end.is_some
+    && (!a->end.is_some || compare_keys(&a->end.value, &b->end.value) == 0);
+}
+
 static bool is_sold_out(SoldOut sold_out, long number) {
   long after = number - sold_out.number;
   return after == 0 || (after > 0 && sold_out.period && after % sold_out.period == 0);
@@ -93,6 +98,16 @@ bool is_settled(const Run *run, const char *key) {
   bool answer = status->is_settled;
   reconcile_drop_RangeStatusList(&ranges);
   return answer;
+}
+
+void expect_same_ranges(const Run *run, const reconcile_RangeStatusList *before) {
+  reconcile_RangeStatusList after = reconcile_Comparison_ranges(&run->comparison);
+  expect(after.size == before->size, "there are as many ranges as there were");
+  for (size_t i = 0; i < after.size; i++) {
+    const reconcile_RangeStatus *old = &before->data[i], *new = &after.data[i];
+    expect(is_same_range(&new->range, &old->range) && new->is_settled == old->is_settled, "the ranges are as they were");
+  }
+  reconcile_drop_RangeStatusList(&after);
 }
 
 void save_and_resume(Run *run) {
@@ -254,4 +269,10 @@ size_t finish(Run *run) {
   store_free(&run->stores[SHIP]);
   store_free(&run->stores[SHORE]);
   return count;
+}
+
+void finish_with_one_sold_out(Run *run) {
+  run_to_end(run);
+  expect(reports(&run->comparison, reconcile_Kind_changed, "item-250000"), "item-250000 is changed");
+  expect(finish(run) == 1, "no other key differs");
 }

@@ -17,6 +17,7 @@ enum { FIRST = 100000, END = 300000 };
 const char *item(long number);
 reconcile_U8List key_of(const char *key);
 bool range_has(const reconcile_KeyRange *range, const char *key);
+bool is_same_range(const reconcile_KeyRange *a, const reconcile_KeyRange *b);
 
 // The item with this number is sold out, and so is every `period`th after it, unless that's 0.
 typedef struct { long number, period; } SoldOut;
@@ -90,6 +91,7 @@ double hand_in_journal(Run *run, reconcile_Side side, uint64_t since);
 
 void save_and_resume(Run *run);
 bool is_settled(const Run *run, const char *key);
+void expect_same_ranges(const Run *run, const reconcile_RangeStatusList *before);
 
 // Answers the ship's batches, and returns whether there's then one for the shore.
 bool run_to_shore(Run *run);
@@ -105,5 +107,8 @@ size_t expect_full_comparison(const Run *run);
 // Runs to the end, and expects a full comparison and just the expected restarts. Returns how many keys differ.
 // It frees the comparison and the stores, but the run's counts can still be read.
 size_t finish(Run *run);
+
+// Finishes the run, and expects its report to say just that the item of `one_sold_out` is changed.
+void finish_with_one_sold_out(Run *run);
 
 #endif

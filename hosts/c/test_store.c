@@ -23,6 +23,20 @@ static void test_a_lost_commit(bool sends_no_journals) {
   expect(finish(&run) == 2, "two keys differ");
 }
 
+static void test_a_write_that_is_undone(void) {
+  name_test("a second commit undoes the first, with no journal");
+  Run run = start_items(dish, END, one_sold_out);
+  run.sends_no_journals = true;
+  run_to_second_trip(&run);
+  Store *shore = &run.stores[SHORE];
+  store_write(shore, "item-100001", "sold out");
+  store_commit(shore);
+  store_write(shore, "item-100001", "in stock");
+  store_commit(shore);
+  finish_with_one_sold_out(&run);
+  expect(run.replies[SHORE] == 3, "it takes 3 round trips");
+}
+
 // A small catalog's contents are a number, with two bits for each key that pick its value.
 enum { KEYS = 3, CONTENTS = 1 << 2 * KEYS };
 
@@ -119,4 +133,5 @@ int main(void) {
   test_drawn_histories();
   test_a_lost_commit(false);
   test_a_lost_commit(true);
+  test_a_write_that_is_undone();
 }
