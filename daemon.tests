@@ -41,3 +41,14 @@ fn Store.answer(self, request: Request) -> Answer {
     }
   }
 }
+
+// The stores at both ends of the link.
+pub data Ends { ship: Store, shore: Store }
+
+pub fn Ends.new(ship: Catalog, shore: Catalog) -> Ends {
+  Ends { ship: Store(ship), shore: Store(shore) }
+}
+
+pub fn Ends.reply_to(self, batch: Batch) -> Reply {
+  if batch.side == :ship { @ship.reply_to(batch) } else { @shore.reply_to(batch) }
+}

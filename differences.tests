@@ -16,7 +16,7 @@ test "each kind of difference is found, and a key that's the same is left out" {
 }
 
 test "two listings give what a full comparison does" (rows: List<Row>) {
-  (ship, shore) = model.catalogs_of(rows)
-  found = between(ship.entries(), shore.entries())
-  expect found.map(each => each.difference()) == model.full_comparison(ship, shore)
+  pair = model.catalogs_of(rows)
+  found = between(pair.ship.entries(), pair.shore.entries())
+  expect found.map(each => each.difference()) == model.full_comparison(pair.ship, pair.shore)
 }

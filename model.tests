@@ -3,8 +3,11 @@
 import ./catalog { Entry, Fingerprint }
 import ./differences { Difference }
 import ./journals { Journal, Write }
+import ./messages { Side }
 
 pub data Catalog { version: u64 = 1, values: Map<List<u8>, u8> = Map() }
+
+pub data Pair { ship: Catalog, shore: Catalog }
 
 // Keys are made from few bytes, so that generated catalogs overlap, and one key often starts
 // another.
@@ -12,8 +15,7 @@ pub type KeyByte = u8 where it <= 2 or it == 255
 pub type ShortKey = List<KeyByte> where it.size <= 3
 pub data Row { key: ShortKey, on_ship: Bool?, ashore: Bool? }
 
-// Returns the ship's catalog and the shore's.
-pub fn catalogs_of(rows: [Row]) -> (Catalog, Catalog) {
+pub fn catalogs_of(rows: [Row]) -> Pair {
   var ship = Catalog {}, shore = Catalog {}
   for row in rows {
     key = row.key.map(byte => u8(byte))
@@ -26,7 +28,26 @@ pub fn catalogs_of(rows: [Row]) -> (Catalog, Catalog) {
     }
   }
 
-  (ship, shore)
+  Pair { ship, shore }
+}
+
+// Removes a run of keys from one side, or changes their values.
+pub data Run { first: u8, size: u8, effect: differences.Kind }
+
+pub fn catalogs_with(runs: [Run]) -> Pair {
+  var ship = numbered(256), shore = numbered(256)
+  for run in runs {
+    for number in Int(run.first)..=Int(run.first) + Int(run.size) / 4 {
+      key = key_of(number)
+      match run.effect {
+        :missing => _ = ship.values.swap_remove(key)
+        :extra => _ = shore.values.swap_remove(key)
+        :changed => shore.values[key] = 1
+      }
+    }
+  }
+
+  Pair { ship, shore }
 }
 
 pub fn Catalog.entries(self) -> List<Entry> {
@@ -61,6 +82,10 @@ pub fn Catalog.write(edit self, edits: [Edit]) -> Journal {
   Journal { from_version: @version - 1, to_version: @version, count: keys.size, writes }
 }
 
+pub fn Pair.write(edit self, side: Side, edits: [Edit]) -> Journal {
+  if side == :ship { @ship.write(edits) } else { @shore.write(edits) }
+}
+
 fn Catalog.fingerprint_of(self, key: [u8]) -> Fingerprint? {
   Fingerprint.of(key, [try @values.get(key)])
 }
@@ -68,6 +93,16 @@ fn Catalog.fingerprint_of(self, key: [u8]) -> Fingerprint? {
 // Returns edits to one-letter keys, from a text such as "a=2 b", which deletes b.
 pub fn edits(text: Str) -> List<Edit> {
   text.words().map(word => Edit { key: word.bytes[..1], value: word.get(2) })
+}
+
+// Sets or deletes a run of the numbered keys, or of keys that come between them.
+pub data Burst { first: u8, size: u8, is_between: Bool, value: Bool? }
+
+pub fn edits_for(bursts: [Burst]) -> List<Edit> {
+  bursts.flat_map(burst => List.filled_by(Int(burst.size) % 24 + 1, at => Edit {
+    key: key_of(Int(burst.first) + at) + if burst.is_between { [u8(0)] } else { [] },
+    value: burst.value.map(is_set => if is_set { u8(1) } else { 0 }),
+  }))
 }
 
 pub fn full_comparison(ship: Catalog, shore: Catalog) -> List<Difference> {
@@ -90,6 +125,11 @@ pub fn full_comparison(ship: Catalog, shore: Catalog) -> List<Difference> {
 // Returns a catalog of one-letter keys, from a text such as "a=1 b=2".
 pub fn lettered(text: Str) -> Catalog {
   Catalog { values: Map.of(text.words().list(), word => (copy word.bytes[..1], word[2])) }
+}
+
+// In these, b is changed, c is extra and d is missing.
+pub fn letters() -> Pair {
+  Pair { ship: lettered("a=1 b=1 c=1 e=1"), shore: lettered("a=1 b=2 d=1 e=1") }
 }
 
 // Returns a catalog of the keys "item-000000", "item-000001" and so on.

@@ -1,18 +1,19 @@
 import codec
-import ./daemon { Store }
-import ./model { Catalog, Edit, Row }
+import ./daemon { Ends, Store }
+import ./model { Burst, Catalog, Edit, Pair, Row, Run, catalogs_with, edits_for, letters }
 
 const satellite = Link { round_trip_ms: 600, bytes_per_second: 2000 }
 const usual = Sizes { fingerprint_bytes: 40, entry_bytes: 30, batch_bytes: 3000 }
 
-data Ends { ship: Store, shore: Store }
+fn Pair.ends(self) -> Ends { Ends(@ship, @shore) }
 
-fn Ends.new(ship: Catalog, shore: Catalog) -> Ends {
-  Ends { ship: Store(ship), shore: Store(shore) }
-}
-
-fn Ends.reply_to(self, batch: Batch) -> Reply {
-  if batch.side == :ship { @ship.reply_to(batch) } else { @shore.reply_to(batch) }
+// Returns the report that a comparison of the catalogs, as they now are, has to give.
+fn Pair.report(self) -> Report {
+  Report {
+    ship_version: @ship.version,
+    shore_version: @shore.version,
+    differences: model.full_comparison(@ship, @shore),
+  }
 }
 
 fn Comparison.batch(self) -> Batch { @next_batch() else panic("it's finished") }
@@ -62,60 +63,40 @@ fn Setup.comparison(self, nonce: u64 = 0) -> Comparison {
 }
 
 test "the result is that of a full comparison" (rows: List<Row>, setup: Setup) {
-  (ship, shore) = model.catalogs_of(rows)
+  pair = model.catalogs_of(rows)
   var comparison = setup.comparison()
-  expect comparison.finish(Ends(ship, shore)).differences == model.full_comparison(ship, shore)
-}
-
-// Removes a run of keys from one side, or changes their values.
-data Run { first: u8, size: u8, effect: differences.Kind }
-
-fn catalogs_with(runs: [Run]) -> (Catalog, Catalog) {
-  var ship = model.numbered(256), shore = model.numbered(256)
-  for run in runs {
-    for number in Int(run.first)..=Int(run.first) + Int(run.size) / 4 {
-      key = model.key_of(number)
-      match run.effect {
-        :missing => _ = ship.values.swap_remove(key)
-        :extra => _ = shore.values.swap_remove(key)
-        :changed => shore.values[key] = 1
-      }
-    }
-  }
-
-  (ship, shore)
+  expect comparison.finish(pair.ends()) == pair.report()
 }
 
 test "so is the result for larger catalogs that are mostly the same" (
   runs: List<Run>,
   setup: Setup,
 ) {
-  (ship, shore) = catalogs_with(runs)
+  pair = catalogs_with(runs)
   var comparison = setup.comparison()
-  expect comparison.finish(Ends(ship, shore)).differences == model.full_comparison(ship, shore)
+  expect comparison.finish(pair.ends()) == pair.report()
 }
 
 test "the daemon that the proofs use gets the same result" (rows: List<Row>, setup: Setup) {
-  (ship, shore) = model.catalogs_of(rows)
+  pair = model.catalogs_of(rows)
   start = setup.comparison()
   report = compare_plainly(
-    PlainStore { version: 7, entries: ship.entries() },
-    PlainStore { version: 9, entries: shore.entries() },
+    PlainStore { version: 7, entries: pair.ship.entries() },
+    PlainStore { version: 9, entries: pair.shore.entries() },
     start.link,
     start.sizes,
     start.nonce,
   )
 
-  expect report
-    == Report { ship_version: 7, shore_version: 9, differences: model.full_comparison(ship, shore) }
+  expect report == Report { ..pair.report(), ship_version: 7, shore_version: 9 }
 }
 
 test "a key is shown as settled just when the sides' answers have decided it" (
   runs: List<Run>,
   setup: Setup,
 ) {
-  (ship, shore) = catalogs_with(runs)
-  ends = Ends(ship, shore)
+  pair = catalogs_with(runs)
+  ends = pair.ends()
   keys = List.filled_by(34, at => model.key_of(at * 8)) + [[], [255]]
   var comparison = setup.comparison(), decided = Set<List<u8>>(), listed = Set<List<u8>>()
   while comparison.next_batch() is some(batch) {
@@ -175,8 +156,8 @@ test "catalogs that are the same take one round trip, and a small one is listed 
 }
 
 test "a range that differs is next asked about as its plan says" (runs: List<Run>, setup: Setup) {
-  (ship, shore) = catalogs_with(runs)
-  ends = Ends(ship, shore)
+  pair = catalogs_with(runs)
+  ends = pair.ends()
   var comparison = setup.comparison()
 
   // The side and the step of the listing that each range should ask for next.
@@ -257,7 +238,7 @@ test "a link that's measured as carrying nothing, as in an outage, doesn't stop 
   var comparison = Comparison(satellite, usual, 1)
   bytes_in_a_minute = each(u32(0), 59, 60)
   comparison.set_link(Link { ..satellite, bytes_per_second: bytes_in_a_minute / 60 })
-  expect comparison.finish(typical_ends()).differences.size == 250
+  expect comparison.finish(typical_pair().ends()).differences.size == 250
 }
 
 test "any measurement that C can pass may come at any time, and the result is the same" (
@@ -265,8 +246,8 @@ test "any measurement that C can pass may come at any time, and the result is th
   measurements: List<(u32, u32)>,
   setup: Setup,
 ) {
-  (ship, shore) = catalogs_with(runs)
-  ends = Ends(ship, shore)
+  pair = catalogs_with(runs)
+  ends = pair.ends()
   var comparison = setup.comparison()
   for (round_trip_ms, bytes_per_second) in measurements {
     comparison.set_link(Link { round_trip_ms, bytes_per_second })
@@ -274,14 +255,16 @@ test "any measurement that C can pass may come at any time, and the result is th
     _ = comparison.advance(ends, 1)
   }
 
-  expect comparison.finish(ends).differences == model.full_comparison(ship, shore)
+  expect comparison.finish(ends) == pair.report()
 }
 
 // These take every kind of request.
-fn typical_ends() -> Ends { Ends(model.numbered(1000), model.numbered(1250)) }
+fn typical_pair() -> Pair {
+  Pair { ship: model.numbered(1000), shore: model.numbered(1250) }
+}
 
 test "a repeated reply is stale, even after the end" {
-  ends = typical_ends()
+  ends = typical_pair().ends()
   var comparison = Comparison(satellite, usual, 1)
   while comparison.next_batch() is some(batch) {
     expect comparison.accept(ends.reply_to(batch)) == :advanced
@@ -323,7 +306,7 @@ fn Comparison.rejection_of(edit self, reply: Reply) -> Rejection? {
 }
 
 test "a malformed reply is refused at every stage, and changes nothing" {
-  ends = typical_ends()
+  ends = typical_pair().ends()
   var comparison = Comparison(satellite, usual, 1)
   while comparison.next_batch() is some(batch) {
     before = comparison
@@ -366,8 +349,8 @@ test "whichever entries any listing loses, it's refused, and the true reply is t
   more_gaps: List<Gap>,
   setup: Setup,
 ) {
-  for (ship, shore) in [model.catalogs_of(rows), catalogs_with(runs)] {
-    ends = Ends(ship, shore)
+  for pair in [model.catalogs_of(rows), catalogs_with(runs)] {
+    ends = pair.ends()
     var comparison = setup.comparison()
     while comparison.next_batch() is some(batch) {
       before = comparison
@@ -386,7 +369,7 @@ test "whichever entries any listing loses, it's refused, and the true reply is t
       expect comparison.accept(reply) == :advanced
     }
 
-    expect comparison.finish(ends).differences == model.full_comparison(ship, shore)
+    expect comparison.finish(ends) == pair.report()
   }
 }
 
@@ -396,8 +379,8 @@ test "a short listing whose count was lowered to match is caught by that side's 
   gaps: List<Gap?>,
   setup: Setup,
 ) {
-  for (ship, shore) in [model.catalogs_of(rows), catalogs_with(runs)] {
-    ends = Ends(ship, shore)
+  for pair in [model.catalogs_of(rows), catalogs_with(runs)] {
+    ends = pair.ends()
     var comparison = setup.comparison(), counted_ashore = List<KeyRange>()
     for gap in gaps + gaps + gaps {
       batch = comparison.next_batch() else break
@@ -420,7 +403,7 @@ test "a short listing whose count was lowered to match is caught by that side's 
       expect comparison.accept(reply) == :advanced
     }
 
-    expect comparison.finish(ends).differences == model.full_comparison(ship, shore)
+    expect comparison.finish(ends) == pair.report()
   }
 }
 
@@ -505,8 +488,8 @@ test "after any wrong counts, true replies finish with the right report, and not
   slips: List<Slip?>,
   setup: Setup,
 ) {
-  (ship, shore) = catalogs_with(runs)
-  ends = Ends(ship, shore)
+  pair = catalogs_with(runs)
+  ends = pair.ends()
   keys = List.filled_by(34, at => model.key_of(at * 8))
   var comparison = setup.comparison(), used = List<Reply>()
   for turn in 0..slips.size + 20 {
@@ -526,7 +509,7 @@ test "after any wrong counts, true replies finish with the right report, and not
     comparison = Comparison.resume(comparison.save())
   }
 
-  expect comparison.finish(ends).differences == model.full_comparison(ship, shore)
+  expect comparison.finish(ends) == pair.report()
 }
 
 test "a repeat of a wrong count is stale, though the same is being asked again" {
@@ -545,7 +528,7 @@ test "a repeat of a wrong count is stale, though the same is being asked again" 
 
 test "a reply from another version drops all progress, whatever it holds" {
   var comparison = Comparison(satellite, usual, 1)
-  if not comparison.advance(typical_ends(), each(1..12)) { return }
+  if not comparison.advance(typical_pair().ends(), each(1..12)) { return }
   batch = comparison.batch()
   if batch.version is none { return }
 
@@ -563,9 +546,9 @@ test "catalogs may change at any time, and the report is exact for the versions 
   updates: List<Update>,
   setup: Setup,
 ) {
-  (first_ship, first_shore) = catalogs_with(runs)
-  var ships: List<Catalog> = [first_ship], shores: List<Catalog> = [first_shore]
-  var ends = Ends(first_ship, first_shore), comparison = setup.comparison()
+  first = catalogs_with(runs)
+  var ships: List<Catalog> = [first.ship], shores: List<Catalog> = [first.shore]
+  var ends = first.ends(), comparison = setup.comparison()
   for update in updates {
     if not comparison.advance(ends, update.replies_before % 16) { break }
 
@@ -584,7 +567,7 @@ test "catalogs may change at any time, and the report is exact for the versions 
 }
 
 test "a late reply about an earlier version doesn't restart the new comparison" {
-  before = typical_ends()
+  before = typical_pair().ends()
   after = Ends { ..before, shore: Store { ..before.shore, version: 2 } }
   var earlier = Comparison(satellite, usual, 1), later = Comparison(satellite, usual, 1)
   while earlier.batch().side == :ship or earlier.batch().version is none {
@@ -611,7 +594,7 @@ test "a late reply can set a side's version, and then the next true reply starts
 
 test "a late reply is stale even if its batch began with the same requests" {
   // The last key to cut at is the only one that these two ships don't share.
-  ends = typical_ends()
+  ends = typical_pair().ends()
   var earlier = Comparison(satellite, usual, 1), later = Comparison(satellite, usual, 1)
   expect earlier.advance(ends, 2) and later.advance(ends, 1)
   var cuts = ends.reply_to(later.batch())
@@ -648,8 +631,8 @@ test "a reply is stale ever after it's used, or its comparison is replaced or re
   voyage: Voyage,
   setup: Setup,
 ) {
-  (ship, shore) = catalogs_with(runs)
-  var ends = Ends(ship, shore), comparison = setup.comparison(), earlier = List<Reply>()
+  pair = catalogs_with(runs)
+  var ends = pair.ends(), comparison = setup.comparison(), earlier = List<Reply>()
   for at, episode in voyage {
     for _ in 0..episode.replies % 12 {
       batch = comparison.next_batch() else break
@@ -676,8 +659,8 @@ test "lost, late and repeated replies and crashes don't change the result" (
   events: List<Event>,
   setup: Setup,
 ) {
-  (ship, shore) = catalogs_with(runs)
-  ends = Ends(ship, shore)
+  pair = catalogs_with(runs)
+  ends = pair.ends()
   var comparison = setup.comparison(), checkpoint = comparison.save(), sent = List<Reply>()
   for at, event in events {
     // A link that keeps changing makes the work that's redone after a crash take another course.
@@ -697,11 +680,11 @@ test "lost, late and repeated replies and crashes don't change the result" (
     }
   }
 
-  expect comparison.finish(ends).differences == model.full_comparison(ship, shore)
+  expect comparison.finish(ends) == pair.report()
 }
 
 test "a checkpoint holds everything, at every stage" {
-  ends = typical_ends()
+  ends = typical_pair().ends()
   var comparison = Comparison(satellite, usual, 1)
   loop {
     expect Comparison.resume(comparison.save()) == comparison
@@ -742,10 +725,6 @@ test "a checkpoint from before listings had counts keeps what it had settled, an
 // The release before journals saved this, once it had compared the two catalogs below.
 const finished_before_journals: [u8] = embed "golden/letters_finished"
 
-fn letters() -> (Catalog, Catalog) {
-  (model.lettered("a=1 b=1 c=1 e=1"), model.lettered("a=1 b=2 d=1 e=1"))
-}
-
 // Returns the report as a text such as "ship 1, shore 2: a extra, c changed".
 fn Comparison.summary(self) -> Text {
   report = @report() else return "unfinished"
@@ -754,9 +733,9 @@ fn Comparison.summary(self) -> Text {
 }
 
 test "a checkpoint from before journals gives the report that it had" {
-  (ship, shore) = letters()
+  pair = letters()
   var comparison = Comparison(satellite, usual, 1)
-  _ = comparison.finish(Ends(ship, shore))
+  _ = comparison.finish(pair.ends())
   expect comparison.summary() == "ship 1, shore 1: b changed, c extra, d missing"
   expect Comparison.resume(finished_before_journals).summary() == comparison.summary()
 }
@@ -796,7 +775,7 @@ fn Forgery.save(self) -> List<u8> {
 
 test "a checkpoint whose ranges leave a gap or overlap is refused" {
   var comparison = Comparison(satellite, usual, 1)
-  expect comparison.advance(typical_ends(), 2)
+  expect comparison.advance(typical_pair().ends(), 2)
   var forgery = Forgery {
     link: satellite,
     sizes: usual,
@@ -834,40 +813,21 @@ test "a checkpoint that would end with no report is refused" {
   expect Comparison.resume(Forgery { ..finished, pieces: halves }.save()) fails :unreadable
 }
 
-// Both catalogs, as they're written while they're compared.
-data Live { ship: Catalog, shore: Catalog }
-
-fn Live.of(catalogs: (Catalog, Catalog)) -> Live { Live { ship: catalogs.0, shore: catalogs.1 } }
-
-fn Live.ends(self) -> Ends { Ends(@ship, @shore) }
-
-fn Live.write(edit self, side: Side, edits: [Edit]) -> Journal {
-  if side == :ship { @ship.write(edits) } else { @shore.write(edits) }
-}
-
-fn Live.report(self) -> Report {
-  Report {
-    ship_version: @ship.version,
-    shore_version: @shore.version,
-    differences: model.full_comparison(@ship, @shore),
-  }
-}
-
 // Returns the finished comparison of the letters, and the journal of what the shore then writes.
-fn letters_and_journal() -> (Live, Comparison, Journal) {
-  var live = Live.of(letters()), comparison = Comparison(satellite, usual, 1)
-  _ = comparison.finish(live.ends())
-  journal = live.write(:shore, model.edits("a b=1 c=2 d f=1"))
-  (live, comparison, journal)
+fn letters_and_journal() -> (Pair, Comparison, Journal) {
+  var pair = letters(), comparison = Comparison(satellite, usual, 1)
+  _ = comparison.finish(pair.ends())
+  journal = pair.write(:shore, model.edits("a b=1 c=2 d f=1"))
+  (pair, comparison, journal)
 }
 
 test "a finished comparison stays finished, and its report follows each side's journals" {
-  var (live, comparison, journal) = letters_and_journal()
+  var (pair, comparison, journal) = letters_and_journal()
   expect comparison.accept_journal(:shore, journal) == :advanced
   expect comparison.next_batch() is none
   expect comparison.summary() == "ship 1, shore 2: a extra, c changed, f missing"
 
-  expect comparison.accept_journal(:ship, live.write(:ship, model.edits("c=2 e=3 f=1")))
+  expect comparison.accept_journal(:ship, pair.write(:ship, model.edits("c=2 e=3 f=1")))
     == :advanced
   expect comparison.next_batch() is none
   expect comparison.summary() == "ship 2, shore 2: a extra, e changed"
@@ -914,60 +874,50 @@ test "a bad or stale journal changes nothing, and the true one is then taken onc
 }
 
 test "a journal is stale if its side hasn't answered" {
-  (live, _, journal) = letters_and_journal()
+  (pair, _, journal) = letters_and_journal()
   var comparison = Comparison(satellite, usual, 1)
   side = each(Side.all)
-  if side == :shore { expect comparison.advance(live.ends(), 1) }
+  if side == :shore { expect comparison.advance(pair.ends(), 1) }
   before = comparison.save()
   expect comparison.accept_journal(side, journal) fails :stale
   expect comparison.save() == before
 }
 
 test "a checkpoint from before journals restarts if it lacks a fingerprint that one needs" {
-  (live, _, journal) = letters_and_journal()
+  (pair, _, journal) = letters_and_journal()
   var comparison = Comparison.resume(finished_before_journals)
   before = comparison
   expect comparison.accept_journal(:shore, journal) == :restarted
   expect comparison.nonce != before.nonce
   expect comparison == Comparison(before.link, before.sizes, comparison.nonce)
-  _ = comparison.finish(live.ends())
+  _ = comparison.finish(pair.ends())
   expect comparison.summary() == "ship 1, shore 2: a extra, c changed, f missing"
 }
 
 test "it follows any other, and restarts just if a key that differed is held by the other side" {
-  var live = Live.of(letters()), comparison = Comparison.resume(finished_before_journals)
+  var pair = letters(), comparison = Comparison.resume(finished_before_journals)
   side = each(Side.all)
   key = each("a", "b", "c", "d", "f")
-  journal = live.write(side, model.edits(key + each("", "=1", "=2")))
+  journal = pair.write(side, model.edits(key + each("", "=1", "=2")))
   lacks = key == "b" or key == (if side == :ship { "d" } else { "c" })
   expect comparison.accept_journal(side, journal) == if lacks { :restarted } else { :advanced }
   expect (comparison.next_batch() is not none) == lacks
-  expect comparison.finish(live.ends()) == live.report()
+  expect comparison.finish(pair.ends()) == pair.report()
 }
 
 test "an old checkpoint at any stage follows journals that touch none of its differences" {
   side = each(Side.all)
   for (_, checkpoint) in old_checkpoints {
-    var live = Live { ship: model.numbered(16), shore: model.numbered(16) }
-    live.shore.values[model.key_of(9)] = 1
+    var pair = Pair { ship: model.numbered(16), shore: model.numbered(16) }
+    pair.shore.values[model.key_of(9)] = 1
     var comparison = Comparison.resume(checkpoint)
     if comparison.versions.of(side) is none { continue }
 
     edits = [0, 10, 20].map(number => Edit { key: model.key_of(number), value: 2 })
-    journal = live.write(side, edits + [Edit { key: model.key_of(8), value: none }])
+    journal = pair.write(side, edits + [Edit { key: model.key_of(8), value: none }])
     expect comparison.accept_journal(side, journal) == :advanced
-    expect comparison.finish(live.ends()) == live.report()
+    expect comparison.finish(pair.ends()) == pair.report()
   }
-}
-
-// Sets or deletes a run of the numbered keys, or of keys that come between them.
-data Burst { first: u8, size: u8, is_between: Bool, value: Bool? }
-
-fn edits_for(bursts: [Burst]) -> List<Edit> {
-  bursts.flat_map(burst => List.filled_by(Int(burst.size) % 24 + 1, at => Edit {
-    key: model.key_of(Int(burst.first) + at) + if burst.is_between { [u8(0)] } else { [] },
-    value: burst.value.map(is_set => if is_set { u8(1) } else { 0 }),
-  }))
 }
 
 // After some replies, one side writes.
@@ -978,14 +928,14 @@ test "a journal may come at any time, and undoes nothing, and the report is of t
   turns: List<Turn>,
   setup: Setup,
 ) {
-  var live = Live.of(catalogs_with(runs)), comparison = setup.comparison()
+  var pair = catalogs_with(runs), comparison = setup.comparison()
   for turn in turns {
-    _ = comparison.advance(live.ends(), turn.replies_before % 8)
+    _ = comparison.advance(pair.ends(), turn.replies_before % 8)
     if comparison.versions.of(turn.side) is none { continue }
 
     before = comparison
-    ends = live.ends()
-    journal = live.write(turn.side, edits_for(turn.bursts))
+    ends = pair.ends()
+    journal = pair.write(turn.side, edits_for(turn.bursts))
     expect comparison.accept_journal(turn.side, journal) == :advanced
     expect comparison.ranges() == before.ranges()
     comparison = Comparison.resume(comparison.save())
@@ -998,11 +948,11 @@ test "a journal may come at any time, and undoes nothing, and the report is of t
     }
   }
 
-  expect comparison.finish(live.ends()) == live.report()
+  expect comparison.finish(pair.ends()) == pair.report()
 }
 
 // Makes the edits on the batch's side, and replies with their journal if it has answered before.
-fn Live.reply_after(edit self, batch: Batch, edits: [Edit]) -> Reply {
+fn Pair.reply_after(edit self, batch: Batch, edits: [Edit]) -> Reply {
   journal = @write(batch.side, edits)
   store = Store(if batch.side == :ship { @ship } else { @shore })
   Reply {
@@ -1022,11 +972,11 @@ test "replies with journals advance, undo nothing, and have no write taken for a
   setup: Setup,
 ) {
   keys = List.filled_by(34, at => model.key_of(at * 8))
-  var live = Live.of(catalogs_with(runs)), comparison = setup.comparison()
+  var pair = catalogs_with(runs), comparison = setup.comparison()
   for bursts in writes + writes {
     batch = comparison.next_batch() else break
     before = comparison
-    reply = live.reply_after(batch, edits_for(bursts))
+    reply = pair.reply_after(batch, edits_for(bursts))
     expect comparison.accept(reply) == :advanced
     expect comparison.accept(reply) fails :stale
     expect comparison.settled_among(keys).has_all(before.settled_among(keys))
@@ -1041,17 +991,17 @@ test "replies with journals advance, undo nothing, and have no write taken for a
     comparison = Comparison.resume(comparison.save())
   }
 
-  expect comparison.finish(live.ends()) == live.report()
+  expect comparison.finish(pair.ends()) == pair.report()
 }
 
 test "a reply and its journal are refused together, at every stage, whichever is at fault" {
-  var live = Live { ship: model.numbered(1000), shore: model.numbered(1250) }
+  var pair = typical_pair()
   var comparison = Comparison(satellite, usual, 1), turn = u8(0)
   while comparison.next_batch() is some(batch) {
     turn += 1
     before = comparison
     edits = [7, 999, 1200].map(number => Edit { key: model.key_of(number), value: turn })
-    reply = live.reply_after(batch, edits)
+    reply = pair.reply_after(batch, edits)
     journal = reply.journal else Journal { from_version: 0, to_version: 1, count: 0, writes: [] }
     var wrong: List<Journal> = if batch.version is none {
       [journal]
@@ -1087,21 +1037,21 @@ test "a reply and its journal are refused together, at every stage, whichever is
     expect comparison.accept(reply) == :advanced
   }
 
-  expect comparison.report() == live.report()
+  expect comparison.report() == pair.report()
 }
 
 test "a listing that leaves out a key that its journal adds is caught, though its count matches" {
   side = each(Side.all)
-  var live = Live.of(letters()), comparison = Comparison(satellite, usual, 1)
-  expect comparison.advance(live.ends(), 2)
+  var pair = letters(), comparison = Comparison(satellite, usual, 1)
+  expect comparison.advance(pair.ends(), 2)
   if side == :shore { comparison.pieces[0].stage = :to_list(4) }
 
   batch = comparison.batch()
-  earlier = live.ends().reply_to(batch)
-  reply = Reply { ..live.reply_after(batch, model.edits("z=1")), answers: earlier.answers }
+  earlier = pair.ends().reply_to(batch)
+  reply = Reply { ..pair.reply_after(batch, model.edits("z=1")), answers: earlier.answers }
   expect batch.side == side and comparison.accept(reply) == :advanced
   expect comparison.starts_over(KeyRange.whole())
-  expect comparison.finish(live.ends()) == live.report()
+  expect comparison.finish(pair.ends()) == pair.report()
 }
 
 test "wrong counts among the journals don't change the result" (
@@ -1109,34 +1059,34 @@ test "wrong counts among the journals don't change the result" (
   turns: List<(Slip?, List<Burst>, Bool)>,
   setup: Setup,
 ) {
-  var live = Live.of(catalogs_with(runs)), comparison = setup.comparison()
+  var pair = catalogs_with(runs), comparison = setup.comparison()
   for (slip, bursts, is_other_writing) in turns + turns {
     batch = comparison.next_batch() else break
-    reply = live.reply_after(batch, edits_for(bursts))
+    reply = pair.reply_after(batch, edits_for(bursts))
     damaged = slip?.in_reply(reply) else reply
     if comparison.rejection_of(damaged) is not none { expect comparison.accept(reply) == :advanced }
 
     other: Side = if batch.side == :ship { :shore } else { :ship }
     if is_other_writing and comparison.versions.of(other) is not none {
-      expect comparison.accept_journal(other, live.write(other, edits_for(bursts))) == :advanced
+      expect comparison.accept_journal(other, pair.write(other, edits_for(bursts))) == :advanced
     }
   }
 
-  expect comparison.finish(live.ends()) == live.report()
+  expect comparison.finish(pair.ends()) == pair.report()
 }
 
 test "a reply's journal restarts a comparison that lacks a fingerprint for it" {
-  var live = Live.of(letters()), comparison = Comparison.resume(finished_before_journals)
+  var pair = letters(), comparison = Comparison.resume(finished_before_journals)
   comparison.pieces = [
     Piece { ..comparison.pieces[0], range: KeyRange { start: [], end: some(['e']) } },
     Piece { range: KeyRange { start: ['e'], end: none }, stage: :to_summarize },
   ]
 
   key = each("a", "b")
-  reply = live.reply_after(comparison.batch(), model.edits("{key}=3"))
+  reply = pair.reply_after(comparison.batch(), model.edits("{key}=3"))
   expect comparison.accept(reply) == if key == "b" { :restarted } else { :advanced }
   expect comparison.accept(reply) fails :stale
-  expect comparison.finish(live.ends()) == live.report()
+  expect comparison.finish(pair.ends()) == pair.report()
 }
 
 // Where a side adds its keys. The last two aim at a range that it's being asked about.
@@ -1157,18 +1107,18 @@ fn additions(aim: Aim, batch: Batch, turn: Int, count: Int) -> List<Edit> {
 }
 
 // Has each side add this many keys before each of its replies, and expects the right report.
-fn Comparison.finish_while_adding(edit self, edit live: Live, aim: Aim, counts: plan.Counts) {
+fn Comparison.finish_while_adding(edit self, edit pair: Pair, aim: Aim, counts: plan.Counts) {
   for turn in 0..1000 {
     batch = @next_batch() else break
     count = if batch.side == :ship { counts.ship } else { counts.shore }
-    expect @accept(live.reply_after(batch, additions(aim, batch, turn, count))) == :advanced
+    expect @accept(pair.reply_after(batch, additions(aim, batch, turn, count))) == :advanced
   }
 
-  expect @report() == live.report()
+  expect @report() == pair.report()
 }
 
 test "it ends while the shore keeps adding as many keys as the README allows, and the ship more" {
-  var live = Live { ship: model.numbered(40), shore: model.numbered(41) }
+  var pair = Pair { ship: model.numbered(40), shore: model.numbered(41) }
   page_size = each(u32(3), 10)
   link = Link { round_trip_ms: each(u32(0), 700), bytes_per_second: 100 }
   sizes = Sizes {
@@ -1179,7 +1129,7 @@ test "it ends while the shore keeps adding as many keys as the README allows, an
 
   counts = plan.Counts { ship: each(0, 12), shore: each(0, 1, Int(page_size) - 2) }
   var comparison = Comparison(link, sizes, 1)
-  comparison.finish_while_adding(edit live, each(Aim.all), counts)
+  comparison.finish_while_adding(edit pair, each(Aim.all), counts)
 }
 
 test "so it does for any catalogs and sizes, if the shore adds under half a page" (
@@ -1188,16 +1138,16 @@ test "so it does for any catalogs and sizes, if the shore adds under half a page
   counts: (u8, u8),
   setup: Setup,
 ) {
-  var live = Live.of(model.catalogs_of(rows)), comparison = setup.comparison()
+  var pair = model.catalogs_of(rows), comparison = setup.comparison()
   half_page = max(Int(comparison.sizes.batch_bytes / setup.entry_bytes) / 2, 1)
-  comparison.finish_while_adding(edit live, aim, plan.Counts {
+  comparison.finish_while_adding(edit pair, aim, plan.Counts {
     ship: counts.0 % 8,
     shore: Int(counts.1) % min(half_page, 8),
   })
 }
 
 test "it ends while both sides keep adding to a range that's cheaper to split than to list" {
-  var live = Live { ship: model.numbered(400), shore: model.numbered(400) }
+  var pair = Pair { ship: model.numbered(400), shore: model.numbered(400) }
   link = Link { round_trip_ms: 0, bytes_per_second: 100 }
   sizes = Sizes { fingerprint_bytes: each(u32(1), 40), entry_bytes: 30, batch_bytes: 30_000 }
   var comparison = Comparison(link, sizes, 1)
@@ -1213,14 +1163,14 @@ test "it ends while both sides keep adding to a range that's cheaper to split th
     edits =
       List.filled_by(wanted - count, at => Edit { key: model.key_of(1000 + count + at), value: 0 })
     count = wanted
-    expect comparison.accept(live.reply_after(batch, edits)) == :advanced
+    expect comparison.accept(pair.reply_after(batch, edits)) == :advanced
   }
 
-  expect comparison.report() == live.report()
+  expect comparison.report() == pair.report()
 }
 
 test "it ends even if no cut ever divides the shore's keys" {
-  var live = Live { ship: model.numbered(400), shore: model.numbered(400) }
+  var pair = Pair { ship: model.numbered(400), shore: model.numbered(400) }
   link = Link { round_trip_ms: 0, bytes_per_second: 100 }
   var comparison =
     Comparison(link, Sizes { ..usual, fingerprint_bytes: 80, batch_bytes: 30_000 }, 1)
@@ -1239,10 +1189,10 @@ test "it ends even if no cut ever divides the shore's keys" {
     count = if batch.side == :ship and is_adding { 1200 } else { 0 }
     edits =
       List.filled_by(count, at => Edit { key: model.key_of(99_000 - 1200 * turn + at), value: 0 })
-    expect comparison.accept(live.reply_after(batch, edits)) == :advanced
+    expect comparison.accept(pair.reply_after(batch, edits)) == :advanced
   }
 
-  expect comparison.report() == live.report()
+  expect comparison.report() == pair.report()
 }
 
 // A batch size. Most are small enough to matter to a Setup's comparison.
@@ -1277,7 +1227,7 @@ test "a size that's set before any reply gives the batches of a comparison that 
   size: NewSize,
   setup: Setup,
 ) {
-  ends = Live.of(catalogs_with(runs)).ends()
+  ends = catalogs_with(runs).ends()
   var changed = setup.comparison()
   var begun = Comparison(changed.link, Sizes { ..changed.sizes, batch_bytes: size.bytes() }, 0)
   changed.set_batch_bytes(size.bytes())
@@ -1289,8 +1239,8 @@ test "the size may change at any time, and undoes nothing, and each later batch 
   changes: List<(NewSize, u8)>,
   setup: Setup,
 ) {
-  live = Live.of(catalogs_with(runs))
-  ends = live.ends()
+  pair = catalogs_with(runs)
+  ends = pair.ends()
   var comparison = setup.comparison()
   for (size, replies) in changes {
     before = comparison
@@ -1306,7 +1256,7 @@ test "the size may change at any time, and undoes nothing, and each later batch 
     }
   }
 
-  expect comparison.finish(ends) == live.report()
+  expect comparison.finish(ends) == pair.report()
 }
 
 test "no short listing from the ship gets into a report, through any sizes and writes" (
@@ -1314,11 +1264,11 @@ test "no short listing from the ship gets into a report, through any sizes and w
   turns: List<(NewSize?, List<Burst>, Gap?)>,
   setup: Setup,
 ) {
-  var live = Live.of(catalogs_with(runs)), comparison = setup.comparison()
+  var pair = catalogs_with(runs), comparison = setup.comparison()
   for (size, bursts, gap) in turns + turns + turns {
     if size is some(given) { comparison.set_batch_bytes(given.bytes()) }
     batch = comparison.next_batch() else break
-    var reply = live.reply_after(batch, edits_for(bursts))
+    var reply = pair.reply_after(batch, edits_for(bursts))
     for at, request in batch.requests {
       :entries(selection) = request.question else continue
       if batch.side == :ship and gap is some(lost) and reply.answers[at] is :entries(listing) {
@@ -1331,7 +1281,7 @@ test "no short listing from the ship gets into a report, through any sizes and w
     comparison = Comparison.resume(comparison.save())
   }
 
-  expect comparison.finish(live.ends()) == live.report()
+  expect comparison.finish(pair.ends()) == pair.report()
 }
 
 test "a page is at once as large as the new size allows, from the least size to the greatest" {
@@ -1343,7 +1293,7 @@ test "a page is at once as large as the new size allows, from the least size to 
 }
 
 test "setting the size that's in force changes nothing, at any stage" {
-  ends = typical_ends()
+  ends = typical_pair().ends()
   var comparison = Comparison(satellite, usual, 1)
   loop {
     before = comparison.save()
@@ -1359,7 +1309,7 @@ test "a reply that's on its way does just what it would have, however often the 
   turns: List<(List<NewSize>, u8, List<Burst>?)>,
   setup: Setup,
 ) {
-  var live = Live.of(catalogs_with(runs)), comparison = setup.comparison()
+  var pair = catalogs_with(runs), comparison = setup.comparison()
   for (sizes, pick, bursts) in turns + turns {
     if comparison.next_batch() is none { break }
 
@@ -1370,12 +1320,12 @@ test "a reply that's on its way does just what it would have, however often the 
     }
 
     // The batch was sent at every size. One reply comes first, and it may have a journal.
-    ends = live.ends()
+    ends = pair.ends()
     replies = history.map(each => ends.reply_to(each.batch()))
     var unchanged = copy history[Int(pick) % history.size]
     first = match bursts {
       none => ends.reply_to(unchanged.batch())
-      some(writes) => live.reply_after(unchanged.batch(), edits_for(writes))
+      some(writes) => pair.reply_after(unchanged.batch(), edits_for(writes))
     }
 
     // A ship's answers lead to choices between listing and splitting, which go by the new size.
@@ -1388,27 +1338,27 @@ test "a reply that's on its way does just what it would have, however often the 
     expect comparison == expected
   }
 
-  expect comparison.finish(live.ends()) == live.report()
+  expect comparison.finish(pair.ends()) == pair.report()
 }
 
 // Returns a comparison whose size was cut once the shore's second batch was sent, and that batch.
-fn shrunk_in_flight() -> (Live, Comparison, Batch) {
-  live = Live { ship: model.numbered(1000), shore: model.numbered(1250) }
+fn shrunk_in_flight() -> (Pair, Comparison, Batch) {
+  pair = typical_pair()
   var comparison = Comparison(satellite, usual, 1)
   while comparison.batch().side == :ship or comparison.batch().version is none {
-    _ = comparison.advance(live.ends(), 1)
+    _ = comparison.advance(pair.ends(), 1)
   }
 
   sent = comparison.batch()
   comparison.set_batch_bytes(300)
   expect comparison.batch().requests != sent.requests
-  (live, comparison, sent)
+  (pair, comparison, sent)
 }
 
 test "a reply of the old size is checked against its own batch, and can be given again" {
-  var (live, comparison, sent) = shrunk_in_flight()
+  var (pair, comparison, sent) = shrunk_in_flight()
   before = comparison.save()
-  large = live.ends().reply_to(sent)
+  large = pair.ends().reply_to(sent)
   for answer in spoiled(sent.requests[0], large.answers[0]) {
     expect comparison.accept(Reply { ..large, answers: [answer] }) fails :bad_answer(0)
   }
@@ -1416,33 +1366,33 @@ test "a reply of the old size is checked against its own batch, and can be given
   expect comparison.accept(Reply { ..large, batch_id: comparison.batch().id }) fails :bad_answer(0)
   expect comparison.save() == before
   expect comparison.accept(large) == :advanced
-  expect comparison.finish(live.ends()) == live.report()
+  expect comparison.finish(pair.ends()) == pair.report()
 }
 
 test "a full page of the old size isn't taken for the last, though the new size has room for more" {
-  live = Live { ship: Catalog {}, shore: model.numbered(150) }
+  pair = Pair { ship: Catalog {}, shore: model.numbered(150) }
   var comparison = Comparison(satellite, usual, 1)
-  expect comparison.advance(live.ends(), 1)
-  page = live.ends().reply_to(comparison.batch())
+  expect comparison.advance(pair.ends(), 1)
+  page = pair.ends().reply_to(comparison.batch())
   comparison.set_batch_bytes(30_000)
   expect comparison.accept(page) == :advanced
-  expect comparison.finish(live.ends()) == live.report()
+  expect comparison.finish(pair.ends()) == pair.report()
 }
 
 test "a reply of the old size is taken after a ship's journal, and is stale after a shore's" {
-  var (live, comparison, sent) = shrunk_in_flight()
-  reply = live.ends().reply_to(sent)
+  var (pair, comparison, sent) = shrunk_in_flight()
+  reply = pair.ends().reply_to(sent)
   side = each(Side.all)
-  journal = live.write(side, [Edit { key: model.key_of(2000), value: 1 }])
+  journal = pair.write(side, [Edit { key: model.key_of(2000), value: 1 }])
   expect comparison.accept_journal(side, journal) == :advanced
   expect comparison.rejection_of(reply) == if side == :ship { none } else { some(:stale) }
   expect comparison.replaced.is_empty()
-  expect comparison.finish(live.ends()) == live.report()
+  expect comparison.finish(pair.ends()) == pair.report()
 }
 
 test "a reply of the old size from another version restarts the comparison, at the new size" {
-  var (live, comparison, sent) = shrunk_in_flight()
-  reply = Reply { ..live.ends().reply_to(sent), version: 2 }
+  var (pair, comparison, sent) = shrunk_in_flight()
+  reply = Reply { ..pair.ends().reply_to(sent), version: 2 }
   expect comparison.accept(reply) == :restarted
   expect comparison == Comparison(satellite, Sizes { ..usual, batch_bytes: 300 }, sent.id)
   expect comparison.accept(reply) fails :stale
@@ -1452,35 +1402,35 @@ test "a reply of the old size from another version restarts the comparison, at t
 const in_flight_before_resizing: [u8] = embed "golden/small_pair_in_flight"
 
 test "a checkpoint from before the size could change takes a new one, and its reply in flight" {
-  var live = Live { ship: model.numbered(16), shore: model.numbered(16) }
-  for number in [1, 9] { live.shore.values[model.key_of(number)] = 1 }
+  var pair = Pair { ship: model.numbered(16), shore: model.numbered(16) }
+  for number in [1, 9] { pair.shore.values[model.key_of(number)] = 1 }
   var comparison = Comparison.resume(in_flight_before_resizing)
   sent = comparison.batch()
   expect sent.id == 12241524380449441420
 
   comparison.set_batch_bytes(each(u32(1), 3000))
   expect comparison.batch().requests != sent.requests
-  expect comparison.accept(live.ends().reply_to(sent)) == :advanced
-  expect comparison.finish(live.ends()) == live.report()
+  expect comparison.accept(pair.ends().reply_to(sent)) == :advanced
+  expect comparison.finish(pair.ends()) == pair.report()
 }
 
 // An earlier release saved this, as it asked the ship to list a page's part of a range uncounted.
 const page_without_ship_count: [u8] = embed "golden/page_without_ship_count"
 
 test "an old checkpoint's reply in flight is taken, but its uncounted listing isn't used" {
-  live = Live { ship: model.numbered(6), shore: model.numbered(6) }
+  pair = Pair { ship: model.numbered(6), shore: model.numbered(6) }
   var comparison = Comparison.resume(page_without_ship_count)
   expect comparison.batch().id == 9525952090478420885
   in_flight = Store(model.numbered(each(2, 6))).reply_to(comparison.batch())
   expect comparison.accept(in_flight) == :advanced
 
   // Only the last page is left to cross the link.
-  expect comparison.shore_batches(live.ends()).map(batch => batch.requests.size) == [1]
-  expect comparison.report() == live.report()
+  expect comparison.shore_batches(pair.ends()).map(batch => batch.requests.size) == [1]
+  expect comparison.report() == pair.report()
 }
 
 test "it ends while the size keeps changing, if the shore keeps to the smaller size's limit" {
-  var live = Live { ship: model.numbered(40), shore: model.numbered(41) }
+  var pair = Pair { ship: model.numbered(40), shore: model.numbered(41) }
   page_sizes = [each(u32(3), 10), 100]
   link = Link { round_trip_ms: each(u32(0), 700), bytes_per_second: 100 }
   aim = each(Aim.all)
@@ -1489,10 +1439,10 @@ test "it ends while the size keeps changing, if the shore keeps to the smaller s
   for turn in 0..1000 {
     batch = comparison.next_batch() else break
     count = if batch.side == :ship { 12 } else { Int(page_sizes[0]) - 2 }
-    reply = live.reply_after(batch, additions(aim, batch, turn, count))
+    reply = pair.reply_after(batch, additions(aim, batch, turn, count))
     comparison.set_batch_bytes(usual.entry_bytes * page_sizes[turn / turns_at_each_size % 2])
     expect comparison.accept(reply) == :advanced
   }
 
-  expect comparison.report() == live.report()
+  expect comparison.report() == pair.report()
 }
