@@ -1,9 +1,37 @@
 import codec
 import ./daemon { Ends, Store }
+import ./damage { Gap, Slip }
 import ./model { Burst, Catalog, Edit, Pair, Row, Run, catalogs_with, edits_for, letters }
 
 const satellite = Link { round_trip_ms: 600, bytes_per_second: 2000 }
 const usual = Sizes { fingerprint_bytes: 40, entry_bytes: 30, batch_bytes: 3000 }
+
+// These are small enough that a few entries take several splits, pages and batches.
+type FewBytes = u32 where 1 <= it <= 12
+
+data Setup {
+  link_bytes: FewBytes,
+  fingerprint_bytes: FewBytes,
+  entry_bytes: FewBytes,
+  batch_bytes: u8,
+}
+
+fn Setup.comparison(self, nonce: u64 = 0) -> Comparison {
+  Comparison(
+    Link { round_trip_ms: 1000, bytes_per_second: @link_bytes },
+    Sizes {
+      fingerprint_bytes: @fingerprint_bytes,
+      entry_bytes: @entry_bytes,
+      batch_bytes: u32(@batch_bytes) + 1,
+    },
+    nonce,
+  )
+}
+
+// These take every kind of request.
+fn typical_pair() -> Pair {
+  Pair { ship: model.numbered(1000), shore: model.numbered(1250) }
+}
 
 fn Pair.ends(self) -> Ends { Ends(@ship, @shore) }
 
@@ -16,7 +44,37 @@ fn Pair.report(self) -> Report {
   }
 }
 
+// Makes the edits on the batch's side, and replies with their journal if it has answered before.
+fn Pair.reply_after(edit self, batch: Batch, edits: [Edit]) -> Reply {
+  journal = @write(batch.side, edits)
+  store = Store(if batch.side == :ship { @ship } else { @shore })
+  Reply {
+    ..store.reply_to(batch),
+    journal: if batch.version is none { none } else { some(journal) },
+  }
+}
+
 fn Comparison.batch(self) -> Batch { @next_batch() else panic("it's finished") }
+
+// Gives the comparison up to this many replies, and returns whether it still wants more.
+fn Comparison.advance(edit self, ends: Ends, replies: Size) -> Bool {
+  for _ in 0..replies {
+    batch = @next_batch() else break
+    _ = @accept(ends.reply_to(batch))
+  }
+
+  @next_batch() is not none
+}
+
+// Answers the ship's batches, until there's one for the shore.
+fn Comparison.advance_to_shore(edit self, ends: Ends) {
+  while @batch().side == :ship { _ = @advance(ends, 1) }
+}
+
+// Gives a new comparison replies until the shore's second batch is current.
+fn Comparison.advance_to_second_trip(edit self, ends: Ends) {
+  while @batch().side == :ship or @batch().version is none { _ = @advance(ends, 1) }
+}
 
 // Runs the comparison to its end, and checks after each reply that no key is lost or doubled.
 fn Comparison.finish(edit self, ends: Ends) -> Report {
@@ -40,26 +98,54 @@ fn expect_exact_cover(statuses: [RangeStatus]) {
   expect next is none
 }
 
-// These are small enough that a few entries take several splits, pages and batches.
-type FewBytes = u32 where 1 <= it <= 12
+// Runs the comparison to its end, and returns the batches that crossed the link.
+fn Comparison.shore_batches(edit self, ends: Ends) -> List<Batch> {
+  var batches = List<Batch>()
+  while @next_batch() is some(batch) {
+    expect @accept(ends.reply_to(batch)) == :advanced
+    if batch.side == :shore { batches.push(batch) }
+  }
 
-data Setup {
-  link_bytes: FewBytes,
-  fingerprint_bytes: FewBytes,
-  entry_bytes: FewBytes,
-  batch_bytes: u8,
+  batches
 }
 
-fn Setup.comparison(self, nonce: u64 = 0) -> Comparison {
-  Comparison(
-    Link { round_trip_ms: 1000, bytes_per_second: @link_bytes },
-    Sizes {
-      fingerprint_bytes: @fingerprint_bytes,
-      entry_bytes: @entry_bytes,
-      batch_bytes: u32(@batch_bytes) + 1,
-    },
-    nonce,
-  )
+fn Comparison.rejection_of(edit self, reply: Reply) -> Rejection? {
+  _ = @accept(reply) catch rejection { return rejection }
+  none
+}
+
+// Expects the true reply to be refused if any one of its answers is spoiled.
+fn Comparison.expect_spoiled_answers_refused(edit self, batch: Batch, reply: Reply) {
+  for at, request in batch.requests {
+    for answer in damage.spoiled_answers(request, reply.answers[at]) {
+      var bad = copy reply
+      bad.answers[at] = answer
+      expect @rejection_of(bad) == :bad_answer(at)
+    }
+  }
+}
+
+// Returns keys from all through the catalogs that `catalogs_with` makes, and a little past them.
+fn sample_keys() -> List<List<u8>> { List.filled_by(34, at => model.key_of(at * 8)) }
+
+fn Comparison.settled_among(self, keys: [List<u8>]) -> Set<List<u8>> {
+  settled = @ranges().filter(status => status.is_settled)
+  Set.of(keys.filter(key => settled.any(status => status.range.has(key))))
+}
+
+// Returns the report as a text such as "ship 1, shore 2: a extra, c changed".
+fn Comparison.summary(self) -> Text {
+  report = @report() else return "unfinished"
+  found = report.differences.map(each => "{each.key.utf8_lossy()} {each.kind.name}")
+  "ship {report.ship_version}, shore {report.shore_version}: {found.join(", ")}"
+}
+
+// Returns the finished comparison of the letters, and the journal of what the shore then writes.
+fn letters_and_journal() -> (Pair, Comparison, Journal) {
+  var pair = letters(), comparison = Comparison(satellite, usual, 1)
+  _ = comparison.finish(pair.ends())
+  journal = pair.write(:shore, model.edits("a b=1 c=2 d f=1"))
+  (pair, comparison, journal)
 }
 
 test "the result is that of a full comparison" (rows: List<Row>, setup: Setup) {
@@ -97,7 +183,7 @@ test "a key is shown as settled just when the sides' answers have decided it" (
 ) {
   pair = catalogs_with(runs)
   ends = pair.ends()
-  keys = List.filled_by(34, at => model.key_of(at * 8)) + [[], [255]]
+  keys = sample_keys() + [[], [255]]
   var comparison = setup.comparison(), decided = Set<List<u8>>(), listed = Set<List<u8>>()
   while comparison.next_batch() is some(batch) {
     reply = ends.reply_to(batch)
@@ -134,17 +220,6 @@ test "a listing may end just before a page does, with it, or just after" {
   if each(false, true) { comparison.pieces[0].stage = :to_list(shore.values.size) }
   expect comparison.finish(Ends(Catalog {}, shore)).differences
     == model.full_comparison(Catalog {}, shore)
-}
-
-// Runs the comparison to its end, and returns the batches that crossed the link.
-fn Comparison.shore_batches(edit self, ends: Ends) -> List<Batch> {
-  var batches = List<Batch>()
-  while @next_batch() is some(batch) {
-    expect @accept(ends.reply_to(batch)) == :advanced
-    if batch.side == :shore { batches.push(batch) }
-  }
-
-  batches
 }
 
 test "catalogs that are the same take one round trip, and a small one is listed at once" {
@@ -258,11 +333,6 @@ test "any measurement that C can pass may come at any time, and the result is th
   expect comparison.finish(ends) == pair.report()
 }
 
-// These take every kind of request.
-fn typical_pair() -> Pair {
-  Pair { ship: model.numbered(1000), shore: model.numbered(1250) }
-}
-
 test "a repeated reply is stale, even after the end" {
   ends = typical_pair().ends()
   var comparison = Comparison(satellite, usual, 1)
@@ -270,39 +340,6 @@ test "a repeated reply is stale, even after the end" {
     expect comparison.accept(ends.reply_to(batch)) == :advanced
     expect comparison.accept(ends.reply_to(batch)) fails :stale
   }
-}
-
-// Returns answers that can be seen to be wrong, given the right one.
-fn spoiled(request: Request, answer: Answer) -> List<Answer> {
-  match answer {
-    :count(_) => [:count(-1), :entries(Listing { count: 0, entries: [] })]
-    :fingerprint(summary) => [:fingerprint(Summary { ..summary, count: -1 }), :count(0)]
-    :entries(listing) => {
-      entries = listing.entries
-      var wrong: List<Answer> = [:count(entries.size), :entries(Listing { count: -1, entries })]
-      if entries.size >= 2 {
-        wrong.push(:entries(Listing { ..listing, entries: entries.reversed() }))
-      }
-
-      if request.range.end is some(key) {
-        outside = Entry { key, fingerprint: Fingerprint.of(key, "") }
-        wrong.push(:entries(Listing { count: listing.count + 1, entries: entries + [outside] }))
-      }
-
-      if entries.last() is some(last) {
-        added = Entry { ..last, key: last.key + [0] }
-        wrong.push(:entries(Listing { ..listing, entries: entries[1..] }))
-        wrong.push(:entries(Listing { ..listing, entries: entries + [added] }))
-      }
-
-      wrong
-    }
-  }
-}
-
-fn Comparison.rejection_of(edit self, reply: Reply) -> Rejection? {
-  _ = @accept(reply) catch rejection { return rejection }
-  none
 }
 
 test "a malformed reply is refused at every stage, and changes nothing" {
@@ -315,31 +352,10 @@ test "a malformed reply is refused at every stage, and changes nothing" {
       expect comparison.accept(Reply { ..reply, answers }) fails :wrong_answer_count
     }
 
-    for at, request in batch.requests {
-      for answer in spoiled(request, reply.answers[at]) {
-        var bad = copy reply
-        bad.answers[at] = answer
-        expect comparison.rejection_of(bad) == :bad_answer(at)
-      }
-    }
-
+    comparison.expect_spoiled_answers_refused(batch, reply)
     expect comparison == before
     expect comparison.accept(reply) == :advanced
   }
-}
-
-// A run of entries that a listing loses, from any position and as far as its end.
-data Gap { first: u8, more: u8 }
-
-fn with_gaps(entries: [Entry], gaps: [Gap]) -> List<Entry> {
-  var left = copy entries
-  for gap in gaps {
-    if left.is_empty() { break }
-    first = Int(gap.first) % left.size
-    left.remove_range(first, first + 1 + Int(gap.more) % (left.size - first))
-  }
-
-  left
 }
 
 test "whichever entries any listing loses, it's refused, and the true reply is then accepted" (
@@ -360,7 +376,7 @@ test "whichever entries any listing loses, it's refused, and the true reply is t
         if listing.entries.is_empty() { continue }
 
         var short = copy reply
-        entries = with_gaps(listing.entries, [gap] + more_gaps)
+        entries = damage.with_gaps(listing.entries, [gap] + more_gaps)
         short.answers[at] = :entries(Listing { ..listing, entries })
         expect comparison.rejection_of(short) == :bad_answer(at)
       }
@@ -385,19 +401,16 @@ test "a short listing whose count was lowered to match is caught by that side's 
     for gap in gaps + gaps + gaps {
       batch = comparison.next_batch() else break
       var reply = ends.reply_to(batch)
-      for at, request in batch.requests {
-        :entries(selection) = request.question else {
-          if batch.side == :shore { counted_ashore.push(request.range) }
-          continue
-        }
+      if batch.side == :shore {
+        counted = batch.requests.filter(request => request.question is :fingerprint)
+        counted_ashore.append(counted.map(request => request.range))
+      }
 
-        // The ship always counts a range first. The shore's count goes for each of its pages.
-        is_counted =
+      // The ship always counts a range first. The shore's count goes for each of its pages.
+      if gap is some(lost) {
+        damage.shorten_listings(edit reply, batch, lost, request => {
           batch.side == :ship or counted_ashore.any(range => range.has(request.range.start))
-        if is_counted and gap is some(lost) and reply.answers[at] is :entries(listing) {
-          entries = with_gaps(listing.entries, [lost])
-          reply.answers[at] = :entries(Listing { count: entries.size * selection.step, entries })
-        }
+        })
       }
 
       expect comparison.accept(reply) == :advanced
@@ -437,52 +450,6 @@ test "a listing that's over its limit is refused" {
   expect comparison.accept(reply) fails :bad_answer(0)
 }
 
-// Gives the comparison up to this many replies, and returns whether it still wants more.
-fn Comparison.advance(edit self, ends: Ends, replies: Size) -> Bool {
-  for _ in 0..replies {
-    batch = @next_batch() else break
-    _ = @accept(ends.reply_to(batch))
-  }
-
-  @next_batch() is not none
-}
-
-type Miscount = off_by(i8) | one_more | one_fewer | just(Int)
-
-fn Miscount.of(self, count: Int) -> Int {
-  match self {
-    :off_by(error) => count + error
-    :one_more => count + 1
-    :one_fewer => count - 1
-    :just(wrong) => wrong
-  }
-}
-
-fn Miscount.in_answer(self, answer: Answer) -> Answer {
-  match answer {
-    :count(count) => :count(@of(count))
-    :fingerprint(summary) => :fingerprint(Summary { ..summary, count: @of(summary.count) })
-    :entries(listing) => :entries(Listing { ..listing, count: @of(listing.count) })
-  }
-}
-
-// Makes one of a reply's counts wrong, or all of them.
-data Slip { miscount: Miscount, only_at: u8? }
-
-fn Slip.in_reply(self, take reply: Reply) -> Reply {
-  for at in 0..reply.answers.size {
-    if @only_at is some(only) and Int(only) % reply.answers.size != at { continue }
-    reply.answers[at] = @miscount.in_answer(reply.answers[at])
-  }
-
-  reply
-}
-
-fn Comparison.settled_among(self, keys: [List<u8>]) -> Set<List<u8>> {
-  settled = @ranges().filter(status => status.is_settled)
-  Set.of(keys.filter(key => settled.any(status => status.range.has(key))))
-}
-
 test "after any wrong counts, true replies finish with the right report, and nothing is undone" (
   runs: List<Run>,
   slips: List<Slip?>,
@@ -490,7 +457,7 @@ test "after any wrong counts, true replies finish with the right report, and not
 ) {
   pair = catalogs_with(runs)
   ends = pair.ends()
-  keys = List.filled_by(34, at => model.key_of(at * 8))
+  keys = sample_keys()
   var comparison = setup.comparison(), used = List<Reply>()
   for turn in 0..slips.size + 20 {
     batch = comparison.next_batch() else break
@@ -570,10 +537,8 @@ test "a late reply about an earlier version doesn't restart the new comparison" 
   before = typical_pair().ends()
   after = Ends { ..before, shore: Store { ..before.shore, version: 2 } }
   var earlier = Comparison(satellite, usual, 1), later = Comparison(satellite, usual, 1)
-  while earlier.batch().side == :ship or earlier.batch().version is none {
-    _ = earlier.advance(before, 1)
-    _ = later.advance(after, 1)
-  }
+  earlier.advance_to_second_trip(before)
+  later.advance_to_second_trip(after)
 
   expect earlier.batch().requests == later.batch().requests
   expect later.accept(before.reply_to(earlier.batch())) fails :stale
@@ -584,10 +549,10 @@ test "a late reply can set a side's version, and then the next true reply starts
   shore = Catalog { ..model.numbered(1100), version: 2 }
   after = Ends(model.numbered(1000), shore)
   var comparison = Comparison(satellite, usual, 1)
-  while comparison.batch().side == :ship { _ = comparison.advance(after, 1) }
+  comparison.advance_to_shore(after)
   expect comparison.accept(before.reply_to(comparison.batch())) == :advanced
 
-  while comparison.batch().side == :ship { _ = comparison.advance(after, 1) }
+  comparison.advance_to_shore(after)
   expect comparison.accept(after.reply_to(comparison.batch())) == :restarted
   expect comparison.finish(after).differences == model.full_comparison(model.numbered(1000), shore)
 }
@@ -616,7 +581,7 @@ test "a reply to an earlier comparison doesn't hide a change that was made since
   shore.values[model.key_of(7)] = 1
   after = Ends(ship, shore)
   var later = Comparison(satellite, usual, 2)
-  while later.batch().side == :ship { _ = later.advance(after, 1) }
+  later.advance_to_shore(after)
   rejection = later.rejection_of(late)
   expect later.finish(after).differences == [Difference { key: model.key_of(7), kind: :changed }]
   expect rejection == :stale
@@ -725,13 +690,6 @@ test "a checkpoint from before listings had counts keeps what it had settled, an
 // The release before journals saved this, once it had compared the two catalogs below.
 const finished_before_journals: [u8] = embed "golden/letters_finished"
 
-// Returns the report as a text such as "ship 1, shore 2: a extra, c changed".
-fn Comparison.summary(self) -> Text {
-  report = @report() else return "unfinished"
-  found = report.differences.map(each => "{each.key.utf8_lossy()} {each.kind.name}")
-  "ship {report.ship_version}, shore {report.shore_version}: {found.join(", ")}"
-}
-
 test "a checkpoint from before journals gives the report that it had" {
   pair = letters()
   var comparison = Comparison(satellite, usual, 1)
@@ -813,14 +771,6 @@ test "a checkpoint that would end with no report is refused" {
   expect Comparison.resume(Forgery { ..finished, pieces: halves }.save()) fails :unreadable
 }
 
-// Returns the finished comparison of the letters, and the journal of what the shore then writes.
-fn letters_and_journal() -> (Pair, Comparison, Journal) {
-  var pair = letters(), comparison = Comparison(satellite, usual, 1)
-  _ = comparison.finish(pair.ends())
-  journal = pair.write(:shore, model.edits("a b=1 c=2 d f=1"))
-  (pair, comparison, journal)
-}
-
 test "a finished comparison stays finished, and its report follows each side's journals" {
   var (pair, comparison, journal) = letters_and_journal()
   expect comparison.accept_journal(:shore, journal) == :advanced
@@ -837,29 +787,10 @@ test "a finished comparison stays finished, and its report follows each side's j
   expect comparison.summary() == "ship 9, shore 2: a extra, e changed"
 }
 
-// Returns journals that can be seen to be wrong, given a true one that has two keys or more.
-fn spoiled_journals(journal: Journal) -> List<Journal> {
-  writes = journal.writes
-  var wrong = [0, -1, Int.min_value(), Int.max_value()].map(count => Journal { ..journal, count })
-  for at in 0..writes.size {
-    var short = copy journal
-    _ = short.writes.remove(at)
-    wrong.push(short)
-  }
-
-  var swapped = copy journal
-  swapped.writes.swap(0, 1)
-  wrong + [
-    swapped,
-    Journal { ..journal, count: journal.count + 1, writes: writes[..1] + writes },
-    Journal { ..journal, to_version: journal.from_version },
-  ]
-}
-
 test "a bad or stale journal changes nothing, and the true one is then taken once" {
   var (_, comparison, journal) = letters_and_journal()
   before = comparison.save()
-  for bad in spoiled_journals(journal) {
+  for bad in damage.spoiled_journals(journal) {
     expect comparison.accept_journal(:shore, bad) fails :bad_journal
     expect comparison.save() == before
   }
@@ -951,16 +882,6 @@ test "a journal may come at any time, and undoes nothing, and the report is of t
   expect comparison.finish(pair.ends()) == pair.report()
 }
 
-// Makes the edits on the batch's side, and replies with their journal if it has answered before.
-fn Pair.reply_after(edit self, batch: Batch, edits: [Edit]) -> Reply {
-  journal = @write(batch.side, edits)
-  store = Store(if batch.side == :ship { @ship } else { @shore })
-  Reply {
-    ..store.reply_to(batch),
-    journal: if batch.version is none { none } else { some(journal) },
-  }
-}
-
 // Returns whether the range is back at the start, as it is after a wrong count.
 fn Comparison.starts_over(self, range: KeyRange) -> Bool {
   @pieces.any(piece => piece.range == range and piece.stage is :to_summarize)
@@ -971,7 +892,7 @@ test "replies with journals advance, undo nothing, and have no write taken for a
   writes: List<List<Burst>>,
   setup: Setup,
 ) {
-  keys = List.filled_by(34, at => model.key_of(at * 8))
+  keys = sample_keys()
   var pair = catalogs_with(runs), comparison = setup.comparison()
   for bursts in writes + writes {
     batch = comparison.next_batch() else break
@@ -1006,7 +927,7 @@ test "a reply and its journal are refused together, at every stage, whichever is
     var wrong: List<Journal> = if batch.version is none {
       [journal]
     } else {
-      spoiled_journals(journal)
+      damage.spoiled_journals(journal)
     }
 
     wrong.extend([Journal { ..journal, from_version: 99 }, Journal { ..journal, to_version: 99 }])
@@ -1025,14 +946,7 @@ test "a reply and its journal are refused together, at every stage, whichever is
       answers: reply.answers[1..],
     }) fails :wrong_answer_count
 
-    for at, request in batch.requests {
-      for answer in spoiled(request, reply.answers[at]) {
-        var bad = copy reply
-        bad.answers[at] = answer
-        expect comparison.rejection_of(bad) == :bad_answer(at)
-      }
-    }
-
+    comparison.expect_spoiled_answers_refused(batch, reply)
     expect comparison == before
     expect comparison.accept(reply) == :advanced
   }
@@ -1269,12 +1183,8 @@ test "no short listing from the ship gets into a report, through any sizes and w
     if size is some(given) { comparison.set_batch_bytes(given.bytes()) }
     batch = comparison.next_batch() else break
     var reply = pair.reply_after(batch, edits_for(bursts))
-    for at, request in batch.requests {
-      :entries(selection) = request.question else continue
-      if batch.side == :ship and gap is some(lost) and reply.answers[at] is :entries(listing) {
-        entries = with_gaps(listing.entries, [lost])
-        reply.answers[at] = :entries(Listing { count: entries.size * selection.step, entries })
-      }
+    if gap is some(lost) {
+      damage.shorten_listings(edit reply, batch, lost, _ => batch.side == :ship)
     }
 
     expect comparison.accept(reply) == :advanced
@@ -1345,10 +1255,7 @@ test "a reply that's on its way does just what it would have, however often the 
 fn shrunk_in_flight() -> (Pair, Comparison, Batch) {
   pair = typical_pair()
   var comparison = Comparison(satellite, usual, 1)
-  while comparison.batch().side == :ship or comparison.batch().version is none {
-    _ = comparison.advance(pair.ends(), 1)
-  }
-
+  comparison.advance_to_second_trip(pair.ends())
   sent = comparison.batch()
   comparison.set_batch_bytes(300)
   expect comparison.batch().requests != sent.requests
@@ -1359,7 +1266,7 @@ test "a reply of the old size is checked against its own batch, and can be given
   var (pair, comparison, sent) = shrunk_in_flight()
   before = comparison.save()
   large = pair.ends().reply_to(sent)
-  for answer in spoiled(sent.requests[0], large.answers[0]) {
+  for answer in damage.spoiled_answers(sent.requests[0], large.answers[0]) {
     expect comparison.accept(Reply { ..large, answers: [answer] }) fails :bad_answer(0)
   }
 
