@@ -3,6 +3,8 @@
 // The library does no input or output. The daemon calls `next_batch`, has the batch answered by the
 // side that it names, and passes the reply to `accept`, until there's a `report`. If a catalog is
 // written meanwhile, a journal says how, in a reply or by `accept_journal`.
+//
+// This file begins a comparison and reports on it. The parts in comparison/ have the other calls.
 
 // A panic would end the daemon, so each index and sum has to be proved safe.
 must only panic explicitly

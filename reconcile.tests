@@ -156,7 +156,7 @@ test "the result is that of a full comparison" (rows: List<Row>, setup: Setup) {
   expect comparison.finish(pair.ends()) == pair.report()
 }
 
-test "so is the result for larger catalogs that are mostly the same" (
+test "larger catalogs that are mostly the same give the result of a full comparison" (
   runs: List<Run>,
   setup: Setup,
 ) {
@@ -165,7 +165,10 @@ test "so is the result for larger catalogs that are mostly the same" (
   expect comparison.finish(pair.ends()) == pair.report()
 }
 
-test "the daemon that the proofs use gets the same result" (rows: List<Row>, setup: Setup) {
+test "the daemon that the proofs use gets the result of a full comparison" (
+  rows: List<Row>,
+  setup: Setup,
+) {
   pair = model.catalogs_of(rows)
   start = setup.comparison()
   report = compare_plainly(

@@ -142,7 +142,7 @@ test "a checkpoint from before journals gives the report that it had" {
   expect Comparison.resume(finished_before_journals).summary() == comparison.summary()
 }
 
-test "a checkpoint from before journals restarts if it lacks a fingerprint that one needs" {
+test "an old checkpoint restarts if it lacks a fingerprint that a journal needs" {
   (pair, _, journal) = letters_and_journal()
   var comparison = Comparison.resume(finished_before_journals)
   before = comparison
@@ -153,7 +153,7 @@ test "a checkpoint from before journals restarts if it lacks a fingerprint that 
   expect comparison.summary() == "ship 1, shore 2: a extra, c changed, f missing"
 }
 
-test "it follows any other, and restarts just if a key that differed is held by the other side" {
+test "an old checkpoint restarts just if a journal writes a differing key that the other side has" {
   var pair = letters(), comparison = Comparison.resume(finished_before_journals)
   side = each(Side.all)
   key = each("a", "b", "c", "d", "f")

@@ -219,7 +219,7 @@ test "a late reply about an earlier version doesn't restart the new comparison" 
   expect later.accept(before.reply_to(earlier.batch())) fails :stale
 }
 
-test "a late reply can set a side's version, and then the next true reply starts it again" {
+test "a late reply can set a side's version, and the next true reply then causes a restart" {
   before = Ends(model.numbered(1000), model.numbered(1250))
   shore = Catalog { ..model.numbered(1100), version: 2 }
   after = Ends(model.numbered(1000), shore)

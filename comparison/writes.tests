@@ -210,7 +210,7 @@ fn Comparison.finish_while_adding(edit self, edit pair: Pair, aim: Aim, counts: 
   expect @report() == pair.report()
 }
 
-test "it ends while the shore keeps adding as many keys as the README allows, and the ship more" {
+test "a comparison ends while the shore adds as many keys as the README allows, and the ship more" {
   var pair = Pair { ship: model.numbered(40), shore: model.numbered(41) }
   page_size = each(u32(3), 10)
   link = Link { round_trip_ms: each(u32(0), 700), bytes_per_second: 100 }
@@ -225,7 +225,7 @@ test "it ends while the shore keeps adding as many keys as the README allows, an
   comparison.finish_while_adding(edit pair, each(Aim.all), counts)
 }
 
-test "so it does for any catalogs and sizes, if the shore adds under half a page" (
+test "a comparison ends for any catalogs and sizes, while the shore adds under half a page" (
   rows: List<Row>,
   aim: Aim,
   counts: (u8, u8),
@@ -239,7 +239,7 @@ test "so it does for any catalogs and sizes, if the shore adds under half a page
   })
 }
 
-test "it ends while both sides keep adding to a range that's cheaper to split than to list" {
+test "a comparison ends while both sides keep adding to a range that's cheaper to split" {
   var pair = Pair { ship: model.numbered(400), shore: model.numbered(400) }
   link = Link { round_trip_ms: 0, bytes_per_second: 100 }
   sizes = Sizes { fingerprint_bytes: each(u32(1), 40), entry_bytes: 30, batch_bytes: 30_000 }
@@ -262,7 +262,7 @@ test "it ends while both sides keep adding to a range that's cheaper to split th
   expect comparison.report() == pair.report()
 }
 
-test "it ends even if no cut ever divides the shore's keys" {
+test "a comparison ends even if the ship adds so much that no cut divides the shore's keys" {
   var pair = Pair { ship: model.numbered(400), shore: model.numbered(400) }
   link = Link { round_trip_ms: 0, bytes_per_second: 100 }
   var comparison =
@@ -288,7 +288,7 @@ test "it ends even if no cut ever divides the shore's keys" {
   expect comparison.report() == pair.report()
 }
 
-test "it ends while the size keeps changing, if the shore keeps to the smaller size's limit" {
+test "a comparison ends while its size changes, if the shore keeps to the smaller size's limit" {
   var pair = Pair { ship: model.numbered(40), shore: model.numbered(41) }
   page_sizes = [each(u32(3), 10), 100]
   link = Link { round_trip_ms: each(u32(0), 700), bytes_per_second: 100 }
