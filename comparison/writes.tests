@@ -161,6 +161,48 @@ test "a listing that leaves out a key that its journal adds is caught, though it
   expect comparison.finish(pair.ends()) == pair.report()
 }
 
+fn same_letters() -> Pair {
+  Pair { ship: model.lettered("a=1 b=1 c=1"), shore: model.lettered("a=1 b=1 c=1") }
+}
+
+fn comparison_on_dish() -> Comparison {
+  sizes = Sizes { fingerprint_bytes: 48, entry_bytes: 29, batch_bytes: 262_144 }
+  Comparison(Link { round_trip_ms: 700, bytes_per_second: 32_000 }, sizes, 1)
+}
+
+test "a journal's version is checked before its form, and its form before its reply's answers" {
+  var pair = same_letters(), comparison = comparison_on_dish()
+  expect comparison.advance(pair.ends(), 2)
+  before = comparison.save()
+  journal = pair.write(:ship, model.edits("a"))
+  miscounted = Journal { ..journal, count: 2 }
+  expect comparison.accept_journal(:ship, Journal { ..miscounted, from_version: 7 }) fails :stale
+  expect comparison.accept_journal(:ship, miscounted) fails :bad_journal
+
+  unanswered = Reply { batch_id: comparison.batch().id, version: 2, answers: [] }
+  expect comparison.accept(Reply { ..unanswered, journal: miscounted }) fails :bad_journal
+  expect comparison.accept(Reply { ..unanswered, journal }) fails :wrong_answer_count
+  expect comparison.save() == before
+}
+
+test "a ship's count that a journal takes below zero is asked for again, without the link" {
+  var pair = same_letters(), comparison = comparison_on_dish()
+  miscounted = Reply { batch_id: comparison.batch().id, version: 1, answers: [:count(0)] }
+  expect comparison.accept(miscounted) == :advanced
+  expect comparison.batch().side == :shore and comparison.advance(pair.ends(), 1)
+  expect comparison.accept_journal(:ship, pair.write(:ship, model.edits("a"))) == :advanced
+
+  every_entry: messages.Question = :entries(messages.Selection { step: 1, limit: none })
+  for question in [every_entry, :count, every_entry] {
+    batch = comparison.batch()
+    expect batch.side == :ship
+    expect batch.requests == [Request { range: KeyRange.whole(), question }]
+    expect comparison.accept(pair.ends().reply_to(batch)) == :advanced
+  }
+
+  expect comparison.summary() == "ship 2, shore 1: a missing"
+}
+
 test "wrong counts among the journals don't change the result" (
   runs: List<Run>,
   turns: List<(Slip?, List<Burst>, Bool)>,
