@@ -4,7 +4,8 @@
 
 import ./catalog { Entry, KeyRange }
 import ./messages { Answer, Batch, Listing, Reply, Request, Side }
-import ./pieces { Piece, tiles }
+import ./pieces { Piece }
+import ./terms { tiles }
 
 // One version of one side's catalog.
 pub spec data Contents { version: u64, entries: List<Entry> }

@@ -5,6 +5,7 @@ import ./differences { Finding }
 import ./journals { Journal, Write, count_after }
 import ./messages { Request, Side, Summary }
 import ./pieces { Piece, Stage }
+import ./terms
 import ./truth { World, is_exact }
 
 // Whether the finding says what the other side has, if this side should write its key.
@@ -27,11 +28,11 @@ pub spec fn keeps_place(next: Piece, piece: Piece, side: Side) -> Bool {
   next.range == piece.range
     and (next.stage is :settled(_)) == (piece.stage is :settled(_))
     and every heard: Side {
-      if pieces.has_heard(next, heard) { pieces.has_heard(piece, heard) }
+      if terms.has_heard(next, heard) { terms.has_heard(piece, heard) }
     }
     and if piece.waits_for() == side {
       next.waits_for() == side and every request: Request {
-        if pieces.may_have_asked(piece, request) { pieces.may_have_asked(next, request) }
+        if terms.may_have_asked(piece, request) { terms.may_have_asked(next, request) }
       }
     }
 }
@@ -40,11 +41,11 @@ pub spec fn keeps_place(next: Piece, piece: Piece, side: Side) -> Bool {
 pub spec fn stays_true(next: Piece, piece: Piece, side: Side, journal: Journal) -> Bool {
   every before: World {
     every after: World {
-      if pieces.is_true(piece, before)
+      if terms.is_true(piece, before)
           and truth.is_true_journal(journal, side, before, after)
           and journals.is_in_order(journal.writes)
           and not lacks_fingerprint(piece, side, journal.writes) {
-        pieces.is_true(next, after)
+        terms.is_true(next, after)
       }
     }
   }
@@ -55,7 +56,7 @@ pub spec fn stays_true(next: Piece, piece: Piece, side: Side, journal: Journal) 
 pub fn can_follow(piece: Piece, side: Side, journal: Journal) -> Bool {
   claim result or lacks_fingerprint(piece, side, journal.writes)
   claim every world: World {
-    if result and pieces.is_true(piece, world) and journals.is_in_order(journal.writes) {
+    if result and terms.is_true(piece, world) and journals.is_in_order(journal.writes) {
       not lacks_fingerprint(piece, side, journal.writes)
     }
   }

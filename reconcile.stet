@@ -25,8 +25,9 @@ import ./following
 import ./journals { Journal }
 import ./link { ByteCount, Link, Sizes }
 import ./messages { Answer, Batch, Listing, Reply, Request, Side, Summary }
-import ./pieces { Piece, Replacement, tiles }
+import ./pieces { Piece, Replacement }
 import ./plan { Outlook, Tally }
+import ./terms { tiles }
 import ./truth { Snapshot, World }
 
 // A comparison is `restarted` by a reply that's from another version than that side's earlier ones
@@ -79,9 +80,9 @@ pub type Comparison {
   claim tiles(@pieces, KeyRange.whole())
 
   // These two are why a comparison with nothing left to ask has a report.
-  claim pieces.are_joined(@pieces)
-  claim (@versions.ship is not none or not pieces.have_heard(@pieces, :ship))
-    and (@versions.shore is not none or not pieces.have_heard(@pieces, :shore))
+  claim terms.are_joined(@pieces)
+  claim (@versions.ship is not none or not terms.have_heard(@pieces, :ship))
+    and (@versions.shore is not none or not terms.have_heard(@pieces, :shore))
 
 Comparison is Bytes
 
@@ -91,7 +92,7 @@ Comparison is Bytes
 spec fn is_sound(comparison: Comparison, world: World) -> Bool {
   (comparison.versions.ship is some(ship) and ship != world.ship.version)
     or (comparison.versions.shore is some(shore) and shore != world.shore.version)
-    or pieces.are_true(comparison.pieces, world)
+    or terms.are_true(comparison.pieces, world)
 }
 
 // Whether the side is now at this version, and the other is where it was.
@@ -123,7 +124,7 @@ export fn Comparison.new(link: Link, sizes: Sizes, nonce: u64) -> Comparison {
   claim result.link == link and result.sizes == sizes and result.nonce == nonce
   claim every world: World { is_sound(result, world) }
   claim every catalogs: Catalogs { replies_left(result, catalogs) <= most_replies(catalogs) }
-  claim every key: List<u8> { not pieces.is_settled(result.pieces, key) }
+  claim every key: List<u8> { not terms.is_settled(result.pieces, key) }
 
   first = Piece { range: KeyRange.whole(), stage: :to_count }
   Comparison { link, sizes, versions: Versions {}, pieces: [first], nonce }
@@ -141,12 +142,12 @@ export fn Comparison.set_link(edit self, link: Link) {
 export fn Comparison.ranges(self) -> List<RangeStatus> {
   // **Coverage.** Every key is in exactly one of them.
   claim every key: List<u8> { result.count(status => status.range.has(key)) == 1 } by {
-    pieces.tiles_cover_once(@pieces, KeyRange.whole(), key)
+    terms.tiles_cover_once(@pieces, KeyRange.whole(), key)
   }
 
   // **Settled and pending.** `accept` says when a key is settled, and this shows it just then.
   claim every key: List<u8> {
-    pieces.is_settled(@pieces, key)
+    terms.is_settled(@pieces, key)
       == any status in result { status.is_settled and status.range.has(key) }
   }
 

@@ -35,12 +35,12 @@ export fn Comparison.next_batch(self) -> Batch? {
   // Nothing more is asked about a key that's settled.
   claim if result is some(batch) {
     every key: List<u8> {
-      if pieces.is_settled(@pieces, key) {
+      if terms.is_settled(@pieces, key) {
         every request in batch.requests { not request.range.has(key) }
       }
     }
   } by {
-    pieces.tiles_are_apart(@pieces, KeyRange.whole(), key)
+    terms.tiles_are_apart(@pieces, KeyRange.whole(), key)
   }
 
   claim (result is none) == @ranges().all(status => status.is_settled)

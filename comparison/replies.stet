@@ -82,9 +82,9 @@ export fn Comparison.accept(edit self, reply: Reply) -> Progress fails Rejection
   // can make false.
   claim if succeeds and result == :advanced and answered is some(asked) {
     every ship: Contents {
-      if pieces.have_true_ship_counts((old self).caught_up(asked.side, reply.journal).pieces, ship)
+      if terms.have_true_ship_counts((old self).caught_up(asked.side, reply.journal).pieces, ship)
           and ending.has_no_false_ship_count(reply, asked, ship) {
-        pieces.have_true_ship_counts(@pieces, ship)
+        terms.have_true_ship_counts(@pieces, ship)
       }
     }
   }
@@ -94,9 +94,9 @@ export fn Comparison.accept(edit self, reply: Reply) -> Progress fails Rejection
     spec asked = (old self).positions_to_ask(side, sizes)
     spec current = (old self).caught_up(side, reply.journal).pieces
     every key: List<u8> {
-      pieces.is_settled(@pieces, key)
-        == (pieces.is_settled(old @pieces, key) or any index, at in asked {
-          current[at].range.has(key) and pieces.settles(reply.answers[index], current[at])
+      terms.is_settled(@pieces, key)
+        == (terms.is_settled(old @pieces, key) or any index, at in asked {
+          current[at].range.has(key) and terms.settles(reply.answers[index], current[at])
         })
     }
   }
@@ -107,7 +107,7 @@ export fn Comparison.accept(edit self, reply: Reply) -> Progress fails Rejection
     spec current = (old self).caught_up(side, reply.journal)
     spec outlook = outlook_after(current, asked, reply.answers)
     every index, at in asked {
-      pieces.take_cheaper_way(@pieces, current.pieces[at], reply.answers[index], outlook)
+      terms.take_cheaper_way(@pieces, current.pieces[at], reply.answers[index], outlook)
     }
   }
 
@@ -167,7 +167,7 @@ fn Comparison.take_answers(edit self, positions: [Size], batch: Batch, reply: Re
     and every index, at in positions {
       at < @pieces.size
         and @pieces[at].waits_for() == batch.side
-        and pieces.may_have_asked(@pieces[at], batch.requests[index])
+        and terms.may_have_asked(@pieces[at], batch.requests[index])
         and reply.answers[index].fits(batch.requests[index])
     }
 
@@ -178,32 +178,32 @@ fn Comparison.take_answers(edit self, positions: [Size], batch: Batch, reply: Re
   claim (@link, @sizes, @nonce) == (old @link, old @sizes, batch.id) and @replaced.is_empty()
   claim has_moved(@versions, old @versions, batch.side, reply.version)
   claim every world: World {
-    if pieces.are_true(old @pieces, world)
+    if terms.are_true(old @pieces, world)
         and truth.has_no_collision(world)
         and every index, request in batch.requests {
           truth.is_honest(reply.answers[index], request, truth.snapshot_of(world, batch.side))
         } {
-      pieces.are_true(@pieces, world)
+      terms.are_true(@pieces, world)
     }
   }
 
   claim every key: List<u8> {
-    pieces.is_settled(@pieces, key)
-      == (pieces.is_settled(old @pieces, key) or any index, at in positions {
-        (old @pieces)[at].range.has(key) and pieces.settles(reply.answers[index], (old @pieces)[at])
+    terms.is_settled(@pieces, key)
+      == (terms.is_settled(old @pieces, key) or any index, at in positions {
+        (old @pieces)[at].range.has(key) and terms.settles(reply.answers[index], (old @pieces)[at])
       })
   }
 
   claim every ship: Contents {
-    if pieces.have_true_ship_counts(old @pieces, ship)
+    if terms.have_true_ship_counts(old @pieces, ship)
         and ending.has_no_false_ship_count(reply, batch, ship) {
-      pieces.have_true_ship_counts(@pieces, ship)
+      terms.have_true_ship_counts(@pieces, ship)
     }
   }
 
   spec outlook = outlook_after(old self, positions, reply.answers)
   claim every index, at in positions {
-    pieces.take_cheaper_way(@pieces, (old @pieces)[at], reply.answers[index], outlook)
+    terms.take_cheaper_way(@pieces, (old @pieces)[at], reply.answers[index], outlook)
   }
 
   claim every at, piece in old @pieces {
@@ -229,7 +229,7 @@ fn Comparison.take_answers(edit self, positions: [Size], batch: Batch, reply: Re
 
   // This step keeps the proof of the cheaper way quick.
   prove every index, each in replacements {
-    pieces.take_cheaper_way(@pieces, (old @pieces)[each.at], reply.answers[index], outlook)
+    terms.take_cheaper_way(@pieces, (old @pieces)[each.at], reply.answers[index], outlook)
   }
 }
 
@@ -262,25 +262,20 @@ fn Comparison.replacements_for(
 ) -> List<Replacement> {
   proved require positions.size == requests.size == answers.size and every index, at in positions {
     at < @pieces.size
-      and pieces.may_have_asked(@pieces[at], requests[index])
+      and terms.may_have_asked(@pieces[at], requests[index])
       and answers[index].fits(requests[index])
   }
 
   claim result.size == positions.size and every index, each in result {
     each.at == positions[index]
-      and pieces.follows_from(each.parts, @pieces[each.at], requests[index], answers[index])
-      and pieces.are_settled_by(each.parts, @pieces[each.at], answers[index])
-      and pieces.keep_true_ship_counts(
-        each.parts,
-        @pieces[each.at],
-        requests[index],
-        answers[index],
-      )
-      and pieces.get_somewhere(each.parts, @pieces[each.at], requests[index], answers[index])
+      and terms.follows_from(each.parts, @pieces[each.at], requests[index], answers[index])
+      and terms.are_settled_by(each.parts, @pieces[each.at], answers[index])
+      and terms.keep_true_ship_counts(each.parts, @pieces[each.at], requests[index], answers[index])
+      and terms.get_somewhere(each.parts, @pieces[each.at], requests[index], answers[index])
   }
 
   claim every index, each in result {
-    pieces.take_cheaper_way(
+    terms.take_cheaper_way(
       each.parts,
       @pieces[each.at],
       answers[index],
@@ -290,8 +285,8 @@ fn Comparison.replacements_for(
 
   claim every side: Side {
     every each in result {
-      if pieces.have_heard(each.parts, side) {
-        pieces.have_heard(@pieces, side) or @pieces[each.at].waits_for() == side
+      if terms.have_heard(each.parts, side) {
+        terms.have_heard(@pieces, side) or @pieces[each.at].waits_for() == side
       }
     }
   }

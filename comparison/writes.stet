@@ -63,7 +63,7 @@ export fn Comparison.accept_journal(edit self, side: Side, journal: Journal) -> 
 fn Comparison.can_follow(self, side: Side, journal: Journal) -> Bool {
   claim result or lacks_fingerprint(self, side, journal)
   claim every world: World {
-    if result and pieces.are_true(@pieces, world) and journals.is_in_order(journal.writes) {
+    if result and terms.are_true(@pieces, world) and journals.is_in_order(journal.writes) {
       not lacks_fingerprint(self, side, journal)
     }
   }
@@ -79,11 +79,11 @@ fn Comparison.follow(edit self, side: Side, journal: Journal) {
 
   claim every before: World {
     every after: World {
-      if pieces.are_true(old @pieces, before)
+      if terms.are_true(old @pieces, before)
           and truth.is_true_journal(journal, side, before, after)
           and journals.is_in_order(journal.writes)
           and not lacks_fingerprint(old self, side, journal) {
-        pieces.are_true(@pieces, after)
+        terms.are_true(@pieces, after)
       }
     }
   }
