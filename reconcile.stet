@@ -25,8 +25,9 @@ import ./following
 import ./journals { Journal }
 import ./link { ByteCount, Link, Sizes }
 import ./messages { Answer, Batch, Listing, Reply, Request, Side, Summary }
-import ./pieces { Piece, Replacement }
+import ./pieces { Piece }
 import ./plan { Outlook, Tally }
+import ./splicing { Replacement }
 import ./terms { tiles }
 import ./truth { Snapshot, World }
 

@@ -220,7 +220,7 @@ fn Comparison.take_answers(edit self, positions: [Size], batch: Batch, reply: Re
   }
 
   replacements = @replacements_for(positions, batch.requests, reply.answers)
-  @pieces = pieces.with_replacements(replace(edit @pieces, []), replacements)
+  @pieces = splicing.with_replacements(replace(edit @pieces, []), replacements)
   @versions.set(batch.side, reply.version)
 
   // After a wrong count the same batch may be asked again, and this reply has to be stale by then.
