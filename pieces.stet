@@ -1,4 +1,5 @@
 // A comparison cuts the key space into pieces, each of which is settled or waits for one answer.
+// This has what a piece asks, and what the answer makes of it.
 
 import ./catalog { Entry, KeyRange }
 import ./differences { Finding }
@@ -23,6 +24,13 @@ pub type Stage =
 // it with too few to split, or show that the count was wrong.
 pub data Split { count: Size?, step: Size } where step >= 1
 
+// The ship's count has two homes, and so does the lack of one, for these reasons:
+// - It's in `Split.count` while the ship is asked where to cut, and in `ship_count` while the range
+//   is listed. Checkpoints are written that way, so to use one field would change their bytes.
+// - A piece that has the shore's entries and no count is `uncounted`, unless it was already
+//   `listed`. That happens if a journal takes a wrong count below zero, or in an earlier release's
+//   checkpoint. The ship's listing may be on its way then, so the piece goes on asking for it, and
+//   only becomes `uncounted` once that has come.
 pub data Piece {
   range: KeyRange,
   stage: Stage,
@@ -36,16 +44,18 @@ pub data Piece {
   ship_added: Size = 0,
   shore_added: Size = 0,
 
-  // The narrowest split that may be planned, which the range's parts inherit. It doubles whenever
-  // the ship outgrows a split. So if the parts keep growing back, in the end it's cheaper to list.
+  // The narrowest split that may be planned, which the range's parts inherit. It doubles if the
+  // ship has added over a quarter of the range's keys, or so many that its cuts were thinned. So if
+  // the parts keep growing back, in the end it's cheaper to list.
   least_width: Width = 2,
 }
 
-// Returns the piece at another stage, with no count from the ship.
-fn Piece.at_stage(self, take stage: Stage) -> Piece {
+// Returns the piece at another stage. It drops its count from the ship, unless it's given one.
+fn Piece.at_stage(self, take stage: Stage, ship_count: Size? = none) -> Piece {
   Piece {
     range: @range,
     stage,
+    ship_count,
     ship_added: @ship_added,
     shore_added: @shore_added,
     least_width: @least_width,
@@ -132,32 +142,16 @@ pub fn Piece.after(self, request: Request, answer: Answer, outlook: Outlook) -> 
     if @is_contradicted_by(listing, limit) { return [@at_stage(:to_summarize)] }
   }
 
-  next = match (@stage, answer) {
-    (:to_count, :count(count)) => @after_count(Size(count), outlook)
-    (:to_split(_), :entries(cuts)) if cuts.entries.size < 2 => @at_stage(:to_summarize)
-    (:to_split(split), :entries(cuts)) => {
-      kept = thinned(cuts.entries, @planned_parts(split, Size(cuts.count)))
-      is_outgrown = kept.size < cuts.entries.size
-      return after_cuts(@range, kept, @next_least_width(is_outgrown))
-    }
-    (:to_summarize, :fingerprint(shore)) => @at_stage(:summarized(shore))
-    (:summarized(shore), :fingerprint(ship)) => @after_summaries(ship, shore, outlook)
-    (:to_list(left), :entries(page)) => return @after_page(left, page.entries, limit)
-    (:uncounted(shore), :count(count)) => Piece {
-      ..@at_stage(:listed(shore)),
-      ship_count: Size(count),
-    }
-
-    // A journal showed that the count was wrong, or an earlier release asked for this without one.
-    (:listed(shore), :entries(_)) if @ship_count is none => @at_stage(:uncounted(shore))
-    (:listed(shore), :entries(ship)) => Piece {
-      range: @range,
-      stage: :settled(differences.between(ship.entries, shore)),
-    }
+  match (@stage, answer) {
+    (:to_count, :count(count)) => [@planned(Size(count), none, @least_width, outlook)]
+    (:to_split(split), :entries(cuts)) => @after_cuts(split, cuts)
+    (:to_summarize, :fingerprint(shore)) => [@at_stage(:summarized(shore))]
+    (:summarized(shore), :fingerprint(ship)) => [@after_summaries(ship, shore, outlook)]
+    (:to_list(left), :entries(page)) => @after_page(left, page.entries, limit)
+    (:uncounted(shore), :count(count)) => [@at_stage(:listed(shore), ship_count: Size(count))]
+    (:listed(shore), :entries(ship)) => [@after_listings(ship.entries, shore)]
     else => panic("an answer that fits is of the kind that the stage waits for")
   }
-
-  [next]
 }
 
 // Returns whether an intact listing has another size than an earlier count of the range called for.
@@ -171,13 +165,18 @@ fn Piece.is_contradicted_by(self, listing: Listing, limit: Size?) -> Bool {
   }
 }
 
-// One fingerprint of the whole catalog would spend a round trip to learn very little. So the first
-// trip is planned as if the shore had a catalog of the same size, which differs somewhere.
-fn Piece.after_count(self, count: Size, outlook: Outlook) -> Piece {
-  match plan.choose(Counts { ship: count, shore: count }, outlook, @least_width) {
-    :list => Piece { ..@at_stage(:to_list(none)), ship_count: count }
-    :split(width) => @at_stage(:to_split(Split { count, step: count.ceil_div(width) }))
+// Returns the piece at the first stage of the cheaper plan.
+//
+// The first piece has no count from the shore, since one fingerprint of the whole catalog would
+// spend a round trip to learn very little. It's planned as if the shore had a catalog of the same
+// size, which differs somewhere.
+fn Piece.planned(self, ship: Size, shore: Size?, least_width: Width, outlook: Outlook) -> Piece {
+  next = match plan.choose(Counts { ship, shore: shore else ship }, outlook, least_width) {
+    :list => @at_stage(:to_list(shore), ship_count: ship)
+    :split(width) => @at_stage(:to_split(Split { count: ship, step: ship.ceil_div(width) }))
   }
+
+  Piece { ..next, least_width }
 }
 
 fn Piece.after_summaries(self, ship: Summary, shore: Summary, outlook: Outlook) -> Piece {
@@ -187,23 +186,12 @@ fn Piece.after_summaries(self, ship: Summary, shore: Summary, outlook: Outlook) 
 
   // The shore's count was checked when it came, but a checkpoint could hold any number.
   shore_count = Size.of(shore.count) else return @at_stage(:to_summarize)
-  counts = Counts { ship: ship.count, shore: shore_count }
-  least_width = @next_least_width(@is_outgrown(counts))
-  next = match plan.choose(counts, outlook, least_width) {
-    :list => Piece { ..@at_stage(:to_list(counts.shore)), ship_count: counts.ship }
-    :split(width) =>
-      @at_stage(:to_split(Split { count: counts.ship, step: counts.ship.ceil_div(width) }))
-  }
 
-  Piece { ..next, least_width, ship_added: 0 }
-}
-
-// Returns whether the ship has added over a quarter of the range's keys since it was cut. Short of
-// that, it has fewer than the range that it was cut from, so splitting is getting somewhere.
-fn Piece.is_outgrown(self, counts: Counts) -> Bool { 4 * @ship_added > counts.ship }
-
-fn Piece.next_least_width(self, is_outgrown: Bool) -> Width {
-  if is_outgrown { doubled(@least_width) } else { @least_width }
+  // Unless the ship has added over a quarter of the range's keys, it has fewer than the range that
+  // it was cut from, so splitting is getting somewhere.
+  has_grown_back = 4 * @ship_added > ship.count
+  least_width = if has_grown_back { doubled(@least_width) } else { @least_width }
+  Piece { ..@planned(ship.count, shore_count, least_width, outlook), ship_added: 0 }
 }
 
 // A width that's too large to double is already more than any range has keys.
@@ -213,9 +201,16 @@ fn doubled(width: Width) -> Width {
   Width.of(2 * width) else width
 }
 
-// Returns how many parts the range would have without the keys that the ship has added.
-fn Piece.planned_parts(self, split: Split, count: Size) -> Width {
-  max((count - @ship_added).ceil_div(split.step), 2)
+fn Piece.after_cuts(self, split: Split, cuts: Listing) -> List<Piece> {
+  proved require @range.holds_in_order(cuts.entries) and Size.of(cuts.count) is not none
+
+  if cuts.entries.size < 2 { return [@at_stage(:to_summarize)] }
+
+  // This is how many parts the range would have without the keys that the ship has added.
+  planned_parts = max((cuts.count - @ship_added).ceil_div(split.step), 2)
+  kept = thinned(cuts.entries, planned_parts)
+  were_thinned = kept.size < cuts.entries.size
+  cut_at(@range, kept, if were_thinned { doubled(@least_width) } else { @least_width })
 }
 
 // Returns evenly spaced cuts for about this many parts. The shore is asked about every part, so a
@@ -231,7 +226,7 @@ fn thinned(cuts: [Entry], parts: Width) -> List<Entry> {
 }
 
 // Each cut starts a part, except that the first part starts where the range does.
-fn after_cuts(range: KeyRange, cuts: [Entry], least_width: Width) -> List<Piece> {
+fn cut_at(range: KeyRange, cuts: [Entry], least_width: Width) -> List<Piece> {
   proved require range.holds_in_order(cuts) and cuts.size >= 2
   claim tiles(result, range)
   claim result.size == cuts.size and every at, part in result {
@@ -284,4 +279,10 @@ fn Piece.after_page(self, left: Size?, page: [Entry], limit: Size?) -> List<Piec
       range: KeyRange { ..@range, start: page[last].key },
     },
   ]
+}
+
+// The ship's listing is dropped if there's no count to check it by.
+fn Piece.after_listings(self, ship: [Entry], shore: [Entry]) -> Piece {
+  if @ship_count is none { return @at_stage(:uncounted(shore)) }
+  Piece { range: @range, stage: :settled(differences.between(ship, shore)) }
 }

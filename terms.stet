@@ -184,8 +184,8 @@ pub spec fn take_cheaper_way(
   outlook: Outlook,
 ) -> Bool {
   counts = counts_to_plan_by(piece, answer) else return true
-  has_grown = piece.stage is :summarized(_) and 4 * piece.ship_added > counts.ship
-  least = if has_grown and Width.of(2 * piece.least_width) is some(twice) {
+  has_grown_back = piece.stage is :summarized(_) and 4 * piece.ship_added > counts.ship
+  least = if has_grown_back and Width.of(2 * piece.least_width) is some(twice) {
     twice
   } else {
     piece.least_width
