@@ -2,6 +2,17 @@
 
 part of reconcile
 
+// Whether the batch is for the side whose turn it is, and has just the requests of the pieces that
+// are asked at these sizes. Those are the pieces whose answers `accept` will take.
+spec fn asks_for_its_pieces(batch: Batch, comparison: Comparison, sizes: Sizes) -> Bool {
+  positions = comparison.positions_to_ask(batch.side, sizes)
+  comparison.next_side() == batch.side
+    and batch.requests.size == positions.size
+    and every index, at in positions {
+      batch.requests[index] == comparison.pieces[at].request(sizes)
+    }
+}
+
 // Returns the requests to answer next, or none if the comparison is finished. It's the same batch
 // until a reply or a journal is accepted or the batch size is changed, so after an outage, just
 // send it again.
@@ -24,13 +35,7 @@ export fn Comparison.next_batch(self) -> Batch? {
   // **Late replies.** The id stands for all that's asked, and for the comparison that asks it.
   claim if result is some(batch) { batch.id == xxh.xxh64(batch.description(@nonce)) }
 
-  // It has just the requests of the pieces whose answers `accept` will take.
-  claim if result is some(batch) {
-    spec asked = @positions_to_ask(batch.side, @sizes)
-    @next_side() == batch.side
-      and batch.requests.size == asked.size
-      and every index, at in asked { batch.requests[index] == @pieces[at].request(@sizes) }
-  }
+  claim if result is some(batch) { asks_for_its_pieces(batch, self, @sizes) }
 
   // Nothing more is asked about a key that's settled.
   claim if result is some(batch) {
@@ -51,13 +56,10 @@ export fn Comparison.next_batch(self) -> Batch? {
 fn Comparison.batch_within(self, sizes: Sizes) -> Batch? {
   claim (result is none) == (@next_side() is none)
   claim if result is some(batch) {
-    spec asked = @positions_to_ask(batch.side, sizes)
-    @next_side() == batch.side
+    asks_for_its_pieces(batch, self, sizes)
+      and not batch.requests.is_empty()
       and batch.version == @versions.of(batch.side)
       and batch.id == xxh.xxh64(batch.description(@nonce))
-      and batch.requests.size == asked.size
-      and not asked.is_empty()
-      and every index, at in asked { batch.requests[index] == @pieces[at].request(sizes) }
   }
 
   side = try @next_side()
@@ -175,14 +177,7 @@ fn Comparison.awaited(self, id: u64) -> Batch? {
       and batch.version == @versions.of(batch.side)
   }
 
-  // It has just the requests of the pieces whose answers `accept` will take.
-  claim if result is some(batch) {
-    spec sizes = @sizes_for(id)
-    spec asked = @positions_to_ask(batch.side, sizes)
-    @next_side() == batch.side
-      and batch.requests.size == asked.size
-      and every index, at in asked { batch.requests[index] == @pieces[at].request(sizes) }
-  }
+  claim if result is some(batch) { asks_for_its_pieces(batch, self, @sizes_for(id)) }
 
   batch = try @batch_within(@sizes_for(id))
   if batch.id == id { batch } else { none }

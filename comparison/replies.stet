@@ -6,8 +6,12 @@ part of reconcile
 // journal if it has one. If it fails, nothing has changed. If a listing contradicts an earlier
 // count, the reply is taken, but that range is asked about again in a later batch.
 export fn Comparison.accept(edit self, reply: Reply) -> Progress fails Rejection {
+  // The reply's batch, unless the reply is stale, and the sizes that the batch was made for.
   spec answered = (old self).awaited(reply.batch_id)
   spec sizes = (old self).sizes_for(reply.batch_id)
+
+  // The same batch, but only if the reply's answers are used.
+  spec used = if succeeds and result == :advanced { answered } else { none }
 
   // **An outage loses only the batch in flight.**
   claim if fails { identical(self, old self) }
@@ -17,62 +21,62 @@ export fn Comparison.accept(edit self, reply: Reply) -> Progress fails Rejection
   claim if succeeds { @replaced.is_empty() }
 
   // A journal is refused just if it's malformed, or doesn't lead from the batch to the reply.
-  claim if answered is some(asked) {
+  claim if answered is some(batch) {
     (fails Rejection.bad_journal)
       == (reply.journal is some(journal)
         and not (journals.is_well_formed(journal)
-          and asked.version == journal.from_version
+          and batch.version == journal.from_version
           and reply.version == journal.to_version))
   }
 
   // **One version.** A change of version leaves nothing behind unless it has a journal, and nothing
   // else loses progress but a journal that an old checkpoint can't follow.
-  claim if answered is some(asked) {
-    if reply.journal is none and asked.version is some(earlier) and earlier != reply.version {
+  claim if answered is some(batch) {
+    if reply.journal is none and batch.version is some(earlier) and earlier != reply.version {
       succeeds and result == :restarted
     } else if succeeds and result == :restarted {
-      reply.journal is some(journal) and lacks_fingerprint(old self, asked.side, journal)
+      reply.journal is some(journal) and lacks_fingerprint(old self, batch.side, journal)
     }
   }
 
-  claim if succeeds and answered is some(asked) {
+  claim if succeeds and answered is some(batch) {
     match result {
-      :restarted => identical(self, Comparison(old @link, old @sizes, asked.id))
-      :advanced => (@link, @sizes, @nonce) == (old @link, old @sizes, asked.id)
-        and has_moved(@versions, old @versions, asked.side, reply.version)
+      :restarted => identical(self, Comparison(old @link, old @sizes, batch.id))
+      :advanced => (@link, @sizes, @nonce) == (old @link, old @sizes, batch.id)
+        and has_moved(@versions, old @versions, batch.side, reply.version)
     }
   }
 
   // **The right answer.** The second claim is for the version that a journal leads to.
-  claim if succeeds and answered is some(asked) {
+  claim if succeeds and answered is some(batch) {
     every world: World {
       if is_sound(old self, world)
           and (reply.journal is none
-            or reply.version != truth.snapshot_of(world, asked.side).version)
+            or reply.version != truth.snapshot_of(world, batch.side).version)
           and truth.has_no_collision(world)
-          and truth.is_honest_reply(reply, asked, world) {
+          and truth.is_honest_reply(reply, batch, world) {
         is_sound(self, world)
       }
     }
   }
 
-  claim if succeeds and answered is some(asked) and reply.journal is some(journal) {
+  claim if succeeds and answered is some(batch) and reply.journal is some(journal) {
     every before: World {
       every world: World {
         if is_sound(old self, before)
-            and truth.is_true_journal(journal, asked.side, before, world)
+            and truth.is_true_journal(journal, batch.side, before, world)
             and truth.has_no_collision(world)
-            and truth.is_honest_reply(reply, asked, world) {
+            and truth.is_honest_reply(reply, batch, world) {
           is_sound(self, world)
         }
       }
     }
   }
 
-  // **Whole listings.** No reply is taken if one of its listings has lost entries.
-  claim if succeeds and result == :advanced and answered is some(asked) {
+  // **Whole listings.** No reply is used if one of its listings has lost entries.
+  claim if used is some(batch) {
     every contents: Contents {
-      every index, request in asked.requests {
+      every index, request in batch.requests {
         not ending.has_lost_entries(reply.answers[index], request, contents)
       }
     }
@@ -80,61 +84,63 @@ export fn Comparison.accept(edit self, reply: Reply) -> Progress fails Rejection
 
   // A ship's listing only settles a range if it has as many entries as this count, which no listing
   // can make false.
-  claim if succeeds and result == :advanced and answered is some(asked) {
+  claim if used is some(batch) {
+    spec current = (old self).caught_up(batch.side, reply.journal)
     every ship: Contents {
-      if terms.have_true_ship_counts((old self).caught_up(asked.side, reply.journal).pieces, ship)
-          and ending.has_no_false_ship_count(reply, asked, ship) {
+      if terms.have_true_ship_counts(current.pieces, ship)
+          and ending.has_no_false_ship_count(reply, batch, ship) {
         terms.have_true_ship_counts(@pieces, ship)
       }
     }
   }
 
   // **Settled and pending.** A key is settled by the answer that decides it, and then stays so.
-  claim if succeeds and result == :advanced and (old self).next_side() is some(side) {
-    spec asked = (old self).positions_to_ask(side, sizes)
-    spec current = (old self).caught_up(side, reply.journal).pieces
+  claim if used is some(batch) {
+    spec current = (old self).caught_up(batch.side, reply.journal)
+    spec positions = (old self).positions_to_ask(batch.side, sizes)
     every key: List<u8> {
       terms.is_settled(@pieces, key)
-        == (terms.is_settled(old @pieces, key) or any index, at in asked {
-          current[at].range.has(key) and terms.settles(reply.answers[index], current[at])
+        == (terms.is_settled(old @pieces, key) or any index, at in positions {
+          current.pieces[at].range.has(key)
+            and terms.settles(reply.answers[index], current.pieces[at])
         })
     }
   }
 
-  // **The cheaper way.** A range that's found to differ is next asked about by the cheapest plan.
-  claim if succeeds and result == :advanced and (old self).next_side() is some(side) {
-    spec asked = (old self).positions_to_ask(side, sizes)
-    spec current = (old self).caught_up(side, reply.journal)
-    spec outlook = outlook_after(current, asked, reply.answers)
-    every index, at in asked {
+  // **The cheaper way.** A range that's found to differ is next batch about by the cheapest plan.
+  claim if used is some(batch) {
+    spec current = (old self).caught_up(batch.side, reply.journal)
+    spec positions = (old self).positions_to_ask(batch.side, sizes)
+    spec outlook = outlook_after(current, positions, reply.answers)
+    every index, at in positions {
       terms.take_cheaper_way(@pieces, current.pieces[at], reply.answers[index], outlook)
     }
   }
 
   // A pending range that wasn't in the batch goes on waiting for the same answer.
-  claim if succeeds and result == :advanced and (old self).next_side() is some(side) {
-    every at, piece in (old self).caught_up(side, reply.journal).pieces {
-      (old self).positions_to_ask(side, sizes).has(at)
-        or piece.stage is :settled(_)
-        or @pieces.has(piece)
+  claim if used is some(batch) {
+    spec current = (old self).caught_up(batch.side, reply.journal)
+    spec positions = (old self).positions_to_ask(batch.side, sizes)
+    every at, piece in current.pieces {
+      positions.has(at) or piece.stage is :settled(_) or @pieces.has(piece)
     }
   }
 
   // **It ends.** Each true reply brings the end nearer, whatever wrong counts or journals came
   // before.
   claim terminates
-  claim if succeeds and answered is some(asked) and reply.journal is none {
+  claim if succeeds and answered is some(batch) and reply.journal is none {
     every catalogs: Catalogs {
-      if ending.is_reply(reply, asked, catalogs.of(asked.side)) {
+      if ending.is_reply(reply, batch, catalogs.of(batch.side)) {
         0 <= replies_left(self, catalogs) < replies_left(old self, catalogs)
       }
     }
   }
 
   // A true reply is never refused, whatever came before it.
-  claim if answered is some(asked) {
+  claim if answered is some(batch) {
     every contents: Contents {
-      if ending.is_reply(reply, asked, contents) { succeeds }
+      if ending.is_reply(reply, batch, contents) { succeeds }
     }
   }
 
