@@ -101,15 +101,53 @@ spec fn has_true_counts(piece: Piece, catalogs: Catalogs) -> Bool {
   }
 }
 
-// The most true answers that it can take to settle a range of which nothing is known, whatever
-// plans are chosen. Each cut is at one of the ship's keys other than the first, and each full page
-// gets past one of the shore's.
-pub spec fn work_from_start(range: KeyRange, catalogs: Catalogs) -> Int {
-  8 * max(count_in(catalogs.ship, range) - 1, 0) + paging(range, catalogs) + 5
+// The bound counts a reply for each answer, as if no two ranges ever shared a batch. These are the
+// replies that each step of a comparison takes.
+const replies_to_count = 1      // The ship's count.
+const replies_to_summarize = 1  // One side's fingerprint.
+const replies_to_cut = 1        // The ship's keys to cut at.
+const replies_to_list = 1       // A page from the shore, or the ship's listing.
+
+// Both sides give a range's fingerprint.
+const replies_to_compare = 2 * replies_to_summarize
+
+// The ship counts its part of a page, and then lists it.
+const replies_to_check_page = replies_to_count + replies_to_list
+
+// The shore lists a page, and the ship checks it.
+const replies_per_page = replies_to_list + replies_to_check_page
+
+// A range that isn't split is compared, and has one last page besides any full ones.
+const replies_per_range = replies_to_compare + replies_per_page
+
+// A cut makes one more range. At worst it takes a split of its own, of a range that was compared.
+const replies_per_cut = replies_to_compare + replies_to_cut + replies_per_range
+
+// The most true replies that a new comparison can take.
+pub spec fn most_replies(catalogs: Catalogs) -> Int {
+  // README.md gives these figures.
+  claim result == 8 * catalogs.ship.entries.size + 3 * catalogs.shore.entries.size + 4
+
+  replies_to_count
+    + replies_per_cut * catalogs.ship.entries.size
+    + replies_per_page * (catalogs.shore.entries.size + 1)
 }
 
+// The most true replies that it can take to settle a range by listing it. Each page but the last
+// gets past one of the shore's keys.
 spec fn paging(range: KeyRange, catalogs: Catalogs) -> Int {
-  3 * max(count_in(catalogs.shore, range), 0)
+  replies_per_page * (max(count_in(catalogs.shore, range), 0) + 1)
+}
+
+// The same from the choice between listing and splitting, whatever plans are chosen. Each cut is at
+// one of the ship's keys other than the first.
+pub spec fn work_from_plan(range: KeyRange, catalogs: Catalogs) -> Int {
+  replies_per_cut * max(count_in(catalogs.ship, range) - 1, 0) + paging(range, catalogs)
+}
+
+// The same for a range of which nothing is known.
+spec fn work_from_start(range: KeyRange, catalogs: Catalogs) -> Int {
+  replies_to_compare + work_from_plan(range, catalogs)
 }
 
 // The same for a piece. If it has kept a wrong count, it may have to go back to the start once.
@@ -117,13 +155,18 @@ pub spec fn work_on(piece: Piece, catalogs: Catalogs) -> Int {
   claim result >= (if piece.stage is :settled(_) { 0 } else { 1 })
 
   from_start = work_from_start(piece.range, catalogs)
+  from_plan = work_from_plan(piece.range, catalogs)
   ahead = match piece.stage {
+    :to_count => replies_to_count + from_plan
     :to_summarize => from_start
-    :to_count | :summarized(_) => from_start - 1
-    :to_split(_) => from_start - 2
-    :to_list(_) => paging(piece.range, catalogs) + 3
-    :uncounted(_) => 2
-    :listed(_) => if piece.ship_count is none { 3 } else { 1 }
+    :summarized(_) => replies_to_summarize + from_plan
+    :to_split(_) => from_plan
+    :to_list(_) => paging(piece.range, catalogs)
+    :uncounted(_) => replies_to_check_page
+
+    // The first listing is dropped if there's no count to check it by.
+    :listed(_) if piece.ship_count is none => replies_to_list + replies_to_check_page
+    :listed(_) => replies_to_list
     :settled(_) => 0
   }
 
@@ -145,6 +188,7 @@ pub proof fn listing_is_in_order(listing: Listing, request: Request, contents: C
   claim every entry in listing.entries { request.range.has(entry.key) }
 }
 
+// No part can be cut at its first key on the ship, so each part leaves one fewer cut to make.
 pub proof fn work_after_cutting(parts: [Piece], range: KeyRange, catalogs: Catalogs) {
   require tiles(parts, range)
   require every part in parts {
@@ -152,7 +196,9 @@ pub proof fn work_after_cutting(parts: [Piece], range: KeyRange, catalogs: Catal
   }
 
   claim work_on_all(parts, catalogs)
-    == 8 * count_in(catalogs.ship, range) + 3 * count_in(catalogs.shore, range) - 3 * parts.size
+    == replies_per_range * parts.size
+      + replies_per_cut * (count_in(catalogs.ship, range) - parts.size)
+      + replies_per_page * count_in(catalogs.shore, range)
 
   last = parts.size - 1
   if last > 0 {

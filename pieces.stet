@@ -235,7 +235,7 @@ fn cut_at(range: KeyRange, cuts: [Entry], least_width: Width) -> List<Piece> {
 
   claim every catalogs: Catalogs {
     if every cut in cuts { catalog.has_key(catalogs.ship.entries, cut.key) } {
-      work_on_all(result, catalogs) < ending.work_from_start(range, catalogs) - 2
+      work_on_all(result, catalogs) < ending.work_from_plan(range, catalogs)
     }
   } by {
     // Each part has one of the ship's keys, so each has fewer than the whole range did.

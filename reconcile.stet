@@ -20,7 +20,7 @@ import crc
 import xxh
 import ./catalog { Entry, Fingerprint, KeyRange }
 import ./differences { Difference }
-import ./ending { Catalogs, Contents }
+import ./ending { Catalogs, Contents, most_replies }
 import ./following
 import ./journals { Journal }
 import ./link { ByteCount, Link, Sizes }
@@ -113,10 +113,6 @@ spec fn replies_left(comparison: Comparison, catalogs: Catalogs) -> Int {
     is_outdated(comparison, :ship, catalogs.ship) or is_outdated(comparison, :shore, catalogs.shore)
   ending.work_on_all(comparison.pieces, catalogs)
     + if will_restart { most_replies(catalogs) } else { 0 }
-}
-
-spec fn most_replies(catalogs: Catalogs) -> Int {
-  8 * catalogs.ship.entries.size + 3 * catalogs.shore.entries.size + 4
 }
 
 // Begins a comparison. The nonce is a number that no earlier one has had, such as a random one.
