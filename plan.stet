@@ -34,7 +34,7 @@ pub spec fn is_cheapest(plan: Plan, counts: Counts, outlook: Outlook, least_widt
   }
 }
 
-pub fn choose(counts: Counts, outlook: Outlook, least_width: Width = 2) -> Plan {
+pub fn choose(counts: Counts, outlook: Outlook, least_width: Width) -> Plan {
   claim is_cheapest(result, counts, outlook, least_width)
   claim if result is :split(width) { least_width <= width <= counts.ship }
 
@@ -113,7 +113,7 @@ type Estimate {
 }
   claim @common <= 1e17  // It's a Size, so `splitting_cost` gets past it.
 
-fn Estimate.new(counts: Counts, outlook: Outlook, least_width: Width = 2) -> Estimate {
+fn Estimate.new(counts: Counts, outlook: Outlook, least_width: Width) -> Estimate {
   common = min(counts.ship, counts.shore)
 
   // All the mismatched ranges travel together, so they share the wait.

@@ -262,12 +262,9 @@ test "a range that differs is next asked about as its plan says" (runs: List<Run
     }
 
     tally = Tally { compared, mismatched: differing.size }
+    outlook = Outlook { link: comparison.link, sizes: comparison.sizes, tally }
     for range, counts in differing {
-      planned[range] = match plan.choose(counts, Outlook {
-        link: comparison.link,
-        sizes: comparison.sizes,
-        tally,
-      }) {
+      planned[range] = match plan.choose(counts, outlook, 2) {
         :list => (:shore, 1)
         :split(width) => (:ship, counts.ship.ceil_div(width))
       }

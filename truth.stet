@@ -172,15 +172,3 @@ pub spec fn has_no_collision(world: World) -> Bool {
     }
   }
 }
-
-pub proof fn listings_give_exact_differences(
-  ship: [Entry],
-  shore: [Entry],
-  found: [Finding],
-  world: World,
-  range: KeyRange,
-) {
-  require lists(ship, world.ship, range), lists(shore, world.shore, range)
-  require differences.are_between(found, ship, shore)
-  claim is_exact(found, world, range)
-}
