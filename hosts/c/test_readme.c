@@ -1,4 +1,4 @@
-// Runs the loop that README.md prints under "Calling it", which test/hosts.sh copies to readme_loop.c.
+// Runs the loop that README.md prints under "Calling it", which test/readme.sh copies to readme_loop.c.
 // The link keeps its order, and every reply arrives.
 #include <stdio.h>
 
