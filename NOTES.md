@@ -11,25 +11,23 @@
 8. **Late replies.** A reply is late unless it's for this comparison's current batch, or for one that only changes of size have replaced. Taking a reply makes it and every other reply in flight late, even if they hold more or the same is asked again. A journal by itself does that to its own side's replies. Age, a `resume` and any number of changes of size never make a reply late.
 9. **The size in force.** Every batch for the shore that's given out keeps to the latest batch size, unless it's as little as can be asked. A change of size loses nothing: it causes no restart, and leaves the ranges, a batch for the ship and a finished report as they were.
 10. **The sample store's versions.** It never gives one version to two different contents, unless hashes collide.
-11. **No needless listing.** Keys that match aren't listed by the thousand because a run was deleted, or the ship loaded new keys, beside them. README.md gives the limit.
+11. **No needless listing.** Keys that match aren't listed by the thousand because a run was deleted, or the ship loaded new keys, beside them. The limit is that up to 400 may be listed at each end of a run, and more only if that's estimated to be quicker than further round trips. If runs are under 800 keys apart, that can be all the keys between them.
 
 ## Other rules
 - A key is any string of bytes, in the order of `memcmp`, with a prefix before what it starts. A numeric id goes in big-endian.
-- The shore's catalog is the master. A missing key is only ashore, and an extra key is only on the ship.
-- The daemon can list every nth entry of a range of the ship's catalog. That's how the library finds keys to split at.
-- The sample store gives the same contents the same version, however it came by them. So loading them again causes no restart, and a commit that changes nothing has no journal.
-- A reply from another version restarts the comparison, unless it carries the journal from its batch's version to its own.
-- A journal by itself is stale unless it starts from the version that's held for its side. That's checked first, so one that's both stale and malformed is stale. A reply's journal is checked before its answers.
-- A reply to a batch that names no version can't carry a journal, and is refused if it does.
-- A write in a pending range moves that range's counts, so it isn't taken for a wrong count. A count that a journal would take below zero was wrong, and is forgotten.
-- Keys that the ship adds while it's being asked where to cut make the parts larger. A range is cut into fewer than twice as many parts as were planned.
-- A daemon that keeps contradicting itself isn't stopped. Giving up is its choice.
-- A journal doesn't count toward `batch_bytes`.
-- A range that's asked about again starts from the shore's fingerprint, whichever side's count was wrong. The rest of that reply is used as usual.
 - Differences are only given out at the end, since a restart could still void them.
-- A reply that causes a restart is dropped along with everything else, so it needn't hold any answers.
-- A choice between listing and splitting stands once it's made, even after a change of size or a journal, or if an earlier release made it.
-- `batch_bytes` is kept by the daemon's own average sizes, and only for the shore. A batch always has at least one request, and a page at least two entries, even if that's over the size.
+- The daemon can list every nth entry of a range of the ship's catalog. That's how the library finds keys to split at.
+- The choice between listing and splitting goes by both sides' counts, the link, the sizes in force, and how many of that batch's ranges differed. The first choice takes the ship's count for both sides. A choice stands once it's made, even after a change of size or a journal, or if an earlier release made it.
+- While both sides have 400 keys or more in a range, a gap between their counts is expected to be runs. In a smaller range it's expected to be scattered keys, if no range in the batch matched.
 - A link that's measured at 0 bytes a second is planned for like any very slow one, with the fewest bytes and however many round trips.
-- A checkpoint holds the link's last measurement and the message sizes, with the latest batch size, and a restart keeps them too. The sizes of a fingerprint and of an entry can't change during a comparison.
-- Checkpoints from earlier releases resume with all that they had settled. They lack the fingerprints of the differences that they had found, so a journal restarts the comparison if it writes such a key and the other side has it. That goes for a ship's journal too, even with a batch in flight to the shore. An earlier release refuses this one's checkpoints as unreadable.
+- Keys that the ship adds while it's being asked where to split make the parts larger. A range is split into fewer than twice as many parts as were planned.
+- A split is planned with at least two parts, and at most one for each of the ship's keys. That minimum doubles, for a range and all that's split from it, if the ship has added over a quarter of the range's keys, or so many that its parts had to be made larger. So a range that the ship keeps swamping is listed in the end.
+- `batch_bytes` only limits batches for the shore. The sizes of a fingerprint and of an entry can't change during a comparison.
+- A journal by itself that's both stale and malformed is stale. A reply's journal is checked before its answers.
+- A reply to a batch that names no version can't carry a journal, and is refused if it does.
+- A count that a journal would take below zero was wrong, and is forgotten.
+- A range that's asked about again starts from the shore's fingerprint, whichever side's count was wrong. The rest of that reply is used as usual.
+- A reply that causes a restart is dropped along with everything else, so it needn't hold any answers.
+- A checkpoint holds the link's last measurement and the message sizes, with the latest batch size, and a restart keeps them too. It also holds a fingerprint or two for each difference.
+- Checkpoints from earlier releases resume with all that they had settled. Those from before journals lack the fingerprints of the differences that they had found, so a journal restarts the comparison if it writes such a key and the other side has it. That goes for a ship's journal too, even with a batch in flight to the shore. An earlier release may refuse this one's checkpoints as unreadable.
+- The sample store gives the same contents the same version, however it came by them. So loading them again causes no restart, and a commit that changes nothing has no journal.
