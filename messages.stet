@@ -86,6 +86,7 @@ pub fn Answer.fits(self, request: Request) -> Bool {
   claim every contents: Contents {
     if ending.is_answer(self, request, contents) { result }
   } by {
+    // A true answer fits because its count isn't negative, and its keys are in order and in range.
     ending.count_is_never_negative(contents, request.range)
     if self is :entries(listing) { ending.listing_is_in_order(listing, request, contents) }
   }
